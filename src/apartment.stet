@@ -1,0 +1,81 @@
+// What the game supplies: objects, the travel times between them, and activities.
+
+import ./needs { Needs }
+import ./problems { Problem }
+
+// Ids count up from 0, in the order that things were added.
+pub type ObjectId = Int
+pub type ActivityId = Int
+
+// A piece of furniture, or any other spot that a resident can walk to.
+pub data Object {
+  name: Text,
+  // How many residents can use it at once.
+  places: u16,
+  // The actions that can be performed here, such as "cook".
+  offers: List<Text>,
+}
+
+pub data Step {
+  // Any object that offers this action will do.
+  action: Text,
+  seconds: u32,
+  // The points per hour that it takes off each need while it's being performed.
+  relief: Needs = Needs {},
+}
+
+pub data Activity { name: Text, steps: List<Step> }
+
+pub type Apartment {
+  pub readonly objects: List<Object>,
+  pub readonly activities: List<Activity>,
+  // The seconds that it takes to walk, as travel[from][to].
+  travel: List<List<u32>>,
+  // The objects that offer each action.
+  offered_by: Map<Text, List<ObjectId>>,
+}
+
+pub fn Apartment.new() -> Apartment {
+  Apartment { objects: [], activities: [], travel: [], offered_by: Map() }
+}
+
+// `travel` has the seconds between the new object and each earlier one, in either direction.
+pub fn Apartment.add_object(edit self, take object: Object, travel: [u32]) -> ObjectId {
+  id = @objects.size
+  if travel.size != id { fail Problem.wrong_travel_count(id) }
+
+  for from, seconds in travel { @travel[from].push(seconds) }
+  @travel.push(copy travel + [0])
+  for action in object.offers { @offered_by.get_or_insert(action, []).push_unique(id) }
+  @objects.push(object)
+  id
+}
+
+pub fn Apartment.set_travel(edit self, from: ObjectId, to: ObjectId, seconds: u32) {
+  @check_object(from)
+  @check_object(to)
+  @travel[from][to] = seconds
+}
+
+pub fn Apartment.add_activity(edit self, take activity: Activity) -> ActivityId {
+  if activity.steps.is_empty() { fail Problem.no_steps }
+  if activity.steps.find_where(step => step.seconds == 0) is some(at) {
+    fail Problem.step_takes_no_time(at)
+  }
+
+  @activities.push(activity)
+  @activities.size - 1
+}
+
+pub fn Apartment.check_object(self, id: ObjectId) {
+  if not 0 <= id < @objects.size { fail Problem.unknown_object(id) }
+}
+
+// Someone who's already at an object doesn't walk, whatever time the game has set for that.
+pub fn Apartment.travel_seconds(self, from: ObjectId, to: ObjectId) -> u32 {
+  if from == to { 0 } else { @travel[from][to] }
+}
+
+pub fn Apartment.objects_offering(self, action: Str) -> [ObjectId] {
+  @offered_by.get(action) else []
+}
