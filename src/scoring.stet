@@ -1,0 +1,67 @@
+// What a plan is worth to a resident.
+
+import ./apartment { Apartment, ObjectId }
+import ./needs { Level, Levels, Need, Needs, max_level, parts_per_point }
+import ./plans { Leg, Plan }
+
+pub data Personality {
+  // The points per hour that each need rises by.
+  growth: Needs,
+  // A plan has to score more than this to be worth starting.
+  laziness: u16,
+}
+
+// What a plan is mainly for.
+pub type Motive = hunger | tiredness | loneliness
+
+// Why a plan is worth doing. A score of 1000 is worth as much as meeting, at once, a need that
+// couldn't be worse.
+pub data Reason { motive: Motive, score: Int }
+
+// What a resident knows when they weigh up their plans.
+pub data Outlook {
+  apartment: read Apartment,
+  personality: Personality,
+  levels: Levels,
+  at: ObjectId,
+}
+
+// Returns the worth of what's left of a plan. The plan that's under way is scored like any other.
+pub fn Outlook.judge(self, plan: Plan) -> Reason {
+  parts = [
+    Reason { motive: :hunger, score: @worth(plan, :hunger) },
+    Reason { motive: :tiredness, score: @worth(plan, :tiredness) },
+    Reason { motive: :loneliness, score: @worth(plan, :loneliness) },
+  ]
+
+  largest = parts.max_by(part => part.score) else panic("there's a part for each motive")
+  Reason { motive: largest.motive, score: parts.sum(part => part.score) }
+}
+
+// Adds up the discomfort that each step would remove, discounted by the wait until it starts.
+fn Outlook.worth(self, plan: Plan, need: Need) -> Int {
+  var level = @levels.of(need), at = @at, wait = 0, total = 0
+  for leg in plan.legs {
+    wait += @apartment.travel_seconds(at, leg.object)
+    lower = max(level - @fall_per_second(leg, need) * leg.seconds_left, 0)
+    total += discounted(discomfort(level) - discomfort(lower), wait)
+    wait += leg.seconds_left
+    (level, at) = (lower, leg.object)
+  }
+
+  total
+}
+
+// Relief only counts once it outruns the need's growth. Otherwise a hungry resident would go to
+// bed, because sleep slows hunger down.
+fn Outlook.fall_per_second(self, leg: Leg, need: Need) -> Int {
+  max(leg.relief.of(need) - @personality.growth.of(need), 0)
+}
+
+// Goes from 0 to 1000 with the square of the level, so that the worst need counts for most.
+fn discomfort(level: Level) -> Int { level * level / (max_level * parts_per_point) }
+
+// Something that's this many seconds away is worth half as much.
+const patience = 3600
+
+fn discounted(worth: Int, wait: Int) -> Int { worth * patience / (patience + wait) }

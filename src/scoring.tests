@@ -1,0 +1,51 @@
+import ./apartment { Object }
+
+// Two objects that are half an hour apart.
+fn long_hall() -> Apartment {
+  var apartment = Apartment.new()
+  _ = apartment.add_object(Object { name: "near", places: 1, offers: [] }, [])
+  _ = apartment.add_object(Object { name: "far", places: 1, offers: [] }, [1800])
+  apartment
+}
+
+fn judge_legs(points: Needs, legs: [Leg], growth: Needs = Needs {}) -> Reason {
+  apartment = long_hall()
+  levels = Levels.from_points(points) else panic("the test's points are in range")
+  personality = Personality { growth, laziness: 0 }
+  Outlook { apartment, personality, levels, at: 0 }.judge(Plan { activity: 0, legs })
+}
+
+fn an_hour_of(relief: Needs, object: ObjectId = 0) -> Leg {
+  Leg { step: 0, object, seconds_left: 3600, relief }
+}
+
+const meal = an_hour_of(Needs { hunger: 400 })
+
+test "the same meal is worth more to someone hungrier, and nothing to someone full" {
+  expect judge_legs(Needs { hunger: 1000 }, [meal]) == Reason { motive: :hunger, score: 640 }
+  expect judge_legs(Needs { hunger: 500 }, [meal]).score == 240
+  expect judge_legs(Needs { hunger: 100 }, [meal]).score == 10
+  expect judge_legs(Needs { tiredness: 1000 }, [meal]).score == 0
+}
+
+test "walking and cooking first make a meal worth less" {
+  hungry = Needs { hunger: 500 }
+  expect judge_legs(hungry, [an_hour_of(meal.relief, object: 1)]).score == 160
+  expect judge_legs(hungry, [an_hour_of(Needs {}), meal]).score == 120
+  expect judge_legs(hungry, [an_hour_of(Needs {}, object: 1), meal]).score == 80
+}
+
+test "a second helping only counts for the hunger that's left" {
+  expect judge_legs(Needs { hunger: 500 }, [meal, meal]).score == 240 + 5
+}
+
+test "a step that only slows a need down isn't worth anything for it" {
+  expect judge_legs(Needs { hunger: 1000 }, [meal], Needs { hunger: 400 }).score == 0
+  expect judge_legs(Needs { hunger: 1000 }, [meal], Needs { hunger: 300 }).score == 190
+}
+
+test "the needs add up, and the one that gains most is the motive" {
+  picnic = an_hour_of(Needs { hunger: 1000, loneliness: 1000 })
+  expect judge_legs(Needs { hunger: 300, loneliness: 400 }, [picnic])
+    == Reason { motive: :loneliness, score: 250 }
+}
