@@ -1,10 +1,37 @@
 // Residents of a shared apartment who look after themselves.
 
 import ./src/apartment { Activity, ActivityId, Apartment, Object, ObjectId }
+import ./src/events { Event, Journal, ResidentId }
+import ./src/needs { Levels, Needs }
+import ./src/planner { best_choice }
 import ./src/problems { Problem }
+import ./src/resident { Choice, Posture, Resident }
+import ./src/scoring { Outlook, Personality }
+
+// Residents think again whenever anyone ends a walk or a step, and otherwise this often.
+export const seconds_between_thoughts = 10
 
 // An apartment and everyone who lives in it.
-pub type Home { apartment: Apartment }
+pub type Home {
+  apartment: Apartment,
+  residents: List<Resident> = [],
+  now: Int = 0,
+  has_news: Bool = false,
+}
+
+// Someone who's moving in. `at` is the object where they start.
+pub data Newcomer { name: Text, personality: Personality, needs: Needs, at: ObjectId }
+
+// How a resident is right now.
+pub data Status {
+  needs: Needs,
+  // Where they are, or where they're walking to.
+  at: ObjectId,
+  posture: Posture,
+  activity: ActivityId?,
+  // Each object where they hold a place.
+  reservations: List<ObjectId>,
+}
 
 export fn Home.new() -> Home { Home { apartment: Apartment.new() } }
 
@@ -24,5 +51,98 @@ export fn Home.add_activity(edit self, activity: Activity) -> ActivityId fails P
   @apartment.add_activity(activity)
 }
 
+export fn Home.add_resident(edit self, newcomer: Newcomer) -> ResidentId fails Problem {
+  @apartment.check_object(newcomer.at)
+  levels = Levels.from_points(newcomer.needs) else fail Problem.too_many_points
+  id = @residents.size
+  @residents.push(Resident.new(id, newcomer.name, newcomer.personality, levels, newcomer.at))
+  id
+}
+
+// Sets a resident's needs, for something that happens in the game's own story.
+export fn Home.set_needs(edit self, resident: ResidentId, needs: Needs) fails Problem {
+  @check_resident(resident)
+  levels = Levels.from_points(needs) else fail Problem.too_many_points
+  @residents[resident].set_levels(levels)
+}
+
+// Lets time pass, and returns what everyone did, in order.
+export fn Home.advance(edit self, seconds: u32) -> List<Event> {
+  var journal = Journal { now: @now }
+  for _ in 0..seconds { @pass_second(edit journal) }
+  journal.events
+}
+
+// Returns the seconds that have passed since the home was made.
+export fn Home.time(self) -> Int { @now }
+
+export fn Home.status(self, resident: ResidentId) -> Status fails Problem {
+  @check_resident(resident)
+  found = @residents[resident]
+  Status {
+    needs: found.levels.points(),
+    at: found.at,
+    posture: found.posture,
+    activity: found.choice?.plan.activity,
+    reservations: found.reservations(),
+  }
+}
+
 // Says what was wrong with a call, in English.
 export fn explain_problem(problem: Problem) -> Text { "{problem}" }
+
+fn Home.check_resident(self, id: ResidentId) {
+  if not 0 <= id < @residents.size { fail Problem.unknown_resident(id) }
+}
+
+fn Home.pass_second(edit self, edit journal: Journal) {
+  if @has_news or @now % seconds_between_thoughts == 0 { @think(edit journal) }
+  for edit resident in @residents { resident.set_out(@apartment, edit journal) }
+
+  @now += 1
+  journal.now = @now
+  @has_news = false
+  for edit resident in @residents {
+    if resident.live_second(edit journal) { @has_news = true }
+  }
+}
+
+// Whoever has most to gain chooses first, so that the last bed goes to the most tired. The others
+// then choose again from what's left.
+fn Home.think(edit self, edit journal: Journal) {
+  var bids = List<(Int, ResidentId)>()
+  for id in 0..@residents.size {
+    if @next_choice(id) is some(choice) { bids.push((-choice.reason.score, id)) }
+  }
+
+  bids.sort()
+  for (_, id) in bids {
+    if @next_choice(id) is some(choice) { @residents[id].begin(choice, edit journal) }
+  }
+}
+
+// Returns the plan that a resident would take up now, if any.
+fn Home.next_choice(self, id: ResidentId) -> Choice? {
+  resident = @residents[id]
+  if resident.choice is not none { return none }
+
+  outlook = Outlook {
+    apartment: @apartment,
+    personality: resident.personality,
+    levels: resident.levels,
+    at: resident.at,
+  }
+
+  best_choice(outlook, @room_for(id))
+}
+
+// Says of each object whether the other residents have left a place there.
+fn Home.room_for(self, id: ResidentId) -> List<Bool> {
+  var taken = List.filled(@apartment.objects.size, 0)
+  for other_id, other in @residents {
+    if other_id == id { continue }
+    for object in other.reservations() { taken[object] += 1 }
+  }
+
+  List.filled_by(taken.size, object => taken[object] < @apartment.objects[object].places)
+}

@@ -1,0 +1,34 @@
+// What the game is told: each action that a resident takes, and the reason for it.
+
+import ./apartment { ActivityId, ObjectId }
+import ./scoring { Reason }
+
+pub type ResidentId = Int
+
+pub data Walk { from: ObjectId, to: ObjectId, seconds: u32 }
+
+// `step` is a position among the activity's steps, and `seconds` is the time that it has left.
+pub data Task { step: Int, object: ObjectId, seconds: u32 }
+
+pub type Action =
+  // Chose the activity, and reserved a place for each of its steps.
+  | begin
+  // Set off for an object. A walk is never cut short.
+  | walk(Walk)
+  // Started a step.
+  | perform(Task)
+  // Finished the activity's last step.
+  | finish
+
+pub data Event {
+  // In seconds since the home was made.
+  time: Int,
+  resident: ResidentId,
+  action: Action,
+  // The activity that the action is part of, and why it was chosen.
+  activity: ActivityId,
+  reason: Reason,
+}
+
+// The events of one call, in order.
+pub data Journal { now: Int, events: List<Event> = [] }

@@ -1,0 +1,125 @@
+// One resident, who carries out a plan second by second.
+
+import ./apartment { Apartment, ObjectId }
+import ./events { Action, Event, Journal, ResidentId, Task, Walk }
+import ./needs { Levels, Needs }
+import ./plans { Leg, Plan }
+import ./scoring { Personality, Reason }
+
+pub data Choice { plan: Plan, reason: Reason }
+
+pub type Posture =
+  | standing
+  | walking(u32)  // This holds the seconds until they arrive.
+  | performing
+
+pub type Resident {
+  pub readonly id: ResidentId,
+  pub readonly name: Text,
+  pub readonly personality: Personality,
+  pub readonly levels: Levels,
+  // Where they are, or where they're walking to.
+  pub readonly at: ObjectId,
+  pub readonly posture: Posture = :standing,
+  pub readonly choice: Choice? = none,
+}
+
+pub fn Resident.new(
+  id: ResidentId,
+  name: Str,
+  personality: Personality,
+  levels: Levels,
+  at: ObjectId,
+) -> Resident {
+  Resident { id, name, personality, levels, at }
+}
+
+pub fn Resident.reserves(self, object: ObjectId) -> Bool {
+  @choice is some(choice) and choice.plan.reserves(object)
+}
+
+// Returns each object where they hold a place, once, in the order that they'll be used.
+pub fn Resident.reservations(self) -> List<ObjectId> {
+  var objects = List<ObjectId>()
+  if @choice is some(choice) {
+    for leg in choice.plan.legs { objects.push_unique(leg.object) }
+  }
+
+  objects
+}
+
+// Returns the step that they're performing right now, if any.
+pub fn Resident.current_leg(self) -> Leg? {
+  if @posture is :performing and @choice is some(choice) { choice.plan.legs[0] } else { none }
+}
+
+pub fn Resident.set_levels(edit self, levels: Levels) { @levels = levels }
+
+pub fn Resident.begin(edit self, take choice: Choice, edit journal: Journal) {
+  @choice = choice
+  @report(:begin, edit journal)
+}
+
+// Starts the walk or the step that comes next, for someone who's standing with a plan.
+pub fn Resident.set_out(edit self, apartment: Apartment, edit journal: Journal) {
+  if @posture is not :standing { return }
+  choice = @choice else return
+  leg = choice.plan.legs[0]
+
+  @walk_to(leg.object, apartment, edit journal)
+  if @posture is :walking(_) { return }
+
+  @posture = :performing
+  task = Task { step: leg.step, object: leg.object, seconds: leg.seconds_left }
+  @report(:perform(task), edit journal)
+}
+
+fn Resident.walk_to(edit self, object: ObjectId, apartment: Apartment, edit journal: Journal) {
+  if object == @at { return }
+  seconds = apartment.travel_seconds(@at, object)
+  @report(:walk(Walk { from: @at, to: object, seconds }), edit journal)
+  @at = object
+  if seconds > 0 { @posture = :walking(seconds) }
+}
+
+// Lives through one second. Returns true if that ended a walk or a step.
+pub fn Resident.live_second(edit self, edit journal: Journal) -> Bool {
+  relief = @current_leg()?.relief else Needs {}
+  @levels = @levels.after_second(@personality.growth, relief)
+
+  match @posture {
+    :standing => return false
+    :walking(left) => @posture = if left > 1 { :walking(left - 1) } else { :standing }
+    :performing => @work(edit journal)
+  }
+
+  @posture is :standing
+}
+
+fn Resident.work(edit self, edit journal: Journal) {
+  edit choice = @choice else panic("only someone with a plan performs")
+  if choice.plan.legs[0].seconds_left > 1 {
+    choice.plan.legs[0].seconds_left -= 1
+    return
+  }
+
+  @posture = :standing
+  if choice.plan.legs.size > 1 {
+    _ = choice.plan.legs.remove(0)
+    return
+  }
+
+  @report(:finish, edit journal)
+  @choice = none
+}
+
+fn Resident.report(self, take action: Action, edit journal: Journal) {
+  choice = @choice else panic("an action is part of a plan")
+  journal.events.push(Event {
+    time: journal.now,
+    resident: @id,
+    action,
+    activity: choice.plan.activity,
+    reason: choice.reason,
+  })
+}

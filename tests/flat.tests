@@ -1,0 +1,66 @@
+// A small flat that the tests share. Every walk in it takes 5 seconds.
+
+import ../housemates { Home, Newcomer }
+import ../src/apartment { Activity, Object, Step }
+import ../src/events { Event, ResidentId }
+import ../src/needs { Needs }
+import ../src/scoring { Personality }
+
+pub const door = 0
+pub const fridge = 1
+pub const stove = 2
+pub const dining_table = 3
+pub const bed = 4
+
+pub const dinner = 0
+pub const sleep = 1
+
+// Their needs only change when a test or a step changes them.
+pub const steady = Personality { growth: Needs {}, laziness: 50 }
+
+pub fn flat() -> Home {
+  var home = Home.new()
+  objects = [
+    Object { name: "door", places: 0, offers: [] },
+    Object { name: "fridge", places: 1, offers: ["fetch"] },
+    Object { name: "stove", places: 1, offers: ["cook"] },
+    Object { name: "table", places: 2, offers: ["eat"] },
+    Object { name: "bed", places: 1, offers: ["sleep"] },
+  ]
+
+  for id, object in objects { _ = home.add_object(object, List.filled(id, u32(5))) }
+
+  _ = home.add_activity(Activity {
+    name: "dinner",
+    steps: [
+      Step { action: "fetch", seconds: 10 },
+      Step { action: "cook", seconds: 100 },
+      Step { action: "eat", seconds: 60, relief: Needs { hunger: 36_000 } },  // 10 a second
+    ],
+  })
+
+  _ = home.add_activity(Activity {
+    name: "sleep",
+    steps: [Step { action: "sleep", seconds: 1000, relief: Needs { tiredness: 3600 } }],
+  })
+
+  home
+}
+
+pub fn move_in(edit home: Home, needs: Needs, personality: Personality = steady) -> ResidentId {
+  home.add_resident(Newcomer { name: "Ann", personality, needs, at: door })
+}
+
+// Returns a short line for each of a resident's events, as "TIME ACTION".
+pub fn story(events: [Event], resident: ResidentId) -> List<Text> {
+  events.filter(event => event.resident == resident).map(event => {
+    action = match event.action {
+      :begin => "begin {event.activity} for {event.reason.motive}"
+      :walk(walk) => "walk to {walk.to}"
+      :perform(task) => "step {task.step} at {task.object} for {task.seconds}"
+      :finish => "finish"
+    }
+
+    "{event.time} {action}"
+  })
+}
