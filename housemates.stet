@@ -1,9 +1,9 @@
 // Residents of a shared apartment who look after themselves.
 
 import ./src/apartment { Activity, ActivityId, Apartment, Object, ObjectId }
-import ./src/events { Event, Journal, ResidentId }
+import ./src/events { Event, Journal, ResidentId, Switch }
 import ./src/needs { Levels, Needs }
-import ./src/planner { best_choice }
+import ./src/planner { Rival, best_choice }
 import ./src/problems { Problem }
 import ./src/resident { Choice, Posture, Resident }
 import ./src/scoring { Outlook, Personality }
@@ -13,6 +13,7 @@ export const seconds_between_thoughts = 10
 
 // An apartment and everyone who lives in it.
 pub type Home {
+  margin: u16,
   apartment: Apartment,
   residents: List<Resident> = [],
   now: Int = 0,
@@ -33,7 +34,9 @@ pub data Status {
   reservations: List<ObjectId>,
 }
 
-export fn Home.new() -> Home { Home { apartment: Apartment.new() } }
+// Makes an empty home. A plan has to score at least `margin` more than the one that's under way to
+// replace it.
+export fn Home.new(margin: u16) -> Home { Home { margin, apartment: Apartment.new() } }
 
 // Adds an object. `travel` has the seconds that it takes to walk between this object and each
 // earlier one, in the order of their ids.
@@ -116,24 +119,47 @@ fn Home.think(edit self, edit journal: Journal) {
   }
 
   bids.sort()
-  for (_, id) in bids {
-    if @next_choice(id) is some(choice) { @residents[id].begin(choice, edit journal) }
+  for (_, id) in bids { @reconsider(id, edit journal) }
+}
+
+// This is the only place where a plan is begun or abandoned.
+fn Home.reconsider(edit self, id: ResidentId, edit journal: Journal) {
+  choice = @next_choice(id) else return
+  if @rival(id) is some(beaten) {
+    switch = Switch { to: choice.plan.activity, reason: choice.reason, beaten_score: beaten.score }
+    @residents[id].abandon(switch, edit journal)
   }
+
+  @residents[id].begin(choice, edit journal)
 }
 
 // Returns the plan that a resident would take up now, if any.
 fn Home.next_choice(self, id: ResidentId) -> Choice? {
   resident = @residents[id]
-  if resident.choice is not none { return none }
 
-  outlook = Outlook {
+  // The game only gives travel times from objects, so nobody decides between two of them.
+  if resident.posture is :walking(_) { return none }
+
+  // Nothing could displace this plan, so the search is skipped.
+  outlook = @outlook(id)
+  if resident.choice is not none and not outlook.has_urgent_need() { return none }
+
+  best_choice(outlook, @room_for(id), @rival(id), @margin)
+}
+
+fn Home.rival(self, id: ResidentId) -> Rival? {
+  current = try @residents[id].choice
+  Rival { activity: current.plan.activity, score: @outlook(id).judge(current.plan).score }
+}
+
+fn Home.outlook(self, id: ResidentId) -> Outlook {
+  resident = @residents[id]
+  Outlook {
     apartment: @apartment,
     personality: resident.personality,
     levels: resident.levels,
     at: resident.at,
   }
-
-  best_choice(outlook, @room_for(id))
 }
 
 // Says of each object whether the other residents have left a place there.

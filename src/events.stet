@@ -10,6 +10,9 @@ pub data Walk { from: ObjectId, to: ObjectId, seconds: u32 }
 // `step` is a position among the activity's steps, and `seconds` is the time that it has left.
 pub data Task { step: Int, object: ObjectId, seconds: u32 }
 
+// The plan that won, and what the rest of the abandoned one was worth at that moment.
+pub data Switch { to: ActivityId, reason: Reason, beaten_score: Int }
+
 pub type Action =
   // Chose the activity, and reserved a place for each of its steps.
   | begin
@@ -19,6 +22,8 @@ pub type Action =
   | perform(Task)
   // Finished the activity's last step.
   | finish
+  // Gave up the activity and all of its reservations. The `begin` of the new one follows.
+  | abandon(Switch)
 
 pub data Event {
   // In seconds since the home was made.

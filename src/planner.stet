@@ -6,19 +6,34 @@ import ./resident { Choice }
 import ./routes { shortest_route }
 import ./scoring { Outlook }
 
-// Returns the best plan, if it's worth starting. A tie goes to the activity that was added first.
-pub fn best_choice(outlook: Outlook, has_room: [Bool]) -> Choice? {
+// The activity that's under way, and what the rest of it is worth now.
+pub data Rival { activity: ActivityId, score: Int }
+
+// Returns the best of the plans that a resident would take up, given the one they may already have.
+// A tie goes to the activity that was added first.
+pub fn best_choice(outlook: Outlook, has_room: [Bool], rival: Rival?, margin: u16) -> Choice? {
   var best: Choice? = none, score_to_beat = Int(outlook.personality.laziness)
   for activity in 0..outlook.apartment.activities.size {
     plan = plan_for(outlook, activity, has_room) else continue
-    reason = outlook.judge(plan)
-    if reason.score > score_to_beat {
-      score_to_beat = reason.score
-      best = Choice { plan, reason }
-    }
+    choice = Choice { reason: outlook.judge(plan), plan }
+    if choice.reason.score <= score_to_beat { continue }
+    if rival is some(current) and not displaces(outlook, choice, current, margin) { continue }
+
+    score_to_beat = choice.reason.score
+    best = choice
   }
 
   best
+}
+
+// The end of any activity is worth little, so the margin alone would leave no meal finished. The
+// new plan also has to be a different activity, and for a need that's urgent.
+fn displaces(outlook: Outlook, choice: Choice, current: Rival, margin: u16) -> Bool {
+  lead = choice.reason.score - current.score
+  lead > 0
+    and lead >= margin
+    and choice.plan.activity != current.activity
+    and outlook.is_urgent(choice.reason.motive)
 }
 
 fn plan_for(outlook: Outlook, activity: ActivityId, has_room: [Bool]) -> Plan? {

@@ -1,7 +1,7 @@
 // One resident, who carries out a plan second by second.
 
 import ./apartment { Apartment, ObjectId }
-import ./events { Action, Event, Journal, ResidentId, Task, Walk }
+import ./events { Action, Event, Journal, ResidentId, Switch, Task, Walk }
 import ./needs { Levels, Needs }
 import ./plans { Leg, Plan }
 import ./scoring { Personality, Reason }
@@ -58,6 +58,12 @@ pub fn Resident.set_levels(edit self, levels: Levels) { @levels = levels }
 pub fn Resident.begin(edit self, take choice: Choice, edit journal: Journal) {
   @choice = choice
   @report(:begin, edit journal)
+}
+
+pub fn Resident.abandon(edit self, switch: Switch, edit journal: Journal) {
+  @report(:abandon(switch), edit journal)
+  @choice = none
+  @posture = :standing
 }
 
 // Starts the walk or the step that comes next, for someone who's standing with a plan.

@@ -9,6 +9,8 @@ pub data Personality {
   growth: Needs,
   // A plan has to score more than this to be worth starting.
   laziness: u16,
+  // A need is urgent from this many points. A plan is only ever abandoned for an urgent need.
+  urgent_at: u16,
 }
 
 // What a plan is mainly for.
@@ -37,6 +39,18 @@ pub fn Outlook.judge(self, plan: Plan) -> Reason {
   largest = parts.max_by(part => part.score) else panic("there's a part for each motive")
   Reason { motive: largest.motive, score: parts.sum(part => part.score) }
 }
+
+pub fn Outlook.is_urgent(self, motive: Motive) -> Bool {
+  level = match motive {
+    :hunger => @levels.hunger
+    :tiredness => @levels.tiredness
+    :loneliness => @levels.loneliness
+  }
+
+  level >= Int(@personality.urgent_at) * parts_per_point
+}
+
+pub fn Outlook.has_urgent_need(self) -> Bool { Motive.all.any(motive => @is_urgent(motive)) }
 
 // Adds up the discomfort that each step would remove, discounted by the wait until it starts.
 fn Outlook.worth(self, plan: Plan, need: Need) -> Int {

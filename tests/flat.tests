@@ -16,10 +16,10 @@ pub const dinner = 0
 pub const sleep = 1
 
 // Their needs only change when a test or a step changes them.
-pub const steady = Personality { growth: Needs {}, laziness: 50 }
+pub const steady = Personality { growth: Needs {}, laziness: 50, urgent_at: 750 }
 
-pub fn flat() -> Home {
-  var home = Home.new()
+pub fn flat(margin: u16 = 100) -> Home {
+  var home = Home.new(margin)
   objects = [
     Object { name: "door", places: 0, offers: [] },
     Object { name: "fridge", places: 1, offers: ["fetch"] },
@@ -59,6 +59,7 @@ pub fn story(events: [Event], resident: ResidentId) -> List<Text> {
       :walk(walk) => "walk to {walk.to}"
       :perform(task) => "step {task.step} at {task.object} for {task.seconds}"
       :finish => "finish"
+      :abandon(switch) => "abandon {switch.beaten_score} for {switch.reason.score}"
     }
 
     "{event.time} {action}"

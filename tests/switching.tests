@@ -1,0 +1,95 @@
+// When a plan is abandoned, and what that frees.
+
+import ../housemates { Home }
+import ../src/needs { Needs }
+import ../src/scoring { Personality }
+import ./flat { bed, dinner, flat, move_in, sleep, steady, story }
+
+const ann = 0
+
+// Ann has 70 seconds of cooking left, and the rest of her dinner scores 470.
+fn cooking(margin: u16 = 100, personality: Personality = steady) -> Home {
+  var home = flat(margin)
+  _ = move_in(edit home, Needs { hunger: 700 }, personality)
+  _ = home.advance(50)
+  home
+}
+
+test "a plan is abandoned for one that wins by exactly the margin, and not by less" {
+  exhausted = Needs { hunger: 700, tiredness: 800 }
+  var home = cooking(margin: 169)
+  home.set_needs(ann, exhausted)
+  expect story(home.advance(1), ann)
+    == ["50 abandon 470 for 639", "50 begin 1 for tiredness", "50 walk to 4"]
+
+  home = cooking(margin: 170)
+  home.set_needs(ann, exhausted)
+  expect story(home.advance(1), ann) == []
+}
+
+test "with no margin, a tie still changes nothing" {
+  var home = cooking(margin: 0, personality: Personality { ..steady, urgent_at: 0 })
+  home.set_needs(ann, Needs { hunger: 700, tiredness: 687 })  // Sleep scores 470 too.
+  expect story(home.advance(1), ann) == []
+
+  home = cooking(margin: 0, personality: Personality { ..steady, urgent_at: 0 })
+  home.set_needs(ann, Needs { hunger: 700, tiredness: 688 })
+  expect story(home.advance(1), ann)[0] == "50 abandon 470 for 472"
+}
+
+test "a plan is only abandoned for a need that's urgent" {
+  var home = cooking()
+  home.set_needs(ann, Needs { tiredness: 749, loneliness: 1000 })
+  _ = home.advance(10)
+  expect home.status(ann).activity == dinner
+
+  home.set_needs(ann, Needs { tiredness: 750 })
+  _ = home.advance(10)
+  expect home.status(ann).activity == sleep
+}
+
+test "an abandoned plan's places go to whoever was waiting" {
+  var home = cooking()
+  bo = move_in(edit home, Needs { hunger: 700 })
+  expect story(home.advance(10), bo) == []
+
+  home.set_needs(ann, Needs { tiredness: 1000 })
+  _ = home.advance(10)
+  expect home.status(ann).reservations == [bed] and home.status(bo).activity == dinner
+}
+
+test "a plan is kept if the better one has nowhere free" {
+  var home = cooking()
+  _ = move_in(edit home, Needs { tiredness: 500 })
+  _ = home.advance(10)
+  home.set_needs(ann, Needs { tiredness: 1000 })
+  expect story(home.advance(20), ann) == []
+}
+
+test "a walk is finished before the plan is abandoned" {
+  var home = flat()
+  home.set_travel(0, 1, 25)
+  _ = move_in(edit home, Needs { hunger: 700 })
+  _ = home.advance(1)
+  home.set_needs(ann, Needs { tiredness: 1000 })
+  expect story(home.advance(25), ann)[0] == "25 abandon 0 for 998"
+}
+
+test "a sleeper wakes when hunger gets urgent, and keeps only the rest they had" {
+  var home = flat()
+  _ = move_in(
+    edit home,
+    Needs { tiredness: 900 },
+    Personality { ..steady, growth: Needs { hunger: 3600 } },
+  )
+  _ = home.advance(751)
+  status = home.status(ann)
+  expect status.activity == dinner and status.needs.tiredness == 900 - 745
+}
+
+test "a meal isn't abandoned for a fresh one of the same" {
+  var home = cooking()
+  _ = home.advance(130)
+  home.set_needs(ann, Needs { hunger: 1000 })
+  expect story(home.advance(5), ann) == ["185 finish"]
+}
