@@ -2,6 +2,7 @@
 
 import ./src/apartment { Activity, ActivityId, Apartment, Object, ObjectId }
 import ./src/events { Event, Journal, ResidentId, Switch }
+import ./src/items { Clutter, Item, ItemId }
 import ./src/needs { Levels, Needs }
 import ./src/planner { Rival, best_choice }
 import ./src/problems { Problem }
@@ -16,6 +17,7 @@ pub type Home {
   margin: u16,
   apartment: Apartment,
   residents: List<Resident> = [],
+  clutter: Clutter,
   now: Int = 0,
   has_news: Bool = false,
 }
@@ -32,11 +34,15 @@ pub data Status {
   activity: ActivityId?,
   // Each object where they hold a place.
   reservations: List<ObjectId>,
+  // The item that they've picked up.
+  carrying: ItemId?,
 }
 
 // Makes an empty home. A plan has to score at least `margin` more than the one that's under way to
 // replace it.
-export fn Home.new(margin: u16) -> Home { Home { margin, apartment: Apartment.new() } }
+export fn Home.new(margin: u16) -> Home {
+  Home { margin, apartment: Apartment.new(), clutter: Clutter.new() }
+}
 
 // Adds an object. `travel` has the seconds that it takes to walk between this object and each
 // earlier one, in the order of their ids.
@@ -88,7 +94,15 @@ export fn Home.status(self, resident: ResidentId) -> Status fails Problem {
     posture: found.posture,
     activity: found.choice?.plan.activity,
     reservations: found.reservations(),
+    carrying: found.item_in_hand(),
   }
+}
+
+// Returns the items that are lying around, in the order of their ids. That includes any that
+// someone is on their way to pick up.
+export fn Home.items(self) -> List<Item> {
+  awaited = @residents.filter_map(resident => resident.item_to_collect())
+  (awaited + @clutter.items).sorted_by(item => item.id)
 }
 
 // Says what was wrong with a call, in English.
@@ -127,10 +141,10 @@ fn Home.reconsider(edit self, id: ResidentId, edit journal: Journal) {
   choice = @next_choice(id) else return
   if @rival(id) is some(beaten) {
     switch = Switch { to: choice.plan.activity, reason: choice.reason, beaten_score: beaten.score }
-    @residents[id].abandon(switch, edit journal)
+    @residents[id].abandon(switch, @apartment, edit @clutter, edit journal)
   }
 
-  @residents[id].begin(choice, edit journal)
+  @residents[id].begin(choice, edit @clutter, edit journal)
 }
 
 // Returns the plan that a resident would take up now, if any.
@@ -144,7 +158,7 @@ fn Home.next_choice(self, id: ResidentId) -> Choice? {
   outlook = @outlook(id)
   if resident.choice is not none and not outlook.has_urgent_need() { return none }
 
-  best_choice(outlook, @room_for(id), @rival(id), @margin)
+  best_choice(outlook, @clutter.items, @room_for(id), @rival(id), @margin)
 }
 
 fn Home.rival(self, id: ResidentId) -> Rival? {

@@ -22,6 +22,10 @@ pub data Step {
   seconds: u32,
   // The points per hour that it takes off each need while it's being performed.
   relief: Needs = Needs {},
+  // The item that's left if the plan is abandoned during this step, such as "half-cooked meal".
+  if_interrupted: Text? = none,
+  // The item that's left if it's abandoned after this step, such as "hot meal".
+  makes: Text? = none,
 }
 
 pub data Activity { name: Text, steps: List<Step> }

@@ -1,6 +1,7 @@
 // What the game is told: each action that a resident takes, and the reason for it.
 
 import ./apartment { ActivityId, ObjectId }
+import ./items { Item }
 import ./scoring { Reason }
 
 pub type ResidentId = Int
@@ -18,6 +19,12 @@ pub type Action =
   | begin
   // Set off for an object. A walk is never cut short.
   | walk(Walk)
+  // Picked up an item, to carry on with it.
+  | pick_up(Item)
+  // Left an item, which is either a new one or the one that they'd picked up.
+  | put_down(Item)
+  // Finished with the item that they'd picked up, which is now gone.
+  | use_up(Item)
   // Started a step.
   | perform(Task)
   // Finished the activity's last step.

@@ -1,6 +1,7 @@
 // Finds the plans that are open to a resident, and picks one.
 
 import ./apartment { ActivityId }
+import ./items { Item, Progress }
 import ./plans { Leg, Plan }
 import ./resident { Choice }
 import ./routes { shortest_route }
@@ -10,11 +11,16 @@ import ./scoring { Outlook }
 pub data Rival { activity: ActivityId, score: Int }
 
 // Returns the best of the plans that a resident would take up, given the one they may already have.
-// A tie goes to the activity that was added first.
-pub fn best_choice(outlook: Outlook, has_room: [Bool], rival: Rival?, margin: u16) -> Choice? {
+// A tie goes to an item that's lying around, and otherwise to the activity that was added first.
+pub fn best_choice(
+  outlook: Outlook,
+  items: [Item],
+  has_room: [Bool],
+  rival: Rival?,
+  margin: u16,
+) -> Choice? {
   var best: Choice? = none, score_to_beat = Int(outlook.personality.laziness)
-  for activity in 0..outlook.apartment.activities.size {
-    plan = plan_for(outlook, activity, has_room) else continue
+  for plan in take open_plans(outlook, items, has_room) {
     choice = Choice { reason: outlook.judge(plan), plan }
     if choice.reason.score <= score_to_beat { continue }
     if rival is some(current) and not displaces(outlook, choice, current, margin) { continue }
@@ -36,14 +42,35 @@ fn displaces(outlook: Outlook, choice: Choice, current: Rival, margin: u16) -> B
     and outlook.is_urgent(choice.reason.motive)
 }
 
-fn plan_for(outlook: Outlook, activity: ActivityId, has_room: [Bool]) -> Plan? {
-  steps = outlook.apartment.activities[activity].steps
-  route = try shortest_route(outlook.apartment, steps, outlook.at, has_room)
+// Returns a plan for each item and each activity that has somewhere free for all of its steps.
+fn open_plans(outlook: Outlook, items: [Item], has_room: [Bool]) -> List<Plan> {
+  var plans = List<Plan>()
+  for item in items {
+    if plan_for(outlook, item.activity, item, has_room) is some(plan) { plans.push(plan) }
+  }
+
+  for activity in 0..outlook.apartment.activities.size {
+    if plan_for(outlook, activity, none, has_room) is some(plan) { plans.push(plan) }
+  }
+
+  plans
+}
+
+// Plans an activity from where an item has got to, or from the start if there's no item.
+fn plan_for(outlook: Outlook, activity: ActivityId, take item: Item?, has_room: [Bool]) -> Plan? {
+  progress = item?.progress else Progress {}
+  steps = outlook.apartment.activities[activity].steps[progress.step..]
+  route = try shortest_route(outlook.apartment, steps, item?.at else outlook.at, has_room)
 
   var legs = List<Leg>()
   for at, step in steps {
-    legs.push(Leg { step: at, object: route[at], seconds_left: step.seconds, relief: step.relief })
+    legs.push(Leg {
+      step: progress.step + at,
+      object: route[at],
+      seconds_left: if at == 0 { step.seconds - progress.seconds_done } else { step.seconds },
+      relief: step.relief,
+    })
   }
 
-  Plan { activity, legs }
+  Plan { activity, legs, item }
 }

@@ -2,6 +2,7 @@
 
 import ./apartment { Apartment, ObjectId }
 import ./events { Action, Event, Journal, ResidentId, Switch, Task, Walk }
+import ./items { Clutter, Item, ItemId, Progress, leftover_name }
 import ./needs { Levels, Needs }
 import ./plans { Leg, Plan }
 import ./scoring { Personality, Reason }
@@ -53,17 +54,67 @@ pub fn Resident.current_leg(self) -> Leg? {
   if @posture is :performing and @choice is some(choice) { choice.plan.legs[0] } else { none }
 }
 
+pub fn Resident.item_in_hand(self) -> ItemId? {
+  choice = try @choice
+  if choice.plan.is_item_in_hand { choice.plan.item?.id } else { none }
+}
+
+pub fn Resident.item_to_collect(self) -> Item? {
+  choice = try @choice
+  if choice.plan.is_item_in_hand { none } else { choice.plan.item }
+}
+
 pub fn Resident.set_levels(edit self, levels: Levels) { @levels = levels }
 
-pub fn Resident.begin(edit self, take choice: Choice, edit journal: Journal) {
+pub fn Resident.begin(
+  edit self,
+  take choice: Choice,
+  edit clutter: Clutter,
+  edit journal: Journal,
+) {
+  if choice.plan.item is some(item) { clutter.remove(item.id) }
   @choice = choice
   @report(:begin, edit journal)
 }
 
-pub fn Resident.abandon(edit self, switch: Switch, edit journal: Journal) {
+pub fn Resident.abandon(
+  edit self,
+  switch: Switch,
+  apartment: Apartment,
+  edit clutter: Clutter,
+  edit journal: Journal,
+) {
+  @leave_leftovers(apartment, edit clutter, edit journal)
   @report(:abandon(switch), edit journal)
   @choice = none
   @posture = :standing
+}
+
+// Leaves the work that's been done so far where the resident is, if there's anything to show for
+// it.
+fn Resident.leave_leftovers(
+  self,
+  apartment: Apartment,
+  edit clutter: Clutter,
+  edit journal: Journal,
+) {
+  choice = @choice else panic("only a plan can be abandoned")
+  plan = choice.plan
+  if plan.item is some(untouched) and not plan.is_item_in_hand {
+    clutter.add(untouched)
+    return
+  }
+
+  activity = apartment.activities[plan.activity]
+  leg = plan.legs[0]
+  seconds_done = activity.steps[leg.step].seconds - leg.seconds_left
+  progress = Progress { step: leg.step, seconds_done }
+  name = (leftover_name(activity, progress) else plan.item?.name) else return
+  id = plan.item?.id else clutter.new_id()
+
+  item = Item { id, name, at: @at, activity: plan.activity, progress }
+  @report(:put_down(item), edit journal)
+  clutter.add(item)
 }
 
 // Starts the walk or the step that comes next, for someone who's standing with a plan.
@@ -71,6 +122,12 @@ pub fn Resident.set_out(edit self, apartment: Apartment, edit journal: Journal) 
   if @posture is not :standing { return }
   choice = @choice else return
   leg = choice.plan.legs[0]
+
+  if choice.plan.pickup() is some(spot) {
+    @walk_to(spot, apartment, edit journal)
+    if @posture is :walking(_) { return }
+    @pick_up(edit journal)
+  }
 
   @walk_to(leg.object, apartment, edit journal)
   if @posture is :walking(_) { return }
@@ -86,6 +143,12 @@ fn Resident.walk_to(edit self, object: ObjectId, apartment: Apartment, edit jour
   @report(:walk(Walk { from: @at, to: object, seconds }), edit journal)
   @at = object
   if seconds > 0 { @posture = :walking(seconds) }
+}
+
+fn Resident.pick_up(edit self, edit journal: Journal) {
+  edit choice = @choice else panic("an item is picked up for a plan")
+  choice.plan.is_item_in_hand = true
+  if choice.plan.item is some(item) { @report(:pick_up(item), edit journal) }
 }
 
 // Lives through one second. Returns true if that ended a walk or a step.
@@ -115,6 +178,7 @@ fn Resident.work(edit self, edit journal: Journal) {
     return
   }
 
+  if choice.plan.item is some(item) { @report(:use_up(item), edit journal) }
   @report(:finish, edit journal)
   @choice = none
 }

@@ -54,7 +54,8 @@ pub fn Outlook.has_urgent_need(self) -> Bool { Motive.all.any(motive => @is_urge
 
 // Adds up the discomfort that each step would remove, discounted by the wait until it starts.
 fn Outlook.worth(self, plan: Plan, need: Need) -> Int {
-  var level = @levels.of(need), at = @at, wait = 0, total = 0
+  var at = plan.pickup() else @at
+  var wait = Int(@apartment.travel_seconds(@at, at)), level = @levels.of(need), total = 0
   for leg in plan.legs {
     wait += @apartment.travel_seconds(at, leg.object)
     lower = max(level - @fall_per_second(leg, need) * leg.seconds_left, 0)

@@ -33,9 +33,14 @@ pub fn flat(margin: u16 = 100) -> Home {
   _ = home.add_activity(Activity {
     name: "dinner",
     steps: [
-      Step { action: "fetch", seconds: 10 },
-      Step { action: "cook", seconds: 100 },
-      Step { action: "eat", seconds: 60, relief: Needs { hunger: 36_000 } },  // 10 a second
+      Step { action: "fetch", seconds: 10, makes: "ingredients" },
+      Step { action: "cook", seconds: 100, if_interrupted: "half-cooked meal", makes: "hot meal" },
+      Step {
+        action: "eat",
+        seconds: 60,
+        relief: Needs { hunger: 36_000 },  // That's 10 points a second.
+        if_interrupted: "half-eaten meal",
+      },
     ],
   })
 
@@ -58,6 +63,9 @@ pub fn story(events: [Event], resident: ResidentId) -> List<Text> {
       :begin => "begin {event.activity} for {event.reason.motive}"
       :walk(walk) => "walk to {walk.to}"
       :perform(task) => "step {task.step} at {task.object} for {task.seconds}"
+      :pick_up(item) => "pick up {item.name} {item.id}"
+      :put_down(item) => "put down {item.name} {item.id} at {item.at}"
+      :use_up(item) => "use up {item.id}"
       :finish => "finish"
       :abandon(switch) => "abandon {switch.beaten_score} for {switch.reason.score}"
     }

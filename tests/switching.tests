@@ -19,8 +19,12 @@ test "a plan is abandoned for one that wins by exactly the margin, and not by le
   exhausted = Needs { hunger: 700, tiredness: 800 }
   var home = cooking(margin: 169)
   home.set_needs(ann, exhausted)
-  expect story(home.advance(1), ann)
-    == ["50 abandon 470 for 639", "50 begin 1 for tiredness", "50 walk to 4"]
+  expect story(home.advance(1), ann) == [
+    "50 put down half-cooked meal 0 at 2",
+    "50 abandon 470 for 639",
+    "50 begin 1 for tiredness",
+    "50 walk to 4",
+  ]
 
   home = cooking(margin: 170)
   home.set_needs(ann, exhausted)
@@ -34,7 +38,7 @@ test "with no margin, a tie still changes nothing" {
 
   home = cooking(margin: 0, personality: Personality { ..steady, urgent_at: 0 })
   home.set_needs(ann, Needs { hunger: 700, tiredness: 688 })
-  expect story(home.advance(1), ann)[0] == "50 abandon 470 for 472"
+  expect story(home.advance(1), ann)[1] == "50 abandon 470 for 472"
 }
 
 test "a plan is only abandoned for a need that's urgent" {

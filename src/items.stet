@@ -1,0 +1,36 @@
+// The things that residents leave lying around.
+
+import ./apartment { Activity, ActivityId, ObjectId }
+
+// An item keeps its id, though not always its name, until it's used up.
+pub type ItemId = Int
+
+// How far an activity has got: the step that's next, and the seconds already put into it.
+pub data Progress { step: Int = 0, seconds_done: u32 = 0 }
+
+// Something that stands for unfinished work. Anyone can pick it up and carry on from `progress`.
+pub data Item { id: ItemId, name: Text, at: ObjectId, activity: ActivityId, progress: Progress }
+
+// The items that are in nobody's plan. An item moves into the plan that reserves it, so two
+// residents can't go for the same one.
+pub type Clutter { pub readonly items: List<Item>, next_id: ItemId }
+
+pub fn Clutter.new() -> Clutter { Clutter { items: [], next_id: 0 } }
+
+pub fn Clutter.new_id(edit self) -> ItemId {
+  @next_id += 1
+  @next_id - 1
+}
+
+pub fn Clutter.add(edit self, take item: Item) { @items.push(item) }
+
+pub fn Clutter.remove(edit self, id: ItemId) { @items.retain(item => item.id != id) }
+
+// Returns the latest thing that an activity's steps have made by this point, if any.
+pub fn leftover_name(activity: Activity, progress: Progress) -> Text? {
+  if progress.seconds_done > 0 and activity.steps[progress.step].if_interrupted is some(name) {
+    return name
+  }
+
+  activity.steps[..progress.step].last_where(step => step.makes is not none)?.makes
+}

@@ -1,0 +1,93 @@
+// What an abandoned plan leaves behind, and who comes back to it.
+
+import ../housemates { Home }
+import ../src/items { Item, Progress }
+import ../src/needs { Needs }
+import ./flat { bed, dining_table, dinner, flat, fridge, move_in, story, stove }
+
+const ann = 0
+const exhausted = Needs { tiredness: 1000 }
+
+// Ann starts dinner, and drops it to go to bed after this many seconds.
+fn interrupted_after(seconds: u32) -> Home {
+  var home = flat()
+  _ = move_in(edit home, Needs { hunger: 700 })
+  _ = home.advance(seconds)
+  home.set_needs(ann, exhausted)
+  _ = home.advance(10)
+  home
+}
+
+fn meal(name: Str, at: Int, step: Int, seconds_done: u32) -> Item {
+  Item { id: 0, name, at, activity: dinner, progress: Progress { step, seconds_done } }
+}
+
+test "what's left depends on how far dinner had got" {
+  expect interrupted_after(10).items() == []
+  expect interrupted_after(15).items() == [meal("ingredients", fridge, 1, 0)]
+  expect interrupted_after(20).items() == [meal("ingredients", stove, 1, 0)]
+  expect interrupted_after(50).items() == [meal("half-cooked meal", stove, 1, 30)]
+  expect interrupted_after(120).items() == [meal("hot meal", stove, 2, 0)]
+  expect interrupted_after(140).items() == [meal("half-eaten meal", dining_table, 2, 15)]
+}
+
+test "the cook comes back, and only has the rest of the cooking to do" {
+  var home = interrupted_after(50)
+  home.set_needs(ann, Needs { hunger: 800 })
+  expect story(home.advance(140), ann)[1..] == [
+    "60 begin 0 for hunger",
+    "60 walk to 2",
+    "65 pick up half-cooked meal 0",
+    "65 step 1 at 2 for 70",
+    "135 walk to 3",
+    "140 step 2 at 3 for 60",
+    "200 use up 0",
+    "200 finish",
+  ]
+
+  expect home.items() == []
+}
+
+test "someone who finishes another's plate only gets what was left on it" {
+  var home = interrupted_after(130)
+  bo = move_in(edit home, Needs { hunger: 550 })
+  expect story(home.advance(60), bo).has("200 use up 0")
+  expect home.status(bo).needs.hunger == 0
+
+  home = interrupted_after(140)
+  _ = move_in(edit home, Needs { hunger: 460 })
+  expect story(home.advance(50), bo).has("200 use up 0")
+  expect home.status(bo).needs.hunger == 10
+}
+
+test "two residents can't go for the same meal, and it lies there until it's picked up" {
+  var home = interrupted_after(120)
+  bo = move_in(edit home, Needs { hunger: 700 })
+  cy = move_in(edit home, Needs { hunger: 600 })
+  _ = home.advance(1)
+  expect home.status(bo).reservations == [dining_table]
+  expect home.status(cy).reservations == [fridge, stove, dining_table]
+  expect home.items().size == 1 and home.status(bo).carrying is none
+
+  _ = home.advance(5)
+  expect home.items() == [] and home.status(bo).carrying == 0
+}
+
+test "a meal that's abandoned again is the same item, wherever it's been carried to" {
+  var home = interrupted_after(50)
+  home.set_needs(ann, Needs { hunger: 800 })
+  _ = home.advance(78)
+  home.set_needs(ann, exhausted)
+  _ = home.advance(10)
+  expect home.items() == [meal("hot meal", dining_table, 2, 0)]
+}
+
+test "a meal that's given up on before it's picked up stays as it was" {
+  var home = interrupted_after(50)
+  home.set_needs(ann, Needs { hunger: 800 })
+  _ = home.advance(1)
+  home.set_needs(ann, exhausted)
+  _ = home.advance(10)
+  expect home.status(ann).reservations == [bed]
+  expect home.items() == [meal("half-cooked meal", stove, 1, 30)]
+}
