@@ -1,6 +1,6 @@
 // Residents of a shared apartment who look after themselves.
 
-import ./src/apartment { Activity, ActivityId, Apartment, Object, ObjectId }
+import ./src/apartment { Activity, ActivityId, Apartment, Mess, Object, ObjectId }
 import ./src/events { Event, Journal, ResidentId, Switch }
 import ./src/items { Clutter, Item, ItemId }
 import ./src/needs { Levels, Needs }
@@ -75,6 +75,13 @@ export fn Home.set_needs(edit self, resident: ResidentId, needs: Needs) fails Pr
   @residents[resident].set_levels(levels)
 }
 
+// Leaves an item at an object, for something that happens in the game's own story.
+export fn Home.add_mess(edit self, mess: Mess, at: ObjectId) -> ItemId fails Problem {
+  @apartment.check_activity(mess.chore)
+  @apartment.check_object(at)
+  @clutter.add_mess(mess, at).id
+}
+
 // Lets time pass, and returns what everyone did, in order.
 export fn Home.advance(edit self, seconds: u32) -> List<Event> {
   var journal = Journal { now: @now }
@@ -120,7 +127,7 @@ fn Home.pass_second(edit self, edit journal: Journal) {
   journal.now = @now
   @has_news = false
   for edit resident in @residents {
-    if resident.live_second(edit journal) { @has_news = true }
+    if resident.live_second(@apartment, edit @clutter, edit journal) { @has_news = true }
   }
 }
 

@@ -28,7 +28,19 @@ pub data Step {
   makes: Text? = none,
 }
 
-pub data Activity { name: Text, steps: List<Step> }
+// An item that calls for a chore, such as a dirty dish.
+pub data Mess { name: Text, chore: ActivityId }
+
+pub data Activity {
+  name: Text,
+  steps: List<Step>,
+  // A chore can only be done to an item, and never from nothing.
+  is_chore: Bool = false,
+  // What it adds to a plan's score to be rid of one of this activity's items.
+  tidying: u16 = 0,
+  // What's left when it's finished. That chore has to be added first.
+  leaves: Mess? = none,
+}
 
 pub type Apartment {
   pub readonly objects: List<Object>,
@@ -67,12 +79,18 @@ pub fn Apartment.add_activity(edit self, take activity: Activity) -> ActivityId 
     fail Problem.step_takes_no_time(at)
   }
 
+  if activity.leaves is some(mess) { @check_activity(mess.chore) }
+
   @activities.push(activity)
   @activities.size - 1
 }
 
 pub fn Apartment.check_object(self, id: ObjectId) {
   if not 0 <= id < @objects.size { fail Problem.unknown_object(id) }
+}
+
+pub fn Apartment.check_activity(self, id: ActivityId) {
+  if not 0 <= id < @activities.size { fail Problem.unknown_activity(id) }
 }
 
 // Someone who's already at an object doesn't walk, whatever time the game has set for that.

@@ -31,5 +31,8 @@ test "bad furniture and activities are refused, and change nothing" {
 
   steps: List<Step> = [Step { action: "cook", seconds: 1 }, Step { action: "eat", seconds: 0 }]
   expect apartment.add_activity(Activity { name: "gulp", steps }) fails :step_takes_no_time(1)
+
+  messy = Activity { name: "fry", steps: steps[..1], leaves: Mess { name: "pan", chore: 0 } }
+  expect apartment.add_activity(messy) fails :unknown_activity(0)
   expect apartment == three_rooms()
 }

@@ -1,6 +1,6 @@
 // The things that residents leave lying around.
 
-import ./apartment { Activity, ActivityId, ObjectId }
+import ./apartment { Activity, ActivityId, Mess, ObjectId }
 
 // An item keeps its id, though not always its name, until it's used up.
 pub type ItemId = Int
@@ -23,6 +23,12 @@ pub fn Clutter.new_id(edit self) -> ItemId {
 }
 
 pub fn Clutter.add(edit self, take item: Item) { @items.push(item) }
+
+pub fn Clutter.add_mess(edit self, mess: Mess, at: ObjectId) -> Item {
+  item = Item { id: @new_id(), name: mess.name, at, activity: mess.chore, progress: Progress {} }
+  @add(item)
+  item
+}
 
 pub fn Clutter.remove(edit self, id: ItemId) { @items.retain(item => item.id != id) }
 

@@ -1,6 +1,6 @@
 // Finds the plans that are open to a resident, and picks one.
 
-import ./apartment { ActivityId }
+import ./apartment { ActivityId, ObjectId }
 import ./items { Item, Progress }
 import ./plans { Leg, Plan }
 import ./resident { Choice }
@@ -45,12 +45,17 @@ fn displaces(outlook: Outlook, choice: Choice, current: Rival, margin: u16) -> B
 // Returns a plan for each item and each activity that has somewhere free for all of its steps.
 fn open_plans(outlook: Outlook, items: [Item], has_room: [Bool]) -> List<Plan> {
   var plans = List<Plan>()
+
+  // In a pile of dishes, only the first could win, so the rest aren't planned.
+  var seen = Set<(ActivityId, Progress, ObjectId)>()
   for item in items {
+    if not seen.add((item.activity, item.progress, item.at)) { continue }
     if plan_for(outlook, item.activity, item, has_room) is some(plan) { plans.push(plan) }
   }
 
-  for activity in 0..outlook.apartment.activities.size {
-    if plan_for(outlook, activity, none, has_room) is some(plan) { plans.push(plan) }
+  for id, activity in outlook.apartment.activities {
+    if activity.is_chore { continue }
+    if plan_for(outlook, id, none, has_room) is some(plan) { plans.push(plan) }
   }
 
   plans

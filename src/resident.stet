@@ -152,20 +152,25 @@ fn Resident.pick_up(edit self, edit journal: Journal) {
 }
 
 // Lives through one second. Returns true if that ended a walk or a step.
-pub fn Resident.live_second(edit self, edit journal: Journal) -> Bool {
+pub fn Resident.live_second(
+  edit self,
+  apartment: Apartment,
+  edit clutter: Clutter,
+  edit journal: Journal,
+) -> Bool {
   relief = @current_leg()?.relief else Needs {}
   @levels = @levels.after_second(@personality.growth, relief)
 
   match @posture {
     :standing => return false
     :walking(left) => @posture = if left > 1 { :walking(left - 1) } else { :standing }
-    :performing => @work(edit journal)
+    :performing => @work(apartment, edit clutter, edit journal)
   }
 
   @posture is :standing
 }
 
-fn Resident.work(edit self, edit journal: Journal) {
+fn Resident.work(edit self, apartment: Apartment, edit clutter: Clutter, edit journal: Journal) {
   edit choice = @choice else panic("only someone with a plan performs")
   if choice.plan.legs[0].seconds_left > 1 {
     choice.plan.legs[0].seconds_left -= 1
@@ -178,7 +183,16 @@ fn Resident.work(edit self, edit journal: Journal) {
     return
   }
 
+  @finish(apartment, edit clutter, edit journal)
+}
+
+fn Resident.finish(edit self, apartment: Apartment, edit clutter: Clutter, edit journal: Journal) {
+  choice = @choice else panic("only a plan can be finished")
   if choice.plan.item is some(item) { @report(:use_up(item), edit journal) }
+  if apartment.activities[choice.plan.activity].leaves is some(mess) {
+    @report(:put_down(clutter.add_mess(mess, @at)), edit journal)
+  }
+
   @report(:finish, edit journal)
   @choice = none
 }

@@ -11,10 +11,12 @@ pub data Personality {
   laziness: u16,
   // A need is urgent from this many points. A plan is only ever abandoned for an urgent need.
   urgent_at: u16,
+  // How much they care about clearing items away, as a percentage of an activity's `tidying`.
+  tidiness: u16,
 }
 
 // What a plan is mainly for.
-pub type Motive = hunger | tiredness | loneliness
+pub type Motive = hunger | tiredness | loneliness | tidiness
 
 // Why a plan is worth doing. A score of 1000 is worth as much as meeting, at once, a need that
 // couldn't be worse.
@@ -34,6 +36,7 @@ pub fn Outlook.judge(self, plan: Plan) -> Reason {
     Reason { motive: :hunger, score: @worth(plan, :hunger) },
     Reason { motive: :tiredness, score: @worth(plan, :tiredness) },
     Reason { motive: :loneliness, score: @worth(plan, :loneliness) },
+    Reason { motive: :tidiness, score: @tidying_worth(plan) },
   ]
 
   largest = parts.max_by(part => part.score) else panic("there's a part for each motive")
@@ -45,6 +48,7 @@ pub fn Outlook.is_urgent(self, motive: Motive) -> Bool {
     :hunger => @levels.hunger
     :tiredness => @levels.tiredness
     :loneliness => @levels.loneliness
+    :tidiness => return false
   }
 
   level >= Int(@personality.urgent_at) * parts_per_point
@@ -65,6 +69,21 @@ fn Outlook.worth(self, plan: Plan, need: Need) -> Int {
   }
 
   total
+}
+
+// Being rid of an item is discounted by the time that it takes, so a chore that's been started is
+// worth more than a new one.
+fn Outlook.tidying_worth(self, plan: Plan) -> Int {
+  if plan.item is none { return 0 }
+
+  var at = plan.pickup() else @at
+  var wait = Int(@apartment.travel_seconds(@at, at))
+  for leg in plan.legs {
+    wait += Int(@apartment.travel_seconds(at, leg.object)) + leg.seconds_left
+    at = leg.object
+  }
+
+  discounted(Int(@apartment.activities[plan.activity].tidying) * @personality.tidiness / 100, wait)
 }
 
 // Relief only counts once it outruns the need's growth. Otherwise a hungry resident would go to

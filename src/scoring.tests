@@ -11,7 +11,7 @@ fn long_hall() -> Apartment {
 fn judge_legs(points: Needs, legs: [Leg], growth: Needs = Needs {}) -> Reason {
   apartment = long_hall()
   levels = Levels.from_points(points) else panic("the test's points are in range")
-  personality = Personality { growth, laziness: 0, urgent_at: 0 }
+  personality = Personality { growth, laziness: 0, urgent_at: 0, tidiness: 0 }
   Outlook { apartment, personality, levels, at: 0 }.judge(Plan { activity: 0, legs })
 }
 

@@ -16,7 +16,7 @@ pub const dinner = 0
 pub const sleep = 1
 
 // Their needs only change when a test or a step changes them.
-pub const steady = Personality { growth: Needs {}, laziness: 50, urgent_at: 750 }
+pub const steady = Personality { growth: Needs {}, laziness: 50, urgent_at: 750, tidiness: 100 }
 
 pub fn flat(margin: u16 = 100) -> Home {
   var home = Home.new(margin)
