@@ -8,6 +8,7 @@ import ./src/planner { Rival, best_choice }
 import ./src/problems { Problem }
 import ./src/resident { Choice, Posture, Resident }
 import ./src/scoring { Outlook, Personality }
+import ./src/vacancies { vacancies_for }
 
 // Residents think again whenever anyone ends a walk or a step, and otherwise this often.
 export const seconds_between_thoughts = 10
@@ -126,8 +127,15 @@ fn Home.pass_second(edit self, edit journal: Journal) {
   @now += 1
   journal.now = @now
   @has_news = false
+
+  // This is read before anyone moves on, so two who talk both get the same last second.
+  gatherings = @residents.filter_map(resident => resident.socializing_at())
   for edit resident in @residents {
-    if resident.live_second(@apartment, edit @clutter, edit journal) { @has_news = true }
+    has_company =
+      resident.socializing_at() is some(here) and gatherings.count(at => at == here) >= 2
+    if resident.live_second(has_company, @apartment, edit @clutter, edit journal) {
+      @has_news = true
+    }
   }
 }
 
@@ -146,7 +154,7 @@ fn Home.think(edit self, edit journal: Journal) {
 // This is the only place where a plan is begun or abandoned.
 fn Home.reconsider(edit self, id: ResidentId, edit journal: Journal) {
   choice = @next_choice(id) else return
-  if @rival(id) is some(beaten) {
+  if @rival(id, @outlook(id)) is some(beaten) {
     switch = Switch { to: choice.plan.activity, reason: choice.reason, beaten_score: beaten.score }
     @residents[id].abandon(switch, @apartment, edit @clutter, edit journal)
   }
@@ -162,15 +170,15 @@ fn Home.next_choice(self, id: ResidentId) -> Choice? {
   if resident.posture is :walking(_) { return none }
 
   // Nothing could displace this plan, so the search is skipped.
-  outlook = @outlook(id)
-  if resident.choice is not none and not outlook.has_urgent_need() { return none }
+  if resident.choice is not none and not resident.has_urgent_need() { return none }
 
-  best_choice(outlook, @clutter.items, @room_for(id), @rival(id), @margin)
+  outlook = @outlook(id)
+  best_choice(outlook, @clutter.items, @rival(id, outlook), @margin)
 }
 
-fn Home.rival(self, id: ResidentId) -> Rival? {
+fn Home.rival(self, id: ResidentId, outlook: Outlook) -> Rival? {
   current = try @residents[id].choice
-  Rival { activity: current.plan.activity, score: @outlook(id).judge(current.plan).score }
+  Rival { activity: current.plan.activity, score: outlook.judge(current.plan).score }
 }
 
 fn Home.outlook(self, id: ResidentId) -> Outlook {
@@ -180,16 +188,6 @@ fn Home.outlook(self, id: ResidentId) -> Outlook {
     personality: resident.personality,
     levels: resident.levels,
     at: resident.at,
+    vacancies: vacancies_for(id, @residents, @apartment.objects),
   }
-}
-
-// Says of each object whether the other residents have left a place there.
-fn Home.room_for(self, id: ResidentId) -> List<Bool> {
-  var taken = List.filled(@apartment.objects.size, 0)
-  for other_id, other in @residents {
-    if other_id == id { continue }
-    for object in other.reservations() { taken[object] += 1 }
-  }
-
-  List.filled_by(taken.size, object => taken[object] < @apartment.objects[object].places)
 }

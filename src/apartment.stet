@@ -22,6 +22,9 @@ pub data Step {
   seconds: u32,
   // The points per hour that it takes off each need while it's being performed.
   relief: Needs = Needs {},
+  // Further points per hour off loneliness, but only while another resident is performing a step
+  // with `company` at the same object.
+  company: u16 = 0,
   // The item that's left if the plan is abandoned during this step, such as "half-cooked meal".
   if_interrupted: Text? = none,
   // The item that's left if it's abandoned after this step, such as "hot meal".

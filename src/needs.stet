@@ -50,15 +50,17 @@ pub fn Levels.points(self) -> Needs {
   }
 }
 
-// Returns the levels one second later. A need stops at either end of its range.
-pub fn Levels.after_second(self, growth: Needs, relief: Needs) -> Levels {
+// Returns the levels one second later. `company` is further relief for loneliness. A need stops at
+// either end of its range.
+pub fn Levels.after_second(self, growth: Needs, relief: Needs, company: u16) -> Levels {
   claim every need: Need {
-    result.of(need) == min(max(@of(need) + growth.of(need) - relief.of(need), 0), max_level)
+    eased = relief.of(need) + if need is :loneliness { Int(company) } else { 0 }
+    result.of(need) == min(max(@of(need) + growth.of(need) - eased, 0), max_level)
   }
 
   Levels {
     hunger: (@hunger + growth.hunger - relief.hunger).clamp(0, max_level),
     tiredness: (@tiredness + growth.tiredness - relief.tiredness).clamp(0, max_level),
-    loneliness: (@loneliness + growth.loneliness - relief.loneliness).clamp(0, max_level),
+    loneliness: (@loneliness + growth.loneliness - relief.loneliness - company).clamp(0, max_level),
   }
 }

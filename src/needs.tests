@@ -1,6 +1,6 @@
 fn after_an_hour(start: Needs, growth: Needs, relief: Needs) -> Needs {
   var levels = Levels.from_points(start) else panic("the test's points are in range")
-  for _ in 0..3600 { levels = levels.after_second(growth, relief) }
+  for _ in 0..3600 { levels = levels.after_second(growth, relief, 0) }
   levels.points()
 }
 

@@ -4,7 +4,7 @@ import ./apartment { ActivityId, ObjectId }
 import ./items { Item, Progress }
 import ./plans { Leg, Plan }
 import ./resident { Choice }
-import ./routes { shortest_route }
+import ./routes { best_route }
 import ./scoring { Outlook }
 
 // The activity that's under way, and what the rest of it is worth now.
@@ -12,15 +12,9 @@ pub data Rival { activity: ActivityId, score: Int }
 
 // Returns the best of the plans that a resident would take up, given the one they may already have.
 // A tie goes to an item that's lying around, and otherwise to the activity that was added first.
-pub fn best_choice(
-  outlook: Outlook,
-  items: [Item],
-  has_room: [Bool],
-  rival: Rival?,
-  margin: u16,
-) -> Choice? {
+pub fn best_choice(outlook: Outlook, items: [Item], rival: Rival?, margin: u16) -> Choice? {
   var best: Choice? = none, score_to_beat = Int(outlook.personality.laziness)
-  for plan in take open_plans(outlook, items, has_room) {
+  for plan in take open_plans(outlook, items) {
     choice = Choice { reason: outlook.judge(plan), plan }
     if choice.reason.score <= score_to_beat { continue }
     if rival is some(current) and not displaces(outlook, choice, current, margin) { continue }
@@ -39,33 +33,33 @@ fn displaces(outlook: Outlook, choice: Choice, current: Rival, margin: u16) -> B
   lead > 0
     and lead >= margin
     and choice.plan.activity != current.activity
-    and outlook.is_urgent(choice.reason.motive)
+    and outlook.personality.is_urgent(outlook.levels, choice.reason.motive)
 }
 
 // Returns a plan for each item and each activity that has somewhere free for all of its steps.
-fn open_plans(outlook: Outlook, items: [Item], has_room: [Bool]) -> List<Plan> {
+fn open_plans(outlook: Outlook, items: [Item]) -> List<Plan> {
   var plans = List<Plan>()
 
   // In a pile of dishes, only the first could win, so the rest aren't planned.
   var seen = Set<(ActivityId, Progress, ObjectId)>()
   for item in items {
     if not seen.add((item.activity, item.progress, item.at)) { continue }
-    if plan_for(outlook, item.activity, item, has_room) is some(plan) { plans.push(plan) }
+    if plan_for(outlook, item.activity, item) is some(plan) { plans.push(plan) }
   }
 
   for id, activity in outlook.apartment.activities {
     if activity.is_chore { continue }
-    if plan_for(outlook, id, none, has_room) is some(plan) { plans.push(plan) }
+    if plan_for(outlook, id, none) is some(plan) { plans.push(plan) }
   }
 
   plans
 }
 
 // Plans an activity from where an item has got to, or from the start if there's no item.
-fn plan_for(outlook: Outlook, activity: ActivityId, take item: Item?, has_room: [Bool]) -> Plan? {
+fn plan_for(outlook: Outlook, activity: ActivityId, take item: Item?) -> Plan? {
   progress = item?.progress else Progress {}
   steps = outlook.apartment.activities[activity].steps[progress.step..]
-  route = try shortest_route(outlook.apartment, steps, item?.at else outlook.at, has_room)
+  route = try best_route(outlook.apartment, steps, item?.at else outlook.at, outlook.vacancies)
 
   var legs = List<Leg>()
   for at, step in steps {
@@ -74,6 +68,7 @@ fn plan_for(outlook: Outlook, activity: ActivityId, take item: Item?, has_room: 
       object: route[at],
       seconds_left: if at == 0 { step.seconds - progress.seconds_done } else { step.seconds },
       relief: step.relief,
+      company: step.company,
     })
   }
 

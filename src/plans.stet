@@ -11,6 +11,7 @@ pub data Leg {
   object: ObjectId,
   seconds_left: u32,
   relief: Needs,
+  company: u16 = 0,
 } where seconds_left >= 1
 
 // The first leg is the one that's under way, or next. Legs are dropped as they're finished.

@@ -5,7 +5,7 @@ import ./events { Action, Event, Journal, ResidentId, Switch, Task, Walk }
 import ./items { Clutter, Item, ItemId, Progress, leftover_name }
 import ./needs { Levels, Needs }
 import ./plans { Leg, Plan }
-import ./scoring { Personality, Reason }
+import ./scoring { Motive, Personality, Reason }
 
 pub data Choice { plan: Plan, reason: Reason }
 
@@ -52,6 +52,16 @@ pub fn Resident.reservations(self) -> List<ObjectId> {
 // Returns the step that they're performing right now, if any.
 pub fn Resident.current_leg(self) -> Leg? {
   if @posture is :performing and @choice is some(choice) { choice.plan.legs[0] } else { none }
+}
+
+// Returns the object where they're performing a step that they'd like company for, if any.
+pub fn Resident.socializing_at(self) -> ObjectId? {
+  leg = try @current_leg()
+  if leg.company > 0 { leg.object } else { none }
+}
+
+pub fn Resident.has_urgent_need(self) -> Bool {
+  Motive.all.any(motive => @personality.is_urgent(@levels, motive))
 }
 
 pub fn Resident.item_in_hand(self) -> ItemId? {
@@ -154,12 +164,14 @@ fn Resident.pick_up(edit self, edit journal: Journal) {
 // Lives through one second. Returns true if that ended a walk or a step.
 pub fn Resident.live_second(
   edit self,
+  has_company: Bool,
   apartment: Apartment,
   edit clutter: Clutter,
   edit journal: Journal,
 ) -> Bool {
   relief = @current_leg()?.relief else Needs {}
-  @levels = @levels.after_second(@personality.growth, relief)
+  company = if has_company { @current_leg()?.company else 0 } else { 0 }
+  @levels = @levels.after_second(@personality.growth, relief, company)
 
   match @posture {
     :standing => return false

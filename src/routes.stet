@@ -1,30 +1,33 @@
 // Chooses the object that each step of an activity is performed at.
 
 import ./apartment { Apartment, ObjectId, Step }
+import ./vacancies { Vacancy }
 
-// An object where a step could be performed, and the least walking that's left after it.
-data Stop { object: ObjectId, onward: Int = 0 }
+// Routes are compared by the company that they miss, and then by their seconds of walking.
+data Cost { solitude: Int, walking: Int }
 
-// Returns an object for each step, with the least walking in all. Returns none if some step has
-// nowhere free. `has_room` says which objects have a place for this resident.
-pub fn shortest_route(
+// An object where a step could be performed, and the least cost of that and the steps after it.
+data Stop { object: ObjectId, cost: Cost }
+
+// Returns an object for each step, or none if some step has nowhere free.
+pub fn best_route(
   apartment: Apartment,
   steps: [Step],
   from: ObjectId,
-  has_room: [Bool],
+  vacancies: [Vacancy],
 ) -> List<ObjectId>? {
   var stops = List<List<Stop>>()
   for step in steps {
-    free = apartment.objects_offering(step.action).filter(object => has_room[object])
-    if free.is_empty() { return none }
-    stops.push(free.map(object => Stop { object }))
+    choices = stops_for(apartment, step, vacancies)
+    if choices.is_empty() { return none }
+    stops.push(choices)
   }
 
   // The nearest fridge may be far from every stove, so this works back from the last step.
   for next in reverse 1..stops.size {
     stops[next - 1] = stops[next - 1].map(stop => {
-      best = best_stop(apartment, stop.object, stops[next])
-      Stop { ..stop, onward: walking(apartment, stop.object, best) }
+      onward = cost_via(apartment, stop.object, best_stop(apartment, stop.object, stops[next]))
+      Stop { ..stop, cost: Cost { ..onward, solitude: stop.cost.solitude + onward.solitude } }
     })
   }
 
@@ -37,10 +40,23 @@ pub fn shortest_route(
   route
 }
 
-fn best_stop(apartment: Apartment, from: ObjectId, choices: [Stop]) -> Stop {
-  choices.min_by(stop => walking(apartment, from, stop)) else panic("each step has a stop")
+fn stops_for(apartment: Apartment, step: Step, vacancies: [Vacancy]) -> List<Stop> {
+  free = apartment.objects_offering(step.action).filter(object => vacancies[object].has_room)
+  free.map(object => {
+    solitude = if step.company > 0 { Int(vacancies[object].company) } else { 0 }
+    Stop { object, cost: Cost { solitude, walking: 0 } }
+  })
 }
 
-fn walking(apartment: Apartment, from: ObjectId, stop: Stop) -> Int {
-  apartment.travel_seconds(from, stop.object) + stop.onward
+fn best_stop(apartment: Apartment, from: ObjectId, choices: [Stop]) -> Stop {
+  best = choices.min_by(stop => {
+    cost = cost_via(apartment, from, stop)
+    (cost.solitude, cost.walking)
+  })
+
+  best else panic("each step has a stop")
+}
+
+fn cost_via(apartment: Apartment, from: ObjectId, stop: Stop) -> Cost {
+  Cost { ..stop.cost, walking: apartment.travel_seconds(from, stop.object) + stop.cost.walking }
 }

@@ -5,6 +5,10 @@ const fetch_and_cook: List<Step> = [
   Step { action: "cook", seconds: 1 },
 ]
 
+fn free(has_room: [Bool]) -> List<Vacancy> {
+  has_room.map(is_free => Vacancy { has_room: is_free, company: :possible })
+}
+
 // The door is 0. The near fridge is 1, but the far one, 2, is beside the stove, 3.
 fn two_fridges() -> Apartment {
   var apartment = Apartment.new()
@@ -16,12 +20,12 @@ fn two_fridges() -> Apartment {
 }
 
 test "a route is the shortest overall, and not the nearest at each step" {
-  expect shortest_route(two_fridges(), fetch_and_cook, 0, [true; 4]) == [2, 3]
+  expect best_route(two_fridges(), fetch_and_cook, 0, free([true; 4])) == [2, 3]
 }
 
 test "a route goes around what's taken, unless there's no other" {
-  expect shortest_route(two_fridges(), fetch_and_cook, 0, [true, true, false, true]) == [1, 3]
-  expect shortest_route(two_fridges(), fetch_and_cook, 0, [true, true, true, false]) is none
+  expect best_route(two_fridges(), fetch_and_cook, 0, free([true, true, false, true])) == [1, 3]
+  expect best_route(two_fridges(), fetch_and_cook, 0, free([true, true, true, false])) is none
 }
 
 test "no route is shorter" (travel: [[u8; 6]; 6], has_room: [Bool; 4]) {
@@ -44,7 +48,7 @@ test "no route is shorter" (travel: [[u8; 6]; 6], has_room: [Bool; 4]) {
     if has_room[route[1]] and has_room[route[3]] { lengths.push(length(apartment, route)) }
   }
 
-  found = shortest_route(apartment, steps, 0, copy has_room[..] + [true, true])
+  found = best_route(apartment, steps, 0, free(copy has_room[..] + [true, true]))
   expect found.map(route => length(apartment, route)) == lengths.min()
 }
 

@@ -3,6 +3,7 @@
 import ./apartment { Apartment, ObjectId }
 import ./needs { Level, Levels, Need, Needs, max_level, parts_per_point }
 import ./plans { Leg, Plan }
+import ./vacancies { Vacancy }
 
 pub data Personality {
   // The points per hour that each need rises by.
@@ -28,6 +29,8 @@ pub data Outlook {
   personality: Personality,
   levels: Levels,
   at: ObjectId,
+  // One for each object.
+  vacancies: List<Vacancy>,
 }
 
 // Returns the worth of what's left of a plan. The plan that's under way is scored like any other.
@@ -43,18 +46,16 @@ pub fn Outlook.judge(self, plan: Plan) -> Reason {
   Reason { motive: largest.motive, score: parts.sum(part => part.score) }
 }
 
-pub fn Outlook.is_urgent(self, motive: Motive) -> Bool {
+pub fn Personality.is_urgent(self, levels: Levels, motive: Motive) -> Bool {
   level = match motive {
-    :hunger => @levels.hunger
-    :tiredness => @levels.tiredness
-    :loneliness => @levels.loneliness
+    :hunger => levels.hunger
+    :tiredness => levels.tiredness
+    :loneliness => levels.loneliness
     :tidiness => return false
   }
 
-  level >= Int(@personality.urgent_at) * parts_per_point
+  level >= Int(@urgent_at) * parts_per_point
 }
-
-pub fn Outlook.has_urgent_need(self) -> Bool { Motive.all.any(motive => @is_urgent(motive)) }
 
 // Adds up the discomfort that each step would remove, discounted by the wait until it starts.
 fn Outlook.worth(self, plan: Plan, need: Need) -> Int {
@@ -89,7 +90,17 @@ fn Outlook.tidying_worth(self, plan: Plan) -> Int {
 // Relief only counts once it outruns the need's growth. Otherwise a hungry resident would go to
 // bed, because sleep slows hunger down.
 fn Outlook.fall_per_second(self, leg: Leg, need: Need) -> Int {
-  max(leg.relief.of(need) - @personality.growth.of(need), 0)
+  company = if need is :loneliness { @likely_company(leg) } else { 0 }
+  max(leg.relief.of(need) + company - @personality.growth.of(need), 0)
+}
+
+// An empty sofa has to be worth something, or nobody would ever be the first to sit down.
+fn Outlook.likely_company(self, leg: Leg) -> Int {
+  match @vacancies[leg.object].company {
+    :expected => leg.company
+    :possible => leg.company / 4
+    :impossible => 0
+  }
 }
 
 // Goes from 0 to 1000 with the square of the level, so that the worst need counts for most.

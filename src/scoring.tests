@@ -12,7 +12,8 @@ fn judge_legs(points: Needs, legs: [Leg], growth: Needs = Needs {}) -> Reason {
   apartment = long_hall()
   levels = Levels.from_points(points) else panic("the test's points are in range")
   personality = Personality { growth, laziness: 0, urgent_at: 0, tidiness: 0 }
-  Outlook { apartment, personality, levels, at: 0 }.judge(Plan { activity: 0, legs })
+  vacancies = List.filled(2, Vacancy { has_room: true, company: :impossible })
+  Outlook { apartment, personality, levels, at: 0, vacancies }.judge(Plan { activity: 0, legs })
 }
 
 fn an_hour_of(relief: Needs, object: ObjectId = 0) -> Leg {

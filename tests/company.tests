@@ -1,0 +1,61 @@
+// It takes two to talk.
+
+import ../housemates { Home }
+import ../src/apartment { Activity, Object, Step }
+import ../src/needs { Needs }
+import ./flat { flat, move_in, story }
+
+const sofa = 5
+const lonely = Needs { loneliness: 700 }
+
+// A chat takes a point off loneliness each second.
+fn flat_with_sofa(places: u16 = 2) -> Home {
+  var home = flat()
+  _ = home.add_object(Object { name: "sofa", places, offers: ["chat", "sleep"] }, [4, 5, 5, 5, 5])
+  chat = Step { action: "chat", seconds: 400, company: 3600 }
+  _ = home.add_activity(Activity { name: "chat", steps: [chat] })
+  home
+}
+
+test "two residents gain only for the seconds that they're both there" {
+  var home = flat_with_sofa()
+  ann = move_in(edit home, lonely)
+  bo = move_in(edit home, Needs {})
+  _ = home.advance(100)
+  expect home.status(ann).reservations == [sofa] and home.status(ann).needs == lonely
+
+  home.set_needs(bo, lonely)
+  _ = home.advance(304)  // Bo arrives after 4 seconds, and Ann's chat ends with the last.
+  expect home.status(ann).needs.loneliness == 400 and home.status(bo).needs.loneliness == 400
+}
+
+test "someone who's asleep on the sofa is no company" {
+  var home = flat_with_sofa()
+  ann = move_in(edit home, lonely)
+  bo = move_in(edit home, Needs { tiredness: 700, loneliness: 100 })
+  _ = home.advance(100)
+  expect home.status(ann).reservations == [sofa] and home.status(bo).reservations == [sofa]
+  expect home.status(ann).needs == lonely and home.status(bo).needs.loneliness == 100
+}
+
+test "a resident walks past an empty sofa to one with a friend on it" {
+  var home = flat_with_sofa()
+  ann = move_in(edit home, lonely)
+  bo = move_in(edit home, Needs {})
+  _ = home.advance(10)
+  _ = home.add_object(Object { name: "nearer sofa", places: 2, offers: ["chat"] }, [1; 6])
+  home.set_needs(bo, lonely)
+  _ = home.advance(10)
+  expect home.status(ann).reservations == [sofa] and home.status(bo).reservations == [sofa]
+}
+
+test "nobody waits for company that can't come" {
+  var alone = flat_with_sofa()
+  ann = move_in(edit alone, lonely)
+  expect story(alone.advance(100), ann) == []
+
+  var cramped = flat_with_sofa(places: 1)
+  _ = move_in(edit cramped, lonely)
+  _ = move_in(edit cramped, lonely)
+  expect cramped.advance(100) == []
+}
