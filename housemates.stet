@@ -3,6 +3,7 @@
 import ./src/apartment { Activity, ActivityId, Apartment, Mess, Object, ObjectId }
 import ./src/events { Event, Journal, ResidentId, Switch }
 import ./src/items { Clutter, Item, ItemId }
+import ./src/narration { narrate }
 import ./src/needs { Levels, Needs }
 import ./src/planner { Rival, best_choice }
 import ./src/problems { Problem }
@@ -113,6 +114,13 @@ export fn Home.items(self) -> List<Item> {
   (awaited + @clutter.items).sorted_by(item => item.id)
 }
 
+// Says what happened and why, in English, for a log or a debugging overlay. It fails if the event
+// isn't from this home.
+export fn Home.explain(self, event: Event) -> Text fails Problem {
+  @check_resident(event.resident)
+  "{@residents[event.resident].name} {narrate(event, @apartment)}"
+}
+
 // Says what was wrong with a call, in English.
 export fn explain_problem(problem: Problem) -> Text { "{problem}" }
 
@@ -149,6 +157,20 @@ fn Home.think(edit self, edit journal: Journal) {
 
   bids.sort()
   for (_, id) in bids { @reconsider(id, edit journal) }
+
+  for id in 0..@residents.size {
+    if @residents[id].choice is none { @residents[id].wait_for(@wish(id), edit journal) }
+  }
+}
+
+// Returns the plan that an idle resident would take up if nobody else held any places.
+fn Home.wish(self, id: ResidentId) -> Choice? {
+  var outlook = @outlook(id)
+  for object, edit vacancy in outlook.vacancies {
+    vacancy.has_room = @apartment.objects[object].places > 0
+  }
+
+  best_choice(outlook, @clutter.items, none, @margin)
 }
 
 // This is the only place where a plan is begun or abandoned.

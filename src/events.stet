@@ -31,6 +31,8 @@ pub type Action =
   | finish
   // Gave up the activity and all of its reservations. The `begin` of the new one follows.
   | abandon(Switch)
+  // Has nothing to do, and would begin the activity if other residents weren't in the way.
+  | wait
 
 pub data Event {
   // In seconds since the home was made.

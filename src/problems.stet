@@ -3,6 +3,7 @@ pub type Problem =
   | unknown_object(Int)
   | unknown_activity(Int)
   | unknown_resident(Int)
+  | unknown_step(Int)
   | wrong_travel_count(Int)  // This holds the number of travel times that were needed.
   | no_steps
   | step_takes_no_time(Int)  // This holds the step's position, from 0.
@@ -14,6 +15,7 @@ Problem is Shown {
       :unknown_object(id) => "there's no object {id}"
       :unknown_activity(id) => "there's no activity {id}"
       :unknown_resident(id) => "there's no resident {id}"
+      :unknown_step(step) => "the activity has no step {step}"
       :wrong_travel_count(count) => "expected {count.with_noun("travel time", "travel times")}"
       :no_steps => "an activity needs at least one step"
       :step_takes_no_time(step) => "step {step} has to take at least a second"

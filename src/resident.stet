@@ -1,6 +1,6 @@
 // One resident, who carries out a plan second by second.
 
-import ./apartment { Apartment, ObjectId }
+import ./apartment { ActivityId, Apartment, ObjectId }
 import ./events { Action, Event, Journal, ResidentId, Switch, Task, Walk }
 import ./items { Clutter, Item, ItemId, Progress, leftover_name }
 import ./needs { Levels, Needs }
@@ -23,6 +23,8 @@ pub type Resident {
   pub readonly at: ObjectId,
   pub readonly posture: Posture = :standing,
   pub readonly choice: Choice? = none,
+  // What the game was last told that they're waiting for.
+  awaited: ActivityId? = none,
 }
 
 pub fn Resident.new(
@@ -84,7 +86,17 @@ pub fn Resident.begin(
 ) {
   if choice.plan.item is some(item) { clutter.remove(item.id) }
   @choice = choice
+  @awaited = none
   @report(:begin, edit journal)
+}
+
+// Tells the game what an idle resident is waiting for, unless it has been told already.
+pub fn Resident.wait_for(edit self, wish: Choice?, edit journal: Journal) {
+  if wish is some(choice) and @awaited != choice.plan.activity {
+    @report_about(choice, :wait, edit journal)
+  }
+
+  @awaited = wish?.plan.activity
 }
 
 pub fn Resident.abandon(
@@ -211,6 +223,10 @@ fn Resident.finish(edit self, apartment: Apartment, edit clutter: Clutter, edit 
 
 fn Resident.report(self, take action: Action, edit journal: Journal) {
   choice = @choice else panic("an action is part of a plan")
+  @report_about(choice, action, edit journal)
+}
+
+fn Resident.report_about(self, choice: Choice, take action: Action, edit journal: Journal) {
   journal.events.push(Event {
     time: journal.now,
     resident: @id,

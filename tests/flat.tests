@@ -66,6 +66,7 @@ pub fn story(events: [Event], resident: ResidentId) -> List<Text> {
       :pick_up(item) => "pick up {item.name} {item.id}"
       :put_down(item) => "put down {item.name} {item.id} at {item.at}"
       :use_up(item) => "use up {item.id}"
+      :wait => "wait for {event.activity}"
       :finish => "finish"
       :abandon(switch) => "abandon {switch.beaten_score} for {switch.reason.score}"
     }

@@ -60,7 +60,7 @@ test "the hungrier resident gets the stove, and the other has it as soon as it's
   bo = move_in(edit home, Needs { hunger: 700 })
   events = home.advance(121)
   expect story(events, bo)[0] == "0 begin 0 for hunger"
-  expect story(events, ann) == ["120 begin 0 for hunger", "120 walk to 1"]
+  expect story(events, ann) == ["0 wait for 0", "120 begin 0 for hunger", "120 walk to 1"]
 }
 
 test "someone who loses the bed takes their second choice at once" {

@@ -55,7 +55,7 @@ test "a plan is only abandoned for a need that's urgent" {
 test "an abandoned plan's places go to whoever was waiting" {
   var home = cooking()
   bo = move_in(edit home, Needs { hunger: 700 })
-  expect story(home.advance(10), bo) == []
+  expect story(home.advance(10), bo) == ["50 wait for 0"]
 
   home.set_needs(ann, Needs { tiredness: 1000 })
   _ = home.advance(10)
