@@ -1,0 +1,199 @@
+// A C++20 face for the library's C interface. It frees what the library returns, and throws
+// Refused where a call fails. The generated housemates.h documents every field and function.
+#pragma once
+
+#include <cstdint>
+#include <memory>
+#include <optional>
+#include <stdexcept>
+#include <string>
+#include <string_view>
+#include <vector>
+
+// Otherwise the C types are hidden, and GCC warns about every class that holds one.
+#ifndef STET_HIDES_NOTHING
+#define STET_HIDES_NOTHING
+#endif
+#include "housemates.h"
+
+namespace housemates {
+
+using Id = std::int64_t;
+using Event = housemates_Event;
+using Item = housemates_Item;
+using Personality = housemates_Personality;
+
+struct Needs {
+  std::uint16_t hunger = 0, tiredness = 0, loneliness = 0;
+  operator housemates_Needs() const { return {hunger, tiredness, loneliness}; }
+};
+
+// All text has to be valid UTF-8.
+struct Object {
+  std::string name;
+  std::uint16_t places = 1;
+  std::vector<std::string> offers = {};
+};
+
+struct Step {
+  std::string action;
+  std::uint32_t seconds;
+  Needs relief = {};
+  std::uint16_t company = 0;
+  std::optional<std::string> if_interrupted = {};
+  std::optional<std::string> makes = {};
+};
+
+struct Mess {
+  std::string name;
+  Id chore;
+};
+
+struct Activity {
+  std::string name;
+  std::vector<Step> steps;
+  bool is_chore = false;
+  std::uint16_t tidying = 0;
+  std::optional<Mess> leaves = {};
+};
+
+// A value that the library made, which is freed when this goes out of scope.
+template <class T, void (*drop)(T *)>
+class Owned {
+ public:
+  explicit Owned(T value) : value_(new T(value)) {}
+  const T &operator*() const { return *value_; }
+  const T *operator->() const { return value_.get(); }
+
+  // These are for lists.
+  auto begin() const { return value_->data; }
+  auto end() const { return value_->data + value_->size; }
+
+ private:
+  struct Drop {
+    void operator()(T *value) const {
+      drop(value);
+      delete value;
+    }
+  };
+  std::unique_ptr<T, Drop> value_;
+};
+
+// The C functions are static, so these give every source file the same types.
+inline void drop(housemates_EventList *value) { housemates_drop_EventList(value); }
+inline void drop(housemates_ItemList *value) { housemates_drop_ItemList(value); }
+inline void drop(housemates_Status *value) { housemates_drop_Status(value); }
+inline void drop(housemates_Text *value) { housemates_drop_Text(value); }
+
+using Events = Owned<housemates_EventList, drop>;
+using Items = Owned<housemates_ItemList, drop>;
+using Status = Owned<housemates_Status, drop>;
+
+inline std::string_view view(const housemates_Text &text) { return {text.data, text.size}; }
+
+namespace detail {
+
+inline std::string take(housemates_Text text) {
+  return std::string(view(*Owned<housemates_Text, drop>(text)));
+}
+
+// A capacity of 0 tells the library that the memory is only lent to it.
+inline housemates_Text lend(std::string_view text) { return {text.data(), text.size(), 0}; }
+inline housemates_Mess lend(const Mess &mess) { return {lend(mess.name), mess.chore}; }
+
+template <class COptional, class T>
+COptional lend_optional(const std::optional<T> &value) {
+  return value ? COptional{true, lend(*value)} : COptional{};
+}
+
+}  // namespace detail
+
+// A call that's refused changes nothing.
+struct Refused : std::invalid_argument {
+  housemates_Problem problem;
+  explicit Refused(housemates_Problem why)
+      : invalid_argument(detail::take(housemates_explain_problem(&why))), problem(why) {}
+};
+
+// Use a Home from one thread at a time.
+class Home {
+ public:
+  explicit Home(std::uint16_t margin) { housemates_Home_new(margin, &home_); }
+  ~Home() { housemates_drop_Home(&home_); }
+  Home(const Home &) = delete;
+  Home &operator=(const Home &) = delete;
+
+  Id add_object(const Object &object, const std::vector<std::uint32_t> &travel) {
+    std::vector<housemates_Text> offers;
+    for (const auto &action : object.offers) offers.push_back(detail::lend(action));
+    housemates_Object lent{.name = detail::lend(object.name),
+                           .places = object.places,
+                           .offers = {offers.data(), offers.size(), 0}};
+    return checked(housemates_Home_add_object(&home_, &lent, {travel.data(), travel.size()})).ok;
+  }
+
+  void set_travel(Id from, Id to, std::uint32_t seconds) {
+    checked(housemates_Home_set_travel(&home_, from, to, seconds));
+  }
+
+  Id add_activity(const Activity &activity) {
+    using detail::lend, detail::lend_optional;
+    std::vector<housemates_Step> steps;
+    for (const auto &step : activity.steps) {
+      steps.push_back({.action = lend(step.action),
+                       .seconds = step.seconds,
+                       .relief = step.relief,
+                       .company = step.company,
+                       .if_interrupted = lend_optional<housemates_TextOrNone>(step.if_interrupted),
+                       .makes = lend_optional<housemates_TextOrNone>(step.makes)});
+    }
+
+    housemates_Activity lent{.name = lend(activity.name),
+                             .steps = {steps.data(), steps.size(), 0},
+                             .is_chore = activity.is_chore,
+                             .tidying = activity.tidying,
+                             .leaves = lend_optional<housemates_MessOrNone>(activity.leaves)};
+    return checked(housemates_Home_add_activity(&home_, &lent)).ok;
+  }
+
+  Id add_resident(std::string_view name, Personality personality, Needs needs, Id at) {
+    housemates_Newcomer lent{
+        .name = detail::lend(name), .personality = personality, .needs = needs, .at = at};
+    return checked(housemates_Home_add_resident(&home_, &lent)).ok;
+  }
+
+  void set_needs(Id resident, Needs needs) {
+    housemates_Needs lent = needs;
+    checked(housemates_Home_set_needs(&home_, resident, &lent));
+  }
+
+  Id add_mess(const Mess &mess, Id at) {
+    housemates_Mess lent = detail::lend(mess);
+    return checked(housemates_Home_add_mess(&home_, &lent, at)).ok;
+  }
+
+  Events advance(std::uint32_t seconds) { return Events(housemates_Home_advance(&home_, seconds)); }
+
+  std::int64_t time() const { return housemates_Home_time(&home_); }
+  Items items() const { return Items(housemates_Home_items(&home_)); }
+
+  Status status(Id resident) const {
+    return Status(checked(housemates_Home_status(&home_, resident)).ok);
+  }
+
+  std::string explain(const Event &event) const {
+    return detail::take(checked(housemates_Home_explain(&home_, &event)).ok);
+  }
+
+ private:
+  // Every result lists `ok` first, and `failed` second.
+  template <class Result>
+  static Result checked(Result result) {
+    if (result.kind != housemates_NothingOrProblem_ok) throw Refused(result.failed);
+    return result;
+  }
+
+  housemates_Home home_;
+};
+
+}  // namespace housemates

@@ -1,0 +1,112 @@
+// Tests the built library as a game would call it.
+
+#include <algorithm>
+#include <cstdio>
+
+#include "first_flat.hpp"
+
+#define CHECK(condition) check(condition, #condition, __LINE__)
+
+namespace {
+
+using housemates::view;
+
+void check(bool is_true, const char *condition, int line) {
+  if (is_true) return;
+  std::fprintf(stderr, "test.cpp:%d: failed: %s\n", line, condition);
+  std::exit(1);
+}
+
+template <class Call>
+std::string refusal(Call call) {
+  try {
+    call();
+  } catch (const housemates::Refused &refused) {
+    return refused.what();
+  }
+  return "not refused";
+}
+
+void bad_calls_throw_and_the_home_carries_on() {
+  FirstFlat flat;
+  auto &home = flat.home;
+  CHECK(refusal([&] { home.status(3); }) == "there's no resident 3");
+  CHECK(refusal([&] { home.add_object({.name = "lamp"}, {1}); }) == "expected 9 travel times");
+  CHECK(refusal([&] { home.set_travel(0, -1, 5); }) == "there's no object -1");
+  CHECK(refusal([&] { home.add_mess({"sock", 99}, 0); }) == "there's no activity 99");
+  CHECK(refusal([&] { home.set_needs(0, {.hunger = 1001}); }) == "a need can't be over 1000 points");
+  CHECK(refusal([&] { home.add_activity({"nothing", {}}); }) ==
+        "an activity needs at least one step");
+  CHECK(refusal([&] { home.add_activity({"blink", {{"blink", 0}}}); }) ==
+        "step 0 has to take at least a second");
+  CHECK(home.advance(hour)->size > 0 && home.time() == hour);
+}
+
+void an_interrupted_cook_leaves_a_meal_for_someone_else() {
+  FirstFlat flat;
+  auto &home = flat.home;
+  home.set_needs(flat.ben, {.hunger = 700});
+  home.advance(10 * minute);
+  CHECK(home.status(flat.ben)->reservations.size == 2);
+
+  home.set_needs(flat.ana, {});
+  home.set_needs(flat.cleo, {});
+  home.set_needs(flat.ben, {.hunger = 700, .tiredness = 1000});
+  home.advance(10);
+  auto items = home.items();
+  CHECK(items->size == 1);
+  const auto &meal = *items.begin();
+  CHECK(view(meal.name) == "half-cooked meal" && flat.objects[meal.at].name == "stove");
+  CHECK(meal.activity == flat.dinner && meal.progress.step == 1);
+
+  // The walks to the fridge and the stove took 16 seconds, and fetching took 2 minutes.
+  CHECK(meal.progress.seconds_done == 8 * minute - 16);
+
+  home.set_needs(flat.cleo, {.hunger = 700});
+  home.advance(minute);
+  auto cleo = home.status(flat.cleo);
+  CHECK(cleo->carrying.is_some && cleo->carrying.value == meal.id);
+}
+
+std::vector<std::string> diary(std::uint32_t frame) {
+  FirstFlat flat;
+  std::vector<std::string> lines;
+  while (flat.home.time() < day) {
+    for (const auto &event : flat.home.advance(frame)) {
+      lines.push_back(std::to_string(event.time) + flat.home.explain(event));
+    }
+  }
+  return lines;
+}
+
+void the_frame_rate_does_not_change_the_story() {
+  auto whole = diary(day);
+  CHECK(whole.size() > 100 && diary(1) == whole && diary(27) == whole);
+}
+
+void everyone_looks_after_themselves_for_a_month() {
+  FirstFlat flat;
+  while (flat.home.time() < 30 * day) {
+    flat.home.advance(minute);
+    std::vector<int> users(flat.objects.size());
+    for (auto resident : {flat.ana, flat.ben, flat.cleo}) {
+      auto status = flat.home.status(resident);
+      auto needs = status->needs;
+      CHECK(std::max({needs.hunger, needs.tiredness, needs.loneliness}) < housemates_max_points);
+      if (status->posture.kind == housemates_Posture_performing) {
+        CHECK(++users[status->at] <= flat.objects[status->at].places);
+      }
+    }
+    CHECK(flat.home.items()->size <= 10);
+  }
+}
+
+}  // namespace
+
+int main() {
+  bad_calls_throw_and_the_home_carries_on();
+  an_interrupted_cook_leaves_a_meal_for_someone_else();
+  the_frame_rate_does_not_change_the_story();
+  everyone_looks_after_themselves_for_a_month();
+  std::puts("passed");
+}

@@ -1,0 +1,21 @@
+#!/bin/sh
+# Builds the library, and runs the C++ tests and the demo. It runs in the package's folder.
+set -eu
+
+stet build --lib c housemates.stet -o dist/c
+
+compile() {
+  name=$1
+  shift
+  c++ -std=c++20 -Wall -Wextra -Werror "$@" -iquote dist/c "hosts/cpp/$name.cpp" \
+    dist/c/libhousemates.a -pthread -o "dist/$name"
+}
+
+compile test -O1
+dist/test
+
+compile demo -O1
+dist/demo > dist/diary.txt
+grep -q "Ben leaves the half-cooked meal at the stove" dist/diary.txt
+grep -q "picks up the half-cooked meal" dist/diary.txt
+grep -q "Ana finishes washing up" dist/diary.txt
