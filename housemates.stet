@@ -147,20 +147,25 @@ fn Home.pass_second(edit self, edit journal: Journal) {
   }
 }
 
-// Whoever has most to gain chooses first, so that the last bed goes to the most tired. The others
-// then choose again from what's left.
+// Whoever has most to gain chooses first, so that the last bed goes to the most tired. Each choice
+// can take places, free them or offer company, so the others then look again.
 fn Home.think(edit self, edit journal: Journal) {
-  var bids = List<(Int, ResidentId)>()
-  for id in 0..@residents.size {
-    if @next_choice(id) is some(choice) { bids.push((-choice.reason.score, id)) }
+  var undecided = List.filled_by(@residents.size, id => id)
+  loop {
+    id = @keenest(undecided) else break
+    @reconsider(id, edit journal)
+    undecided.retain(other => other != id)
   }
-
-  bids.sort()
-  for (_, id) in bids { @reconsider(id, edit journal) }
 
   for id in 0..@residents.size {
     if @residents[id].choice is none { @residents[id].wait_for(@wish(id), edit journal) }
   }
+}
+
+// Returns which of these residents has the best new plan. A tie goes to whoever moved in first.
+fn Home.keenest(self, ids: [ResidentId]) -> ResidentId? {
+  bids = ids.filter_map(id => @next_choice(id).map(choice => (-choice.reason.score, id)))
+  bids.min()?.1
 }
 
 // Returns the plan that an idle resident would take up if nobody else held any places.

@@ -59,3 +59,10 @@ test "nobody waits for company that can't come" {
   _ = move_in(edit cramped, lonely)
   expect cramped.advance(100) == []
 }
+
+test "someone who's drawn to the sofa by a friend goes at once, and isn't said to be waiting" {
+  var home = flat_with_sofa()
+  ann = move_in(edit home, Needs { loneliness: 250 })
+  _ = move_in(edit home, lonely)
+  expect story(home.advance(1), ann) == ["0 begin 2 for loneliness", "0 walk to 5"]
+}

@@ -97,3 +97,12 @@ test "a meal isn't abandoned for a fresh one of the same" {
   home.set_needs(ann, Needs { hunger: 1000 })
   expect story(home.advance(5), ann) == ["185 finish"]
 }
+
+test "places that are freed go to whoever gains most, and not to whoever was about to choose" {
+  var home = cooking()
+  bo = move_in(edit home, Needs { hunger: 700 })
+  cy = move_in(edit home, Needs { hunger: 400, tiredness: 300 })
+  home.set_needs(ann, Needs { tiredness: 1000 })
+  _ = home.advance(1)
+  expect home.status(bo).activity == dinner and home.status(cy).activity is none
+}
