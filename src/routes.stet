@@ -43,7 +43,7 @@ pub fn best_route(
 fn stops_for(apartment: Apartment, step: Step, vacancies: [Vacancy]) -> List<Stop> {
   free = apartment.objects_offering(step.action).filter(object => vacancies[object].has_room)
   free.map(object => {
-    solitude = if step.company > 0 { Int(vacancies[object].company) } else { 0 }
+    solitude = if step.company > 0 { vacancies[object].solitude() } else { 0 }
     Stop { object, cost: Cost { solitude, walking: 0 } }
   })
 }

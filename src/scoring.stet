@@ -3,7 +3,7 @@
 import ./apartment { Apartment, ObjectId }
 import ./needs { Level, Levels, Need, Needs, max_level, parts_per_point }
 import ./plans { Leg, Plan }
-import ./vacancies { Vacancy }
+import ./vacancies { Span, Vacancy }
 
 pub data Personality {
   // The points per hour that each need rises by.
@@ -63,7 +63,7 @@ fn Outlook.worth(self, plan: Plan, need: Need) -> Int {
   var wait = Int(@apartment.travel_seconds(@at, at)), level = @levels.of(need), total = 0
   for leg in plan.legs {
     wait += @apartment.travel_seconds(at, leg.object)
-    lower = max(level - @fall_per_second(leg, need) * leg.seconds_left, 0)
+    lower = max(level - @fall(leg, need, wait), 0)
     total += discounted(discomfort(level) - discomfort(lower), wait)
     wait += leg.seconds_left
     (level, at) = (lower, leg.object)
@@ -87,20 +87,17 @@ fn Outlook.tidying_worth(self, plan: Plan) -> Int {
   discounted(Int(@apartment.activities[plan.activity].tidying) * @personality.tidiness / 100, wait)
 }
 
-// Relief only counts once it outruns the need's growth. Otherwise a hungry resident would go to
-// bed, because sleep slows hunger down.
-fn Outlook.fall_per_second(self, leg: Leg, need: Need) -> Int {
-  company = if need is :loneliness { @likely_company(leg) } else { 0 }
-  max(leg.relief.of(need) + company - @personality.growth.of(need), 0)
-}
-
-// An empty sofa has to be worth something, or nobody would ever be the first to sit down.
-fn Outlook.likely_company(self, leg: Leg) -> Int {
-  match @vacancies[leg.object].company {
-    :expected => leg.company
-    :possible => leg.company / 4
-    :impossible => 0
+// Returns how far a need would fall during a step that starts after `wait` seconds. Relief only
+// counts once it outruns the need's growth, or a hungry resident would go to bed because sleep
+// slows hunger down.
+fn Outlook.fall(self, leg: Leg, need: Need, wait: Int) -> Int {
+  var fall = (leg.relief.of(need) - @personality.growth.of(need)) * leg.seconds_left
+  if need is :loneliness {
+    stay = Span { from: wait, until: wait + leg.seconds_left }
+    fall += leg.company * @vacancies[leg.object].likely_company(stay)
   }
+
+  max(fall, 0)
 }
 
 // Goes from 0 to 1000 with the square of the level, so that the worst need counts for most.

@@ -12,7 +12,7 @@ fn judge_legs(points: Needs, legs: [Leg], growth: Needs = Needs {}) -> Reason {
   apartment = long_hall()
   levels = Levels.from_points(points) else panic("the test's points are in range")
   personality = Personality { growth, laziness: 0, urgent_at: 0, tidiness: 0 }
-  vacancies = List.filled(2, Vacancy { has_room: true, company: :impossible })
+  vacancies = List.filled(2, Vacancy { has_room: true })
   Outlook { apartment, personality, levels, at: 0, vacancies }.judge(Plan { activity: 0, legs })
 }
 

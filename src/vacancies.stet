@@ -1,37 +1,73 @@
-// How each object looks to one resident, given what the others have reserved.
+// How each object looks to one resident, given the others' plans.
 
 import ./apartment { Object }
 import ./events { ResidentId }
 import ./resident { Resident }
 
-// The chance of having someone to talk to at an object, from best to worst.
-pub type Company = expected | possible | impossible
+// A stretch of time, in seconds from now.
+pub data Span { from: Int, until: Int }
 
-pub data Vacancy { has_room: Bool, company: Company }
+pub data Vacancy {
+  has_room: Bool,
+  // From when the first of the others plans to be sociable here, until the last has finished.
+  company: Span? = none,
+  // When someone else could first decide to come over, if there's a place for them.
+  visitors_from: Int? = none,
+}
+
+pub fn Span.overlap(self, other: Span) -> Int {
+  max(min(@until, other.until) - max(@from, other.from), 0)
+}
+
+// Returns the seconds of company to count on during a stay. A visit that's only hoped for counts
+// for a quarter, since otherwise nobody would ever be the first to sit down.
+pub fn Vacancy.likely_company(self, stay: Span) -> Int {
+  planned = @company.map(span => span.overlap(stay)) else 0
+  open_to_visits = @visitors_from.map(from => Span { ..stay, from }.overlap(stay)) else 0
+  planned + max(open_to_visits - planned, 0) / 4
+}
+
+// Ranks objects for a sociable step: 0 if company is planned, 1 if it could come, and otherwise 2.
+pub fn Vacancy.solitude(self) -> Int {
+  if @company is not none { 0 } else if @visitors_from is not none { 1 } else { 2 }
+}
 
 // Returns a vacancy for each object. A resident's own places count as free, since they'd give those
 // up for a new plan.
 pub fn vacancies_for(id: ResidentId, residents: [Resident], objects: [Object]) -> List<Vacancy> {
-  var taken = List.filled(objects.size, 0), is_sociable = List.filled(objects.size, false)
+  var taken = List.filled(objects.size, 0)
+  var company = List<Span?>.filled(objects.size, none), first_free: Int? = none
   for other_id, other in residents {
     if other_id == id { continue }
     for object in other.reservations() { taken[object] += 1 }
-    choice = other.choice else continue
-    for leg in choice.plan.legs {
-      if leg.company > 0 { is_sociable[leg.object] = true }
-    }
+    busy = note_company(other, edit company)
+    first_free = min(first_free else busy, busy)
   }
 
-  List.filled_by(objects.size, object => {
-    places = objects[object].places
-    company: Company = if is_sociable[object] {
-      :expected
-    } else if places >= 2 and residents.size >= 2 {
-      :possible
-    } else {
-      :impossible
+  List.filled_by(objects.size, object => Vacancy {
+    has_room: taken[object] < objects[object].places,
+    company: company[object],
+    visitors_from: if objects[object].places >= 2 { first_free } else { none },
+  })
+}
+
+// Adds a resident's sociable steps to each object's span, and returns the seconds until their plan
+// ends. These are estimates, which leave out walking.
+fn note_company(resident: Resident, edit company: List<Span?>) -> Int {
+  choice = resident.choice else return 0
+  var time = 0
+  for leg in choice.plan.legs {
+    stay = Span { from: time, until: time + leg.seconds_left }
+    if leg.company > 0 {
+      known = company[leg.object] else stay
+      company[leg.object] = Span {
+        from: min(known.from, stay.from),
+        until: max(known.until, stay.until),
+      }
     }
 
-    Vacancy { has_room: taken[object] < places, company }
-  })
+    time = stay.until
+  }
+
+  time
 }

@@ -32,7 +32,9 @@ test "two residents gain only for the seconds that they're both there" {
 test "someone who's asleep on the sofa is no company" {
   var home = flat_with_sofa()
   ann = move_in(edit home, lonely)
-  bo = move_in(edit home, Needs { tiredness: 700, loneliness: 100 })
+  bo = move_in(edit home, Needs {})
+  _ = home.advance(10)
+  home.set_needs(bo, Needs { tiredness: 700, loneliness: 100 })
   _ = home.advance(100)
   expect home.status(ann).reservations == [sofa] and home.status(bo).reservations == [sofa]
   expect home.status(ann).needs == lonely and home.status(bo).needs.loneliness == 100
@@ -65,4 +67,12 @@ test "someone who's drawn to the sofa by a friend goes at once, and isn't said t
   ann = move_in(edit home, Needs { loneliness: 250 })
   _ = move_in(edit home, lonely)
   expect story(home.advance(1), ann) == ["0 begin 2 for loneliness", "0 walk to 5"]
+}
+
+test "nobody waits up for a housemate who's just gone to bed" {
+  var home = flat_with_sofa()
+  _ = move_in(edit home, Needs { tiredness: 900 })
+  ann = move_in(edit home, lonely)
+  expect story(home.advance(600), ann) == []
+  expect story(home.advance(400), ann).size > 0
 }
