@@ -1,0 +1,271 @@
+// Runs crowded, random homes, and follows along from their events alone, as a game would. The
+// auditor is written from the rules, and calls nothing of the library's but its exports.
+
+import arrays
+import random
+import ../housemates { Home, Newcomer }
+import ../src/apartment { Activity, Mess, Object, Step }
+import ../src/events { Event }
+import ../src/items { Item, Progress }
+import ../src/needs { Needs }
+import ../src/scoring { Personality }
+
+const actions: List<Text> = ["a", "b", "c"]
+
+// What the game knows of a resident. Levels are in 3,600ths of a point.
+data Sprite {
+  growth: [Int; 3],
+  levels: [Int; 3],
+  at: Int,
+  activity: Int? = none,
+  progress: Progress = Progress {},
+  is_performing: Bool = false,
+  arrives: Int = 0,
+  holding: Int? = none,
+}
+
+data Audit {
+  margin: u16,
+  objects: List<Object> = [],
+  travel: Map<(Int, Int), u32> = Map(),
+  activities: List<Activity> = [],
+  sprites: List<Sprite> = [],
+  lying: Map<Int, Item> = Map(),
+  ids_seen: Set<Int> = Set(),
+}
+
+fn triple(needs: Needs) -> [Int; 3] { [needs.hunger, needs.tiredness, needs.loneliness] }
+fn levels_of(needs: Needs) -> [Int; 3] { arrays.map(triple(needs), points => points * 3600) }
+
+// Returns 0 half of the time.
+fn some_of(edit rng: random.Rng, most: Int) -> u16 { u16(rng.below(2) * rng.below(most + 1)) }
+
+fn some_needs(edit rng: random.Rng, most: Int) -> Needs {
+  Needs {
+    hunger: some_of(edit rng, most),
+    tiredness: some_of(edit rng, most),
+    loneliness: some_of(edit rng, most),
+  }
+}
+
+fn some_activity(edit rng: random.Rng, id: Int) -> Activity {
+  steps = List.filled_by(1 + rng.below(3), at => Step {
+    action: actions[rng.below(3)],
+    seconds: u32(1 + rng.below(25)),
+    relief: some_needs(edit rng, 65535),
+    company: some_of(edit rng, 65535),
+    if_interrupted: if rng.below(2) == 0 { "half {at}" } else { none },
+    makes: if rng.below(2) == 0 { "made {at}" } else { none },
+  })
+
+  leaves = if id > 0 and rng.below(2) == 0 {
+    Mess { name: "mess", chore: rng.below(id) }
+  } else {
+    none
+  }
+
+  Activity {
+    name: "{id}",
+    steps,
+    is_chore: rng.below(4) == 0,
+    tidying: some_of(edit rng, 300),
+    leaves,
+  }
+}
+
+// Makes the same random change to the home and to the audit.
+fn Audit.meddle(edit self, edit home: Home, kind: Int, edit rng: random.Rng) {
+  match kind {
+    0 => {
+      offers = actions.filter(_ => rng.below(2) == 0)
+      object = Object { name: "thing", places: u16(rng.below(4)), offers }
+      travel = List.filled_by(@objects.size, _ => u32(rng.below(5)))
+      id = home.add_object(object, travel)
+      for other, seconds in travel {
+        (@travel[(id, other)], @travel[(other, id)]) = (seconds, seconds)
+      }
+
+      @objects.push(object)
+    }
+    1 => {
+      activity = some_activity(edit rng, @activities.size)
+      _ = home.add_activity(activity)
+      @activities.push(activity)
+    }
+    2 => {
+      personality = Personality {
+        growth: some_needs(edit rng, 20_000),
+        laziness: some_of(edit rng, 100),
+        urgent_at: some_of(edit rng, 1000),
+        tidiness: some_of(edit rng, 200),
+      }
+
+      needs = some_needs(edit rng, 1000)
+      at = rng.below(@objects.size)
+      _ = home.add_resident(Newcomer { name: "someone", personality, needs, at })
+      @sprites.push(Sprite { growth: triple(personality.growth), levels: levels_of(needs), at })
+    }
+    3 => {
+      (chore, at) = (rng.below(@activities.size), rng.below(@objects.size))
+      id = home.add_mess(Mess { name: "sock", chore }, at)
+      expect @ids_seen.add(id)
+      @lying[id] = Item { id, name: "sock", at, activity: chore, progress: Progress {} }
+    }
+    4 => {
+      pair = (rng.below(@objects.size), rng.below(@objects.size))
+      seconds = u32(rng.below(9))
+      home.set_travel(pair.0, pair.1, seconds)
+      @travel[pair] = seconds
+    }
+    else => {
+      (id, needs) = (rng.below(@sprites.size), some_needs(edit rng, 1000))
+      home.set_needs(id, needs)
+      @sprites[id].levels = levels_of(needs)
+    }
+  }
+}
+
+fn Audit.follow(edit self, event: Event) {
+  edit sprite = @sprites[event.resident]
+  steps = @activities[event.activity].steps
+  expect event.time >= sprite.arrives
+  expect sprite.activity == if event.action is :begin | :wait { none } else { event.activity }
+
+  match event.action {
+    :begin => (sprite.activity, sprite.progress) = (event.activity, Progress {})
+    :wait => {}
+    :walk(walk) => {
+      expect not sprite.is_performing and walk.from == sprite.at
+      expect @travel.get((walk.from, walk.to)) == walk.seconds
+      (sprite.at, sprite.arrives) = (walk.to, event.time + walk.seconds)
+    }
+    :pick_up(item) => {
+      expect @lying.swap_remove(item.id) == item and sprite.holding is none
+      expect item.at == sprite.at and item.activity == event.activity
+      (sprite.holding, sprite.progress) = (item.id, item.progress)
+    }
+    :perform(task) => {
+      expect task.object == sprite.at and task.step == sprite.progress.step
+      expect @objects[task.object].offers.has(steps[task.step].action)
+      expect task.seconds == steps[task.step].seconds - sprite.progress.seconds_done
+      expect sprite.holding is not none or not @activities[event.activity].is_chore
+      sprite.is_performing = true
+    }
+    :put_down(item) => {
+      is_finished = sprite.progress.step == steps.size
+      expect item.at == sprite.at
+      expect item.progress == if is_finished { Progress {} } else { sprite.progress }
+      expect if sprite.holding.take() is some(id) { item.id == id } else { @ids_seen.add(item.id) }
+      @lying[item.id] = item
+    }
+    :use_up(item) => {
+      expect sprite.holding.take() == item.id and sprite.progress.step == steps.size
+    }
+    :finish => {
+      expect sprite.progress.step == steps.size and sprite.holding is none
+      sprite.activity = none
+    }
+    :abandon(switch) => {
+      expect switch.reason.score - switch.beaten_score >= max(Int(@margin), 1)
+      expect switch.to != event.activity and sprite.holding is none
+      (sprite.activity, sprite.is_performing) = (none, false)
+    }
+  }
+}
+
+fn Audit.step_of(self, sprite: Sprite) -> Step? {
+  if not sprite.is_performing { return none }
+  @activities[try sprite.activity].steps[sprite.progress.step]
+}
+
+fn Audit.live_second(edit self) {
+  for id, object in @objects {
+    expect @sprites.count(sprite => sprite.is_performing and sprite.at == id) <= object.places
+  }
+
+  steps = @sprites.map(sprite => @step_of(sprite))
+  sociable_at = List.filled_by(steps.size, id => {
+    if (steps[id]?.company else 0) > 0 { @sprites[id].at } else { -1 }
+  })
+
+  for id, edit sprite in @sprites {
+    var relief = [0, 0, 0]
+    if steps[id] is some(step) {
+      relief = triple(step.relief)
+      if sociable_at.count(at => at == sprite.at) >= 2 { relief[2] += step.company }
+      sprite.progress.seconds_done += 1
+      if sprite.progress.seconds_done == step.seconds {
+        (sprite.progress, sprite.is_performing) =
+          (Progress { step: sprite.progress.step + 1 }, false)
+      }
+    }
+
+    for need in 0..3 {
+      level = sprite.levels[need] + sprite.growth[need] - relief[need]
+      sprite.levels[need] = level.clamp(0, 3_600_000)
+    }
+  }
+}
+
+fn Audit.compare(self, home: Home) {
+  expect home.items() == @lying.values().sorted_by(item => item.id)
+
+  var held = List<Int>()
+  for id, sprite in @sprites {
+    status = home.status(id)
+    expect triple(status.needs) == arrays.map(sprite.levels, level => level / 3600)
+    expect (status.activity, status.at, status.carrying)
+      == (sprite.activity, sprite.at, sprite.holding)
+    if sprite.is_performing { expect status.reservations.has(sprite.at) }
+
+    // They only hold places that the rest of their present activity can use.
+    steps = sprite.activity.map(activity => @activities[activity].steps) else []
+    to_do = steps[sprite.progress.step.clamp(0, steps.size)..]
+    expect status.reservations.size <= to_do.size
+    for object in status.reservations {
+      expect to_do.any(step => @objects[object].offers.has(step.action))
+    }
+
+    held.extend(status.reservations)
+  }
+
+  for id, object in @objects { expect held.count(each => each == id) <= object.places }
+}
+
+// Returns the events of a random home's first 300 seconds, having checked each second.
+fn audited_events(seed: u32) -> List<Event> {
+  var rng = random.new(seed), all = List<Event>()
+  var audit = Audit { margin: some_of(edit rng, 200) }
+  var home = Home.new(audit.margin)
+  for kind in [0, 0, 0, 0, 1, 1, 1, 1, 2, 2, 2, 2] { audit.meddle(edit home, kind, edit rng) }
+
+  for _ in 0..20 {
+    var in_one_frame = copy home, events = List<Event>()
+    for _ in 0..15 {
+      start = home.time()
+      news = home.advance(1)
+      for event in news.filter(event => event.time == start) { audit.follow(event) }
+      audit.live_second()
+      for event in news.filter(event => event.time != start) { audit.follow(event) }
+      audit.compare(home)
+      events.append(news)
+    }
+
+    expect in_one_frame.advance(15) == events
+    all.append(events)
+    audit.meddle(edit home, rng.below(14), edit rng)
+  }
+
+  all
+}
+
+test "a random home keeps every rule" (seed: u32) { _ = audited_events(seed) }
+
+test "the random homes are busy enough to try the rules" {
+  events = List.filled_by(20, seed => audited_events(u32(seed))).flat_map(each => each)
+  expect events.count(event => event.action is :abandon(_)) >= 100
+  expect events.count(event => event.action is :wait) >= 100
+  expect events.count(event => event.action is :use_up(_)) >= 100
+  expect events.count(event => event.action is :pick_up(item) and item.progress.seconds_done > 0)
+    >= 20
+}
