@@ -36,19 +36,24 @@ fn displaces(outlook: Outlook, choice: Choice, current: Rival, margin: u16) -> B
     and outlook.personality.is_urgent(outlook.levels, choice.reason.motive)
 }
 
-// Returns a plan for each item and each activity that has somewhere free for all of its steps.
+// Returns a plan for each item and each activity that has somewhere free for all of its steps,
+// leaving out those that couldn't be worth starting.
 fn open_plans(outlook: Outlook, items: [Item]) -> List<Plan> {
   var plans = List<Plan>()
+  is_tempting = outlook.apartment.activities.map(activity => {
+    outlook.best_possible(activity) > outlook.personality.laziness
+  })
 
   // In a pile of dishes, only the first could win, so the rest aren't planned.
   var seen = Set<(ActivityId, Progress, ObjectId)>()
   for item in items {
+    if not is_tempting[item.activity] { continue }
     if not seen.add((item.activity, item.progress, item.at)) { continue }
     if plan_for(outlook, item.activity, item) is some(plan) { plans.push(plan) }
   }
 
   for id, activity in outlook.apartment.activities {
-    if activity.is_chore { continue }
+    if activity.is_chore or not is_tempting[id] { continue }
     if plan_for(outlook, id, none) is some(plan) { plans.push(plan) }
   }
 

@@ -1,6 +1,6 @@
 // What a plan is worth to a resident.
 
-import ./apartment { Apartment, ObjectId }
+import ./apartment { Activity, Apartment, ObjectId }
 import ./needs { Level, Levels, Need, Needs, max_level, parts_per_point }
 import ./plans { Leg, Plan }
 import ./vacancies { Span, Vacancy }
@@ -46,6 +46,22 @@ pub fn Outlook.judge(self, plan: Plan) -> Reason {
   Reason { motive: largest.motive, score: parts.sum(part => part.score) }
 }
 
+// Returns a score that no plan for this activity can exceed, without finding a route.
+pub fn Outlook.best_possible(self, activity: Activity) -> Int {
+  @personality.worth_of_tidying(activity) + Need.all.sum(need => {
+    helps = activity.steps.any(step => {
+      step.relief.of(need) > @personality.growth.of(need)
+        or (need is :loneliness and step.company > 0)
+    })
+
+    if helps { discomfort(@levels.of(need)) } else { 0 }
+  })
+}
+
+fn Personality.worth_of_tidying(self, activity: Activity) -> Int {
+  Int(activity.tidying) * @tidiness / 100
+}
+
 pub fn Personality.is_urgent(self, levels: Levels, motive: Motive) -> Bool {
   level = match motive {
     :hunger => levels.hunger
@@ -84,7 +100,7 @@ fn Outlook.tidying_worth(self, plan: Plan) -> Int {
     at = leg.object
   }
 
-  discounted(Int(@apartment.activities[plan.activity].tidying) * @personality.tidiness / 100, wait)
+  discounted(@personality.worth_of_tidying(@apartment.activities[plan.activity]), wait)
 }
 
 // Returns how far a need would fall during a step that starts after `wait` seconds. Relief only

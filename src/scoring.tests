@@ -1,4 +1,5 @@
-import ./apartment { Object }
+import ./apartment { Object, Step }
+import ./items { Item, Progress }
 
 // Two objects that are half an hour apart.
 fn long_hall() -> Apartment {
@@ -49,4 +50,34 @@ test "the needs add up, and the one that gains most is the motive" {
   picnic = an_hour_of(Needs { hunger: 1000, loneliness: 1000 })
   expect judge_legs(Needs { hunger: 300, loneliness: 400 }, [picnic])
     == Reason { motive: :loneliness, score: 250 }
+}
+
+test "no plan beats its activity's best possible score" (
+  efforts: List<(Needs, u16, u16)>,
+  personality: Personality,
+  levels: Levels,
+  tidying: u16,
+) {
+  if efforts.is_empty() { return }
+  var apartment = long_hall()
+  steps = efforts.map(((relief, company, seconds)) => {
+    Step { action: "", seconds: u32(seconds) + 1, relief, company }
+  })
+
+  activity = Activity { name: "", steps, tidying }
+  id = apartment.add_activity(activity)
+  legs = steps.map(step => {
+    Leg {
+      step: 0,
+      object: 0,
+      seconds_left: step.seconds,
+      relief: step.relief,
+      company: step.company,
+    }
+  })
+
+  item = Item { id: 0, name: "", at: 0, activity: id, progress: Progress {} }
+  vacancies = [Vacancy { has_room: true, company: Span { from: 0, until: 1 << 40 } }]
+  outlook = Outlook { apartment, personality, levels, at: 0, vacancies }
+  expect outlook.judge(Plan { activity: id, legs, item }).score <= outlook.best_possible(activity)
 }

@@ -10,7 +10,7 @@ constexpr std::uint32_t minute = 60, hour = 60 * minute, day = 24 * hour;
 struct FirstFlat {
   housemates::Home home{/* margin */ 150};
   std::vector<housemates::Object> objects;
-  housemates::Id dinner, ana, ben, cleo;
+  housemates::Id washing_up, dinner, ana, ben, cleo;
 
   FirstFlat() {
     auto door = place({.name = "front door", .places = 0}, 0, 0);
@@ -23,7 +23,7 @@ struct FirstFlat {
     place({.name = "bunk bed", .places = 2, .offers = {"sleep"}}, 10, 5);
     place({.name = "futon", .offers = {"sleep"}}, 11, 1);
 
-    auto washing_up = home.add_activity({
+    washing_up = home.add_activity({
         .name = "washing up",
         .steps = {{.action = "scrub", .seconds = 10 * minute, .if_interrupted = "soapy dish"}},
         .is_chore = true,

@@ -101,6 +101,30 @@ void everyone_looks_after_themselves_for_a_month() {
   }
 }
 
+// Far more than an apartment: 40 residents, 160 objects and 2,000 dishes to catch up on.
+void a_dormitory_gets_through_a_day() {
+  FirstFlat flat;
+  auto add = [&](const housemates::Object &object) {
+    std::vector<std::uint32_t> travel(flat.objects.size());
+    for (std::size_t other = 0; other < travel.size(); ++other) travel[other] = 5 + other % 40;
+    flat.objects.push_back(object);
+    flat.home.add_object(object, travel);
+  };
+  while (flat.objects.size() < 160) add(housemates::Object(flat.objects[flat.objects.size() % 9]));
+
+  for (std::uint16_t n = 3; n < 40; ++n) {
+    std::uint16_t points = 10 * n, tidiness = 4 * n;
+    flat.home.add_resident("Student", {{70, 27, 50}, 180, 750, tidiness}, {points, 50, points}, 0);
+  }
+  for (int n = 0; n < 2000; ++n) flat.home.add_mess({"dirty dish", flat.washing_up}, n % 160);
+
+  flat.home.advance(day);
+  CHECK(flat.home.items()->size < 1000);
+  for (int resident = 0; resident < 40; ++resident) {
+    CHECK(flat.home.status(resident)->needs.hunger < housemates_max_points);
+  }
+}
+
 }  // namespace
 
 int main() {
@@ -108,5 +132,6 @@ int main() {
   an_interrupted_cook_leaves_a_meal_for_someone_else();
   the_frame_rate_does_not_change_the_story();
   everyone_looks_after_themselves_for_a_month();
+  a_dormitory_gets_through_a_day();
   std::puts("passed");
 }
