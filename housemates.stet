@@ -86,6 +86,8 @@ export fn Home.add_mess(edit self, mess: Mess, at: ObjectId) -> ItemId fails Pro
 
 // Lets time pass, and returns what everyone did, in order.
 export fn Home.advance(edit self, seconds: u32) -> List<Event> {
+  claim Resident.set_levels never called
+
   var journal = Journal { now: @now }
   for _ in 0..seconds { @pass_second(edit journal) }
   journal.events

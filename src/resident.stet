@@ -3,7 +3,7 @@
 import ./apartment { ActivityId, Apartment, ObjectId }
 import ./events { Action, Event, Journal, ResidentId, Switch, Task, Walk }
 import ./items { Clutter, Item, ItemId, Progress, leftover_name }
-import ./needs { Levels, Needs }
+import ./needs { Levels, Need, Needs, max_level }
 import ./plans { Leg, Plan }
 import ./scoring { Motive, Personality, Reason }
 
@@ -25,6 +25,25 @@ pub type Resident {
   pub readonly choice: Choice? = none,
   // What the game was last told that they're waiting for.
   awaited: ActivityId? = none,
+}
+  // A step is performed in person, at an object that the plan has reserved.
+  claim if @posture is :performing {
+    @choice is some(choice) and choice.plan.legs[0].object == @at
+  }
+  claim every pub method except [live_second, set_levels] { @levels == old @levels }
+
+// The seconds of performing that are left in the resident's plan.
+spec fn Resident.work_left(self) -> Int {
+  choice = @choice else return 0
+  choice.plan.legs.sum(leg => leg.seconds_left)
+}
+
+// The points per hour that a resident has earned the right to, for one need.
+spec fn Resident.earned_relief(self, need: Need, has_company: Bool) -> Int {
+  if @posture is not :performing { return 0 }
+  choice = @choice else return 0
+  leg = choice.plan.legs[0]
+  leg.relief.of(need) + if need is :loneliness and has_company { Int(leg.company) } else { 0 }
 }
 
 pub fn Resident.new(
@@ -84,6 +103,8 @@ pub fn Resident.begin(
   edit clutter: Clutter,
   edit journal: Journal,
 ) {
+  proved require @choice is none
+
   if choice.plan.item is some(item) { clutter.remove(item.id) }
   @choice = choice
   @awaited = none
@@ -160,6 +181,8 @@ pub fn Resident.set_out(edit self, apartment: Apartment, edit journal: Journal) 
 }
 
 fn Resident.walk_to(edit self, object: ObjectId, apartment: Apartment, edit journal: Journal) {
+  proved require @posture is :standing
+
   if object == @at { return }
   seconds = apartment.travel_seconds(@at, object)
   @report(:walk(Walk { from: @at, to: object, seconds }), edit journal)
@@ -181,6 +204,19 @@ pub fn Resident.live_second(
   edit clutter: Clutter,
   edit journal: Journal,
 ) -> Bool {
+  claim every need: Need {
+    earned = (old self).earned_relief(need, has_company)
+    level = (old @levels).of(need) + @personality.growth.of(need) - earned
+    @levels.of(need) == min(max(level, 0), max_level)
+  }
+
+  // Nobody gets something for nothing: a need only falls in return for a second of their own work.
+  claim every need: Need {
+    if @levels.of(need) < (old @levels).of(need) {
+      old @posture is :performing and @work_left() == (old self).work_left() - 1
+    }
+  }
+
   relief = @current_leg()?.relief else Needs {}
   company = if has_company { @current_leg()?.company else 0 } else { 0 }
   @levels = @levels.after_second(@personality.growth, relief, company)
@@ -211,6 +247,8 @@ fn Resident.work(edit self, apartment: Apartment, edit clutter: Clutter, edit jo
 }
 
 fn Resident.finish(edit self, apartment: Apartment, edit clutter: Clutter, edit journal: Journal) {
+  proved require @posture is :standing
+
   choice = @choice else panic("only a plan can be finished")
   if choice.plan.item is some(item) { @report(:use_up(item), edit journal) }
   if apartment.activities[choice.plan.activity].leaves is some(mess) {
