@@ -87,6 +87,9 @@ export fn Home.add_mess(edit self, mess: Mess, at: ObjectId) -> ItemId fails Pro
 // Lets time pass, and returns what everyone did, in order.
 export fn Home.advance(edit self, seconds: u32) -> List<Event> {
   claim Resident.set_levels never called
+  claim before Resident.abandon(switch: switch) {
+    switch.reason.score >= switch.beaten_score + old @margin
+  }
 
   var journal = Journal { now: @now }
   for _ in 0..seconds { @pass_second(edit journal) }
@@ -103,7 +106,7 @@ export fn Home.status(self, resident: ResidentId) -> Status fails Problem {
     needs: found.levels.points(),
     at: found.at,
     posture: found.posture,
-    activity: found.choice?.plan.activity,
+    activity: found.activity(),
     reservations: found.reservations(),
     carrying: found.item_in_hand(),
   }
@@ -182,6 +185,26 @@ fn Home.wish(self, id: ResidentId) -> Choice? {
 
 // This is the only place where a plan is begun or abandoned.
 fn Home.reconsider(edit self, id: ResidentId, edit journal: Journal) {
+  spec was = old @residents[id]
+  spec outlook = (old self).outlook(id)
+
+  // A plan is kept, unless the new one scores more by the margin, at the same moment.
+  claim if was.choice is some(before) and not identical(@residents[id], was) {
+    @residents[id].choice is some(after)
+      and outlook.judge(after.plan).score >= outlook.judge(before.plan).score + max(Int(@margin), 1)
+  }
+
+  // After a switch they hold what the new plan needs, and nothing of the old one's.
+  claim if (old self).next_choice(id) is some(choice) {
+    every object: ObjectId {
+      @residents[id].reserves(object) == choice.plan.reserves(object)
+    }
+  }
+
+  claim every other in 0..@residents.size {
+    other == id or identical(@residents[other], old @residents[other])
+  }
+
   choice = @next_choice(id) else return
   if @rival(id, @outlook(id)) is some(beaten) {
     switch = Switch { to: choice.plan.activity, reason: choice.reason, beaten_score: beaten.score }

@@ -13,6 +13,11 @@ pub data Rival { activity: ActivityId, score: Int }
 // Returns the best of the plans that a resident would take up, given the one they may already have.
 // A tie goes to an item that's lying around, and otherwise to the activity that was added first.
 pub fn best_choice(outlook: Outlook, items: [Item], rival: Rival?, margin: u16) -> Choice? {
+  claim if result is some(choice) { choice.reason == outlook.judge(choice.plan) }
+  claim if result is some(choice) and rival is some(current) {
+    choice.reason.score >= current.score + max(Int(margin), 1)
+  }
+
   var best: Choice? = none, score_to_beat = Int(outlook.personality.laziness)
   for plan in take open_plans(outlook, items) {
     choice = Choice { reason: outlook.judge(plan), plan }

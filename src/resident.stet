@@ -31,6 +31,9 @@ pub type Resident {
     @choice is some(choice) and choice.plan.legs[0].object == @at
   }
   claim every pub method except [live_second, set_levels] { @levels == old @levels }
+  claim every pub method except [live_second, begin, abandon] {
+    @activity() == (old self).activity()
+  }
 
 // The seconds of performing that are left in the resident's plan.
 spec fn Resident.work_left(self) -> Int {
@@ -55,6 +58,8 @@ pub fn Resident.new(
 ) -> Resident {
   Resident { id, name, personality, levels, at }
 }
+
+pub fn Resident.activity(self) -> ActivityId? { @choice?.plan.activity }
 
 pub fn Resident.reserves(self, object: ObjectId) -> Bool {
   @choice is some(choice) and choice.plan.reserves(object)
@@ -127,6 +132,8 @@ pub fn Resident.abandon(
   edit clutter: Clutter,
   edit journal: Journal,
 ) {
+  claim every object: ObjectId { not @reserves(object) }
+
   @leave_leftovers(apartment, edit clutter, edit journal)
   @report(:abandon(switch), edit journal)
   @choice = none
@@ -215,6 +222,11 @@ pub fn Resident.live_second(
     if @levels.of(need) < (old @levels).of(need) {
       old @posture is :performing and @work_left() == (old self).work_left() - 1
     }
+  }
+
+  // Time only ends an activity by finishing it.
+  claim if @activity() != (old self).activity() {
+    @choice is none and old @posture is :performing and (old self).work_left() == 1
   }
 
   relief = @current_leg()?.relief else Needs {}
