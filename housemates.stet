@@ -9,7 +9,7 @@ import ./src/planner { Rival, best_choice }
 import ./src/problems { Problem }
 import ./src/resident { Choice, Posture, Resident }
 import ./src/scoring { Outlook, Personality }
-import ./src/vacancies { vacancies_for }
+import ./src/vacancies { holders, vacancies_for }
 
 // Residents think again whenever anyone ends a walk or a step, and otherwise this often.
 export const seconds_between_thoughts = 10
@@ -22,6 +22,14 @@ pub type Home {
   clutter: Clutter,
   now: Int = 0,
   has_news: Bool = false,
+}
+  // No object has more reservations than places.
+  claim every object: ObjectId { holders(@residents, object) <= @apartment.places(object) }
+
+// The harm that reservations are there to prevent: more bodies at work on an object than fit.
+pub proof fn no_object_is_overcrowded(home: Home, object: ObjectId) {
+  claim home.residents.count(resident => resident.posture is :performing and resident.at == object)
+    <= home.apartment.places(object)
 }
 
 // Someone who's moving in. `at` is the object where they start.

@@ -88,6 +88,9 @@ pub fn Apartment.add_activity(edit self, take activity: Activity) -> ActivityId 
   @activities.size - 1
 }
 
+// An object that doesn't exist has no places.
+pub spec fn Apartment.places(self, id: ObjectId) -> Int { @objects.get(id)?.places else 0 }
+
 pub fn Apartment.check_object(self, id: ObjectId) {
   if not 0 <= id < @objects.size { fail Problem.unknown_object(id) }
 }

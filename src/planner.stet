@@ -6,13 +6,19 @@ import ./plans { Leg, Plan }
 import ./resident { Choice }
 import ./routes { best_route }
 import ./scoring { Outlook }
+import ./vacancies { is_free }
 
 // The activity that's under way, and what the rest of it is worth now.
 pub data Rival { activity: ActivityId, score: Int }
 
+spec fn has_room(outlook: Outlook, plan: Plan) -> Bool {
+  every leg in plan.legs { is_free(outlook.vacancies, leg.object) }
+}
+
 // Returns the best of the plans that a resident would take up, given the one they may already have.
 // A tie goes to an item that's lying around, and otherwise to the activity that was added first.
 pub fn best_choice(outlook: Outlook, items: [Item], rival: Rival?, margin: u16) -> Choice? {
+  claim if result is some(choice) { has_room(outlook, choice.plan) }
   claim if result is some(choice) { choice.reason == outlook.judge(choice.plan) }
   claim if result is some(choice) and rival is some(current) {
     choice.reason.score >= current.score + max(Int(margin), 1)
@@ -44,6 +50,8 @@ fn displaces(outlook: Outlook, choice: Choice, current: Rival, margin: u16) -> B
 // Returns a plan for each item and each activity that has somewhere free for all of its steps,
 // leaving out those that couldn't be worth starting.
 fn open_plans(outlook: Outlook, items: [Item]) -> List<Plan> {
+  claim every plan in result { has_room(outlook, plan) }
+
   var plans = List<Plan>()
   is_tempting = outlook.apartment.activities.map(activity => {
     outlook.best_possible(activity) > outlook.personality.laziness
@@ -67,6 +75,8 @@ fn open_plans(outlook: Outlook, items: [Item]) -> List<Plan> {
 
 // Plans an activity from where an item has got to, or from the start if there's no item.
 fn plan_for(outlook: Outlook, activity: ActivityId, take item: Item?) -> Plan? {
+  claim if result is some(plan) { has_room(outlook, plan) }
+
   progress = item?.progress else Progress {}
   steps = outlook.apartment.activities[activity].steps[progress.step..]
   route = try best_route(outlook.apartment, steps, item?.at else outlook.at, outlook.vacancies)

@@ -34,6 +34,11 @@ pub type Resident {
   claim every pub method except [live_second, begin, abandon] {
     @activity() == (old self).activity()
   }
+  claim every pub method except [begin] {
+    every object: ObjectId {
+      if @reserves(object) { (old self).reserves(object) }
+    }
+  }
 
 // The seconds of performing that are left in the resident's plan.
 spec fn Resident.work_left(self) -> Int {
@@ -67,6 +72,10 @@ pub fn Resident.reserves(self, object: ObjectId) -> Bool {
 
 // Returns each object where they hold a place, once, in the order that they'll be used.
 pub fn Resident.reservations(self) -> List<ObjectId> {
+  claim every object: ObjectId {
+    result.count(each => each == object) == Int(@reserves(object))
+  }
+
   var objects = List<ObjectId>()
   if @choice is some(choice) {
     for leg in choice.plan.legs { objects.push_unique(leg.object) }

@@ -1,7 +1,7 @@
 // Chooses the object that each step of an activity is performed at.
 
 import ./apartment { Apartment, ObjectId, Step }
-import ./vacancies { Vacancy }
+import ./vacancies { Vacancy, is_free }
 
 // Routes are compared by the company that they miss, and then by their seconds of walking.
 data Cost { solitude: Int, walking: Int }
@@ -16,8 +16,14 @@ pub fn best_route(
   from: ObjectId,
   vacancies: [Vacancy],
 ) -> List<ObjectId>? {
+  claim if result is some(route) {
+    route.size == steps.size and every object in route { is_free(vacancies, object) }
+  }
+
   var stops = List<List<Stop>>()
-  for step in steps {
+  for done, step in steps {
+    invariant stops.size == done and are_free(stops, vacancies)
+
     choices = stops_for(apartment, step, vacancies)
     if choices.is_empty() { return none }
     stops.push(choices)
@@ -25,6 +31,8 @@ pub fn best_route(
 
   // The nearest fridge may be far from every stove, so this works back from the last step.
   for next in reverse 1..stops.size {
+    invariant stops.size == steps.size and are_free(stops, vacancies)
+
     stops[next - 1] = stops[next - 1].map(stop => {
       onward = cost_via(apartment, stop.object, best_stop(apartment, stop.object, stops[next]))
       Stop { ..stop, cost: Cost { ..onward, solitude: stop.cost.solitude + onward.solitude } }
@@ -32,7 +40,9 @@ pub fn best_route(
   }
 
   var route = List<ObjectId>(), at = from
-  for choices in stops {
+  for done, choices in stops {
+    invariant route.size == done and every object in route { is_free(vacancies, object) }
+
     at = best_stop(apartment, at, choices).object
     route.push(at)
   }
@@ -40,7 +50,15 @@ pub fn best_route(
   route
 }
 
+spec fn are_free(stops: [List<Stop>], vacancies: [Vacancy]) -> Bool {
+  every choices in stops {
+    every stop in choices { is_free(vacancies, stop.object) }
+  }
+}
+
 fn stops_for(apartment: Apartment, step: Step, vacancies: [Vacancy]) -> List<Stop> {
+  claim every stop in result { is_free(vacancies, stop.object) }
+
   free = apartment.objects_offering(step.action).filter(object => vacancies[object].has_room)
   free.map(object => {
     solitude = if step.company > 0 { vacancies[object].solitude() } else { 0 }
@@ -49,6 +67,8 @@ fn stops_for(apartment: Apartment, step: Step, vacancies: [Vacancy]) -> List<Sto
 }
 
 fn best_stop(apartment: Apartment, from: ObjectId, choices: [Stop]) -> Stop {
+  claim choices.has(result)
+
   best = choices.min_by(stop => {
     cost = cost_via(apartment, from, stop)
     (cost.solitude, cost.walking)

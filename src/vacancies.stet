@@ -1,6 +1,6 @@
 // How each object looks to one resident, given the others' plans.
 
-import ./apartment { Object }
+import ./apartment { Object, ObjectId }
 import ./events { ResidentId }
 import ./resident { Resident }
 
@@ -32,14 +32,35 @@ pub fn Vacancy.solitude(self) -> Int {
   if @company is not none { 0 } else if @visitors_from is not none { 1 } else { 2 }
 }
 
+pub spec fn is_free(vacancies: [Vacancy], object: ObjectId) -> Bool {
+  0 <= object < vacancies.size and vacancies[object].has_room
+}
+
+pub spec fn holders(residents: [Resident], object: ObjectId) -> Int {
+  residents.count(resident => resident.reserves(object))
+}
+
 // Returns a vacancy for each object. A resident's own places count as free, since they'd give those
 // up for a new plan.
 pub fn vacancies_for(id: ResidentId, residents: [Resident], objects: [Object]) -> List<Vacancy> {
+  require 0 <= id < residents.size
+  claim result.size == objects.size
+  claim every object in 0..objects.size {
+    others = holders(residents, object) - Int(residents[id].reserves(object))
+    result[object].has_room == (others < objects[object].places)
+  }
+
   var taken = List.filled(objects.size, 0)
   var company = List<Span?>.filled(objects.size, none), first_free: Int? = none
   for other_id, other in residents {
+    invariant taken.size == objects.size
+    invariant every object in 0..objects.size {
+      own = Int(id < other_id and residents[id].reserves(object))
+      taken[object] == holders(residents[..other_id], object) - own
+    }
+
     if other_id == id { continue }
-    for object in other.reservations() { taken[object] += 1 }
+    tally(other.reservations(), edit taken)
     busy = note_company(other, edit company)
     first_free = min(first_free else busy, busy)
   }
@@ -49,6 +70,20 @@ pub fn vacancies_for(id: ResidentId, residents: [Resident], objects: [Object]) -
     company: company[object],
     visitors_from: if objects[object].places >= 2 { first_free } else { none },
   })
+}
+
+fn tally(objects: [ObjectId], edit counts: [Int]) {
+  claim every object in 0..counts.size {
+    counts[object] == old counts[object] + objects.count(each => each == object)
+  }
+
+  for done, reserved in objects {
+    invariant every object in 0..counts.size {
+      counts[object] == old counts[object] + objects[..done].count(each => each == object)
+    }
+
+    counts[reserved] += 1
+  }
 }
 
 // Adds a resident's sociable steps to each object's span, and returns the seconds until their plan
