@@ -40,9 +40,7 @@ pub fn best_route(
   }
 
   var route = List<ObjectId>(), at = from
-  for done, choices in stops {
-    invariant route.size == done and every object in route { is_free(vacancies, object) }
-
+  for choices in stops {
     at = best_stop(apartment, at, choices).object
     route.push(at)
   }

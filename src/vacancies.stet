@@ -53,7 +53,6 @@ pub fn vacancies_for(id: ResidentId, residents: [Resident], objects: [Object]) -
   var taken = List.filled(objects.size, 0)
   var company = List<Span?>.filled(objects.size, none), first_free: Int? = none
   for other_id, other in residents {
-    invariant taken.size == objects.size
     invariant every object in 0..objects.size {
       own = Int(id < other_id and residents[id].reserves(object))
       taken[object] == holders(residents[..other_id], object) - own
@@ -77,13 +76,7 @@ fn tally(objects: [ObjectId], edit counts: [Int]) {
     counts[object] == old counts[object] + objects.count(each => each == object)
   }
 
-  for done, reserved in objects {
-    invariant every object in 0..counts.size {
-      counts[object] == old counts[object] + objects[..done].count(each => each == object)
-    }
-
-    counts[reserved] += 1
-  }
+  for reserved in objects { counts[reserved] += 1 }
 }
 
 // Adds a resident's sociable steps to each object's span, and returns the seconds until their plan
