@@ -1,0 +1,57 @@
+// The largest and the emptiest things that a game can pass in.
+
+import ../housemates { Home, Newcomer }
+import ../src/apartment { Activity, Mess, Object, Step }
+import ../src/needs { Needs }
+import ../src/scoring { Personality }
+import ./flat { flat, move_in, steady, story }
+
+const most = Needs { hunger: 65535, tiredness: 65535, loneliness: 65535 }
+const desperate = Needs { hunger: 1000, tiredness: 1000, loneliness: 1000 }
+
+test "the largest times, rates and counts don't overflow" {
+  seconds: u32 = each(1, 0xffff_ffff)
+  var home = Home.new(each(0, 65535))
+  near = home.add_object(Object { name: "", places: 65535, offers: ["a"] }, [])
+  _ = home.add_object(Object { name: "", places: 65535, offers: ["b"] }, [0xffff_ffff])
+
+  steps = List.filled_by(1000, at => {
+    Step { action: if at % 2 == 0 { "a" } else { "b" }, seconds, relief: most, company: 65535 }
+  })
+
+  epic = home.add_activity(Activity { name: "", steps, tidying: 65535 })
+  _ = home.add_mess(Mess { name: "", chore: epic }, near)
+
+  personality = Personality { growth: Needs {}, laziness: 0, urgent_at: 0, tidiness: 65535 }
+  for _ in 0..2 {
+    _ = home.add_resident(Newcomer { name: "", personality, needs: desperate, at: near })
+  }
+
+  _ = home.advance(20)
+  expect home.status(0).activity == epic and home.status(1).activity == epic
+}
+
+test "time passes in a home with nobody in it, and advancing by nothing does nothing" {
+  var home = Home.new(0)
+  expect home.advance(100) == [] and home.time() == 100
+
+  home = flat()
+  _ = move_in(edit home, desperate)
+  expect home.advance(0) == [] and home.time() == 0
+}
+
+test "an activity that no furniture offers is neither chosen nor waited for" {
+  var home = flat()
+  swim = Step { action: "swim", seconds: 60, relief: most }
+  _ = home.add_activity(Activity { name: "swim", steps: [swim] })
+  ann = move_in(edit home, Needs { loneliness: 1000 })
+  expect story(home.advance(100), ann) == []
+}
+
+test "a resident whose needs are never urgent always finishes" {
+  var home = flat()
+  ann = move_in(edit home, Needs { hunger: 300 }, Personality { ..steady, urgent_at: 1001 })
+  _ = home.advance(50)
+  home.set_needs(ann, Needs { tiredness: 1000 })
+  expect story(home.advance(135), ann).last() == "185 finish"
+}
