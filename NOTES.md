@@ -16,3 +16,21 @@
 5. A dish or a half-cooked meal stays until someone finishes with it. It never vanishes or doubles,
    and the work that went into it is kept.
 6. The same time gives the same story, however the game cuts it into frames.
+
+## Other rules that a player would notice
+- Residents think again when anyone ends a walk or a step, and otherwise every 10 seconds. So a
+  change that the game makes can take 10 seconds to show.
+- Nobody changes their mind in the middle of a walk, since travel times are only known from objects.
+- The resident whose new plan scores most chooses first. A tie goes to whoever moved in first.
+- Nobody is ever put out of a place, and there's no queue: `wait` reserves nothing.
+- Between equal plans, an item that's lying around wins, and then the activity that was added first.
+- A step runs its full time even if the need is already met, unless the plan is abandoned.
+- Relief that's slower than a need's growth slows it down, but is no reason to choose the activity.
+- A plan goes to the objects with the best chance of company, for the steps that want it, and then
+  to those with the least walking in all.
+- Company that a housemate has planned counts in full towards a score. Company that's only hoped for
+  counts for a quarter, from when a housemate could be free.
+- An abandoned plan leaves its item where the resident stands. If they carry none, and the steps so
+  far name none, nothing is left and the activity starts afresh next time.
+- Items belong to nobody and never spoil, and the fridge never runs out.
+- Standing beside an object, or picking an item up from it, doesn't take one of its places.
