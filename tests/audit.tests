@@ -1,7 +1,6 @@
 // Runs crowded, random homes, and follows along from their events alone, as a game would. The
 // auditor is written from the rules, and calls nothing of the library's but its exports.
 
-import arrays
 import random
 import ../housemates { Home, Newcomer }
 import ../src/apartment { Activity, Mess, Object, Step }
@@ -35,7 +34,10 @@ data Audit {
 }
 
 fn triple(needs: Needs) -> [Int; 3] { [needs.hunger, needs.tiredness, needs.loneliness] }
-fn levels_of(needs: Needs) -> [Int; 3] { arrays.map(triple(needs), points => points * 3600) }
+
+fn levels_of(needs: Needs) -> [Int; 3] {
+  [Int(needs.hunger) * 3600, Int(needs.tiredness) * 3600, Int(needs.loneliness) * 3600]
+}
 
 // Returns 0 half of the time.
 fn some_of(edit rng: random.Rng, most: Int) -> u16 { u16(rng.below(2) * rng.below(most + 1)) }
@@ -213,7 +215,7 @@ fn Audit.compare(self, home: Home) {
   var held = List<Int>()
   for id, sprite in @sprites {
     status = home.status(id)
-    expect triple(status.needs) == arrays.map(sprite.levels, level => level / 3600)
+    for need, points in triple(status.needs) { expect points == sprite.levels[need] / 3600 }
     expect (status.activity, status.at, status.carrying)
       == (sprite.activity, sprite.at, sprite.holding)
     if sprite.is_performing { expect status.reservations.has(sprite.at) }
