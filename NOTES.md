@@ -23,11 +23,14 @@
 - Nobody changes their mind in the middle of a walk, since travel times are only known from objects.
 - The resident whose new plan scores most chooses first. A tie goes to whoever moved in first.
 - Nobody is ever put out of a place, and there's no queue: `wait` reserves nothing.
-- Between equal plans, an item that's lying around wins, and then the activity that was added first.
+- Between equal plans, an item wins: the one that has lain longest since it was last in anyone's
+  plan. Otherwise the activity that was added first wins.
+- A plan's motive is whatever adds most to its score. A tie goes to hunger, then tiredness, then
+  loneliness, then tidiness.
 - A step runs its full time even if the need is already met, unless the plan is abandoned.
 - Relief that's slower than a need's growth slows it down, but is no reason to choose the activity.
 - A plan goes to the objects with the best chance of company, for the steps that want it, and then
-  to those with the least walking in all.
+  to those with the least walking in all. A tie goes to the object that was added first.
 - Company that a housemate has planned counts in full towards a score. Company that's only hoped for
   counts for a quarter, from when a housemate could be free.
 - An abandoned plan leaves its item where the resident stands. If they carry none, and the steps so

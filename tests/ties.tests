@@ -1,0 +1,54 @@
+// What a resident does when two plans are as good as each other.
+
+import ../src/apartment { Activity, Mess, Object, Step }
+import ../src/needs { Needs }
+import ./flat { bed, dinner, door, flat, fridge, move_in, sleep, story }
+
+const tired = Needs { tiredness: 700 }
+const lie_down = Step { action: "sleep", seconds: 1000, relief: Needs { tiredness: 3600 } }
+
+test "between equal activities, the one that was added first wins" {
+  var home = flat()
+  _ = home.add_activity(Activity { name: "doze", steps: [lie_down] })
+  ann = move_in(edit home, tired)
+  _ = home.advance(1)
+  expect home.status(ann).activity == sleep
+}
+
+test "an item that's lying around wins a tie, even with an earlier activity" {
+  var home = flat()
+  doze = home.add_activity(Activity { name: "doze", steps: [lie_down] })
+  pillow = home.add_mess(Mess { name: "pillow", chore: doze }, door)
+  ann = move_in(edit home, tired)
+  _ = home.advance(1)
+  expect home.status(ann).activity == doze and home.status(ann).carrying == pillow
+}
+
+test "between equal items, the one that has lain longest wins" {
+  var home = flat()
+  doze = home.add_activity(Activity { name: "doze", steps: [lie_down] })
+  first = home.add_mess(Mess { name: "cushion", chore: doze }, door)
+  _ = home.add_mess(Mess { name: "pillow", chore: sleep }, door)
+  ann = move_in(edit home, tired)
+  _ = home.advance(1)
+  expect home.status(ann).carrying == first
+}
+
+test "between equal objects, the one that was added first wins" {
+  var home = flat()
+  _ = home.add_object(Object { name: "futon", places: 1, offers: ["sleep", "fetch"] }, [5; 5])
+  ann = move_in(edit home, tired)
+  bo = move_in(edit home, Needs { hunger: 700 })
+  _ = home.advance(1)
+  expect home.status(ann).reservations == [bed]
+  expect home.status(bo).activity == dinner and home.status(bo).at == fridge
+}
+
+test "between equal motives, hunger comes first, and then tiredness" {
+  var home = flat()
+  relief = Needs { hunger: 3600, tiredness: 3600, loneliness: 3600 }
+  holiday = home.add_activity(Activity { name: "holiday", steps: [Step { ..lie_down, relief }] })
+  (hunger, motive) = each((u16(700), "hunger"), (u16(0), "tiredness"))
+  ann = move_in(edit home, Needs { hunger, tiredness: 700, loneliness: 700 })
+  expect story(home.advance(1), ann)[0] == "0 begin {holiday} for {motive}"
+}
