@@ -1,19 +1,21 @@
 // Runs crowded, random homes, and follows along from their events alone, as a game would. The
-// auditor is written from the rules, and calls nothing of the library's but its exports.
+// auditor is written from the rules, and calls nothing of the library's but its exports. Each
+// choice, and each score that comes with it, has to be the one that referee.tests works out.
 
 import random
 import ../housemates { Home, Newcomer }
 import ../src/apartment { Activity, Mess, Object, Step }
-import ../src/events { Event }
+import ../src/events { Event, Switch }
 import ../src/items { Item, Progress }
 import ../src/needs { Needs }
-import ../src/scoring { Personality }
+import ../src/scoring { Personality, Reason }
+import ./referee { Errand, next_decision, rate, wish }
 
 const actions: List<Text> = ["a", "b", "c"]
 
 // What the game knows of a resident. Levels are in 3,600ths of a point.
-data Sprite {
-  growth: [Int; 3],
+pub data Sprite {
+  personality: Personality,
   levels: [Int; 3],
   at: Int,
   activity: Int? = none,
@@ -21,19 +23,27 @@ data Sprite {
   is_performing: Bool = false,
   arrives: Int = 0,
   holding: Int? = none,
+  // What the referee chose for them, and why.
+  errand: Errand? = none,
+  reason: Reason? = none,
+  waiting_for: Int? = none,
 }
 
-data Audit {
+pub data Audit {
   margin: u16,
   objects: List<Object> = [],
   travel: Map<(Int, Int), u32> = Map(),
   activities: List<Activity> = [],
   sprites: List<Sprite> = [],
   lying: Map<Int, Item> = Map(),
+  // The items that are in nobody's plan, in the order that they became so.
+  unclaimed: List<Item> = [],
   ids_seen: Set<Int> = Set(),
+  // Whether anyone ended a walk or a step in the last second.
+  has_news: Bool = false,
 }
 
-fn triple(needs: Needs) -> [Int; 3] { [needs.hunger, needs.tiredness, needs.loneliness] }
+pub fn triple(needs: Needs) -> [Int; 3] { [needs.hunger, needs.tiredness, needs.loneliness] }
 
 fn levels_of(needs: Needs) -> [Int; 3] {
   [Int(needs.hunger) * 3600, Int(needs.tiredness) * 3600, Int(needs.loneliness) * 3600]
@@ -105,13 +115,14 @@ fn Audit.meddle(edit self, edit home: Home, kind: Int, edit rng: random.Rng) {
       needs = some_needs(edit rng, 1000)
       at = rng.below(@objects.size)
       _ = home.add_resident(Newcomer { name: "someone", personality, needs, at })
-      @sprites.push(Sprite { growth: triple(personality.growth), levels: levels_of(needs), at })
+      @sprites.push(Sprite { personality, levels: levels_of(needs), at })
     }
     3 => {
       (chore, at) = (rng.below(@activities.size), rng.below(@objects.size))
       id = home.add_mess(Mess { name: "sock", chore }, at)
       expect @ids_seen.add(id)
       @lying[id] = Item { id, name: "sock", at, activity: chore, progress: Progress {} }
+      @unclaimed.push(@lying[id])
     }
     4 => {
       pair = (rng.below(@objects.size), rng.below(@objects.size))
@@ -132,6 +143,9 @@ fn Audit.follow(edit self, event: Event) {
   steps = @activities[event.activity].steps
   expect event.time >= sprite.arrives
   expect sprite.activity == if event.action is :begin | :wait { none } else { event.activity }
+  if event.action is not :wait {
+    expect sprite.errand?.activity == event.activity and sprite.reason == event.reason
+  }
 
   match event.action {
     :begin => (sprite.activity, sprite.progress) = (event.activity, Progress {})
@@ -145,12 +159,17 @@ fn Audit.follow(edit self, event: Event) {
       expect @lying.swap_remove(item.id) == item and sprite.holding is none
       expect item.at == sprite.at and item.activity == event.activity
       (sprite.holding, sprite.progress) = (item.id, item.progress)
+      expect sprite.errand?.item == item
+      if edit sprite.errand is some(errand) { errand.is_item_far = false }
     }
     :perform(task) => {
       expect task.object == sprite.at and task.step == sprite.progress.step
       expect @objects[task.object].offers.has(steps[task.step].action)
       expect task.seconds == steps[task.step].seconds - sprite.progress.seconds_done
       expect sprite.holding is not none or not @activities[event.activity].is_chore
+      expect sprite.errand is some(errand)
+        and errand.route[0] == task.object
+        and not errand.is_item_far
       sprite.is_performing = true
     }
     :put_down(item) => {
@@ -159,19 +178,84 @@ fn Audit.follow(edit self, event: Event) {
       expect item.progress == if is_finished { Progress {} } else { sprite.progress }
       expect if sprite.holding.take() is some(id) { item.id == id } else { @ids_seen.add(item.id) }
       @lying[item.id] = item
+      @unclaimed.push(item)
     }
     :use_up(item) => {
       expect sprite.holding.take() == item.id and sprite.progress.step == steps.size
     }
     :finish => {
       expect sprite.progress.step == steps.size and sprite.holding is none
-      sprite.activity = none
+      (sprite.activity, sprite.errand) = (none, none)
     }
     :abandon(switch) => {
       expect switch.reason.score - switch.beaten_score >= max(Int(@margin), 1)
       expect switch.to != event.activity and sprite.holding is none
       (sprite.activity, sprite.is_performing) = (none, false)
     }
+  }
+}
+
+// Follows the next event, which has to be this resident's.
+fn Audit.follow_next(edit self, edit events: List<Event>, resident: Int) -> Event {
+  expect events.first()?.resident == resident
+  event = events.remove(0)
+  @follow(event)
+  event
+}
+
+// Takes from the front of `events` just the choices that the referee makes, in the same order.
+fn Audit.follow_choices(edit self, edit events: List<Event>, now: Int) {
+  var undecided = List.filled_by(@sprites.size, id => id)
+  while next_decision(self, undecided, now) is some(decision) {
+    (id, errand, reason) = (decision.resident, decision.errand, decision.reason)
+    if copy @sprites[id].errand is some(dropped) {
+      switch = Switch { to: errand.activity, reason, beaten_score: rate(self, id, dropped).score }
+      if events.first()?.action is some(:put_down(_)) { _ = @follow_next(edit events, id) }
+      expect @follow_next(edit events, id).action == :abandon(switch)
+      if dropped.is_item_far and dropped.item is some(item) { @unclaimed.push(item) }
+    }
+
+    @unclaimed.retain(item => item != errand.item)
+    @sprites[id] = Sprite { ..@sprites[id], errand, reason, waiting_for: none }
+    expect @follow_next(edit events, id).action is :begin
+    undecided.retain(other => other != id)
+  }
+
+  for id in 0..@sprites.size {
+    if @sprites[id].errand is not none { continue }
+    wanted = wish(self, id)
+    if wanted is some(decision) and decision.errand.activity != @sprites[id].waiting_for {
+      event = @follow_next(edit events, id)
+      expect (event.action, event.activity, event.reason)
+        == (:wait, decision.errand.activity, decision.reason)
+    }
+
+    @sprites[id].waiting_for = wanted?.errand.activity
+  }
+}
+
+// Follows one second's events. Some are from its start, and the rest are from its end.
+fn Audit.follow_second(edit self, events: [Event], start: Int) {
+  var opening = events.filter(event => event.time == start)
+  closing = events.filter(event => event.time == start + 1)
+  expect events == opening + closing
+
+  if @has_news or start % 10 == 0 { @follow_choices(edit opening, start) }
+  for event in opening {
+    expect event.action is :walk(_) | :pick_up(_) | :perform(_)
+    @follow(event)
+  }
+
+  // Nobody with a plan stands about.
+  for sprite in @sprites {
+    expect (sprite.activity is not none) == (sprite.is_performing or sprite.arrives > start)
+  }
+
+  @has_news = @sprites.any(sprite => sprite.arrives == start + 1)
+  @live_second()
+  for event in closing {
+    expect event.action is :use_up(_) | :put_down(_) | :finish
+    @follow(event)
   }
 }
 
@@ -199,11 +283,17 @@ fn Audit.live_second(edit self) {
       if sprite.progress.seconds_done == step.seconds {
         (sprite.progress, sprite.is_performing) =
           (Progress { step: sprite.progress.step + 1 }, false)
+        @has_news = true
+      }
+
+      if edit sprite.errand is some(errand) {
+        errand.progress = sprite.progress
+        if not sprite.is_performing { _ = errand.route.remove(0) }
       }
     }
 
     for need in 0..3 {
-      level = sprite.levels[need] + sprite.growth[need] - relief[need]
+      level = sprite.levels[need] + triple(sprite.personality.growth)[need] - relief[need]
       sprite.levels[need] = level.clamp(0, 3_600_000)
     }
   }
@@ -228,6 +318,8 @@ fn Audit.compare(self, home: Home) {
       expect to_do.any(step => @objects[object].offers.has(step.action))
     }
 
+    route = sprite.errand?.route else []
+    expect Set.of(status.reservations) == Set.of(route)
     held.extend(status.reservations)
   }
 
@@ -246,9 +338,7 @@ fn audited_events(seed: u32) -> List<Event> {
     for _ in 0..15 {
       start = home.time()
       news = home.advance(1)
-      for event in news.filter(event => event.time == start) { audit.follow(event) }
-      audit.live_second()
-      for event in news.filter(event => event.time != start) { audit.follow(event) }
+      audit.follow_second(news, start)
       audit.compare(home)
       events.append(news)
     }

@@ -1,0 +1,207 @@
+// Says what each resident ought to choose. It's written from README.md and NOTES.md, and is meant
+// to be slow and obvious: it tries every route for every item and activity, and skips nothing. It
+// must call none of the library's code, or a slip there would be in both.
+
+import ../src/items { Item, Progress }
+import ../src/scoring { Motive, Reason }
+import ./audit { Audit, Sprite, triple }
+
+const motives: List<Motive> = [:hunger, :tiredness, :loneliness, :tidiness]
+
+// What's left of an activity.
+pub data Errand {
+  activity: Int,
+  progress: Progress = Progress {},
+  // An object for each step, from `progress` on.
+  route: List<Int> = [],
+  // The item that's being carried on with, and whether it still has to be fetched.
+  item: Item? = none,
+  is_item_far: Bool = false,
+}
+
+pub data Decision { resident: Int, errand: Errand, reason: Reason }
+
+// A stretch of sociable time, in seconds from now.
+data Visit { from: Int, until: Int }
+
+// Returns the next decision that these residents would make between them, if any.
+pub fn next_decision(audit: Audit, undecided: [Int], now: Int) -> Decision? {
+  not_walking = undecided.filter(id => audit.sprites[id].arrives <= now)
+  first_of_the_best(not_walking.filter_map(id => {
+    has_room = List.filled_by(audit.objects.size, object => {
+      holders = housemates(audit, id).count(other => other.errand?.route.has(object) else false)
+      holders < audit.objects[object].places
+    })
+
+    first_of_the_best(options(audit, id, has_room).filter(option => is_takeable(audit, option)))
+  }))
+}
+
+// Returns what an idle resident would do if nobody were in the way.
+pub fn wish(audit: Audit, id: Int) -> Decision? {
+  has_room = audit.objects.map(object => object.places > 0)
+  first_of_the_best(options(audit, id, has_room).filter(option => is_takeable(audit, option)))
+}
+
+fn first_of_the_best(decisions: [Decision]) -> Decision? {
+  best = try decisions.map(each => each.reason.score).max()
+  decisions.first_where(each => each.reason.score == best)
+}
+
+fn is_takeable(audit: Audit, option: Decision) -> Bool {
+  sprite = audit.sprites[option.resident]
+  if option.reason.score <= sprite.personality.laziness { return false }
+
+  current = sprite.errand else return true
+  need = motives[..3].find(option.reason.motive) else return false
+  lead = option.reason.score - rate(audit, option.resident, current).score
+  option.errand.activity != current.activity
+    and sprite.levels[need] / 3600 >= sprite.personality.urgent_at
+    and lead > 0
+    and lead >= audit.margin
+}
+
+// Returns everything that a resident could begin, in the order that wins a tie.
+fn options(audit: Audit, id: Int, has_room: [Bool]) -> List<Decision> {
+  var errands = audit.unclaimed.map(item => {
+    Errand { activity: item.activity, progress: item.progress, item, is_item_far: true }
+  })
+
+  for activity in 0..audit.activities.size {
+    if not audit.activities[activity].is_chore { errands.push(Errand { activity }) }
+  }
+
+  errands.filter_map(unrouted => {
+    errand = try every_route(audit, unrouted, has_room).min_by(each => {
+      (solitude(audit, id, each), walks(audit, id, each).sum(), each.route)
+    })
+
+    Decision { resident: id, errand, reason: rate(audit, id, errand) }
+  })
+}
+
+fn every_route(audit: Audit, errand: Errand, has_room: [Bool]) -> List<Errand> {
+  next = errand.progress.step + errand.route.size
+  step = audit.activities[errand.activity].steps.get(next) else return [errand]
+
+  var all = List<Errand>()
+  for id, object in audit.objects {
+    if has_room[id] and object.offers.has(step.action) {
+      all.append(every_route(audit, Errand { ..errand, route: errand.route + [id] }, has_room))
+    }
+  }
+
+  all
+}
+
+// Returns the seconds of walking before each step. The first includes the way round by the item.
+fn walks(audit: Audit, id: Int, errand: Errand) -> List<Int> {
+  here = audit.sprites[id].at
+  start = if errand.is_item_far { errand.item?.at else here } else { here }
+  List.filled_by(errand.route.size, at => {
+    if at == 0 {
+      walk(audit, here, start) + walk(audit, start, errand.route[0])
+    } else {
+      walk(audit, errand.route[at - 1], errand.route[at])
+    }
+  })
+}
+
+fn walk(audit: Audit, from: Int, to: Int) -> Int {
+  if from == to { 0 } else { audit.travel[(from, to)] }
+}
+
+// Returns the seconds that each remaining step takes.
+fn durations(audit: Audit, errand: Errand) -> List<Int> {
+  steps = audit.activities[errand.activity].steps[errand.progress.step..]
+  var seconds = steps.map(step => Int(step.seconds))
+  if not seconds.is_empty() { seconds[0] -= errand.progress.seconds_done }
+  seconds
+}
+
+// Returns what the rest of an errand is worth to a resident, and why.
+pub fn rate(audit: Audit, id: Int, errand: Errand) -> Reason {
+  sprite = audit.sprites[id]
+  activity = audit.activities[errand.activity]
+  (walking, working) = (walks(audit, id, errand), durations(audit, errand))
+
+  var parts = [0, 0, 0, 0], levels = sprite.levels
+  for at, step in activity.steps[errand.progress.step..] {
+    starts = walking[..at + 1].sum() + working[..at].sum()
+    stay = Visit { from: starts, until: starts + working[at] }
+    for need in 0..3 {
+      per_second = triple(step.relief)[need] - triple(sprite.personality.growth)[need]
+      company = if need == 2 { company_seconds(audit, id, errand.route[at], stay) } else { 0 }
+      eased = (per_second * working[at] + company * step.company).clamp(0, levels[need])
+      parts[need] += later(discomfort(levels[need]) - discomfort(levels[need] - eased), starts)
+      levels[need] -= eased
+    }
+  }
+
+  if errand.item is not none {
+    tidying = Int(activity.tidying) * sprite.personality.tidiness / 100
+    parts[3] = later(tidying, walking.sum() + working.sum())
+  }
+
+  largest = parts.find_where(part => parts.all(other => other <= part)) else panic("one is")
+  Reason { motive: motives[largest], score: parts.sum() }
+}
+
+// This is points² / 1000.
+fn discomfort(level: Int) -> Int { level * level / (3600 * 3600 * 1000) }
+
+fn later(worth: Int, seconds: Int) -> Int { worth * 3600 / (3600 + seconds) }
+
+fn housemates(audit: Audit, id: Int) -> List<Sprite> {
+  audit.sprites[..id] + audit.sprites[id + 1..]
+}
+
+// Returns when the others plan to be sociable at an object, from the first to the last of them.
+fn planned_company(audit: Audit, id: Int, object: Int) -> Visit? {
+  var visits = List<Visit>()
+  for errand in housemates(audit, id).filter_map(other => other.errand) {
+    working = durations(audit, errand)
+    for at, step in audit.activities[errand.activity].steps[errand.progress.step..] {
+      if step.company > 0 and errand.route[at] == object {
+        visits.push(Visit { from: working[..at].sum(), until: working[..at + 1].sum() })
+      }
+    }
+  }
+
+  Visit {
+    from: try visits.map(visit => visit.from).min(),
+    until: try visits.map(visit => visit.until).max(),
+  }
+}
+
+// Returns when a housemate could first be free to join someone at an object.
+fn first_visitor(audit: Audit, id: Int, object: Int) -> Int? {
+  if audit.objects[object].places < 2 { return none }
+  housemates(audit, id)
+    .map(other => {
+      other.errand.map(errand => durations(audit, errand).sum()) else 0
+    })
+    .min()
+}
+
+fn company_seconds(audit: Audit, id: Int, object: Int, stay: Visit) -> Int {
+  (company, visitor) = (planned_company(audit, id, object), first_visitor(audit, id, object))
+  var planned = 0, hoped_for = 0
+  for second in stay.from..stay.until {
+    if company is some(visit) and visit.from <= second < visit.until { planned += 1 }
+    if visitor is some(from) and from <= second { hoped_for += 1 }
+  }
+
+  planned + max(hoped_for - planned, 0) / 4
+}
+
+// Counts 1 for each sociable step where company is only hoped for, and 2 where it can't come.
+fn solitude(audit: Audit, id: Int, errand: Errand) -> Int {
+  var total = 0
+  for at, step in audit.activities[errand.activity].steps[errand.progress.step..] {
+    if step.company == 0 or planned_company(audit, id, errand.route[at]) is not none { continue }
+    total += if first_visitor(audit, id, errand.route[at]) is none { 2 } else { 1 }
+  }
+
+  total
+}
