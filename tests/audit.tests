@@ -9,7 +9,7 @@ import ../src/events { Event, Switch }
 import ../src/items { Item, Progress }
 import ../src/needs { Needs }
 import ../src/scoring { Personality, Reason }
-import ./referee { Errand, next_decision, rate, wish }
+import ./referee { Errand, leftover, next_decision, rate, wish }
 
 const actions: List<Text> = ["a", "b", "c"]
 
@@ -210,7 +210,11 @@ fn Audit.follow_choices(edit self, edit events: List<Event>, now: Int) {
     (id, errand, reason) = (decision.resident, decision.errand, decision.reason)
     if copy @sprites[id].errand is some(dropped) {
       switch = Switch { to: errand.activity, reason, beaten_score: rate(self, id, dropped).score }
-      if events.first()?.action is some(:put_down(_)) { _ = @follow_next(edit events, id) }
+      if leftover(self, dropped) is some(name) {
+        expect @follow_next(edit events, id).action is :put_down(item)
+          and (item.name, item.activity) == (name, dropped.activity)
+      }
+
       expect @follow_next(edit events, id).action == :abandon(switch)
       if dropped.is_item_far and dropped.item is some(item) { @unclaimed.push(item) }
     }
@@ -237,7 +241,7 @@ fn Audit.follow_choices(edit self, edit events: List<Event>, now: Int) {
 // Follows one second's events. Some are from its start, and the rest are from its end.
 fn Audit.follow_second(edit self, events: [Event], start: Int) {
   var opening = events.filter(event => event.time == start)
-  closing = events.filter(event => event.time == start + 1)
+  var closing = events.filter(event => event.time == start + 1)
   expect events == opening + closing
 
   if @has_news or start % 10 == 0 { @follow_choices(edit opening, start) }
@@ -253,9 +257,23 @@ fn Audit.follow_second(edit self, events: [Event], start: Int) {
 
   @has_news = @sprites.any(sprite => sprite.arrives == start + 1)
   @live_second()
-  for event in closing {
-    expect event.action is :use_up(_) | :put_down(_) | :finish
-    @follow(event)
+  @follow_endings(edit closing)
+  expect closing == []
+}
+
+// Takes from the front of `events` what has to be said of each activity that has just been done.
+fn Audit.follow_endings(edit self, edit events: List<Event>) {
+  for id in 0..@sprites.size {
+    errand = copy @sprites[id].errand else continue
+    if not errand.route.is_empty() { continue }
+
+    if errand.item is some(item) { expect @follow_next(edit events, id).action == :use_up(item) }
+    if copy @activities[errand.activity].leaves is some(mess) {
+      expect @follow_next(edit events, id).action is :put_down(item)
+        and (item.name, item.activity) == (mess.name, mess.chore)
+    }
+
+    expect @follow_next(edit events, id).action is :finish
   }
 }
 
@@ -309,6 +327,11 @@ fn Audit.compare(self, home: Home) {
     expect (status.activity, status.at, status.carrying)
       == (sprite.activity, sprite.at, sprite.holding)
     if sprite.is_performing { expect status.reservations.has(sprite.at) }
+    match status.posture {
+      :standing => expect not sprite.is_performing and sprite.arrives <= home.time()
+      :walking(seconds) => expect seconds > 0 and sprite.arrives == home.time() + seconds
+      :performing => expect sprite.is_performing
+    }
 
     // They only hold places that the rest of their present activity can use.
     steps = sprite.activity.map(activity => @activities[activity].steps) else []
@@ -319,7 +342,7 @@ fn Audit.compare(self, home: Home) {
     }
 
     route = sprite.errand?.route else []
-    expect Set.of(status.reservations) == Set.of(route)
+    expect status.reservations == Set.of(route).keys()
     held.extend(status.reservations)
   }
 

@@ -43,6 +43,21 @@ pub fn wish(audit: Audit, id: Int) -> Decision? {
   first_of_the_best(options(audit, id, has_room).filter(option => is_takeable(audit, option)))
 }
 
+// Returns the name of what has to be put down if an errand is dropped now.
+pub fn leftover(audit: Audit, errand: Errand) -> Text? {
+  if errand.is_item_far { return none }
+
+  var name = errand.item?.name
+  for at, step in audit.activities[errand.activity].steps {
+    if at < errand.progress.step { name = step.makes else name }
+    if at == errand.progress.step and errand.progress.seconds_done > 0 {
+      name = step.if_interrupted else name
+    }
+  }
+
+  name
+}
+
 fn first_of_the_best(decisions: [Decision]) -> Decision? {
   best = try decisions.map(each => each.reason.score).max()
   decisions.first_where(each => each.reason.score == best)
