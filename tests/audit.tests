@@ -13,6 +13,14 @@ import ./referee { Errand, leftover, next_decision, rate, wish }
 
 const actions: List<Text> = ["a", "b", "c"]
 
+// Walks are `stride` times as long as in a cramped home. Points are multiples of `grain`, which
+// makes for ties, and for needs that are only just urgent.
+pub table Layout | objects: Int | socks: Int | stride: Int | grain: u16 {
+  cramped        | 4            | 0          | 1           | 1
+  rambling       | 7            | 6          | 10          | 1
+  regular        | 6            | 3          | 1           | 250
+}
+
 // What the game knows of a resident. Levels are in 3,600ths of a point.
 pub data Sprite {
   personality: Personality,
@@ -30,6 +38,7 @@ pub data Sprite {
 }
 
 pub data Audit {
+  layout: Layout,
   margin: u16,
   objects: List<Object> = [],
   travel: Map<(Int, Int), u32> = Map(),
@@ -52,7 +61,7 @@ fn levels_of(needs: Needs) -> [Int; 3] {
 // Returns 0 half of the time.
 fn some_of(edit rng: random.Rng, most: Int) -> u16 { u16(rng.below(2) * rng.below(most + 1)) }
 
-fn some_needs(edit rng: random.Rng, most: Int) -> Needs {
+fn some_rates(edit rng: random.Rng, most: Int) -> Needs {
   Needs {
     hunger: some_of(edit rng, most),
     tiredness: some_of(edit rng, most),
@@ -60,11 +69,23 @@ fn some_needs(edit rng: random.Rng, most: Int) -> Needs {
   }
 }
 
+fn Layout.some_points(self, edit rng: random.Rng) -> u16 {
+  some_of(edit rng, 1000 / @grain) * @grain
+}
+
+fn Layout.some_needs(self, edit rng: random.Rng) -> Needs {
+  Needs {
+    hunger: @some_points(edit rng),
+    tiredness: @some_points(edit rng),
+    loneliness: @some_points(edit rng),
+  }
+}
+
 fn some_activity(edit rng: random.Rng, id: Int) -> Activity {
   steps = List.filled_by(1 + rng.below(3), at => Step {
     action: actions[rng.below(3)],
     seconds: u32(1 + rng.below(25)),
-    relief: some_needs(edit rng, 65535),
+    relief: some_rates(edit rng, 65535),
     company: some_of(edit rng, 65535),
     if_interrupted: if rng.below(2) == 0 { "half {at}" } else { none },
     makes: if rng.below(2) == 0 { "made {at}" } else { none },
@@ -91,7 +112,7 @@ fn Audit.meddle(edit self, edit home: Home, kind: Int, edit rng: random.Rng) {
     0 => {
       offers = actions.filter(_ => rng.below(2) == 0)
       object = Object { name: "thing", places: u16(rng.below(4)), offers }
-      travel = List.filled_by(@objects.size, _ => u32(rng.below(5)))
+      travel = List.filled_by(@objects.size, _ => u32(rng.below(5 * @layout.stride)))
       id = home.add_object(object, travel)
       for other, seconds in travel {
         (@travel[(id, other)], @travel[(other, id)]) = (seconds, seconds)
@@ -106,13 +127,13 @@ fn Audit.meddle(edit self, edit home: Home, kind: Int, edit rng: random.Rng) {
     }
     2 => {
       personality = Personality {
-        growth: some_needs(edit rng, 20_000),
+        growth: some_rates(edit rng, 20_000),
         laziness: some_of(edit rng, 100),
-        urgent_at: some_of(edit rng, 1000),
+        urgent_at: @layout.some_points(edit rng),
         tidiness: some_of(edit rng, 200),
       }
 
-      needs = some_needs(edit rng, 1000)
+      needs = @layout.some_needs(edit rng)
       at = rng.below(@objects.size)
       _ = home.add_resident(Newcomer { name: "someone", personality, needs, at })
       @sprites.push(Sprite { personality, levels: levels_of(needs), at })
@@ -126,12 +147,12 @@ fn Audit.meddle(edit self, edit home: Home, kind: Int, edit rng: random.Rng) {
     }
     4 => {
       pair = (rng.below(@objects.size), rng.below(@objects.size))
-      seconds = u32(rng.below(9))
+      seconds = u32(rng.below(9 * @layout.stride))
       home.set_travel(pair.0, pair.1, seconds)
       @travel[pair] = seconds
     }
     else => {
-      (id, needs) = (rng.below(@sprites.size), some_needs(edit rng, 1000))
+      (id, needs) = (rng.below(@sprites.size), @layout.some_needs(edit rng))
       home.set_needs(id, needs)
       @sprites[id].levels = levels_of(needs)
     }
@@ -350,11 +371,13 @@ fn Audit.compare(self, home: Home) {
 }
 
 // Returns the events of a random home's first 300 seconds, having checked each second.
-fn audited_events(seed: u32) -> List<Event> {
+fn audited_events(layout: Layout, seed: u32) -> List<Event> {
   var rng = random.new(seed), all = List<Event>()
-  var audit = Audit { margin: some_of(edit rng, 200) }
+  var audit = Audit { layout, margin: some_of(edit rng, 200) }
   var home = Home.new(audit.margin)
-  for kind in [0, 0, 0, 0, 1, 1, 1, 1, 2, 2, 2, 2] { audit.meddle(edit home, kind, edit rng) }
+  for kind, count in [layout.objects, 4, 4, layout.socks] {
+    for _ in 0..count { audit.meddle(edit home, kind, edit rng) }
+  }
 
   for _ in 0..20 {
     var in_one_frame = copy home, events = List<Event>()
@@ -374,13 +397,35 @@ fn audited_events(seed: u32) -> List<Event> {
   all
 }
 
-test "a random home keeps every rule" (seed: u32) { _ = audited_events(seed) }
+test "a cramped random home keeps every rule" (seed: u32) { _ = audited_events(:cramped, seed) }
+
+test "a rambling random home keeps every rule" (seed: u32) {
+  set_time_limit(120s)
+  _ = audited_events(:rambling, seed)
+}
+
+test "a regular random home keeps every rule" (seed: u32) {
+  set_time_limit(120s)
+  _ = audited_events(:regular, seed)
+}
 
 test "the random homes are busy enough to try the rules" {
-  events = List.filled_by(20, seed => audited_events(u32(seed))).flat_map(each => each)
+  events = List.filled_by(20, seed => audited_events(:cramped, u32(seed))).flat_map(each => each)
   expect events.count(event => event.action is :abandon(_)) >= 100
   expect events.count(event => event.action is :wait) >= 100
   expect events.count(event => event.action is :use_up(_)) >= 100
   expect events.count(event => event.action is :pick_up(item) and item.progress.seconds_done > 0)
     >= 20
+}
+
+test "in the rambling homes, residents go a long way to pick things up" {
+  events = List.filled_by(20, seed => audited_events(:rambling, u32(seed))).flat_map(each => each)
+  var walked = Map<Int, u32>(), long_errands = 0
+  for event in events {
+    if event.action is :begin { walked[event.resident] = 0 }
+    if event.action is :walk(walk) { walked[event.resident] = walk.seconds }
+    if event.action is :pick_up(_) and walked[event.resident] >= 20 { long_errands += 1 }
+  }
+
+  expect long_errands >= 40
 }
