@@ -11,6 +11,9 @@ compile() {
     dist/c/libhousemates.a -pthread -o "dist/$name"
 }
 
+compile header_test -O1
+dist/header_test
+
 compile test -O1
 dist/test
 

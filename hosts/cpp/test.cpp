@@ -3,19 +3,12 @@
 #include <algorithm>
 #include <cstdio>
 
+#include "check.hpp"
 #include "first_flat.hpp"
-
-#define CHECK(condition) check(condition, #condition, __LINE__)
 
 namespace {
 
 using housemates::view;
-
-void check(bool is_true, const char *condition, int line) {
-  if (is_true) return;
-  std::fprintf(stderr, "test.cpp:%d: failed: %s\n", line, condition);
-  std::exit(1);
-}
 
 template <class Call>
 std::string refusal(Call call) {

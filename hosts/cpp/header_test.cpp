@@ -1,0 +1,224 @@
+// Tests that every field and argument of housemates.hpp reaches the library, in its own place.
+// Values that could be mixed up are all different.
+
+#include <array>
+#include <utility>
+
+#include "check.hpp"
+#include "housemates.hpp"
+
+namespace {
+
+using namespace housemates;
+using Lines = std::vector<std::string>;
+using Points = std::array<int, 3>;
+
+constexpr std::uint16_t a_point_a_second = 3600;
+constexpr Personality steady{.growth = {}, .laziness = 0, .urgent_at = 750, .tidiness = 100};
+
+const Activity nap{
+    .name = "a nap",
+    .steps = {{.action = "doze", .seconds = 1000, .relief = {.tiredness = a_point_a_second}}}};
+
+Points needs_of(const Home &home, Id resident) {
+  auto needs = home.status(resident)->needs;
+  return {needs.hunger, needs.tiredness, needs.loneliness};
+}
+
+Lines story(Home &home, std::uint32_t seconds) {
+  Lines lines;
+  for (const auto &event : home.advance(seconds)) {
+    lines.push_back(std::to_string(event.time) + " " + home.explain(event));
+  }
+  return lines;
+}
+
+Lines item_names(const Home &home) {
+  Lines names;
+  for (const auto &item : home.items()) names.emplace_back(view(item.name));
+  return names;
+}
+
+void each_need_keeps_its_own_points_growth_and_relief() {
+  Home home(0);
+  auto spa = home.add_object({.name = "spa", .offers = {"soak"}}, {});
+  home.add_activity({"a bath", {{"soak", 100, {4 * 3600, 8 * 3600, 12 * 3600}}}});
+  auto growing = steady;
+  growing.growth = {1 * 3600, 2 * 3600, 3 * 3600};
+  auto ana = home.add_resident("Ana", growing, {500, 600, 700}, spa);
+  auto ben = home.add_resident("Ben", steady, {}, spa);
+  CHECK(ana == 0 && ben == 1 && needs_of(home, ana) == Points{500, 600, 700});
+
+  home.advance(10);
+  home.set_needs(ben, {1, 2, 3});
+  CHECK(needs_of(home, ana) == Points{470, 540, 610} && needs_of(home, ben) == Points{1, 2, 3});
+}
+
+void a_step_with_company_eases_loneliness_for_as_many_as_have_places() {
+  Home home(0);
+  auto sofa = home.add_object({.name = "sofa", .places = 2, .offers = {"sit", "chat"}}, {});
+  home.add_activity({"a chat", {{.action = "chat", .seconds = 100, .company = 2 * 3600}}});
+  for (auto name : {"Ana", "Ben", "Cleo"}) home.add_resident(name, steady, {0, 0, 700}, sofa);
+
+  home.advance(10);
+  CHECK(needs_of(home, 0)[2] == 680 && needs_of(home, 1)[2] == 680 && needs_of(home, 2)[2] == 700);
+}
+
+// Returns the seconds that it takes to walk to bed from an object.
+std::uint32_t walk_to_bed(Id from, void (*change_travel)(Home &)) {
+  Home home(0);
+  home.add_object({.name = "door"}, {});
+  home.add_object({.name = "window"}, {1});
+  home.add_object({.name = "bed", .offers = {"doze"}}, {20, 30});
+  change_travel(home);
+  home.add_activity(nap);
+  home.add_resident("Ana", steady, {.tiredness = 700}, from);
+
+  auto events = home.advance(1);
+  CHECK(events->size == 2 && events->data[1].action.kind == housemates_Action_walk);
+  auto walk = events->data[1].action.walk;
+  CHECK(walk.from == from && walk.to == 2);
+  return walk.seconds;
+}
+
+void travel_times_keep_their_order_and_direction() {
+  CHECK(walk_to_bed(0, [](Home &) {}) == 20 && walk_to_bed(1, [](Home &) {}) == 30);
+  CHECK(walk_to_bed(0, [](Home &home) { home.set_travel(0, 2, 70'000); }) == 70'000);
+  CHECK(walk_to_bed(0, [](Home &home) { home.set_travel(2, 0, 70'000); }) == 20);
+}
+
+// Ana starts on some toast, and is overcome by tiredness after this many seconds. A nap then scores
+// 1000, and the toast nothing. Returns what's left lying around.
+Lines left_after(std::uint32_t seconds, std::uint16_t margin = 1000) {
+  Home home(margin);
+  auto den = home.add_object({.name = "den", .offers = {"grill", "eat", "doze"}}, {});
+  home.add_activity(nap);
+
+  // The library is only lent this text, so it has to take a copy.
+  Activity toast{
+      "a snack",
+      {{.action = "grill", .seconds = 20, .if_interrupted = "warm bread", .makes = "toast"},
+       {.action = "eat", .seconds = 20, .relief = {.hunger = a_point_a_second}}}};
+  home.add_activity(toast);
+  toast.steps[0].if_interrupted->assign("overwritten");
+  toast.steps[0].makes->assign("overwritten");
+
+  auto ana = home.add_resident("Ana", steady, {.hunger = 700}, den);
+  home.advance(seconds);
+  home.set_needs(ana, {.tiredness = 1000});
+  home.advance(1);
+  return item_names(home);
+}
+
+void an_interrupted_step_leaves_what_the_game_named() {
+  CHECK(left_after(10) == Lines{"warm bread"});
+  CHECK(left_after(20) == Lines{"toast"});
+  CHECK(left_after(30) == Lines{"toast"});
+  CHECK(left_after(10, /* margin */ 1001) == Lines{});
+}
+
+void a_meal_leaves_a_dish_for_a_chore() {
+  Home home(0);
+  auto table = home.add_object({.name = "table", .offers = {"eat"}}, {});
+  home.add_object({.name = "sink", .offers = {"rinse", "dry"}}, {300});
+  home.add_activity(nap);
+  auto washing_up = home.add_activity({
+      .name = "washing up",
+      .steps = {{"rinse", 100}, {"dry", 3200}},
+      .is_chore = true,
+      .tidying = 400,
+  });
+  home.add_activity({
+      .name = "lunch",
+      .steps = {{"eat", 100, {.hunger = a_point_a_second}}},
+      .leaves = Mess{"plate", washing_up},
+  });
+
+  auto tidy = steady;
+  tidy.tidiness = 150;
+  home.add_resident("Ana", tidy, {.hunger = 100}, table);
+  Lines expected{
+      "0 Ana begins lunch (hunger, 10)",
+      "0 Ana starts to eat at the table",
+      "100 Ana leaves the plate at the table",
+      "100 Ana finishes lunch",
+      "100 Ana begins washing up (tidiness, 300)",
+      "100 Ana picks up the plate",
+      "100 Ana walks to the sink",
+      "400 Ana starts to rinse at the sink",
+      "500 Ana starts to dry at the sink",
+      "3700 Ana is done with the plate",
+      "3700 Ana finishes washing up",
+  };
+  CHECK(story(home, 9000) == expected);
+  CHECK(home.time() == 9000);
+}
+
+void a_chore_needs_an_item_and_a_mess_lies_where_it_is_left() {
+  Home home(0);
+  home.add_object({.name = "door"}, {});
+  home.add_object({.name = "window"}, {1});
+  auto bed = home.add_object({.name = "bed", .offers = {"doze"}}, {50, 50});
+  auto chore = nap;
+  chore.is_chore = true;
+  home.add_activity(chore);
+  auto second_chore = home.add_activity(chore);
+  home.add_resident("Ana", steady, {.tiredness = 700}, 0);
+  CHECK(story(home, 10) == Lines{});
+
+  CHECK(home.add_mess({"pillow", 0}, 0) == 0 && home.add_mess({"quilt", second_chore}, bed) == 1);
+  CHECK(item_names(home) == Lines{"pillow", "quilt"});
+  auto items = home.items();
+  CHECK(items->data[1].activity == second_chore && items->data[1].at == bed);
+}
+
+void an_object_has_one_place_unless_the_game_says_otherwise() {
+  Home home(0);
+  auto bed = home.add_object({.name = "", .offers = {"doze"}}, {});
+  home.add_activity(nap);
+  for (int n = 0; n < 2; ++n) home.add_resident({}, steady, {.tiredness = 700}, bed);
+  home.advance(1);
+  CHECK(home.status(0)->activity.is_some && !home.status(1)->activity.is_some);
+}
+
+void what_the_game_leaves_out_is_worth_nothing() {
+  CHECK(nap.tidying == 0 && nap.steps[0].company == 0 && nap.steps[0].relief.hunger == 0);
+}
+
+void a_refusal_holds_the_problem() {
+  try {
+    Home(0).status(7);
+    CHECK(false);
+  } catch (const Refused &refused) {
+    CHECK(refused.problem.kind == housemates_Problem_unknown_resident);
+    CHECK(refused.problem.unknown_resident == 7);
+  }
+}
+
+int drops = 0;
+void count_drop(int *) { ++drops; }
+
+void a_result_is_freed_once_however_it_is_moved() {
+  {
+    Owned<int, count_drop> first(7);
+    auto second = std::move(first);
+    CHECK(*second == 7 && drops == 0);
+  }
+  CHECK(drops == 1);
+}
+
+}  // namespace
+
+int main() {
+  each_need_keeps_its_own_points_growth_and_relief();
+  a_step_with_company_eases_loneliness_for_as_many_as_have_places();
+  travel_times_keep_their_order_and_direction();
+  an_interrupted_step_leaves_what_the_game_named();
+  a_meal_leaves_a_dish_for_a_chore();
+  a_chore_needs_an_item_and_a_mess_lies_where_it_is_left();
+  an_object_has_one_place_unless_the_game_says_otherwise();
+  what_the_game_leaves_out_is_worth_nothing();
+  a_refusal_holds_the_problem();
+  a_result_is_freed_once_however_it_is_moved();
+  std::puts("passed");
+}
