@@ -53,6 +53,10 @@ pub type Apartment {
   // The objects that offer each action.
   offered_by: Map<Text, List<ObjectId>>,
 }
+  // The index lists just the objects that offer each action.
+  claim every action: Text {
+    every id: ObjectId { is_listed(@offered_by, action, id) == @offers(id, action) }
+  }
 
 pub fn Apartment.new() -> Apartment {
   Apartment { objects: [], activities: [], travel: [], offered_by: Map() }
@@ -65,9 +69,34 @@ pub fn Apartment.add_object(edit self, take object: Object, travel: [u32]) -> Ob
 
   for from, seconds in travel { @travel[from].push(seconds) }
   @travel.push(copy travel + [0])
-  for action in object.offers { @offered_by.get_or_insert(action, []).push_unique(id) }
+  list_offers(id, object.offers, edit @offered_by)
   @objects.push(object)
   id
+}
+
+fn list_offers(id: ObjectId, actions: [Text], edit offered_by: Map<Text, List<ObjectId>>) {
+  claim every action: Text {
+    every other: ObjectId {
+      is_listed(offered_by, action, other)
+        == (is_listed(old offered_by, action, other) or (other == id and actions.has(action)))
+    }
+  }
+
+  for done, offer in actions {
+    invariant every action: Text {
+      every other: ObjectId {
+        is_listed(offered_by, action, other)
+          == (is_listed(old offered_by, action, other)
+            or (other == id and actions[..done].has(action)))
+      }
+    }
+
+    offered_by.get_or_insert(offer, []).push_unique(id)
+  }
+}
+
+spec fn is_listed(offered_by: Map<Text, List<ObjectId>>, action: Text, id: ObjectId) -> Bool {
+  offered_by.get(action) is some(ids) and ids.has(id)
 }
 
 pub fn Apartment.set_travel(edit self, from: ObjectId, to: ObjectId, seconds: u32) {
@@ -91,6 +120,10 @@ pub fn Apartment.add_activity(edit self, take activity: Activity) -> ActivityId 
 // An object that doesn't exist has no places.
 pub spec fn Apartment.places(self, id: ObjectId) -> Int { @objects.get(id)?.places else 0 }
 
+pub spec fn Apartment.offers(self, id: ObjectId, action: Text) -> Bool {
+  0 <= id < @objects.size and @objects[id].offers.has(action)
+}
+
 pub fn Apartment.check_object(self, id: ObjectId) {
   if not 0 <= id < @objects.size { fail Problem.unknown_object(id) }
 }
@@ -105,5 +138,7 @@ pub fn Apartment.travel_seconds(self, from: ObjectId, to: ObjectId) -> u32 {
 }
 
 pub fn Apartment.objects_offering(self, action: Str) -> [ObjectId] {
+  claim every id: ObjectId { result.has(id) == @offers(id, action) }
+
   @offered_by.get(action) else []
 }

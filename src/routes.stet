@@ -20,9 +20,14 @@ pub fn best_route(
     route.size == steps.size and every object in route { is_free(vacancies, object) }
   }
 
+  claim if result is some(route) {
+    every at, step in steps { apartment.offers(route[at], step.action) }
+  }
+
   var stops = List<List<Stop>>()
   for done, step in steps {
     invariant stops.size == done and are_free(stops, vacancies)
+    invariant are_offered(stops, apartment, steps)
 
     choices = stops_for(apartment, step, vacancies)
     if choices.is_empty() { return none }
@@ -32,6 +37,7 @@ pub fn best_route(
   // The nearest fridge may be far from every stove, so this works back from the last step.
   for next in reverse 1..stops.size {
     invariant stops.size == steps.size and are_free(stops, vacancies)
+    invariant are_offered(stops, apartment, steps)
 
     stops[next - 1] = stops[next - 1].map(stop => {
       onward = cost_via(apartment, stop.object, best_stop(apartment, stop.object, stops[next]))
@@ -54,8 +60,15 @@ spec fn are_free(stops: [List<Stop>], vacancies: [Vacancy]) -> Bool {
   }
 }
 
+spec fn are_offered(stops: [List<Stop>], apartment: Apartment, steps: [Step]) -> Bool {
+  stops.size <= steps.size and every at, choices in stops {
+    every stop in choices { apartment.offers(stop.object, steps[at].action) }
+  }
+}
+
 fn stops_for(apartment: Apartment, step: Step, vacancies: [Vacancy]) -> List<Stop> {
   claim every stop in result { is_free(vacancies, stop.object) }
+  claim every stop in result { apartment.offers(stop.object, step.action) }
 
   free = apartment.objects_offering(step.action).filter(object => vacancies[object].has_room)
   free.map(object => {
