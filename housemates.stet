@@ -25,6 +25,8 @@ pub type Home {
 }
   // No object has more reservations than places.
   claim every object: ObjectId { holders(@residents, object) <= @apartment.places(object) }
+  // Every plan is made of the game's own steps, at objects that offer them.
+  claim every resident in @residents { resident.follows(@apartment) }
 
 // The harm that reservations are there to prevent: more bodies at work on an object than fit.
 pub proof fn no_object_is_overcrowded(home: Home, object: ObjectId) {
@@ -200,6 +202,12 @@ fn Home.reconsider(edit self, id: ResidentId, edit journal: Journal) {
   claim if was.choice is some(before) and not identical(@residents[id], was) {
     @residents[id].choice is some(after)
       and outlook.judge(after.plan).score >= outlook.judge(before.plan).score + max(Int(@margin), 1)
+  }
+
+  // A new plan starts from nothing, or from where an item that was lying around has got to.
+  claim if not identical(@residents[id], was) {
+    @residents[id].choice is some(after)
+      and after.plan.starts_fairly(@apartment, old @clutter.items)
   }
 
   // After a switch they hold what the new plan needs, and nothing of the old one's.

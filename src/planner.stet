@@ -19,6 +19,7 @@ spec fn has_room(outlook: Outlook, plan: Plan) -> Bool {
 // A tie goes to an item that's lying around, and otherwise to the activity that was added first.
 pub fn best_choice(outlook: Outlook, items: [Item], rival: Rival?, margin: u16) -> Choice? {
   claim if result is some(choice) { has_room(outlook, choice.plan) }
+  claim if result is some(choice) { choice.plan.starts_fairly(outlook.apartment, items) }
   claim if result is some(choice) { choice.reason == outlook.judge(choice.plan) }
   claim if result is some(choice) and rival is some(current) {
     choice.reason.score >= current.score + max(Int(margin), 1)
@@ -51,6 +52,7 @@ fn displaces(outlook: Outlook, choice: Choice, current: Rival, margin: u16) -> B
 // leaving out those that couldn't be worth starting.
 fn open_plans(outlook: Outlook, items: [Item]) -> List<Plan> {
   claim every plan in result { has_room(outlook, plan) }
+  claim every plan in result { plan.starts_fairly(outlook.apartment, items) }
 
   var plans = List<Plan>()
   is_tempting = outlook.apartment.activities.map(activity => {
@@ -76,6 +78,14 @@ fn open_plans(outlook: Outlook, items: [Item]) -> List<Plan> {
 // Plans an activity from where an item has got to, or from the start if there's no item.
 fn plan_for(outlook: Outlook, activity: ActivityId, take item: Item?) -> Plan? {
   claim if result is some(plan) { has_room(outlook, plan) }
+  claim if result is some(plan) {
+    plan.activity == activity and plan.item == item and not plan.is_item_in_hand
+  }
+
+  claim if result is some(plan) { plan.follows(outlook.apartment) }
+  claim if result is some(plan) {
+    plan.stands_at(outlook.apartment, item?.progress else Progress {})
+  }
 
   progress = item?.progress else Progress {}
   steps = outlook.apartment.activities[activity].steps[progress.step..]

@@ -1,7 +1,7 @@
 // A plan is what's left of an activity, with an object chosen for each step.
 
-import ./apartment { ActivityId, ObjectId }
-import ./items { Item }
+import ./apartment { ActivityId, Apartment, ObjectId }
+import ./items { Item, Progress }
 import ./needs { Needs }
 
 // One step of a plan.
@@ -22,6 +22,39 @@ pub data Plan {
   item: Item? = none,
   is_item_in_hand: Bool = false,
 } where legs.size >= 1
+
+// The plan is the rest of one of the game's activities, with no step skipped or changed, and each
+// at an object that offers it. Only the first can be partly done.
+pub spec fn Plan.follows(self, apartment: Apartment) -> Bool {
+  activity = apartment.activities.get(@activity) else return false
+  first = @legs[0].step
+  0 <= first and first + @legs.size == activity.steps.size and every at, leg in @legs {
+    step = activity.steps[first + at]
+    leg.step == first + at
+      and apartment.offers(leg.object, step.action)
+      and leg.relief == step.relief
+      and leg.company == step.company
+      and leg.seconds_left <= step.seconds
+      and (at == 0 or leg.seconds_left == step.seconds)
+  }
+}
+
+// The plan has just the work left that an item with this progress has.
+pub spec fn Plan.stands_at(self, apartment: Apartment, progress: Progress) -> Bool {
+  activity = apartment.activities.get(@activity) else return false
+  step = activity.steps.get(progress.step) else return false
+  @legs[0].step == progress.step and @legs[0].seconds_left + progress.seconds_done == step.seconds
+}
+
+// A new plan takes no credit for work, except for what has gone into one of these items.
+pub spec fn Plan.starts_fairly(self, apartment: Apartment, items: [Item]) -> Bool {
+  if not @follows(apartment) or @is_item_in_hand { return false }
+  match @item {
+    some(item) =>
+      items.has(item) and item.activity == @activity and @stands_at(apartment, item.progress)
+    none => not apartment.activities[@activity].is_chore and @stands_at(apartment, Progress {})
+  }
+}
 
 // Returns where the plan's item is, until it's been picked up.
 pub fn Plan.pickup(self) -> ObjectId? {

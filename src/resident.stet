@@ -40,6 +40,11 @@ pub type Resident {
     }
   }
 
+// Any plan that they have is the rest of one of the game's activities.
+pub spec fn Resident.follows(self, apartment: Apartment) -> Bool {
+  if @choice is some(choice) { choice.plan.follows(apartment) } else { true }
+}
+
 // The seconds of performing that are left in the resident's plan.
 spec fn Resident.work_left(self) -> Int {
   choice = @choice else return 0
