@@ -46,12 +46,15 @@ pub spec fn Plan.stands_at(self, apartment: Apartment, progress: Progress) -> Bo
   @legs[0].step == progress.step and @legs[0].seconds_left + progress.seconds_done == step.seconds
 }
 
+pub spec fn Plan.carries_on(self, apartment: Apartment, item: Item) -> Bool {
+  item.activity == @activity and @stands_at(apartment, item.progress)
+}
+
 // A new plan takes no credit for work, except for what has gone into one of these items.
 pub spec fn Plan.starts_fairly(self, apartment: Apartment, items: [Item]) -> Bool {
   if not @follows(apartment) or @is_item_in_hand { return false }
   match @item {
-    some(item) =>
-      items.has(item) and item.activity == @activity and @stands_at(apartment, item.progress)
+    some(item) => items.has(item) and @carries_on(apartment, item)
     none => not apartment.activities[@activity].is_chore and @stands_at(apartment, Progress {})
   }
 }

@@ -26,13 +26,13 @@ pub type Resident {
   // What the game was last told that they're waiting for.
   awaited: ActivityId? = none,
 }
-  // A step is performed in person, at an object that the plan has reserved.
+  // A step is performed in person, at an object that the plan has reserved, and with its item.
   claim if @posture is :performing {
-    @choice is some(choice) and choice.plan.legs[0].object == @at
+    @choice is some(choice) and choice.plan.legs[0].object == @at and choice.plan.pickup() is none
   }
   claim every pub method except [live_second, set_levels] { @levels == old @levels }
   claim every pub method except [live_second, begin, abandon] {
-    @activity() == (old self).activity()
+    @activity() == (old self).activity() and @work_left() == (old self).work_left()
   }
   claim every pub method except [begin] {
     every object: ObjectId {
@@ -40,13 +40,20 @@ pub type Resident {
     }
   }
 
-// Any plan that they have is the rest of one of the game's activities.
+// Any plan that they have is the rest of one of the game's activities, and gets no further until
+// they've picked up its item.
 pub spec fn Resident.follows(self, apartment: Apartment) -> Bool {
-  if @choice is some(choice) { choice.plan.follows(apartment) } else { true }
+  choice = @choice else return true
+  choice.plan.follows(apartment)
+    and if @item_to_collect() is some(item) {
+      choice.plan.carries_on(apartment, item)
+    } else {
+      true
+    }
 }
 
 // The seconds of performing that are left in the resident's plan.
-spec fn Resident.work_left(self) -> Int {
+pub spec fn Resident.work_left(self) -> Int {
   choice = @choice else return 0
   choice.plan.legs.sum(leg => leg.seconds_left)
 }
@@ -148,6 +155,19 @@ pub fn Resident.abandon(
 ) {
   claim every object: ObjectId { not @reserves(object) }
 
+  // What's left behind holds exactly the work that was done, and the plan's item is always left.
+  spec lying = old clutter.items
+  claim if (old self).follows(apartment) and old @choice is some(choice) {
+    if clutter.items == lying {
+      choice.plan.item is none
+    } else {
+      clutter.items.last() is some(left)
+        and clutter.items == lying + [left]
+        and choice.plan.carries_on(apartment, left)
+        and (choice.plan.item is none or choice.plan.item?.id == left.id)
+    }
+  }
+
   @leave_leftovers(apartment, edit clutter, edit journal)
   @report(:abandon(switch), edit journal)
   @choice = none
@@ -183,6 +203,8 @@ fn Resident.leave_leftovers(
 
 // Starts the walk or the step that comes next, for someone who's standing with a plan.
 pub fn Resident.set_out(edit self, apartment: Apartment, edit journal: Journal) {
+  claim if (old self).follows(apartment) { @follows(apartment) }
+
   if @posture is not :standing { return }
   choice = @choice else return
   leg = choice.plan.legs[0]
@@ -237,6 +259,9 @@ pub fn Resident.live_second(
       old @posture is :performing and @work_left() == (old self).work_left() - 1
     }
   }
+
+  claim @work_left() == (old self).work_left() - Int(old @posture is :performing)
+  claim if (old self).follows(apartment) { @follows(apartment) }
 
   // Time only ends an activity by finishing it.
   claim if @activity() != (old self).activity() {
