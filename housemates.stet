@@ -1,10 +1,12 @@
 // Residents of a shared apartment who look after themselves.
 
-import ./src/apartment { Activity, ActivityId, Apartment, Mess, Object, ObjectId }
+part src/earnings
+
+import ./src/apartment { Activity, ActivityId, Apartment, Mess, Object, ObjectId, Step }
 import ./src/events { Event, Journal, ResidentId, Switch }
 import ./src/items { Clutter, Item, ItemId }
 import ./src/narration { narrate }
-import ./src/needs { Levels, Needs }
+import ./src/needs { Levels, Need, Needs, max_level }
 import ./src/planner { Rival, best_choice }
 import ./src/problems { Problem }
 import ./src/resident { Choice, Posture, Resident }
@@ -27,6 +29,10 @@ pub type Home {
   claim every object: ObjectId { holders(@residents, object) <= @apartment.places(object) }
   // Every plan is made of the game's own steps, at objects that offer them.
   claim every resident in @residents { resident.follows(@apartment) }
+  // Only time, or the game's own story, changes anyone's needs.
+  claim every pub method except [advance, set_needs] {
+    every id, was in old @residents { @residents.get(id)?.levels == was.levels }
+  }
 
 // The harm that reservations are there to prevent: more bodies at work on an object than fit.
 pub proof fn no_object_is_overcrowded(home: Home, object: ObjectId) {
@@ -96,7 +102,11 @@ export fn Home.add_mess(edit self, mess: Mess, at: ObjectId) -> ItemId fails Pro
 
 // Lets time pass, and returns what everyone did, in order.
 export fn Home.advance(edit self, seconds: u32) -> List<Event> {
+  // Everyone lives each second once, and nothing else changes their needs.
+  claim Home.pass_second.calls.size == seconds and @now == old @now + seconds
+  claim Resident.live_second.calls.size == seconds * old @residents.size
   claim Resident.set_levels never called
+
   claim before Resident.abandon(switch: switch) {
     switch.reason.score >= switch.beaten_score + old @margin
   }
@@ -144,8 +154,25 @@ fn Home.check_resident(self, id: ResidentId) {
 }
 
 fn Home.pass_second(edit self, edit journal: Journal) {
+  spec ready = (old self).once_ready(old journal)
+  claim ready.has_same_needs_as(old self) and @is_a_second_after(ready)
+  claim @now == old @now + 1
+
+  @get_ready(edit journal)
+  @live_second(edit journal)
+}
+
+// Has everyone choose what to do, and start on it.
+fn Home.get_ready(edit self, edit journal: Journal) {
+  claim @has_same_needs_as(old self) and @now == old @now
+
   if @has_news or @now % seconds_between_thoughts == 0 { @think(edit journal) }
   for edit resident in @residents { resident.set_out(@apartment, edit journal) }
+}
+
+fn Home.live_second(edit self, edit journal: Journal) {
+  claim @is_a_second_after(old self)
+  claim @now == old @now + 1
 
   @now += 1
   journal.now = @now
@@ -153,7 +180,11 @@ fn Home.pass_second(edit self, edit journal: Journal) {
 
   // This is read before anyone moves on, so two who talk both get the same last second.
   gatherings = @residents.filter_map(resident => resident.socializing_at())
-  for edit resident in @residents {
+  for id, edit resident in @residents {
+    invariant every done in 0..id { (old self).has_lived_a_second(done, @residents[done]) }
+
+    proof counting_heads_is_fair(old self, id, gatherings)
+
     has_company =
       resident.socializing_at() is some(here) and gatherings.count(at => at == here) >= 2
     if resident.live_second(has_company, @apartment, edit @clutter, edit journal) {
@@ -165,6 +196,8 @@ fn Home.pass_second(edit self, edit journal: Journal) {
 // Whoever has most to gain chooses first, so that the last bed goes to the most tired. Each choice
 // can take places, free them or offer company, so the others then look again.
 fn Home.think(edit self, edit journal: Journal) {
+  claim @has_same_needs_as(old self) and @now == old @now
+
   var undecided = List.filled_by(@residents.size, id => id)
   loop {
     id = @keenest(undecided) else break

@@ -59,7 +59,7 @@ pub spec fn Resident.work_left(self) -> Int {
 }
 
 // The points per hour that a resident has earned the right to, for one need.
-spec fn Resident.earned_relief(self, need: Need, has_company: Bool) -> Int {
+pub spec fn Resident.earned_relief(self, need: Need, has_company: Bool) -> Int {
   if @posture is not :performing { return 0 }
   choice = @choice else return 0
   leg = choice.plan.legs[0]
