@@ -237,6 +237,17 @@ fn Home.reconsider(edit self, id: ResidentId, edit journal: Journal) {
       and outlook.judge(after.plan).score >= outlook.judge(before.plan).score + max(Int(@margin), 1)
   }
 
+  // The game is told of the switch, with the scores that decided it.
+  claim if was.choice is some(before) and not identical(@residents[id], was) {
+    @residents[id].choice is some(after)
+      and journal.events.get(journal.events.size - 2) is some(event)
+      and event.activity == before.plan.activity
+      and event.action is :abandon(switch)
+      and switch.to == after.plan.activity
+      and switch.reason == outlook.judge(after.plan)
+      and switch.beaten_score == outlook.judge(before.plan).score
+  }
+
   // A new plan starts from nothing, or from where an item that was lying around has got to.
   claim if not identical(@residents[id], was) {
     @residents[id].choice is some(after)
