@@ -276,6 +276,14 @@ fn Home.reconsider(edit self, id: ResidentId, edit journal: Journal) {
 
 // Returns the plan that a resident would take up now, if any.
 fn Home.next_choice(self, id: ResidentId) -> Choice? {
+  // Someone who isn't walking always gets the result of the full search.
+  claim if @residents[id].posture is not :walking(_)
+      and @outlook(id) returns view
+      and @rival(id, view) returns held
+      and best_choice(view, @clutter.items, held, @margin) returns best {
+    result == best
+  }
+
   resident = @residents[id]
 
   // The game only gives travel times from objects, so nobody decides between two of them.

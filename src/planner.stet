@@ -2,10 +2,11 @@
 
 import ./apartment { ActivityId, ObjectId }
 import ./items { Item, Progress }
+import ./needs { parts_per_point }
 import ./plans { Leg, Plan }
 import ./resident { Choice }
 import ./routes { best_route }
-import ./scoring { Outlook }
+import ./scoring { Outlook, Reason }
 import ./vacancies { is_free }
 
 // The activity that's under way, and what the rest of it is worth now.
@@ -13,6 +14,29 @@ pub data Rival { activity: ActivityId, score: Int }
 
 spec fn has_room(outlook: Outlook, plan: Plan) -> Bool {
   every leg in plan.legs { is_free(outlook.vacancies, leg.object) }
+}
+
+// An idle resident would take up any plan that beats their laziness. A busy one only takes up a
+// different activity, for a need that's urgent, that wins by the margin.
+spec fn would_take(
+  outlook: Outlook,
+  activity: ActivityId,
+  reason: Reason,
+  rival: Rival?,
+  margin: u16,
+) -> Bool {
+  if reason.score <= outlook.personality.laziness { return false }
+  current = rival else return true
+  level = match reason.motive {
+    :hunger => outlook.levels.hunger
+    :tiredness => outlook.levels.tiredness
+    :loneliness => outlook.levels.loneliness
+    :tidiness => return false
+  }
+
+  activity != current.activity
+    and level / parts_per_point >= outlook.personality.urgent_at
+    and reason.score >= current.score + max(Int(margin), 1)
 }
 
 // Returns the best of the plans that a resident would take up, given the one they may already have.
@@ -25,8 +49,32 @@ pub fn best_choice(outlook: Outlook, items: [Item], rival: Rival?, margin: u16) 
     choice.reason.score >= current.score + max(Int(margin), 1)
   }
 
+  // Of the plans that were found, none that they'd take is passed over for a worse one, or for
+  // none.
+  claim if result is some(choice) {
+    would_take(outlook, choice.plan.activity, choice.reason, rival, margin)
+  }
+
+  claim every plan in open_plans(outlook, items) {
+    if outlook.judge(plan) returns reason
+        and would_take(outlook, plan.activity, reason, rival, margin) {
+      result is some(choice) and choice.reason.score >= reason.score
+    }
+  }
+
   var best: Choice? = none, score_to_beat = Int(outlook.personality.laziness)
-  for plan in take open_plans(outlook, items) {
+  plans = open_plans(outlook, items)
+  spec found = plans
+  for done, plan in take plans {
+    invariant score_to_beat == (best?.reason.score else Int(outlook.personality.laziness))
+    invariant score_to_beat >= outlook.personality.laziness
+    invariant every earlier in found[..done] {
+      if outlook.judge(earlier) returns reason {
+        reason.score <= score_to_beat
+          or not would_take(outlook, earlier.activity, reason, rival, margin)
+      }
+    }
+
     choice = Choice { reason: outlook.judge(plan), plan }
     if choice.reason.score <= score_to_beat { continue }
     if rival is some(current) and not displaces(outlook, choice, current, margin) { continue }
@@ -41,6 +89,10 @@ pub fn best_choice(outlook: Outlook, items: [Item], rival: Rival?, margin: u16) 
 // The end of any activity is worth little, so the margin alone would leave no meal finished. The
 // new plan also has to be a different activity, and for a need that's urgent.
 fn displaces(outlook: Outlook, choice: Choice, current: Rival, margin: u16) -> Bool {
+  claim if choice.reason.score > outlook.personality.laziness {
+    result == would_take(outlook, choice.plan.activity, choice.reason, current, margin)
+  }
+
   lead = choice.reason.score - current.score
   lead > 0
     and lead >= margin
