@@ -1,6 +1,6 @@
 // Residents of a shared apartment who look after themselves.
 
-part src/earnings
+part src/earnings, src/inventory
 
 import ./src/apartment { Activity, ActivityId, Apartment, Mess, Object, ObjectId, Step }
 import ./src/events { Event, Journal, ResidentId, Switch }
@@ -29,6 +29,10 @@ pub type Home {
   claim every object: ObjectId { holders(@residents, object) <= @apartment.places(object) }
   // Every plan is made of the game's own steps, at objects that offer them.
   claim every resident in @residents { resident.follows(@apartment) }
+  // No item is ever in two places, or in two plans.
+  claim every id: ItemId { @copies(id) <= Int(id < @clutter.next_id) }
+  // Only time can take an item away.
+  claim every pub method except [advance] { @has_every_item_of(old self) }
   // Only time, or the game's own story, changes anyone's needs.
   claim every pub method except [advance, set_needs] {
     every id, was in old @residents { @residents.get(id)?.levels == was.levels }
@@ -156,6 +160,7 @@ fn Home.check_resident(self, id: ResidentId) {
 fn Home.pass_second(edit self, edit journal: Journal) {
   spec ready = (old self).once_ready(old journal)
   claim ready.has_same_needs_as(old self) and @is_a_second_after(ready)
+  claim ready.has_every_item_of(old self) and @has_every_unfinished_item_of(ready)
   claim @now == old @now + 1
 
   @get_ready(edit journal)
@@ -165,6 +170,7 @@ fn Home.pass_second(edit self, edit journal: Journal) {
 // Has everyone choose what to do, and start on it.
 fn Home.get_ready(edit self, edit journal: Journal) {
   claim @has_same_needs_as(old self) and @now == old @now
+  claim @has_every_item_of(old self)
 
   if @has_news or @now % seconds_between_thoughts == 0 { @think(edit journal) }
   for edit resident in @residents { resident.set_out(@apartment, edit journal) }
@@ -172,6 +178,7 @@ fn Home.get_ready(edit self, edit journal: Journal) {
 
 fn Home.live_second(edit self, edit journal: Journal) {
   claim @is_a_second_after(old self)
+  claim @has_every_unfinished_item_of(old self)
   claim @now == old @now + 1
 
   @now += 1
@@ -197,6 +204,7 @@ fn Home.live_second(edit self, edit journal: Journal) {
 // can take places, free them or offer company, so the others then look again.
 fn Home.think(edit self, edit journal: Journal) {
   claim @has_same_needs_as(old self) and @now == old @now
+  claim @has_every_item_of(old self)
 
   var undecided = List.filled_by(@residents.size, id => id)
   loop {
@@ -256,7 +264,7 @@ fn Home.reconsider(edit self, id: ResidentId, edit journal: Journal) {
 
   // After a switch they hold what the new plan needs, and nothing of the old one's.
   claim if (old self).next_choice(id) is some(choice) {
-    every object: ObjectId {
+    @residents[id].choice == choice and every object: ObjectId {
       @residents[id].reserves(object) == choice.plan.reserves(object)
     }
   }
@@ -265,13 +273,26 @@ fn Home.reconsider(edit self, id: ResidentId, edit journal: Journal) {
     other == id or identical(@residents[other], old @residents[other])
   }
 
+  claim @has_every_item_of(old self)
+
   choice = @next_choice(id) else return
   if @rival(id, @outlook(id)) is some(beaten) {
     switch = Switch { to: choice.plan.activity, reason: choice.reason, beaten_score: beaten.score }
     @residents[id].abandon(switch, @apartment, edit @clutter, edit journal)
   }
 
+  // These steps make the proof that no item is lost or doubled quicker and steadier.
+  spec lying = @clutter
+  prove every item: ItemId {
+    lying.copies(item) + @residents.sum(each => each.copies(item))
+      == (old self).copies(item) + lying.issued_since(old @clutter, item)
+  }
+
+  prove if choice.plan.item is some(item) { lying.copies(item.id) == 1 }
   @residents[id].begin(choice, edit @clutter, edit journal)
+  prove every item: ItemId {
+    @clutter.copies(item) + @residents[id].copies(item) == lying.copies(item)
+  }
 }
 
 // Returns the plan that a resident would take up now, if any.

@@ -13,7 +13,14 @@ pub data Item { id: ItemId, name: Text, at: ObjectId, activity: ActivityId, prog
 
 // The items that are in nobody's plan. An item moves into the plan that reserves it, so two
 // residents can't go for the same one.
-pub type Clutter { pub readonly items: List<Item>, next_id: ItemId }
+pub type Clutter { pub readonly items: List<Item>, pub readonly next_id: ItemId }
+
+pub spec fn Clutter.copies(self, id: ItemId) -> Int { @items.count(item => item.id == id) }
+
+// This is 1 if the id has been given out since `before`, and otherwise 0.
+pub spec fn Clutter.issued_since(self, before: Clutter, id: ItemId) -> Int {
+  Int(id < @next_id) - Int(id < before.next_id)
+}
 
 pub fn Clutter.new() -> Clutter { Clutter { items: [], next_id: 0 } }
 

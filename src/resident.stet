@@ -34,6 +34,9 @@ pub type Resident {
   claim every pub method except [live_second, begin, abandon] {
     @activity() == (old self).activity() and @work_left() == (old self).work_left()
   }
+  claim every pub method except [live_second, begin, abandon] {
+    every id: ItemId { @copies(id) == (old self).copies(id) }
+  }
   claim every pub method except [begin] {
     every object: ObjectId {
       if @reserves(object) { (old self).reserves(object) }
@@ -50,6 +53,14 @@ pub spec fn Resident.follows(self, apartment: Apartment) -> Bool {
     } else {
       true
     }
+}
+
+// This is 1 if the item is in their plan, whether or not they've picked it up, and otherwise 0.
+pub spec fn Resident.copies(self, id: ItemId) -> Int { Int(@choice?.plan.item?.id == id) }
+
+// This is 1 if they're in the last second of their work on the item, and otherwise 0.
+pub spec fn Resident.uses_up(self, id: ItemId) -> Int {
+  if @posture is :performing and @work_left() == 1 { @copies(id) } else { 0 }
 }
 
 // The seconds of performing that are left in the resident's plan.
@@ -130,6 +141,13 @@ pub fn Resident.begin(
   edit journal: Journal,
 ) {
   proved require @choice is none
+  claim @choice == choice
+  claim journal.events.size == old journal.events.size + 1
+    and (old journal.events).is_prefix_of(journal.events)
+  claim clutter.next_id == old clutter.next_id
+  claim every id: ItemId {
+    clutter.copies(id) == if @copies(id) == 1 { 0 } else { (old clutter).copies(id) }
+  }
 
   if choice.plan.item is some(item) { clutter.remove(item.id) }
   @choice = choice
@@ -154,6 +172,15 @@ pub fn Resident.abandon(
   edit journal: Journal,
 ) {
   claim every object: ObjectId { not @reserves(object) }
+  claim journal.events.last() is some(event)
+    and event.action == :abandon(switch)
+    and event.activity == (old self).activity()
+
+  claim clutter.next_id >= old clutter.next_id
+  claim every id: ItemId {
+    clutter.copies(id)
+      == (old clutter).copies(id) + (old self).copies(id) + clutter.issued_since(old clutter, id)
+  }
 
   // What's left behind holds exactly the work that was done, and the plan's item is always left.
   spec lying = old clutter.items
@@ -262,6 +289,12 @@ pub fn Resident.live_second(
 
   claim @work_left() == (old self).work_left() - Int(old @posture is :performing)
   claim if (old self).follows(apartment) { @follows(apartment) }
+
+  claim clutter.next_id >= old clutter.next_id
+  claim every id: ItemId {
+    @copies(id) == (old self).copies(id) - (old self).uses_up(id)
+      and clutter.copies(id) == (old clutter).copies(id) + clutter.issued_since(old clutter, id)
+  }
 
   // Time only ends an activity by finishing it.
   claim if @activity() != (old self).activity() {
