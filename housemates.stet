@@ -111,12 +111,24 @@ export fn Home.advance(edit self, seconds: u32) -> List<Event> {
   claim Resident.live_second.calls.size == seconds * old @residents.size
   claim Resident.set_levels never called
 
+  // No plan takes credit for work that wasn't done, and none is dropped for less than the margin.
+  claim before Resident.begin(choice: choice, clutter: clutter) {
+    choice.plan.starts_fairly(old @apartment, clutter.items)
+  }
+
   claim before Resident.abandon(switch: switch) {
     switch.reason.score >= switch.beaten_score + old @margin
   }
 
   var journal = Journal { now: @now }
-  for _ in 0..seconds { @pass_second(edit journal) }
+  for passed in 0..seconds {
+    // This makes the proof quicker and steadier.
+    invariant @residents.size == old @residents.size
+      and Resident.live_second.calls.size == passed * @residents.size
+
+    @pass_second(edit journal)
+  }
+
   journal.events
 }
 
@@ -161,7 +173,7 @@ fn Home.pass_second(edit self, edit journal: Journal) {
   spec ready = (old self).once_ready(old journal)
   claim ready.has_same_needs_as(old self) and @is_a_second_after(ready)
   claim ready.has_every_item_of(old self) and @has_every_unfinished_item_of(ready)
-  claim @now == old @now + 1
+  claim @now == old @now + 1 and Resident.live_second.calls.size == @residents.size
 
   @get_ready(edit journal)
   @live_second(edit journal)
