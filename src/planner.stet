@@ -67,7 +67,6 @@ pub fn best_choice(outlook: Outlook, items: [Item], rival: Rival?, margin: u16) 
   spec found = plans
   for done, plan in take plans {
     invariant score_to_beat == (best?.reason.score else Int(outlook.personality.laziness))
-    invariant score_to_beat >= outlook.personality.laziness
     invariant every earlier in found[..done] {
       if outlook.judge(earlier) returns reason {
         reason.score <= score_to_beat

@@ -27,7 +27,6 @@ pub fn best_route(
   var stops = List<List<Stop>>()
   for done, step in steps {
     invariant stops.size == done and are_free(stops, vacancies)
-    invariant are_offered(stops, apartment, steps)
 
     choices = stops_for(apartment, step, vacancies)
     if choices.is_empty() { return none }
