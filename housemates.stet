@@ -29,6 +29,11 @@ pub type Home {
   claim every object: ObjectId { holders(@residents, object) <= @apartment.places(object) }
   // Every plan is made of the game's own steps, at objects that offer them.
   claim every resident in @residents { resident.follows(@apartment) }
+  // Objects and activities stay as the game gave them.
+  claim every pub method except [add_object] { @apartment.objects == old @apartment.objects }
+  claim every pub method except [add_activity] {
+    @apartment.activities == old @apartment.activities
+  }
   // No item is ever in two places, or in two plans.
   claim every id: ItemId { @copies(id) <= Int(id < @clutter.next_id) }
   // Only time can take an item away.
@@ -69,6 +74,8 @@ export fn Home.new(margin: u16) -> Home {
 // Adds an object. `travel` has the seconds that it takes to walk between this object and each
 // earlier one, in the order of their ids.
 export fn Home.add_object(edit self, object: Object, travel: [u32]) -> ObjectId fails Problem {
+  claim @apartment.objects == old @apartment.objects + if succeeds { [object] } else { [] }
+
   @apartment.add_object(object, travel)
 }
 
@@ -79,6 +86,8 @@ export fn Home.set_travel(edit self, from: ObjectId, to: ObjectId, seconds: u32)
 
 // Adds an activity, which residents can choose whenever the furniture offers all of its steps.
 export fn Home.add_activity(edit self, activity: Activity) -> ActivityId fails Problem {
+  claim @apartment.activities == old @apartment.activities + if succeeds { [activity] } else { [] }
+
   @apartment.add_activity(activity)
 }
 
