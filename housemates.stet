@@ -339,11 +339,15 @@ fn Home.next_choice(self, id: ResidentId) -> Choice? {
 }
 
 fn Home.rival(self, id: ResidentId, outlook: Outlook) -> Rival? {
+  claim result?.activity == @residents[id].activity()
+
   current = try @residents[id].choice
   Rival { activity: current.plan.activity, score: outlook.judge(current.plan).score }
 }
 
 fn Home.outlook(self, id: ResidentId) -> Outlook {
+  claim result.personality == @residents[id].personality and result.levels == @residents[id].levels
+
   resident = @residents[id]
   Outlook {
     apartment: @apartment,
