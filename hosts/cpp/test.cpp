@@ -35,6 +35,13 @@ void bad_calls_throw_and_the_home_carries_on() {
   CHECK(home.advance(hour)->size > 0 && home.time() == hour);
 }
 
+void a_name_that_is_not_utf8_is_refused() {
+  FirstFlat flat;
+  auto &home = flat.home;
+  CHECK(refusal([&] { home.add_resident("Zo\xeb", {}, {}, 0); }) == "text has to be UTF-8");
+  CHECK(home.add_resident("Zo\xc3\xab", {}, {}, 0) == 3);
+}
+
 void an_interrupted_cook_leaves_a_meal_for_someone_else() {
   FirstFlat flat;
   auto &home = flat.home;
@@ -122,6 +129,7 @@ void a_dormitory_gets_through_a_day() {
 
 int main() {
   bad_calls_throw_and_the_home_carries_on();
+  a_name_that_is_not_utf8_is_refused();
   an_interrupted_cook_leaves_a_meal_for_someone_else();
   the_frame_rate_does_not_change_the_story();
   everyone_looks_after_themselves_for_a_month();
