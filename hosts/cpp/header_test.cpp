@@ -2,6 +2,7 @@
 // Values that could be mixed up are all different.
 
 #include <array>
+#include <functional>
 #include <utility>
 
 #include "check.hpp"
@@ -195,6 +196,69 @@ void a_refusal_holds_the_problem() {
   }
 }
 
+// Says whether bytes are UTF-8, by RFC 3629.
+bool is_utf8(std::string_view text) {
+  if (text.empty()) return true;
+  std::uint32_t code = static_cast<unsigned char>(text[0]);
+  if (code < 0x80) return is_utf8(text.substr(1));
+
+  std::size_t size = code >= 0xf0 ? 4 : code >= 0xe0 ? 3 : 2;
+  if (code < 0xc0 || code >= 0xf8 || text.size() < size) return false;
+  code &= 0x7f >> size;
+  for (char byte : text.substr(1, size - 1)) {
+    if ((byte & 0xc0) != 0x80) return false;
+    code = code << 6 | (byte & 0x3f);
+  }
+
+  std::uint32_t least = size == 2 ? 0x80 : size == 3 ? 0x800 : 0x10000;
+  bool is_surrogate = code >= 0xd800 && code <= 0xdfff;
+  return code >= least && code <= 0x10ffff && !is_surrogate && is_utf8(text.substr(size));
+}
+
+// Returns every string of up to four bytes from those at the edges of UTF-8's ranges.
+Lines awkward_texts() {
+  Lines texts{""};
+  for (std::size_t at = 0; texts[at].size() < 4; ++at) {
+    for (char byte : {'\0', 'a', '\x80', '\x90', '\xbf', '\xc1', '\xc2', '\xe0', '\xed', '\xf0',
+                      '\xf4', '\xff'}) {
+      texts.push_back(texts[at] + byte);
+    }
+  }
+  return texts;
+}
+
+void every_text_is_accepted_if_it_is_utf8_and_otherwise_refused() {
+  using Text = const std::string &;
+
+  // Each of these puts the text in a different field, and returns 1 for the second of its kind.
+  std::function<Id(Home &, Text)> calls[] = {
+      [](Home &home, Text text) { return home.add_object({text}, {1}); },
+      [](Home &home, Text text) { return home.add_object({"", 1, {"", text}}, {1}); },
+      [](Home &home, Text text) { return home.add_activity({text, {{"", 1}}}); },
+      [](Home &home, Text text) { return home.add_activity({"", {{"", 1}, {text, 1}}}); },
+      [](Home &home, Text text) { return home.add_activity({"", {{"", 1, {}, 0, text}}}); },
+      [](Home &home, Text text) { return home.add_activity({"", {{"", 1, {}, 0, {}, text}}}); },
+      [](Home &home, Text text) { return home.add_activity({"", {{"", 1}}, 0, 0, Mess{text, 0}}); },
+      [](Home &home, Text text) { return home.add_resident(text, steady, {}, 0); },
+      [](Home &home, Text text) { return home.add_mess({text, 0}, 0); },
+  };
+
+  for (const auto &text : awkward_texts()) {
+    for (const auto &call : calls) {
+      Home home(0);
+      home.add_object({"door"}, {});
+      home.add_activity(nap);
+      home.add_resident("Ana", steady, {}, 0);
+      home.add_mess({"sock", 0}, 0);
+      try {
+        CHECK(call(home, text) == 1 && is_utf8(text));
+      } catch (const Refused &) {
+        CHECK(!is_utf8(text) && call(home, "") == 1);
+      }
+    }
+  }
+}
+
 int drops = 0;
 void count_drop(int *) { ++drops; }
 
@@ -219,6 +283,7 @@ int main() {
   an_object_has_one_place_unless_the_game_says_otherwise();
   what_the_game_leaves_out_is_worth_nothing();
   a_refusal_holds_the_problem();
+  every_text_is_accepted_if_it_is_utf8_and_otherwise_refused();
   a_result_is_freed_once_however_it_is_moved();
   std::puts("passed");
 }
