@@ -171,6 +171,12 @@ export fn Home.explain(self, event: Event) -> Text fails Problem {
   "{@residents[event.resident].name} {narrate(event, @apartment)}"
 }
 
+// Fails unless these bytes can be passed as text. Any other call aborts the process if it's given
+// text that isn't UTF-8, so check it here first.
+export fn check_text(bytes: [u8]) fails Problem {
+  if bytes.utf8() is none { fail Problem.not_utf8 }
+}
+
 // Says what was wrong with a call, in English.
 export fn explain_problem(problem: Problem) -> Text { "{problem}" }
 

@@ -8,6 +8,7 @@ pub type Problem =
   | no_steps
   | step_takes_no_time(Int)  // This holds the step's position, from 0.
   | too_many_points
+  | not_utf8
 
 Problem is Shown {
   fn text(self) -> Text {
@@ -20,6 +21,7 @@ Problem is Shown {
       :no_steps => "an activity needs at least one step"
       :step_takes_no_time(step) => "step {step} has to take at least a second"
       :too_many_points => "a need can't be over 1000 points"
+      :not_utf8 => "text has to be UTF-8"
     }
   }
 }

@@ -28,7 +28,7 @@ struct Needs {
   operator housemates_Needs() const { return {hunger, tiredness, loneliness}; }
 };
 
-// All text has to be valid UTF-8.
+// Text that isn't UTF-8 is refused.
 struct Object {
   std::string name;
   std::uint16_t places = 1;
@@ -97,15 +97,6 @@ inline std::string take(housemates_Text text) {
   return std::string(view(*Owned<housemates_Text, drop>(text)));
 }
 
-// A capacity of 0 tells the library that the memory is only lent to it.
-inline housemates_Text lend(std::string_view text) { return {text.data(), text.size(), 0}; }
-inline housemates_Mess lend(const Mess &mess) { return {lend(mess.name), mess.chore}; }
-
-template <class COptional, class T>
-COptional lend_optional(const std::optional<T> &value) {
-  return value ? COptional{true, lend(*value)} : COptional{};
-}
-
 }  // namespace detail
 
 // A call that's refused changes nothing.
@@ -114,6 +105,31 @@ struct Refused : std::invalid_argument {
   explicit Refused(housemates_Problem why)
       : invalid_argument(detail::take(housemates_explain_problem(&why))), problem(why) {}
 };
+
+namespace detail {
+
+// Every result lists `ok` first, and `failed` second.
+template <class Result>
+Result checked(Result result) {
+  if (result.kind != housemates_NothingOrProblem_ok) throw Refused(result.failed);
+  return result;
+}
+
+// A capacity of 0 tells the library that the memory is only lent to it.
+inline housemates_Text lend(std::string_view text) {
+  auto bytes = reinterpret_cast<const std::uint8_t *>(text.data());
+  checked(housemates_check_text({bytes, text.size()}));
+  return {text.data(), text.size(), 0};
+}
+
+inline housemates_Mess lend(const Mess &mess) { return {lend(mess.name), mess.chore}; }
+
+template <class COptional, class T>
+COptional lend_optional(const std::optional<T> &value) {
+  return value ? COptional{true, lend(*value)} : COptional{};
+}
+
+}  // namespace detail
 
 // Use a Home from one thread at a time.
 class Home {
@@ -129,11 +145,12 @@ class Home {
     housemates_Object lent{.name = detail::lend(object.name),
                            .places = object.places,
                            .offers = {offers.data(), offers.size(), 0}};
-    return checked(housemates_Home_add_object(&home_, &lent, {travel.data(), travel.size()})).ok;
+    auto added = housemates_Home_add_object(&home_, &lent, {travel.data(), travel.size()});
+    return detail::checked(added).ok;
   }
 
   void set_travel(Id from, Id to, std::uint32_t seconds) {
-    checked(housemates_Home_set_travel(&home_, from, to, seconds));
+    detail::checked(housemates_Home_set_travel(&home_, from, to, seconds));
   }
 
   Id add_activity(const Activity &activity) {
@@ -153,23 +170,23 @@ class Home {
                              .is_chore = activity.is_chore,
                              .tidying = activity.tidying,
                              .leaves = lend_optional<housemates_MessOrNone>(activity.leaves)};
-    return checked(housemates_Home_add_activity(&home_, &lent)).ok;
+    return detail::checked(housemates_Home_add_activity(&home_, &lent)).ok;
   }
 
   Id add_resident(std::string_view name, Personality personality, Needs needs, Id at) {
     housemates_Newcomer lent{
         .name = detail::lend(name), .personality = personality, .needs = needs, .at = at};
-    return checked(housemates_Home_add_resident(&home_, &lent)).ok;
+    return detail::checked(housemates_Home_add_resident(&home_, &lent)).ok;
   }
 
   void set_needs(Id resident, Needs needs) {
     housemates_Needs lent = needs;
-    checked(housemates_Home_set_needs(&home_, resident, &lent));
+    detail::checked(housemates_Home_set_needs(&home_, resident, &lent));
   }
 
   Id add_mess(const Mess &mess, Id at) {
     housemates_Mess lent = detail::lend(mess);
-    return checked(housemates_Home_add_mess(&home_, &lent, at)).ok;
+    return detail::checked(housemates_Home_add_mess(&home_, &lent, at)).ok;
   }
 
   Events advance(std::uint32_t seconds) { return Events(housemates_Home_advance(&home_, seconds)); }
@@ -178,21 +195,14 @@ class Home {
   Items items() const { return Items(housemates_Home_items(&home_)); }
 
   Status status(Id resident) const {
-    return Status(checked(housemates_Home_status(&home_, resident)).ok);
+    return Status(detail::checked(housemates_Home_status(&home_, resident)).ok);
   }
 
   std::string explain(const Event &event) const {
-    return detail::take(checked(housemates_Home_explain(&home_, &event)).ok);
+    return detail::take(detail::checked(housemates_Home_explain(&home_, &event)).ok);
   }
 
  private:
-  // Every result lists `ok` first, and `failed` second.
-  template <class Result>
-  static Result checked(Result result) {
-    if (result.kind != housemates_NothingOrProblem_ok) throw Refused(result.failed);
-    return result;
-  }
-
   housemates_Home home_;
 };
 
