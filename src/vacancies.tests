@@ -14,3 +14,8 @@ test "the rest of a stay counts for a quarter, from when someone could come" {
   both = Vacancy { has_room: true, company: Span { from: 0, until: 300 }, visitors_from: 0 }
   expect both.likely_company(stay) == 200 + 50
 }
+
+test "company that's planned takes nothing off the hope of more afterwards" {
+  vacancy = Vacancy { has_room: true, company: Span { from: 0, until: 300 }, visitors_from: 300 }
+  expect vacancy.likely_company(stay) == 200 + 50
+}

@@ -3,7 +3,7 @@
 import ../housemates { Home }
 import ../src/apartment { Activity, Object, Step }
 import ../src/needs { Needs }
-import ./flat { flat, move_in, story }
+import ./flat { door, flat, move_in, story }
 
 const sofa = 5
 const lonely = Needs { loneliness: 700 }
@@ -75,4 +75,23 @@ test "nobody waits up for a housemate who's just gone to bed" {
   ann = move_in(edit home, lonely)
   expect story(home.advance(600), ann) == []
   expect story(home.advance(400), ann).size > 0
+}
+
+test "a resident goes along with a friend who has just set off on a long walk" {
+  var home = flat_with_sofa()
+  home.set_travel(door, sofa, 400)
+  ann = move_in(edit home, lonely)
+  bo = move_in(edit home, Needs { loneliness: 300 })
+  _ = home.advance(800)
+  expect home.status(ann).needs.loneliness == 300 and home.status(bo).needs.loneliness == 0
+}
+
+test "the time between two visits isn't company" {
+  var home = flat_with_sofa()
+  greet = Step { action: "chat", seconds: 10, company: 3600 }
+  eat = Step { action: "eat", seconds: 1000, relief: Needs { hunger: 3600 } }
+  _ = home.add_activity(Activity { name: "eat alone", steps: [greet, eat, greet] })
+  _ = move_in(edit home, Needs { hunger: 1000 })
+  bo = move_in(edit home, Needs { loneliness: 300 })
+  expect story(home.advance(100), bo) == []
 }
