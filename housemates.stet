@@ -360,6 +360,6 @@ fn Home.outlook(self, id: ResidentId) -> Outlook {
     personality: resident.personality,
     levels: resident.levels,
     at: resident.at,
-    vacancies: vacancies_for(id, @residents, @apartment.objects),
+    vacancies: vacancies_for(id, @residents, @apartment),
   }
 }

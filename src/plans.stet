@@ -4,6 +4,13 @@ import ./apartment { ActivityId, Apartment, ObjectId }
 import ./items { Item, Progress }
 import ./needs { Needs }
 
+// A stretch of time, in seconds from now.
+pub data Span { from: Int, until: Int }
+
+pub fn Span.overlap(self, other: Span) -> Int {
+  max(min(@until, other.until) - max(@from, other.from), 0)
+}
+
 // One step of a plan.
 pub data Leg {
   // Its position among the activity's steps.
@@ -62,6 +69,19 @@ pub spec fn Plan.starts_fairly(self, apartment: Apartment, items: [Item]) -> Boo
 // Returns where the plan's item is, until it's been picked up.
 pub fn Plan.pickup(self) -> ObjectId? {
   if @is_item_in_hand { none } else { @item?.at }
+}
+
+// Returns when each leg will be performed, by someone who leaves `start` after `delay` seconds.
+pub fn Plan.stays(self, apartment: Apartment, start: ObjectId, delay: Int = 0) -> List<Span> {
+  var at = @pickup() else start
+  var time = delay + apartment.travel_seconds(start, at), stays = List<Span>()
+  for leg in @legs {
+    from = time + apartment.travel_seconds(at, leg.object)
+    (time, at) = (from + leg.seconds_left, leg.object)
+    stays.push(Span { from, until: time })
+  }
+
+  stays
 }
 
 // A plan reserves one place at each object that it has yet to finish with. No other record of

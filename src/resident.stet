@@ -4,7 +4,7 @@ import ./apartment { ActivityId, Apartment, ObjectId }
 import ./events { Action, Event, Journal, ResidentId, Switch, Task, Walk }
 import ./items { Clutter, Item, ItemId, Progress, leftover_name }
 import ./needs { Levels, Need, Needs, max_level }
-import ./plans { Leg, Plan }
+import ./plans { Leg, Plan, Span }
 import ./scoring { Motive, Personality, Reason }
 
 pub data Choice { plan: Plan, reason: Reason }
@@ -116,6 +116,12 @@ pub fn Resident.current_leg(self) -> Leg? {
 pub fn Resident.socializing_at(self) -> ObjectId? {
   leg = try @current_leg()
   if leg.company > 0 { leg.object } else { none }
+}
+
+// Returns when they'll perform each leg of their plan, if they keep to it.
+pub fn Resident.stays(self, apartment: Apartment) -> List<Span> {
+  choice = @choice else return []
+  choice.plan.stays(apartment, @at, delay: if @posture is :walking(left) { left } else { 0 })
 }
 
 pub fn Resident.has_urgent_need(self) -> Bool {

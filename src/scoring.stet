@@ -2,8 +2,8 @@
 
 import ./apartment { Activity, Apartment, ObjectId }
 import ./needs { Level, Levels, Need, Needs, max_level, parts_per_point }
-import ./plans { Leg, Plan }
-import ./vacancies { Span, Vacancy }
+import ./plans { Leg, Plan, Span }
+import ./vacancies { Vacancy }
 
 pub data Personality {
   // The points per hour that each need rises by.
@@ -35,11 +35,12 @@ pub data Outlook {
 
 // Returns the worth of what's left of a plan. The plan that's under way is scored like any other.
 pub fn Outlook.judge(self, plan: Plan) -> Reason {
+  stays = plan.stays(@apartment, @at)
   parts = [
-    Reason { motive: :hunger, score: @worth(plan, :hunger) },
-    Reason { motive: :tiredness, score: @worth(plan, :tiredness) },
-    Reason { motive: :loneliness, score: @worth(plan, :loneliness) },
-    Reason { motive: :tidiness, score: @tidying_worth(plan) },
+    Reason { motive: :hunger, score: @worth(plan, stays, :hunger) },
+    Reason { motive: :tiredness, score: @worth(plan, stays, :tiredness) },
+    Reason { motive: :loneliness, score: @worth(plan, stays, :loneliness) },
+    Reason { motive: :tidiness, score: @tidying_worth(plan, stays) },
   ]
 
   largest = parts.max_by(part => part.score) else panic("there's a part for each motive")
@@ -74,15 +75,12 @@ pub fn Personality.is_urgent(self, levels: Levels, motive: Motive) -> Bool {
 }
 
 // Adds up the discomfort that each step would remove, discounted by the wait until it starts.
-fn Outlook.worth(self, plan: Plan, need: Need) -> Int {
-  var at = plan.pickup() else @at
-  var wait = Int(@apartment.travel_seconds(@at, at)), level = @levels.of(need), total = 0
-  for leg in plan.legs {
-    wait += @apartment.travel_seconds(at, leg.object)
-    lower = max(level - @fall(leg, need, wait), 0)
-    total += discounted(discomfort(level) - discomfort(lower), wait)
-    wait += leg.seconds_left
-    (level, at) = (lower, leg.object)
+fn Outlook.worth(self, plan: Plan, stays: [Span], need: Need) -> Int {
+  var level = @levels.of(need), total = 0
+  for at, leg in plan.legs {
+    lower = max(level - @fall(leg, need, stays[at]), 0)
+    total += discounted(discomfort(level) - discomfort(lower), stays[at].from)
+    level = lower
   }
 
   total
@@ -90,26 +88,18 @@ fn Outlook.worth(self, plan: Plan, need: Need) -> Int {
 
 // Being rid of an item is discounted by the time that it takes, so a chore that's been started is
 // worth more than a new one.
-fn Outlook.tidying_worth(self, plan: Plan) -> Int {
+fn Outlook.tidying_worth(self, plan: Plan, stays: [Span]) -> Int {
   if plan.item is none { return 0 }
 
-  var at = plan.pickup() else @at
-  var wait = Int(@apartment.travel_seconds(@at, at))
-  for leg in plan.legs {
-    wait += Int(@apartment.travel_seconds(at, leg.object)) + leg.seconds_left
-    at = leg.object
-  }
-
-  discounted(@personality.worth_of_tidying(@apartment.activities[plan.activity]), wait)
+  worth = @personality.worth_of_tidying(@apartment.activities[plan.activity])
+  discounted(worth, stays[stays.size - 1].until)
 }
 
-// Returns how far a need would fall during a step that starts after `wait` seconds. Relief only
-// counts once it outruns the need's growth, or a hungry resident would go to bed because sleep
-// slows hunger down.
-fn Outlook.fall(self, leg: Leg, need: Need, wait: Int) -> Int {
+// Returns how far a need would fall during a step. Relief only counts once it outruns the need's
+// growth, or a hungry resident would go to bed because sleep slows hunger down.
+fn Outlook.fall(self, leg: Leg, need: Need, stay: Span) -> Int {
   var fall = (leg.relief.of(need) - @personality.growth.of(need)) * leg.seconds_left
   if need is :loneliness {
-    stay = Span { from: wait, until: wait + leg.seconds_left }
     fall += leg.company * @vacancies[leg.object].likely_company(stay)
   }
 

@@ -77,7 +77,7 @@ test "no plan beats its activity's best possible score" (
   })
 
   item = Item { id: 0, name: "", at: 0, activity: id, progress: Progress {} }
-  vacancies = [Vacancy { has_room: true, company: Span { from: 0, until: 1 << 40 } }]
+  vacancies = [Vacancy { has_room: true, company: [Span { from: 0, until: 1 << 40 }] }]
   outlook = Outlook { apartment, personality, levels, at: 0, vacancies }
   expect outlook.judge(Plan { activity: id, legs, item }).score <= outlook.best_possible(activity)
 }

@@ -1,35 +1,40 @@
 // How each object looks to one resident, given the others' plans.
 
-import ./apartment { Object, ObjectId }
+import ./apartment { Apartment, ObjectId }
 import ./events { ResidentId }
+import ./plans { Span }
 import ./resident { Resident }
-
-// A stretch of time, in seconds from now.
-pub data Span { from: Int, until: Int }
 
 pub data Vacancy {
   has_room: Bool,
-  // From when the first of the others plans to be sociable here, until the last has finished.
-  company: Span? = none,
+  // Each time that one of the others plans to be sociable here, in the order that they start.
+  company: List<Span> = [],
   // When someone else could first decide to come over, if there's a place for them.
   visitors_from: Int? = none,
-}
-
-pub fn Span.overlap(self, other: Span) -> Int {
-  max(min(@until, other.until) - max(@from, other.from), 0)
 }
 
 // Returns the seconds of company to count on during a stay. A visit that's only hoped for counts
 // for a quarter, since otherwise nobody would ever be the first to sit down.
 pub fn Vacancy.likely_company(self, stay: Span) -> Int {
-  planned = @company.map(span => span.overlap(stay)) else 0
-  open_to_visits = @visitors_from.map(from => Span { ..stay, from }.overlap(stay)) else 0
-  planned + max(open_to_visits - planned, 0) / 4
+  open = Span { ..stay, from: max(stay.from, @visitors_from else stay.until) }
+  hoped_for = open.overlap(stay) - @planned_company(open)
+  @planned_company(stay) + hoped_for / 4
+}
+
+// Returns the seconds of a stay in which anyone else plans to be sociable here.
+fn Vacancy.planned_company(self, stay: Span) -> Int {
+  var seconds = 0, uncounted = stay
+  for visit in @company {
+    seconds += visit.overlap(uncounted)
+    uncounted.from = max(uncounted.from, visit.until)
+  }
+
+  seconds
 }
 
 // Ranks objects for a sociable step: 0 if company is planned, 1 if it could come, and otherwise 2.
 pub fn Vacancy.solitude(self) -> Int {
-  if @company is not none { 0 } else if @visitors_from is not none { 1 } else { 2 }
+  if not @company.is_empty() { 0 } else if @visitors_from is not none { 1 } else { 2 }
 }
 
 pub spec fn is_free(vacancies: [Vacancy], object: ObjectId) -> Bool {
@@ -42,16 +47,17 @@ pub spec fn holders(residents: [Resident], object: ObjectId) -> Int {
 
 // Returns a vacancy for each object. A resident's own places count as free, since they'd give those
 // up for a new plan.
-pub fn vacancies_for(id: ResidentId, residents: [Resident], objects: [Object]) -> List<Vacancy> {
+pub fn vacancies_for(id: ResidentId, residents: [Resident], apartment: Apartment) -> List<Vacancy> {
   require 0 <= id < residents.size
-  claim result.size == objects.size
-  claim every object in 0..objects.size {
+  claim result.size == apartment.objects.size
+  claim every object in 0..apartment.objects.size {
     others = holders(residents, object) - Int(residents[id].reserves(object))
-    result[object].has_room == (others < objects[object].places)
+    result[object].has_room == (others < apartment.objects[object].places)
   }
 
+  objects = apartment.objects
   var taken = List.filled(objects.size, 0)
-  var company = List<Span?>.filled(objects.size, none), first_free: Int? = none
+  var company = List.filled(objects.size, List<Span>()), first_free: Int? = none
   for other_id, other in residents {
     invariant every object in 0..objects.size {
       own = Int(id < other_id and residents[id].reserves(object))
@@ -60,13 +66,15 @@ pub fn vacancies_for(id: ResidentId, residents: [Resident], objects: [Object]) -
 
     if other_id == id { continue }
     tally(other.reservations(), edit taken)
-    busy = note_company(other, edit company)
+    stays = other.stays(apartment)
+    note_company(other, stays, edit company)
+    busy = stays.last()?.until else 0
     first_free = min(first_free else busy, busy)
   }
 
   List.filled_by(objects.size, object => Vacancy {
     has_room: taken[object] < objects[object].places,
-    company: company[object],
+    company: company[object].sorted_by(visit => visit.from),
     visitors_from: if objects[object].places >= 2 { first_free } else { none },
   })
 }
@@ -79,23 +87,10 @@ fn tally(objects: [ObjectId], edit counts: [Int]) {
   for reserved in objects { counts[reserved] += 1 }
 }
 
-// Adds a resident's sociable steps to each object's span, and returns the seconds until their plan
-// ends. These are estimates, which leave out walking.
-fn note_company(resident: Resident, edit company: List<Span?>) -> Int {
-  choice = resident.choice else return 0
-  var time = 0
-  for leg in choice.plan.legs {
-    stay = Span { from: time, until: time + leg.seconds_left }
-    if leg.company > 0 {
-      known = company[leg.object] else stay
-      company[leg.object] = Span {
-        from: min(known.from, stay.from),
-        until: max(known.until, stay.until),
-      }
-    }
-
-    time = stay.until
+// Adds a resident's sociable steps to the visits at each object.
+fn note_company(resident: Resident, stays: [Span], edit company: [List<Span>]) {
+  choice = resident.choice else return
+  for at, leg in choice.plan.legs {
+    if leg.company > 0 { company[leg.object].push(stays[at]) }
   }
-
-  time
 }

@@ -40,6 +40,7 @@ pub data Sprite {
 pub data Audit {
   layout: Layout,
   margin: u16,
+  now: Int = 0,
   objects: List<Object> = [],
   travel: Map<(Int, Int), u32> = Map(),
   activities: List<Activity> = [],
@@ -225,9 +226,9 @@ fn Audit.follow_next(edit self, edit events: List<Event>, resident: Int) -> Even
 }
 
 // Takes from the front of `events` just the choices that the referee makes, in the same order.
-fn Audit.follow_choices(edit self, edit events: List<Event>, now: Int) {
+fn Audit.follow_choices(edit self, edit events: List<Event>) {
   var undecided = List.filled_by(@sprites.size, id => id)
-  while next_decision(self, undecided, now) is some(decision) {
+  while next_decision(self, undecided) is some(decision) {
     (id, errand, reason) = (decision.resident, decision.errand, decision.reason)
     if copy @sprites[id].errand is some(dropped) {
       switch = Switch { to: errand.activity, reason, beaten_score: rate(self, id, dropped).score }
@@ -265,7 +266,8 @@ fn Audit.follow_second(edit self, events: [Event], start: Int) {
   var closing = events.filter(event => event.time == start + 1)
   expect events == opening + closing
 
-  if @has_news or start % 10 == 0 { @follow_choices(edit opening, start) }
+  @now = start
+  if @has_news or start % 10 == 0 { @follow_choices(edit opening) }
   for event in opening {
     expect event.action is :walk(_) | :pick_up(_) | :perform(_)
     @follow(event)

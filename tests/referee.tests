@@ -25,8 +25,8 @@ pub data Decision { resident: Int, errand: Errand, reason: Reason }
 data Visit { from: Int, until: Int }
 
 // Returns the next decision that these residents would make between them, if any.
-pub fn next_decision(audit: Audit, undecided: [Int], now: Int) -> Decision? {
-  not_walking = undecided.filter(id => audit.sprites[id].arrives <= now)
+pub fn next_decision(audit: Audit, undecided: [Int]) -> Decision? {
+  not_walking = undecided.filter(id => audit.sprites[id].arrives <= audit.now)
   first_of_the_best(not_walking.filter_map(id => {
     has_room = List.filled_by(audit.objects.size, object => {
       holders = housemates(audit, id).count(other => other.errand?.route.has(object) else false)
@@ -138,24 +138,29 @@ fn durations(audit: Audit, errand: Errand) -> List<Int> {
 pub fn rate(audit: Audit, id: Int, errand: Errand) -> Reason {
   sprite = audit.sprites[id]
   activity = audit.activities[errand.activity]
-  (walking, working) = (walks(audit, id, errand), durations(audit, errand))
+  stays = timetable(audit, id, errand)
 
   var parts = [0, 0, 0, 0], levels = sprite.levels
   for at, step in activity.steps[errand.progress.step..] {
-    starts = walking[..at + 1].sum() + working[..at].sum()
-    stay = Visit { from: starts, until: starts + working[at] }
+    stay = stays[at]
     for need in 0..3 {
       per_second = triple(step.relief)[need] - triple(sprite.personality.growth)[need]
-      company = if need == 2 { company_seconds(audit, id, errand.route[at], stay) } else { 0 }
-      eased = (per_second * working[at] + company * step.company).clamp(0, levels[need])
-      parts[need] += later(discomfort(levels[need]) - discomfort(levels[need] - eased), starts)
+      company = if need == 2 and step.company > 0 {
+        company_seconds(audit, id, errand.route[at], stay)
+      } else {
+        0
+      }
+
+      eased =
+        (per_second * (stay.until - stay.from) + company * step.company).clamp(0, levels[need])
+      parts[need] += later(discomfort(levels[need]) - discomfort(levels[need] - eased), stay.from)
       levels[need] -= eased
     }
   }
 
   if errand.item is not none {
     tidying = Int(activity.tidying) * sprite.personality.tidiness / 100
-    parts[3] = later(tidying, walking.sum() + working.sum())
+    parts[3] = later(tidying, stays[stays.size - 1].until)
   }
 
   largest = parts.find_where(part => parts.all(other => other <= part)) else panic("one is")
@@ -171,50 +176,64 @@ fn housemates(audit: Audit, id: Int) -> List<Sprite> {
   audit.sprites[..id] + audit.sprites[id + 1..]
 }
 
-// Returns when the others plan to be sociable at an object, from the first to the last of them.
-fn planned_company(audit: Audit, id: Int, object: Int) -> Visit? {
+// Returns when a resident would perform each step of an errand, after any walk that they're on.
+fn timetable(audit: Audit, id: Int, errand: Errand) -> List<Visit> {
+  (walking, working) = (walks(audit, id, errand), durations(audit, errand))
+  delay = max(audit.sprites[id].arrives - audit.now, 0)
+  List.filled_by(working.size, at => {
+    from = delay + walking[..at + 1].sum() + working[..at].sum()
+    Visit { from, until: from + working[at] }
+  })
+}
+
+// Returns each time that one of the others plans to be sociable at an object.
+fn planned_company(audit: Audit, id: Int, object: Int) -> List<Visit> {
   var visits = List<Visit>()
-  for errand in housemates(audit, id).filter_map(other => other.errand) {
-    working = durations(audit, errand)
+  for other, sprite in audit.sprites {
+    errand = sprite.errand else continue
     for at, step in audit.activities[errand.activity].steps[errand.progress.step..] {
-      if step.company > 0 and errand.route[at] == object {
-        visits.push(Visit { from: working[..at].sum(), until: working[..at + 1].sum() })
+      if other != id and step.company > 0 and errand.route[at] == object {
+        visits.push(timetable(audit, other, errand)[at])
       }
     }
   }
 
-  Visit {
-    from: try visits.map(visit => visit.from).min(),
-    until: try visits.map(visit => visit.until).max(),
-  }
+  visits
 }
 
 // Returns when a housemate could first be free to join someone at an object.
 fn first_visitor(audit: Audit, id: Int, object: Int) -> Int? {
   if audit.objects[object].places < 2 { return none }
-  housemates(audit, id)
-    .map(other => {
-      other.errand.map(errand => durations(audit, errand).sum()) else 0
-    })
-    .min()
+
+  var free_from = List<Int>()
+  for other, sprite in audit.sprites {
+    if other == id { continue }
+    stays = sprite.errand.map(errand => timetable(audit, other, errand)) else []
+    free_from.push(stays.last()?.until else 0)
+  }
+
+  free_from.min()
 }
 
 fn company_seconds(audit: Audit, id: Int, object: Int, stay: Visit) -> Int {
   (company, visitor) = (planned_company(audit, id, object), first_visitor(audit, id, object))
   var planned = 0, hoped_for = 0
   for second in stay.from..stay.until {
-    if company is some(visit) and visit.from <= second < visit.until { planned += 1 }
-    if visitor is some(from) and from <= second { hoped_for += 1 }
+    if company.any(visit => visit.from <= second < visit.until) {
+      planned += 1
+    } else if visitor is some(from) and from <= second {
+      hoped_for += 1
+    }
   }
 
-  planned + max(hoped_for - planned, 0) / 4
+  planned + hoped_for / 4
 }
 
 // Counts 1 for each sociable step where company is only hoped for, and 2 where it can't come.
 fn solitude(audit: Audit, id: Int, errand: Errand) -> Int {
   var total = 0
   for at, step in audit.activities[errand.activity].steps[errand.progress.step..] {
-    if step.company == 0 or planned_company(audit, id, errand.route[at]) is not none { continue }
+    if step.company == 0 or not planned_company(audit, id, errand.route[at]).is_empty() { continue }
     total += if first_visitor(audit, id, errand.route[at]) is none { 2 } else { 1 }
   }
 
