@@ -95,3 +95,12 @@ test "the time between two visits isn't company" {
   bo = move_in(edit home, Needs { loneliness: 300 })
   expect story(home.advance(100), bo) == []
 }
+
+test "nobody takes the last place on the sofa in the hope that someone will join them" {
+  var home = flat_with_sofa()
+  sleeper = move_in(edit home, Needs { tiredness: 900 })
+  ann = move_in(edit home, lonely)
+  _ = move_in(edit home, Needs {})
+  expect story(home.advance(100), ann) == ["0 wait for 2"]
+  expect home.status(sleeper).reservations == [sofa]
+}
