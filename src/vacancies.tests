@@ -49,7 +49,7 @@ fn some_plan(edit rng: random.Rng) -> Plan {
 fn some_rehearsal(edit rng: random.Rng) -> Rehearsal {
   var apartment = Apartment.new()
   for id in 0..3 {
-    object = Object { name: "", places: 9, offers: [] }
+    object = Object { name: "", places: u16(1 + rng.below(4)), offers: [] }
     _ = apartment.add_object(object, List.filled_by(id, _ => u32(rng.below(15))))
   }
 
@@ -88,13 +88,17 @@ test "the company that's counted on is what comes if nobody changes their plan" 
   vacancies = vacancies_for(0, rehearsal.residents, rehearsal.apartment)
   future = List.filled_by(100, _ => rehearsal.pass_second())
   for object, vacancy in vacancies {
+    if not vacancy.has_room { continue }
+
+    places = rehearsal.apartment.objects[object].places
     from = rng.below(40)
     until = from + rng.below(60)
     var planned = 0, hoped_for = 0
     for others in future[from..until] {
+      has_room_for_two = others.count(other => other.reserves(object)) + 2 <= places
       if others.any(other => other.socializing_at() == object) {
         planned += 1
-      } else if others.any(other => other.choice is none) {
+      } else if has_room_for_two and others.any(other => other.choice is none) {
         hoped_for += 1
       }
     }
