@@ -32,7 +32,8 @@
 - A plan goes to the objects with the best chance of company, for the steps that want it, and then
   to those with the least walking in all. A tie goes to the object that was added first.
 - Company that a housemate has planned counts in full towards a score, for the seconds that they'll
-  be there. The other seconds count for a quarter, from when a housemate could be free.
+  be there. The other seconds count for a quarter, from when a housemate could be free and there'd
+  be a place for them.
 - An abandoned plan leaves its item where the resident stands. If they carry none, and the steps so
   far name none, nothing is left and the activity starts afresh next time.
 - Items belong to nobody and never spoil, and the fridge never runs out.

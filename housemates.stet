@@ -256,6 +256,7 @@ fn Home.wish(self, id: ResidentId) -> Choice? {
   var outlook = @outlook(id)
   for object, edit vacancy in outlook.vacancies {
     vacancy.has_room = @apartment.objects[object].places > 0
+    vacancy.crowded_until = 0
   }
 
   best_choice(outlook, @clutter.items, none, @margin)

@@ -9,14 +9,16 @@ pub data Vacancy {
   has_room: Bool,
   // Each time that one of the others plans to be sociable here, in the order that they start.
   company: List<Span> = [],
-  // When someone else could first decide to come over, if there's a place for them.
+  // When someone else could first decide to come over, if the object is big enough for two.
   visitors_from: Int? = none,
+  // Until then, the places that the others hold would leave none for a visitor.
+  crowded_until: Int = 0,
 }
 
 // Returns the seconds of company to count on during a stay. A visit that's only hoped for counts
 // for a quarter, since otherwise nobody would ever be the first to sit down.
 pub fn Vacancy.likely_company(self, stay: Span) -> Int {
-  open = Span { ..stay, from: max(stay.from, @visitors_from else stay.until) }
+  open = Span { ..stay, from: max(max(stay.from, @crowded_until), @visitors_from else stay.until) }
   hoped_for = open.overlap(stay) - @planned_company(open)
   @planned_company(stay) + hoped_for / 4
 }
@@ -56,7 +58,7 @@ pub fn vacancies_for(id: ResidentId, residents: [Resident], apartment: Apartment
   }
 
   objects = apartment.objects
-  var taken = List.filled(objects.size, 0)
+  var taken = List.filled(objects.size, 0), first_freed = List<Int?>.filled(objects.size, none)
   var company = List.filled(objects.size, List<Span>()), first_free: Int? = none
   for other_id, other in residents {
     invariant every object in 0..objects.size {
@@ -68,14 +70,19 @@ pub fn vacancies_for(id: ResidentId, residents: [Resident], apartment: Apartment
     tally(other.reservations(), edit taken)
     stays = other.stays(apartment)
     note_company(other, stays, edit company)
+    note_departures(other, stays, edit first_freed)
     busy = stays.last()?.until else 0
     first_free = min(first_free else busy, busy)
   }
 
-  List.filled_by(objects.size, object => Vacancy {
-    has_room: taken[object] < objects[object].places,
-    company: company[object].sorted_by(visit => visit.from),
-    visitors_from: if objects[object].places >= 2 { first_free } else { none },
+  List.filled_by(objects.size, object => {
+    free = objects[object].places - taken[object]
+    Vacancy {
+      has_room: free >= 1,
+      company: company[object].sorted_by(visit => visit.from),
+      visitors_from: if objects[object].places >= 2 { first_free } else { none },
+      crowded_until: if free >= 2 { 0 } else { first_freed[object] else 0 },
+    }
   })
 }
 
@@ -92,5 +99,14 @@ fn note_company(resident: Resident, stays: [Span], edit company: [List<Span>]) {
   choice = resident.choice else return
   for at, leg in choice.plan.legs {
     if leg.company > 0 { company[leg.object].push(stays[at]) }
+  }
+}
+
+// Keeps the soonest that anyone gives up their place at each object.
+fn note_departures(resident: Resident, stays: [Span], edit first_freed: [Int?]) {
+  choice = resident.choice else return
+  for at, leg in choice.plan.legs {
+    if choice.plan.legs[at + 1..].any(later => later.object == leg.object) { continue }
+    first_freed[leg.object] = min(first_freed[leg.object] else stays[at].until, stays[at].until)
   }
 }

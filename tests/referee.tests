@@ -40,7 +40,12 @@ pub fn next_decision(audit: Audit, undecided: [Int]) -> Decision? {
 // Returns what an idle resident would do if nobody were in the way.
 pub fn wish(audit: Audit, id: Int) -> Decision? {
   has_room = audit.objects.map(object => object.places > 0)
-  first_of_the_best(options(audit, id, has_room).filter(option => is_takeable(audit, option)))
+  var roomy = copy audit
+  for edit object in roomy.objects {
+    if object.places >= 2 { object.places = 65535 }
+  }
+
+  first_of_the_best(options(roomy, id, has_room).filter(option => is_takeable(audit, option)))
 }
 
 // Returns the name of what has to be put down if an errand is dropped now.
@@ -215,13 +220,27 @@ fn first_visitor(audit: Audit, id: Int, object: Int) -> Int? {
   free_from.min()
 }
 
+// Returns when each of the others who hold a place at an object will be done with it.
+fn departures(audit: Audit, id: Int, object: Int) -> List<Int> {
+  var times = List<Int>()
+  for other, sprite in audit.sprites {
+    errand = sprite.errand else continue
+    last = errand.route.find_last_where(each => each == object) else continue
+    if other != id { times.push(timetable(audit, other, errand)[last].until) }
+  }
+
+  times
+}
+
 fn company_seconds(audit: Audit, id: Int, object: Int, stay: Visit) -> Int {
   (company, visitor) = (planned_company(audit, id, object), first_visitor(audit, id, object))
+  leaving = departures(audit, id, object)
   var planned = 0, hoped_for = 0
   for second in stay.from..stay.until {
+    has_room_for_two = leaving.count(time => time > second) + 2 <= audit.objects[object].places
     if company.any(visit => visit.from <= second < visit.until) {
       planned += 1
-    } else if visitor is some(from) and from <= second {
+    } else if visitor is some(from) and from <= second and has_room_for_two {
       hoped_for += 1
     }
   }
