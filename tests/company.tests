@@ -1,9 +1,9 @@
 // It takes two to talk.
 
-import ../housemates { Home }
-import ../src/apartment { Activity, Object, Step }
+import ../housemates { Home, Newcomer }
+import ../src/apartment { Activity, Mess, Object, Step }
 import ../src/needs { Needs }
-import ./flat { door, flat, move_in, story }
+import ./flat { dining_table, door, flat, fridge, move_in, steady, story }
 
 const sofa = 5
 const lonely = Needs { loneliness: 700 }
@@ -103,4 +103,48 @@ test "nobody takes the last place on the sofa in the hope that someone will join
   _ = move_in(edit home, Needs {})
   expect story(home.advance(100), ann) == ["0 wait for 2"]
   expect home.status(sleeper).reservations == [sofa]
+}
+
+test "a hungry resident eats on a stool when the table for two is out of reach" {
+  var home = flat_with_sofa()
+  stool = home.add_object(Object { name: "stool", places: 1, offers: ["eat"] }, [5; 6])
+  eat = Step { action: "eat", seconds: 60, relief: Needs { hunger: 36_000 }, company: 450 }
+  _ = home.add_activity(Activity { name: "snack", steps: [eat] })
+  for locked in [fridge, dining_table] { home.set_travel(door, locked, 86_400) }
+
+  ann = move_in(edit home, Needs { hunger: 1000 })
+  _ = move_in(edit home, Needs {})
+  _ = home.advance(65)
+  expect home.status(ann).at == stool and home.status(ann).needs.hunger == 400
+}
+
+test "a resident joins the friend who's there now, and not the one who's coming much later" {
+  var home = flat_with_sofa()
+  _ = home.add_object(Object { name: "bar", places: 2, offers: ["chat", "drink"] }, [
+    1, 9, 9, 9, 9, 9,
+  ])
+  brew = Step { action: "cook", seconds: 1000 }
+  drink = Step { action: "drink", seconds: 60, company: 1 }
+  tea = home.add_activity(Activity { name: "tea", steps: [brew, drink], tidying: 200 })
+  _ = home.add_resident(Newcomer { name: "Bo", personality: steady, needs: lonely, at: sofa })
+  cy = move_in(edit home, Needs {})
+  ann = move_in(edit home, Needs {})
+  _ = home.advance(10)
+
+  _ = home.add_mess(Mess { name: "teapot", chore: tea }, door)
+  _ = home.advance(10)
+
+  home.set_needs(ann, lonely)
+  _ = home.advance(1)
+  expect home.status(cy).activity == tea and home.status(ann).reservations == [sofa]
+}
+
+test "two friends meet on the bench when someone's asleep on the sofa" {
+  var home = flat_with_sofa()
+  _ = move_in(edit home, Needs { tiredness: 900 })
+  bench = home.add_object(Object { name: "bench", places: 2, offers: ["chat"] }, [9; 6])
+  ann = move_in(edit home, lonely)
+  bo = move_in(edit home, lonely)
+  _ = home.advance(1)
+  expect home.status(ann).reservations == [bench] and home.status(bo).reservations == [bench]
 }
