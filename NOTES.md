@@ -29,8 +29,9 @@
   loneliness, then tidiness.
 - A step runs its full time even if the need is already met, unless the plan is abandoned.
 - Relief that's slower than a need's growth slows it down, but is no reason to choose the activity.
-- A plan goes to the objects with the best chance of company, for the steps that want it, and then
-  to those with the least walking in all. A tie goes to the object that was added first.
+- A plan takes the route with the least walking in all, unless it scores more with a sociable step
+  at another object. Those steps are settled one by one, in order. Any other tie goes to the object
+  that was added first.
 - Company that a housemate has planned counts in full towards a score, for the seconds that they'll
   be there. The other seconds count for a quarter, from when a housemate could be free and there'd
   be a place for them.

@@ -5,7 +5,7 @@ import ./items { Item, Progress }
 import ./needs { parts_per_point }
 import ./plans { Leg, Plan }
 import ./resident { Choice }
-import ./routes { best_route }
+import ./routes { shortest_route }
 import ./scoring { Outlook, Reason }
 import ./vacancies { is_free }
 
@@ -14,6 +14,16 @@ pub data Rival { activity: ActivityId, score: Int }
 
 spec fn has_room(outlook: Outlook, plan: Plan) -> Bool {
   every leg in plan.legs { is_free(outlook.vacancies, leg.object) }
+}
+
+// The plan could be begun now, and takes the activity on from the item, or else from its start.
+spec fn is_open(outlook: Outlook, plan: Plan, activity: ActivityId, item: Item?) -> Bool {
+  has_room(outlook, plan)
+    and plan.activity == activity
+    and plan.item == item
+    and not plan.is_item_in_hand
+    and plan.follows(outlook.apartment)
+    and plan.stands_at(outlook.apartment, item?.progress else Progress {})
 }
 
 // An idle resident would take up any plan that beats their laziness. A busy one only takes up a
@@ -115,32 +125,58 @@ fn open_plans(outlook: Outlook, items: [Item]) -> List<Plan> {
   for item in items {
     if not is_tempting[item.activity] { continue }
     if not seen.add((item.activity, item.progress, item.at)) { continue }
-    if plan_for(outlook, item.activity, item) is some(plan) { plans.push(plan) }
+    if best_plan(outlook, item.activity, item) is some(plan) { plans.push(plan) }
   }
 
   for id, activity in outlook.apartment.activities {
     if activity.is_chore or not is_tempting[id] { continue }
-    if plan_for(outlook, id, none) is some(plan) { plans.push(plan) }
+    if best_plan(outlook, id, none) is some(plan) { plans.push(plan) }
   }
 
   plans
 }
 
-// Plans an activity from where an item has got to, or from the start if there's no item.
-fn plan_for(outlook: Outlook, activity: ActivityId, take item: Item?) -> Plan? {
-  claim if result is some(plan) { has_room(outlook, plan) }
-  claim if result is some(plan) {
-    plan.activity == activity and plan.item == item and not plan.is_item_in_hand
+// Starts from the shortest route. Company can be worth a longer one, so each sociable step in turn
+// is tried at every other object, and settles where the plan scores most.
+fn best_plan(outlook: Outlook, activity: ActivityId, item: Item?) -> Plan? {
+  claim if result is some(plan) { is_open(outlook, plan, activity, item) }
+
+  var pins = Map<Int, ObjectId>()
+  var best = try plan_for(outlook, activity, item, pins)
+  if best.legs.all(leg => leg.company == 0) { return best }
+
+  var score = outlook.judge(best).score
+  for at in 0..best.legs.size {
+    if best.legs[at].company == 0 { continue }
+
+    step = outlook.apartment.activities[activity].steps[best.legs[at].step]
+    for object in outlook.apartment.objects_offering(step.action) {
+      if object == best.legs[at].object { continue }
+      pins[at] = object
+      plan = plan_for(outlook, activity, item, pins) else continue
+      reason = outlook.judge(plan)
+      if reason.score > score { (best, score) = (plan, reason.score) }
+    }
+
+    pins[at] = best.legs[at].object
   }
 
-  claim if result is some(plan) { plan.follows(outlook.apartment) }
-  claim if result is some(plan) {
-    plan.stands_at(outlook.apartment, item?.progress else Progress {})
-  }
+  best
+}
+
+// Plans an activity from where an item has got to, or from the start if there's no item.
+fn plan_for(
+  outlook: Outlook,
+  activity: ActivityId,
+  take item: Item?,
+  pins: Map<Int, ObjectId>,
+) -> Plan? {
+  claim if result is some(plan) { is_open(outlook, plan, activity, item) }
 
   progress = item?.progress else Progress {}
   steps = outlook.apartment.activities[activity].steps[progress.step..]
-  route = try best_route(outlook.apartment, steps, item?.at else outlook.at, outlook.vacancies)
+  start = item?.at else outlook.at
+  route = try shortest_route(outlook.apartment, steps, start, outlook.vacancies, pins)
 
   var legs = List<Leg>()
   for at, step in steps {

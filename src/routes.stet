@@ -3,18 +3,17 @@
 import ./apartment { Apartment, ObjectId, Step }
 import ./vacancies { Vacancy, is_free }
 
-// Routes are compared by the company that they miss, and then by their seconds of walking.
-data Cost { solitude: Int, walking: Int }
+// An object where a step could be performed, and the least walking that's left from there.
+data Stop { object: ObjectId, walking: Int }
 
-// An object where a step could be performed, and the least cost of that and the steps after it.
-data Stop { object: ObjectId, cost: Cost }
-
-// Returns an object for each step, or none if some step has nowhere free.
-pub fn best_route(
+// Returns an object for each step, with the least walking in all, or none if some step has nowhere
+// free. `pins` has the steps, by position, that have to be at one particular object.
+pub fn shortest_route(
   apartment: Apartment,
   steps: [Step],
   from: ObjectId,
   vacancies: [Vacancy],
+  pins: Map<Int, ObjectId> = Map(),
 ) -> List<ObjectId>? {
   claim if result is some(route) {
     route.size == steps.size and every object in route { is_free(vacancies, object) }
@@ -28,7 +27,7 @@ pub fn best_route(
   for done, step in steps {
     invariant stops.size == done and are_free(stops, vacancies)
 
-    choices = stops_for(apartment, step, vacancies)
+    choices = stops_for(apartment, step, vacancies, pins.get(done))
     if choices.is_empty() { return none }
     stops.push(choices)
   }
@@ -39,8 +38,8 @@ pub fn best_route(
     invariant are_offered(stops, apartment, steps)
 
     stops[next - 1] = stops[next - 1].map(stop => {
-      onward = cost_via(apartment, stop.object, best_stop(apartment, stop.object, stops[next]))
-      Stop { ..stop, cost: Cost { ..onward, solitude: stop.cost.solitude + onward.solitude } }
+      onward = best_stop(apartment, stop.object, stops[next])
+      Stop { ..stop, walking: walking_via(apartment, stop.object, onward) }
     })
   }
 
@@ -65,28 +64,21 @@ spec fn are_offered(stops: [List<Stop>], apartment: Apartment, steps: [Step]) ->
   }
 }
 
-fn stops_for(apartment: Apartment, step: Step, vacancies: [Vacancy]) -> List<Stop> {
+fn stops_for(apartment: Apartment, step: Step, vacancies: [Vacancy], pin: ObjectId?) -> List<Stop> {
   claim every stop in result { is_free(vacancies, stop.object) }
   claim every stop in result { apartment.offers(stop.object, step.action) }
 
-  free = apartment.objects_offering(step.action).filter(object => vacancies[object].has_room)
-  free.map(object => {
-    solitude = if step.company > 0 { vacancies[object].solitude() } else { 0 }
-    Stop { object, cost: Cost { solitude, walking: 0 } }
-  })
+  apartment.objects_offering(step.action)
+    .filter(object => vacancies[object].has_room and (pin is none or pin == object))
+    .map(object => Stop { object, walking: 0 })
 }
 
 fn best_stop(apartment: Apartment, from: ObjectId, choices: [Stop]) -> Stop {
   claim choices.has(result)
 
-  best = choices.min_by(stop => {
-    cost = cost_via(apartment, from, stop)
-    (cost.solitude, cost.walking)
-  })
-
-  best else panic("each step has a stop")
+  choices.min_by(stop => walking_via(apartment, from, stop)) else panic("each step has a stop")
 }
 
-fn cost_via(apartment: Apartment, from: ObjectId, stop: Stop) -> Cost {
-  Cost { ..stop.cost, walking: apartment.travel_seconds(from, stop.object) + stop.cost.walking }
+fn walking_via(apartment: Apartment, from: ObjectId, stop: Stop) -> Int {
+  apartment.travel_seconds(from, stop.object) + stop.walking
 }

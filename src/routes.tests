@@ -20,12 +20,12 @@ fn two_fridges() -> Apartment {
 }
 
 test "a route is the shortest overall, and not the nearest at each step" {
-  expect best_route(two_fridges(), fetch_and_cook, 0, free([true; 4])) == [2, 3]
+  expect shortest_route(two_fridges(), fetch_and_cook, 0, free([true; 4])) == [2, 3]
 }
 
 test "a route goes around what's taken, unless there's no other" {
-  expect best_route(two_fridges(), fetch_and_cook, 0, free([true, true, false, true])) == [1, 3]
-  expect best_route(two_fridges(), fetch_and_cook, 0, free([true, true, true, false])) is none
+  expect shortest_route(two_fridges(), fetch_and_cook, 0, free([true, true, false, true])) == [1, 3]
+  expect shortest_route(two_fridges(), fetch_and_cook, 0, free([true, true, true, false])) is none
 }
 
 test "no route is shorter" (travel: [[u8; 6]; 6], has_room: [Bool; 4]) {
@@ -48,7 +48,7 @@ test "no route is shorter" (travel: [[u8; 6]; 6], has_room: [Bool; 4]) {
     if has_room[route[1]] and has_room[route[3]] { lengths.push(length(apartment, route)) }
   }
 
-  found = best_route(apartment, steps, 0, free(copy has_room[..] + [true, true]))
+  found = shortest_route(apartment, steps, 0, free(copy has_room[..] + [true, true]))
   expect found.map(route => length(apartment, route)) == lengths.min()
 }
 

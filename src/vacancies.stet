@@ -34,11 +34,6 @@ fn Vacancy.planned_company(self, stay: Span) -> Int {
   seconds
 }
 
-// Ranks objects for a sociable step: 0 if company is planned, 1 if it could come, and otherwise 2.
-pub fn Vacancy.solitude(self) -> Int {
-  if not @company.is_empty() { 0 } else if @visitors_from is not none { 1 } else { 2 }
-}
-
 pub spec fn is_free(vacancies: [Vacancy], object: ObjectId) -> Bool {
   0 <= object < vacancies.size and vacancies[object].has_room
 }

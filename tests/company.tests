@@ -110,7 +110,9 @@ test "a hungry resident eats on a stool when the table for two is out of reach" 
   stool = home.add_object(Object { name: "stool", places: 1, offers: ["eat"] }, [5; 6])
   eat = Step { action: "eat", seconds: 60, relief: Needs { hunger: 36_000 }, company: 450 }
   _ = home.add_activity(Activity { name: "snack", steps: [eat] })
-  for locked in [fridge, dining_table] { home.set_travel(door, locked, 86_400) }
+  for locked in [fridge, dining_table] {
+    for from in [door, stool] { home.set_travel(from, locked, 86_400) }
+  }
 
   ann = move_in(edit home, Needs { hunger: 1000 })
   _ = move_in(edit home, Needs {})

@@ -92,12 +92,26 @@ fn options(audit: Audit, id: Int, has_room: [Bool]) -> List<Decision> {
   }
 
   errands.filter_map(unrouted => {
-    errand = try every_route(audit, unrouted, has_room).min_by(each => {
-      (solitude(audit, id, each), walks(audit, id, each).sum(), each.route)
-    })
-
+    errand = try pick_route(audit, id, every_route(audit, unrouted, has_room))
     Decision { resident: id, errand, reason: rate(audit, id, errand) }
   })
+}
+
+// Each sociable step in turn settles on an object, and the shortest route that's left is taken.
+fn pick_route(audit: Audit, id: Int, routes: [Errand]) -> Errand? {
+  var left = routes.sorted_by(each => (walks(audit, id, each).sum(), each.route))
+  shortest = copy try left.first()
+  for at, step in audit.activities[shortest.activity].steps[shortest.progress.step..] {
+    if step.company == 0 { continue }
+
+    // A tie goes to the shortest route's object, and then to the one that was added first.
+    objects = [left[0].route[at]] + List.filled_by(audit.objects.size, object => object)
+    through_each = objects.filter_map(object => left.first_where(each => each.route[at] == object))
+    settled = (try through_each.min_by(each => -rate(audit, id, each).score)).route[at]
+    left.retain(each => each.route[at] == settled)
+  }
+
+  left[0]
 }
 
 fn every_route(audit: Audit, errand: Errand, has_room: [Bool]) -> List<Errand> {
@@ -246,15 +260,4 @@ fn company_seconds(audit: Audit, id: Int, object: Int, stay: Visit) -> Int {
   }
 
   planned + hoped_for / 4
-}
-
-// Counts 1 for each sociable step where company is only hoped for, and 2 where it can't come.
-fn solitude(audit: Audit, id: Int, errand: Errand) -> Int {
-  var total = 0
-  for at, step in audit.activities[errand.activity].steps[errand.progress.step..] {
-    if step.company == 0 or not planned_company(audit, id, errand.route[at]).is_empty() { continue }
-    total += if first_visitor(audit, id, errand.route[at]) is none { 2 } else { 1 }
-  }
-
-  total
 }
