@@ -1,9 +1,10 @@
 // When a plan is abandoned, and what that frees.
 
 import ../housemates { Home }
+import ../src/apartment { Activity, Mess, Step }
 import ../src/needs { Needs }
 import ../src/scoring { Personality }
-import ./flat { bed, dinner, flat, move_in, sleep, steady, story }
+import ./flat { bed, dining_table, dinner, flat, fridge, move_in, sleep, steady, story }
 
 const ann = 0
 
@@ -105,4 +106,22 @@ test "places that are freed go to whoever gains most, and not to whoever was abo
   home.set_needs(ann, Needs { tiredness: 1000 })
   _ = home.advance(1)
   expect home.status(bo).activity == dinner and home.status(cy).activity is none
+}
+
+// Ann is in bed, too far from the fridge to cook.
+fn in_bed(personality: Personality = steady) -> Home {
+  var home = flat()
+  home.set_travel(bed, fridge, 86_400)
+  _ = move_in(edit home, Needs { tiredness: 400 }, personality)
+  _ = home.advance(10)
+  home
+}
+
+test "a starving sleeper gets up for a pie, even if they'd also love to tidy it away" {
+  var home = in_bed()
+  eat = Step { action: "eat", seconds: 60, relief: Needs { hunger: 36_000 } }
+  pie = home.add_activity(Activity { name: "pie", steps: [eat], is_chore: true, tidying: 700 })
+  _ = home.add_mess(Mess { name: "pie", chore: pie }, dining_table)
+  home.set_needs(ann, Needs { hunger: 750, tiredness: 400 })
+  expect story(home.advance(1), ann).has("10 begin {pie} for hunger")
 }
