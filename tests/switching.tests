@@ -1,5 +1,6 @@
 // When a plan is abandoned, and what that frees.
 
+import random
 import ../housemates { Home }
 import ../src/apartment { Activity, Mess, Step }
 import ../src/needs { Needs }
@@ -124,4 +125,38 @@ test "a starving sleeper gets up for a pie, even if they'd also love to tidy it 
   _ = home.add_mess(Mess { name: "pie", chore: pie }, dining_table)
   home.set_needs(ann, Needs { hunger: 750, tiredness: 400 })
   expect story(home.advance(1), ann).has("10 begin {pie} for hunger")
+}
+
+// Says whether Ann gets up for a snack that's on the table.
+fn gets_up_for(relief: Needs, tidying: u16, needs: Needs, personality: Personality) -> Bool {
+  var home = in_bed(personality)
+  eat = Step { action: "eat", seconds: 60, relief }
+  snack = home.add_activity(Activity { name: "snack", steps: [eat], is_chore: true, tidying })
+  _ = home.add_mess(Mess { name: "snack", chore: snack }, dining_table)
+  home.set_needs(ann, needs)
+  _ = home.advance(1)
+  home.status(ann).activity == snack
+}
+
+test "a plan that wins on urgent needs alone still wins if it does more good" (seed: u32) {
+  var rng = random.new(seed)
+  points = List.filled_by(3, _ => u16(rng.below(1001)))
+  rates = List.filled_by(3, _ => u16(rng.below(65536)))
+  personality = Personality {
+    ..steady,
+    laziness: u16(rng.below(150)),
+    urgent_at: u16(rng.below(900)),
+  }
+
+  urgent_rates =
+    List.filled_by(3, at => if points[at] >= personality.urgent_at { rates[at] } else { 0 })
+
+  needs = needs_of(points)
+  if gets_up_for(needs_of(urgent_rates), 0, needs, personality) {
+    expect gets_up_for(needs_of(rates), u16(rng.below(1500)), needs, personality)
+  }
+}
+
+fn needs_of(numbers: [u16]) -> Needs {
+  Needs { hunger: numbers[0], tiredness: numbers[1], loneliness: numbers[2] }
 }
