@@ -25,7 +25,8 @@
 - Nobody is ever put out of a place, and there's no queue: `wait` reserves nothing.
 - Between equal plans, an item wins: the one that has lain longest since it was last in anyone's
   plan. Otherwise the activity that was added first wins.
-- A plan's motive is whatever adds most to its score. A tie goes to hunger, then tiredness, then
+- A plan's motive is whatever adds most to its score. But if what it does for urgent needs is enough
+  to beat the resident's laziness, only those count. A tie goes to hunger, then tiredness, then
   loneliness, then tidiness.
 - A step runs its full time even if the need is already met, unless the plan is abandoned.
 - Relief that's slower than a need's growth slows it down, but is no reason to choose the activity.

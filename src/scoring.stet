@@ -16,7 +16,7 @@ pub data Personality {
   tidiness: u16,
 }
 
-// What a plan is mainly for.
+// What a plan is mainly for. An urgent need comes before whatever else it does.
 pub type Motive = hunger | tiredness | loneliness | tidiness
 
 // Why a plan is worth doing. A score of 1000 is worth as much as meeting, at once, a need that
@@ -43,8 +43,20 @@ pub fn Outlook.judge(self, plan: Plan) -> Reason {
     Reason { motive: :tidiness, score: @tidying_worth(plan, stays) },
   ]
 
-  largest = parts.max_by(part => part.score) else panic("there's a part for each motive")
-  Reason { motive: largest.motive, score: parts.sum(part => part.score) }
+  Reason { motive: @main_motive(parts), score: parts.sum(part => part.score) }
+}
+
+// Urgent needs come first if they'd make the plan worth starting by themselves. Otherwise a plan
+// that also did more for something else couldn't interrupt anything.
+fn Outlook.main_motive(self, parts: [Reason]) -> Motive {
+  urgent = parts.filter(part => @personality.is_urgent(@levels, part.motive))
+  contenders = if urgent.sum(part => part.score) > @personality.laziness {
+    urgent[..]
+  } else {
+    parts
+  }
+
+  contenders.max_by(part => part.score)?.motive else panic("some part adds to the score")
 }
 
 // Returns a score that no plan for this activity can exceed, without finding a route.

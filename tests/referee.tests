@@ -182,7 +182,13 @@ pub fn rate(audit: Audit, id: Int, errand: Errand) -> Reason {
     parts[3] = later(tidying, stays[stays.size - 1].until)
   }
 
-  largest = parts.find_where(part => parts.all(other => other <= part)) else panic("one is")
+  var for_urgent = [0, 0, 0, 0]
+  for need in 0..3 {
+    if sprite.levels[need] / 3600 >= sprite.personality.urgent_at { for_urgent[need] = parts[need] }
+  }
+
+  counted = if for_urgent.sum() > sprite.personality.laziness { for_urgent } else { parts }
+  largest = counted.find_where(part => counted.all(other => other <= part)) else panic("one is")
   Reason { motive: motives[largest], score: parts.sum() }
 }
 
