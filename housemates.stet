@@ -42,6 +42,11 @@ pub type Home {
   claim every pub method except [advance, set_needs] {
     every id, was in old @residents { @residents.get(id)?.levels == was.levels }
   }
+  // The margin stays as the game set it, and only time changes what anyone is doing.
+  claim every pub method { @margin == old @margin }
+  claim every pub method except [advance] {
+    every id, was in old @residents { @residents.get(id)?.choice == was.choice }
+  }
 
 // The harm that reservations are there to prevent: more bodies at work on an object than fit.
 pub proof fn no_object_is_overcrowded(home: Home, object: ObjectId) {
@@ -68,6 +73,8 @@ pub data Status {
 // Makes an empty home. A plan has to score at least `margin` more than the one that's under way to
 // replace it.
 export fn Home.new(margin: u16) -> Home {
+  claim result.margin == margin
+
   Home { margin, apartment: Apartment.new(), clutter: Clutter.new() }
 }
 
@@ -128,6 +135,10 @@ export fn Home.advance(edit self, seconds: u32) -> List<Event> {
   claim before Resident.abandon(switch: switch) {
     switch.reason.score >= switch.beaten_score + old @margin
   }
+
+  // Those scores are the real ones, which `reconsider` proves.
+  claim never uses Resident.abandon except [Home.reconsider]
+  claim never uses Resident.new
 
   var journal = Journal { now: @now }
   for passed in 0..seconds {

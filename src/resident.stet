@@ -237,6 +237,7 @@ fn Resident.leave_leftovers(
 // Starts the walk or the step that comes next, for someone who's standing with a plan.
 pub fn Resident.set_out(edit self, apartment: Apartment, edit journal: Journal) {
   claim if (old self).follows(apartment) { @follows(apartment) }
+  claim if @choice is not none { @posture is not :standing }
 
   if @posture is not :standing { return }
   choice = @choice else return
