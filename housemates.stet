@@ -82,23 +82,35 @@ export fn Home.new(margin: u16) -> Home {
 // earlier one, in the order of their ids.
 export fn Home.add_object(edit self, object: Object, travel: [u32]) -> ObjectId fails Problem {
   claim @apartment.objects == old @apartment.objects + if succeeds { [object] } else { [] }
+  claim if fails { identical(self, old self) }
 
   @apartment.add_object(object, travel)
 }
 
 // Changes how long a walk takes, in one direction. A walk that's under way keeps its time.
 export fn Home.set_travel(edit self, from: ObjectId, to: ObjectId, seconds: u32) fails Problem {
+  claim if fails { identical(self, old self) }
+
   @apartment.set_travel(from, to, seconds)
 }
 
 // Adds an activity, which residents can choose whenever the furniture offers all of its steps.
 export fn Home.add_activity(edit self, activity: Activity) -> ActivityId fails Problem {
   claim @apartment.activities == old @apartment.activities + if succeeds { [activity] } else { [] }
+  claim if fails { identical(self, old self) }
 
   @apartment.add_activity(activity)
 }
 
 export fn Home.add_resident(edit self, newcomer: Newcomer) -> ResidentId fails Problem {
+  claim if succeeds {
+    @residents.get(result) is some(added)
+      and added.personality == newcomer.personality
+      and added.levels.are_exactly(newcomer.needs)
+  }
+
+  claim if fails { identical(self, old self) }
+
   @apartment.check_object(newcomer.at)
   levels = Levels.from_points(newcomer.needs) else fail Problem.too_many_points
   id = @residents.size
@@ -108,6 +120,16 @@ export fn Home.add_resident(edit self, newcomer: Newcomer) -> ResidentId fails P
 
 // Sets a resident's needs, for something that happens in the game's own story.
 export fn Home.set_needs(edit self, resident: ResidentId, needs: Needs) fails Problem {
+  claim if succeeds {
+    @residents.get(resident) is some(after) and after.levels.are_exactly(needs)
+  }
+
+  claim every id, was in old @residents {
+    id == resident or @residents.get(id)?.levels == was.levels
+  }
+
+  claim if fails { identical(self, old self) }
+
   @check_resident(resident)
   levels = Levels.from_points(needs) else fail Problem.too_many_points
   @residents[resident].set_levels(levels)
@@ -115,6 +137,8 @@ export fn Home.set_needs(edit self, resident: ResidentId, needs: Needs) fails Pr
 
 // Leaves an item at an object, for something that happens in the game's own story.
 export fn Home.add_mess(edit self, mess: Mess, at: ObjectId) -> ItemId fails Problem {
+  claim if fails { identical(self, old self) }
+
   @apartment.check_activity(mess.chore)
   @apartment.check_object(at)
   @clutter.add_mess(mess, at).id

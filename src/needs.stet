@@ -32,6 +32,10 @@ pub fn Levels.of(self, need: Need) -> Level {
   }
 }
 
+pub spec fn Levels.are_exactly(self, points: Needs) -> Bool {
+  every need: Need { @of(need) == points.of(need) * parts_per_point }
+}
+
 // Returns none if a need is over `max_points`.
 pub fn Levels.from_points(points: Needs) -> Levels? {
   Levels {
