@@ -7,6 +7,17 @@
   for any need that wins by the margin.
 - **Does a half-cooked meal block the stove?** We say no. Only residents take up places, so a mess
   can't lock everyone out of the kitchen.
+- **May someone eat a meal that a housemate cooked?** We say yes. "Nobody benefits from a step that
+  they didn't perform" is taken to be about needs, so they only gain for the seconds that they eat.
+  The stricter reading would keep each half-made meal for its cook.
+- **Should there be a queue?** There's none, and a plan needs all of its places free at once. So a
+  resident can starve all day while two others with endless chores keep the stove and the table
+  busy in turn. A queue would cure that, but would leave furniture idle while it's held for someone.
+- **Should a plan be rerouted when `set_travel` blocks its way?** It isn't. The resident takes the
+  long walk, even if another stove is close by, unless a different activity wins first.
+- **Should a finished step with `if_interrupted` but no `makes` leave anything?** It adds nothing,
+  so a meal that's abandoned just after such a step can be lost. It could stay "half-cooked", but
+  then a game couldn't have a mess that's only there during a step.
 
 ## Rules that must always hold
 1. An object never has more users than places.
@@ -36,7 +47,8 @@
 - Company that a housemate has planned counts in full towards a score, for the seconds that they'll
   be there. The other seconds count for a quarter, from when a housemate could be free and there'd
   be a place for them.
-- An abandoned plan leaves its item where the resident stands. If they carry none, and the steps so
-  far name none, nothing is left and the activity starts afresh next time.
+- An abandoned plan leaves its item where the resident stands. It's named by the `if_interrupted` of
+  a step that's partly done, or else by the latest `makes`, or else keeps its name. If that gives no
+  name, nothing is left and the activity starts afresh next time.
 - Items belong to nobody and never spoil, and the fridge never runs out.
 - Standing beside an object, or picking an item up from it, doesn't take one of its places.

@@ -199,8 +199,8 @@ export fn Home.items(self) -> List<Item> {
   (awaited + @clutter.items).sorted_by(item => item.id)
 }
 
-// Says what happened and why, in English, for a log or a debugging overlay. It fails if the event
-// isn't from this home.
+// Says what happened and why, in English, for a log or a debugging overlay. It fails if it has to
+// name a resident, activity, step or object that this home doesn't have.
 export fn Home.explain(self, event: Event) -> Text fails Problem {
   @check_resident(event.resident)
   "{@residents[event.resident].name} {narrate(event, @apartment)}"

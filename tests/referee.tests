@@ -1,5 +1,5 @@
 // Says what each resident ought to choose. It's written from README.md and NOTES.md, and is meant
-// to be slow and obvious: it tries every route for every item and activity, and skips nothing. It
+// to be slow and obvious: it lists every route for every item and activity, and skips nothing. It
 // must call none of the library's code, or a slip there would be in both.
 
 import ../src/items { Item, Progress }

@@ -85,6 +85,8 @@ inline void drop(housemates_ItemList *value) { housemates_drop_ItemList(value); 
 inline void drop(housemates_Status *value) { housemates_drop_Status(value); }
 inline void drop(housemates_Text *value) { housemates_drop_Text(value); }
 
+// An Event or an Item that's copied out of its list still points into it for the item's name. So
+// keep the list for as long as any of its events is queued.
 using Events = Owned<housemates_EventList, drop>;
 using Items = Owned<housemates_ItemList, drop>;
 using Status = Owned<housemates_Status, drop>;
