@@ -1,0 +1,114 @@
+// Going round a way that the game has blocked.
+
+import ../housemates { Home, Newcomer }
+import ../src/apartment { Activity, Mess, Object, Step }
+import ../src/needs { Needs }
+import ../src/scoring { Personality, Reason }
+import ./flat { story }
+
+const fridge = 0
+const stove = 1
+const spare_stove = 2
+
+const ana = 0
+const ben = 1
+const a_day = 86_400
+
+fn move_in(edit home: Home, at: Int, needs: Needs, tidiness: u16 = 0) {
+  personality = Personality { growth: Needs {}, laziness: 100, urgent_at: 750, tidiness }
+  _ = home.add_resident(Newcomer { name: "someone", personality, needs, at })
+}
+
+// Ana is at the fridge, and about to begin a meal. `places` is for the fridge and the first stove.
+fn kitchen(places: u16 = 1) -> Home {
+  var home = Home.new(100)
+  _ = home.add_object(Object { name: "fridge", places, offers: ["fetch"] }, [])
+  _ = home.add_object(Object { name: "stove", places, offers: ["cook"] }, [5])
+  _ = home.add_object(Object { name: "spare stove", places: 1, offers: ["cook"] }, [6, 6])
+
+  fetch = Step { action: "fetch", seconds: 100 }
+  cook = Step { action: "cook", seconds: 600, relief: Needs { hunger: 3600 } }
+  _ = home.add_activity(Activity { name: "meal", steps: [fetch, cook] })
+  move_in(edit home, fridge, Needs { hunger: 900 })
+  home
+}
+
+// Ben is about to begin a chore at the spare stove.
+fn kitchen_with_chore(seconds: u32) -> Home {
+  var home = kitchen()
+  steps = [Step { action: "cook", seconds }]
+  chore = home.add_activity(Activity { name: "chore", steps, is_chore: true, tidying: 300 })
+  _ = home.add_mess(Mess { name: "mess", chore }, spare_stove)
+  move_in(edit home, spare_stove, Needs {}, tidiness: 100)
+  home
+}
+
+// Changes a walk at 50 seconds, and lets one more pass.
+fn change_walk(edit home: Home, from: Int, to: Int, seconds: u32) {
+  _ = home.advance(50)
+  home.set_travel(from, to, seconds)
+  _ = home.advance(1)
+}
+
+test "a cook whose way is blocked goes to the spare stove, as part of the same plan" {
+  var home = kitchen()
+  var events = home.advance(50)
+  expect home.status(ana).reservations == [fridge, stove]
+
+  home.set_travel(fridge, stove, a_day)
+  events.append(home.advance(1))
+  expect home.status(ana).reservations == [fridge, spare_stove]
+
+  events.append(home.advance(655))
+  expect story(events, ana) == [
+    "0 begin 0 for hunger",
+    "0 step 0 at {fridge} for 100",
+    "100 walk to {spare_stove}",
+    "106 step 1 at {spare_stove} for 600",
+    "706 finish",
+  ]
+
+  expect events.all(event => event.reason == Reason { motive: :hunger, score: 699 })
+}
+
+test "a route is kept if the other is only as short" {
+  var home = kitchen()
+  change_walk(edit home, fridge, stove, 6)
+  expect story(home.advance(655), ana)[1..] == ["106 step 1 at {stove} for 600", "706 finish"]
+}
+
+test "a route is kept if only the way back is blocked" {
+  var home = kitchen()
+  change_walk(edit home, stove, fridge, a_day)
+  expect story(home.advance(654), ana)[1..] == ["105 step 1 at {stove} for 600", "705 finish"]
+}
+
+test "a blocked cook keeps looking, and takes the spare stove when it comes free" {
+  var home = kitchen_with_chore(80)
+  change_walk(edit home, fridge, stove, a_day)
+  expect home.status(ana).reservations == [fridge, stove]
+  _ = home.advance(30)
+  expect home.status(ana).reservations == [fridge, spare_stove]
+  expect story(home.advance(625), ana).last() == "706 finish"
+}
+
+test "with no shorter route free they take the long walk, and aren't called back" {
+  var home = kitchen_with_chore(200)
+  change_walk(edit home, fridge, stove, a_day)
+  expect story(home.advance(249), ana) == ["100 walk to {stove}"]
+  expect home.status(ana).posture == :walking(a_day - 200)
+  expect home.status(ana).reservations == [stove]
+}
+
+test "the spare stove goes to whoever moved in first, and not to the hungrier" {
+  var home = kitchen(places: 2)
+  move_in(edit home, fridge, Needs { hunger: 950 })
+  change_walk(edit home, fridge, stove, a_day)
+  expect home.status(ana).reservations == [fridge, spare_stove]
+  expect home.status(ben).reservations == [fridge, stove]
+
+  events = home.advance(655)
+  expect story(events, ana).last() == "706 finish"
+  expect story(events, ben) == ["100 walk to {stove}"]
+  expect home.status(ben).posture == :walking(a_day - 606)
+}
