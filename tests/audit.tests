@@ -9,16 +9,18 @@ import ../src/events { Event, Switch }
 import ../src/items { Item, Progress }
 import ../src/needs { Needs }
 import ../src/scoring { Personality, Reason }
-import ./referee { Errand, leftover, next_decision, rate, wish }
+import ./referee { Errand, detour, is_ahead, leftover, next_decision, rate, wish }
 
 const actions: List<Text> = ["a", "b", "c"]
 
 // Walks are `stride` times as long as in a cramped home. Points are multiples of `grain`, which
-// makes for ties, and for needs that are only just urgent.
-pub table Layout | objects: Int | socks: Int | stride: Int | grain: u16 {
-  cramped        | 4            | 0          | 1           | 1
-  rambling       | 7            | 6          | 10          | 1
-  regular        | 6            | 3          | 1           | 250
+// makes for ties, and for needs that are only just urgent. `doors` is how many more walks the game
+// changes every 15 seconds.
+pub table Layout | objects: Int | socks: Int | stride: Int | grain: u16 | doors: Int {
+  cramped        | 4            | 0          | 1           | 1          | 0
+  rambling       | 7            | 6          | 10          | 1          | 0
+  regular        | 6            | 3          | 1           | 250        | 0
+  shifting       | 6            | 3          | 2           | 1          | 18
 }
 
 // What the game knows of a resident. Levels are in 3,600ths of a point.
@@ -35,6 +37,8 @@ pub data Sprite {
   errand: Errand? = none,
   reason: Reason? = none,
   waiting_for: Int? = none,
+  // Whether the game has lengthened a walk that was ahead in this errand.
+  is_blocked: Bool = false,
 }
 
 pub data Audit {
@@ -51,6 +55,8 @@ pub data Audit {
   ids_seen: Set<Int> = Set(),
   // Whether anyone ended a walk or a step in the last second.
   has_news: Bool = false,
+  // How often anyone has changed their route.
+  detours: Int = 0,
 }
 
 pub fn triple(needs: Needs) -> [Int; 3] { [needs.hunger, needs.tiredness, needs.loneliness] }
@@ -150,6 +156,10 @@ fn Audit.meddle(edit self, edit home: Home, kind: Int, edit rng: random.Rng) {
       pair = (rng.below(@objects.size), rng.below(@objects.size))
       seconds = u32(rng.below(9 * @layout.stride))
       home.set_travel(pair.0, pair.1, seconds)
+      for edit sprite in @sprites {
+        if is_ahead(sprite, pair.0, pair.1) and seconds > @travel[pair] { sprite.is_blocked = true }
+      }
+
       @travel[pair] = seconds
     }
     else => {
@@ -225,6 +235,14 @@ fn Audit.follow_next(edit self, edit events: List<Event>, resident: Int) -> Even
   event
 }
 
+// A detour has no event, so it shows in the reservations and the steps that follow.
+fn Audit.take_detours(edit self) {
+  for id in 0..@sprites.size {
+    @sprites[id].errand = detour(self, id) else continue
+    @detours += 1
+  }
+}
+
 // Takes from the front of `events` just the choices that the referee makes, in the same order.
 fn Audit.follow_choices(edit self, edit events: List<Event>) {
   var undecided = List.filled_by(@sprites.size, id => id)
@@ -242,7 +260,7 @@ fn Audit.follow_choices(edit self, edit events: List<Event>) {
     }
 
     @unclaimed.retain(item => item != errand.item)
-    @sprites[id] = Sprite { ..@sprites[id], errand, reason, waiting_for: none }
+    @sprites[id] = Sprite { ..@sprites[id], errand, reason, waiting_for: none, is_blocked: false }
     expect @follow_next(edit events, id).action is :begin
     undecided.retain(other => other != id)
   }
@@ -267,7 +285,11 @@ fn Audit.follow_second(edit self, events: [Event], start: Int) {
   expect events == opening + closing
 
   @now = start
-  if @has_news or start % 10 == 0 { @follow_choices(edit opening) }
+  if @has_news or start % 10 == 0 {
+    @take_detours()
+    @follow_choices(edit opening)
+  }
+
   for event in opening {
     expect event.action is :walk(_) | :pick_up(_) | :perform(_)
     @follow(event)
@@ -372,8 +394,10 @@ fn Audit.compare(self, home: Home) {
   for id, object in @objects { expect held.count(each => each == id) <= object.places }
 }
 
-// Returns the events of a random home's first 300 seconds, having checked each second.
-fn audited_events(layout: Layout, seed: u32) -> List<Event> {
+fn audited_events(layout: Layout, seed: u32) -> List<Event> { audited(layout, seed).1 }
+
+// Returns the audit and the events of a random home's first 300 seconds, having checked each one.
+fn audited(layout: Layout, seed: u32) -> (Audit, List<Event>) {
   var rng = random.new(seed), all = List<Event>()
   var audit = Audit { layout, margin: some_of(edit rng, 200) }
   var home = Home.new(audit.margin)
@@ -394,9 +418,10 @@ fn audited_events(layout: Layout, seed: u32) -> List<Event> {
     expect in_one_frame.advance(15) == events
     all.append(events)
     audit.meddle(edit home, rng.below(14), edit rng)
+    for _ in 0..layout.doors { audit.meddle(edit home, 4, edit rng) }
   }
 
-  all
+  (audit, all)
 }
 
 test "a cramped random home keeps every rule" (seed: u32) { _ = audited_events(:cramped, seed) }
@@ -409,6 +434,11 @@ test "a rambling random home keeps every rule" (seed: u32) {
 test "a regular random home keeps every rule" (seed: u32) {
   set_time_limit(120s)
   _ = audited_events(:regular, seed)
+}
+
+test "a shifting random home keeps every rule" (seed: u32) {
+  set_time_limit(120s)
+  _ = audited_events(:shifting, seed)
 }
 
 test "the random homes are busy enough to try the rules" {
@@ -430,4 +460,8 @@ test "in the rambling homes, residents go a long way to pick things up" {
   }
 
   expect long_errands >= 40
+}
+
+test "in the shifting homes, residents often change their route" {
+  expect List.filled_by(20, seed => audited(:shifting, u32(seed)).0.detours).sum() >= 40
 }

@@ -28,13 +28,38 @@ data Visit { from: Int, until: Int }
 pub fn next_decision(audit: Audit, undecided: [Int]) -> Decision? {
   not_walking = undecided.filter(id => audit.sprites[id].arrives <= audit.now)
   first_of_the_best(not_walking.filter_map(id => {
-    has_room = List.filled_by(audit.objects.size, object => {
-      holders = housemates(audit, id).count(other => other.errand?.route.has(object) else false)
-      holders < audit.objects[object].places
-    })
-
-    first_of_the_best(options(audit, id, has_room).filter(option => is_takeable(audit, option)))
+    open = options(audit, id, room_for(audit, id))
+    first_of_the_best(open.filter(option => is_takeable(audit, option)))
   }))
+}
+
+// Says whether a resident has yet to set out on this walk.
+pub fn is_ahead(sprite: Sprite, from: Int, to: Int) -> Bool {
+  errand = sprite.errand else return false
+  var path: List<Int> = [sprite.at]
+  if errand.is_item_far and errand.item is some(item) { path.push(item.at) }
+  path.extend(errand.route)
+  from != to and any at in 1..path.size { (path[at - 1], path[at]) == (from, to) }
+}
+
+// Returns a resident's errand by another route, if they ought to take one now.
+pub fn detour(audit: Audit, id: Int) -> Errand? {
+  sprite = audit.sprites[id]
+  if not sprite.is_blocked or sprite.arrives > audit.now { return none }
+
+  errand = try sprite.errand
+  routes = every_route(audit, Errand { ..errand, route: [] }, room_for(audit, id))
+    .filter(each => not sprite.is_performing or each.route[0] == sprite.at)
+  picked = try pick_route(audit, id, routes)
+  if walks(audit, id, picked).sum() < walks(audit, id, errand).sum() { picked } else { none }
+}
+
+// Says of each object whether the others have left a place there.
+fn room_for(audit: Audit, id: Int) -> List<Bool> {
+  List.filled_by(audit.objects.size, object => {
+    holders = housemates(audit, id).count(other => other.errand?.route.has(object) else false)
+    holders < audit.objects[object].places
+  })
 }
 
 // Returns what an idle resident would do if nobody were in the way.
