@@ -13,8 +13,6 @@
 - **Should there be a queue?** There's none, and a plan needs all of its places free at once. So a
   resident can starve all day while two others with endless chores keep the stove and the table
   busy in turn. A queue would cure that, but would leave furniture idle while it's held for someone.
-- **Should a plan be rerouted when `set_travel` blocks its way?** It isn't. The resident takes the
-  long walk, even if another stove is close by, unless a different activity wins first.
 - **Should a finished step with `if_interrupted` but no `makes` leave anything?** It adds nothing,
   so a meal that's abandoned just after such a step can be lost. It could stay "half-cooked", but
   then a game couldn't have a mess that's only there during a step.
@@ -27,6 +25,9 @@
 5. A dish or a half-cooked meal stays until someone finishes with it. It never vanishes or doubles,
    and the work that went into it is kept.
 6. The same time gives the same story, however the game cuts it into frames.
+7. A new route never puts more residents on an object than it has places, and leaves no place held
+   that it doesn't need.
+8. A new route skips, repeats and loses no work.
 
 ## Other rules that a player would notice
 - Residents think again when anyone ends a walk or a step, and otherwise every 10 seconds. So a
@@ -44,6 +45,12 @@
 - A plan takes the route with the least walking in all, unless it scores more with a sociable step
   at another object. Those steps are settled one by one, in order. Any other tie goes to the object
   that was added first.
+- Blocked residents look for a new route before anyone chooses a plan, once each, in the order that
+  they moved in. Their own places count as free, and one that they give up is free at once.
+- A new route is picked as a new plan's would be, company included. If that one isn't less walking,
+  they keep the route that they have, and don't try the next best.
+- A step that's being performed never moves. The partly done step of an item that someone is
+  fetching or carrying can, since they haven't begun it.
 - Company that a housemate has planned counts in full towards a score, for the seconds that they'll
   be there. The other seconds count for a quarter, from when a housemate could be free and there'd
   be a place for them.

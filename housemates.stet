@@ -7,7 +7,7 @@ import ./src/events { Event, Journal, ResidentId, Switch }
 import ./src/items { Clutter, Item, ItemId }
 import ./src/narration { narrate }
 import ./src/needs { Levels, Need, Needs, max_level }
-import ./src/planner { Rival, best_choice }
+import ./src/planner { Rival, best_choice, detour }
 import ./src/problems { Problem }
 import ./src/resident { Choice, Posture, Resident }
 import ./src/scoring { Outlook, Personality }
@@ -87,11 +87,19 @@ export fn Home.add_object(edit self, object: Object, travel: [u32]) -> ObjectId 
   @apartment.add_object(object, travel)
 }
 
-// Changes how long a walk takes, in one direction. A walk that's under way keeps its time.
+// Changes how long a walk takes, in one direction. A walk that's under way keeps its time. If this
+// lengthens one that's still ahead in a plan, its resident looks for a shorter route whenever
+// residents think, until that plan ends.
 export fn Home.set_travel(edit self, from: ObjectId, to: ObjectId, seconds: u32) fails Problem {
   claim if fails { identical(self, old self) }
 
+  @apartment.check_object(from)
+  @apartment.check_object(to)
+  before = @apartment.travel_seconds(from, to)
   @apartment.set_travel(from, to, seconds)
+  if @apartment.travel_seconds(from, to) > before {
+    for edit resident in @residents { resident.note_longer_walk(from, to) }
+  }
 }
 
 // Adds an activity, which residents can choose whenever the furniture offers all of its steps.
@@ -162,6 +170,7 @@ export fn Home.advance(edit self, seconds: u32) -> List<Event> {
 
   // Those scores are the real ones, which `reconsider` proves.
   claim never uses Resident.abandon except [Home.reconsider]
+  claim never uses Resident.reroute except [Home.find_way_round]
   claim never uses Resident.new
 
   var journal = Journal { now: @now }
@@ -268,6 +277,9 @@ fn Home.think(edit self, edit journal: Journal) {
   claim @has_same_needs_as(old self) and @now == old @now
   claim @has_every_item_of(old self)
 
+  // This comes first, so that a place that's given up is free for whoever chooses next.
+  for id in 0..@residents.size { @find_way_round(id) }
+
   var undecided = List.filled_by(@residents.size, id => id)
   loop {
     id = @keenest(undecided) else break
@@ -278,6 +290,42 @@ fn Home.think(edit self, edit journal: Journal) {
   for id in 0..@residents.size {
     if @residents[id].choice is none { @residents[id].wait_for(@wish(id), edit journal) }
   }
+}
+
+// Moves a resident whose way has been blocked to a shorter route, if one is free.
+fn Home.find_way_round(edit self, id: ResidentId) {
+  spec was = old @residents[id]
+
+  // No work is skipped, repeated or lost, and it's all done for the same reason.
+  claim if was.choice is some(before) {
+    @residents[id].choice is some(choice)
+      and choice.plan.has_same_work_as(before.plan)
+      and choice.reason == before.reason
+  }
+
+  // A route only changes for less walking, after it's been blocked, and never during a walk.
+  claim if not identical(@residents[id], was) {
+    was.is_blocked
+      and was.posture is not :walking(_)
+      and was.choice is some(before)
+      and @residents[id].choice is some(choice)
+      and choice.plan.walking(@apartment, was.at) < before.plan.walking(@apartment, was.at)
+  }
+
+  // Nobody is moved, or taken off the step that they're performing.
+  claim @residents[id].at == was.at and @residents[id].posture == was.posture
+  claim every other in 0..@residents.size {
+    other == id or identical(@residents[other], old @residents[other])
+  }
+
+  claim @has_same_needs_as(old self) and @has_every_item_of(old self)
+
+  resident = @residents[id]
+  if not resident.is_blocked or resident.posture is :walking(_) { return }
+
+  choice = resident.choice else return
+  plan = detour(@outlook(id), choice.plan, resident.posture is :performing) else return
+  @residents[id].reroute(plan)
 }
 
 // Returns which of these residents has the best new plan. A tie goes to whoever moved in first.

@@ -26,6 +26,19 @@ spec fn is_open(outlook: Outlook, plan: Plan, activity: ActivityId, item: Item?)
     and plan.stands_at(outlook.apartment, item?.progress else Progress {})
 }
 
+// The plan is the other one's work, by a route that's free.
+spec fn is_open_route(outlook: Outlook, plan: Plan, other: Plan) -> Bool {
+  has_room(outlook, plan) and plan.follows(outlook.apartment) and plan.has_same_work_as(other)
+}
+
+spec fn keeps_to(plan: Plan, pins: Map<Int, ObjectId>) -> Bool {
+  every at, leg in plan.legs { pins.get(at) is none or pins.get(at) == leg.object }
+}
+
+spec fn includes(pins: Map<Int, ObjectId>, earlier: Map<Int, ObjectId>) -> Bool {
+  every at: Int { earlier.get(at) is none or pins.get(at) == earlier.get(at) }
+}
+
 // An idle resident would take up any plan that beats their laziness. A busy one only takes up a
 // different activity, for a need that's urgent, that wins by the margin.
 spec fn would_take(
@@ -136,24 +149,49 @@ fn open_plans(outlook: Outlook, items: [Item]) -> List<Plan> {
   plans
 }
 
-// Starts from the shortest route. Company can be worth a longer one, so each sociable step in turn
-// is tried at every other object, and settles where the plan scores most.
 fn best_plan(outlook: Outlook, activity: ActivityId, item: Item?) -> Plan? {
   claim if result is some(plan) { is_open(outlook, plan, activity, item) }
 
+  seek_company(outlook, try plan_for(outlook, activity, item), Map())
+}
+
+// Returns a plan that's under way by the route that a new one would take, if that's less walking.
+// A step that's being performed stays where it is.
+pub fn detour(outlook: Outlook, plan: Plan, is_performing: Bool) -> Plan? {
+  proved require plan.follows(outlook.apartment)
+  claim if result is some(found) { is_open_route(outlook, found, plan) }
+  claim if result is some(found) and is_performing { found.legs[0].object == plan.legs[0].object }
+
   var pins = Map<Int, ObjectId>()
-  var best = try plan_for(outlook, activity, item, pins)
+  if is_performing { pins[0] = plan.legs[0].object }
+
+  found = seek_company(outlook, try by_shortest_route(outlook, plan, pins), pins)
+  walking = plan.walking(outlook.apartment, outlook.at)
+  if found.walking(outlook.apartment, outlook.at) < walking { found } else { none }
+}
+
+// Company can be worth a longer route than the shortest, so each sociable step that isn't pinned is
+// tried in turn at every other object, and settles where the plan scores most.
+fn seek_company(outlook: Outlook, take shortest: Plan, take pins: Map<Int, ObjectId>) -> Plan {
+  proved require is_open_route(outlook, shortest, shortest) and keeps_to(shortest, pins)
+  claim is_open_route(outlook, result, old shortest) and keeps_to(result, old pins)
+
+  var best = shortest
   if best.legs.all(leg => leg.company == 0) { return best }
 
   var score = outlook.judge(best).score
   for at in 0..best.legs.size {
-    if best.legs[at].company == 0 { continue }
+    invariant keeps_to(best, old pins) and includes(pins, old pins)
 
-    step = outlook.apartment.activities[activity].steps[best.legs[at].step]
+    if best.legs[at].company == 0 or pins.has(at) { continue }
+
+    step = outlook.apartment.activities[best.activity].steps[best.legs[at].step]
     for object in outlook.apartment.objects_offering(step.action) {
+      invariant keeps_to(best, old pins) and includes(pins, old pins)
+
       if object == best.legs[at].object { continue }
       pins[at] = object
-      plan = plan_for(outlook, activity, item, pins) else continue
+      plan = by_shortest_route(outlook, best, pins) else continue
       reason = outlook.judge(plan)
       if reason.score > score { (best, score) = (plan, reason.score) }
     }
@@ -164,19 +202,30 @@ fn best_plan(outlook: Outlook, activity: ActivityId, item: Item?) -> Plan? {
   best
 }
 
+// Returns the same plan, by the shortest free route that keeps to the pins.
+fn by_shortest_route(outlook: Outlook, plan: Plan, pins: Map<Int, ObjectId>) -> Plan? {
+  proved require plan.follows(outlook.apartment)
+  claim if result is some(found) {
+    is_open_route(outlook, found, plan) and keeps_to(found, pins)
+  }
+
+  steps = outlook.apartment.activities[plan.activity].steps[plan.legs[0].step..]
+  start = plan.pickup() else outlook.at
+  route = try shortest_route(outlook.apartment, steps, start, outlook.vacancies, pins)
+  Plan {
+    ..plan,
+    legs: List.filled_by(route.size, at => Leg { ..plan.legs[at], object: route[at] }),
+  }
+}
+
 // Plans an activity from where an item has got to, or from the start if there's no item.
-fn plan_for(
-  outlook: Outlook,
-  activity: ActivityId,
-  take item: Item?,
-  pins: Map<Int, ObjectId>,
-) -> Plan? {
+fn plan_for(outlook: Outlook, activity: ActivityId, take item: Item?) -> Plan? {
   claim if result is some(plan) { is_open(outlook, plan, activity, item) }
 
   progress = item?.progress else Progress {}
   steps = outlook.apartment.activities[activity].steps[progress.step..]
   start = item?.at else outlook.at
-  route = try shortest_route(outlook.apartment, steps, start, outlook.vacancies, pins)
+  route = try shortest_route(outlook.apartment, steps, start, outlook.vacancies)
 
   var legs = List<Leg>()
   for at, step in steps {

@@ -66,6 +66,15 @@ pub spec fn Plan.starts_fairly(self, apartment: Apartment, items: [Item]) -> Boo
   }
 }
 
+// The plans differ only in where their steps are performed.
+pub spec fn Plan.has_same_work_as(self, other: Plan) -> Bool {
+  @activity == other.activity
+    and @item == other.item
+    and @is_item_in_hand == other.is_item_in_hand
+    and @legs.size == other.legs.size
+    and every at, leg in @legs { leg == Leg { ..other.legs[at], object: leg.object } }
+}
+
 // Returns where the plan's item is, until it's been picked up.
 pub fn Plan.pickup(self) -> ObjectId? {
   if @is_item_in_hand { none } else { @item?.at }
@@ -82,6 +91,30 @@ pub fn Plan.stays(self, apartment: Apartment, start: ObjectId, delay: Int = 0) -
   }
 
   stays
+}
+
+// Returns the seconds of walking that are left, for someone who leaves from `start`.
+pub fn Plan.walking(self, apartment: Apartment, start: ObjectId) -> Int {
+  var at = @pickup() else start
+  var seconds = Int(apartment.travel_seconds(start, at))
+  for leg in @legs {
+    seconds += apartment.travel_seconds(at, leg.object)
+    at = leg.object
+  }
+
+  seconds
+}
+
+// Says whether someone who leaves from `start` will go straight from one object to the other.
+pub fn Plan.has_walk(self, start: ObjectId, from: ObjectId, to: ObjectId) -> Bool {
+  var at = @pickup() else start
+  if (start, at) == (from, to) { return true }
+  for leg in @legs {
+    if (at, leg.object) == (from, to) { return true }
+    at = leg.object
+  }
+
+  false
 }
 
 // A plan reserves one place at each object that it has yet to finish with. No other record of

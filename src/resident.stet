@@ -23,6 +23,8 @@ pub type Resident {
   pub readonly at: ObjectId,
   pub readonly posture: Posture = :standing,
   pub readonly choice: Choice? = none,
+  // Whether the game has lengthened a walk that was ahead of them since they last began a plan.
+  pub readonly is_blocked: Bool = false,
   // What the game was last told that they're waiting for.
   awaited: ActivityId? = none,
 }
@@ -37,7 +39,7 @@ pub type Resident {
   claim every pub method except [live_second, begin, abandon] {
     every id: ItemId { @copies(id) == (old self).copies(id) }
   }
-  claim every pub method except [begin] {
+  claim every pub method except [begin, reroute] {
     every object: ObjectId {
       if @reserves(object) { (old self).reserves(object) }
     }
@@ -157,8 +159,25 @@ pub fn Resident.begin(
 
   if choice.plan.item is some(item) { clutter.remove(item.id) }
   @choice = choice
+  @is_blocked = false
   @awaited = none
   @report(:begin, edit journal)
+}
+
+// Has them look for a better route from now on, if this walk is still ahead in their plan.
+pub fn Resident.note_longer_walk(edit self, from: ObjectId, to: ObjectId) {
+  if @choice is some(choice) and choice.plan.has_walk(@at, from, to) { @is_blocked = true }
+}
+
+// Carries on with the same work at other objects. The reason stays, and there's no event.
+pub fn Resident.reroute(edit self, take plan: Plan) {
+  proved require @choice is some(before)
+    and plan.has_same_work_as(before.plan)
+    and (@posture is not :performing or plan.legs[0].object == @at)
+  claim @choice?.plan == plan and @choice?.reason == old @choice?.reason
+
+  edit choice = @choice else panic("only a plan can be rerouted")
+  choice.plan = plan
 }
 
 // Tells the game what an idle resident is waiting for, unless it has been told already.

@@ -23,9 +23,14 @@ pub fn shortest_route(
     every at, step in steps { apartment.offers(route[at], step.action) }
   }
 
+  claim if result is some(route) {
+    every at, object in route { pins.get(at) is none or pins.get(at) == object }
+  }
+
   var stops = List<List<Stop>>()
   for done, step in steps {
     invariant stops.size == done and are_free(stops, vacancies)
+    invariant are_pinned(stops, pins)
 
     choices = stops_for(apartment, step, vacancies, pins.get(done))
     if choices.is_empty() { return none }
@@ -35,7 +40,7 @@ pub fn shortest_route(
   // The nearest fridge may be far from every stove, so this works back from the last step.
   for next in reverse 1..stops.size {
     invariant stops.size == steps.size and are_free(stops, vacancies)
-    invariant are_offered(stops, apartment, steps)
+    invariant are_offered(stops, apartment, steps) and are_pinned(stops, pins)
 
     stops[next - 1] = stops[next - 1].map(stop => {
       onward = best_stop(apartment, stop.object, stops[next])
@@ -64,9 +69,16 @@ spec fn are_offered(stops: [List<Stop>], apartment: Apartment, steps: [Step]) ->
   }
 }
 
+spec fn are_pinned(stops: [List<Stop>], pins: Map<Int, ObjectId>) -> Bool {
+  every at, choices in stops {
+    every stop in choices { pins.get(at) is none or pins.get(at) == stop.object }
+  }
+}
+
 fn stops_for(apartment: Apartment, step: Step, vacancies: [Vacancy], pin: ObjectId?) -> List<Stop> {
   claim every stop in result { is_free(vacancies, stop.object) }
   claim every stop in result { apartment.offers(stop.object, step.action) }
+  claim every stop in result { pin is none or pin == stop.object }
 
   apartment.objects_offering(step.action)
     .filter(object => vacancies[object].has_room and (pin is none or pin == object))

@@ -20,7 +20,7 @@ pub table Layout | objects: Int | socks: Int | stride: Int | grain: u16 | doors:
   cramped        | 4            | 0          | 1           | 1          | 0
   rambling       | 7            | 6          | 10          | 1          | 0
   regular        | 6            | 3          | 1           | 250        | 0
-  shifting       | 6            | 3          | 2           | 1          | 18
+  shifting       | 7            | 3          | 2           | 1          | 30
 }
 
 // What the game knows of a resident. Levels are in 3,600ths of a point.

@@ -112,3 +112,44 @@ test "the spare stove goes to whoever moved in first, and not to the hungrier" {
   expect story(events, ben) == ["100 walk to {stove}"]
   expect home.status(ben).posture == :walking(a_day - 606)
 }
+
+test "a plan that was never blocked keeps its route, even if a shorter one opens up" {
+  var home = kitchen()
+  change_walk(edit home, fridge, spare_stove, 1)
+  (from, to, seconds) = each((fridge, stove, 5), (fridge, stove, 4), (fridge, fridge, a_day))
+  home.set_travel(from, to, u32(seconds))
+  _ = home.advance(10)
+  expect home.status(ana).reservations == [fridge, stove]
+}
+
+test "lengthening a walk that's under way doesn't block the plan" {
+  var home = kitchen()
+  _ = home.advance(102)
+  home.set_travel(fridge, stove, a_day)
+  expect story(home.advance(603), ana) == ["105 step 1 at {stove} for 600", "705 finish"]
+}
+
+test "a step that's being performed stays where it is, though another fridge is better placed" {
+  var home = kitchen_with_chore(200)
+  _ = home.add_object(Object { name: "pantry", places: 1, offers: ["fetch"] }, [1, 5, 5])
+  change_walk(edit home, fridge, stove, a_day)
+  expect home.status(ana).reservations == [fridge, stove]
+}
+
+test "a stove that's given up is free for a housemate in the same second" {
+  var home = kitchen()
+  _ = home.advance(50)
+  steps = [Step { action: "cook", seconds: 60, relief: Needs { hunger: 36_000 } }]
+  _ = home.add_activity(Activity { name: "snack", steps })
+  move_in(edit home, spare_stove, Needs { hunger: 1000 })
+  home.set_travel(fridge, stove, a_day)
+  expect story(home.advance(1), ben) == ["50 begin 1 for hunger", "50 walk to {stove}"]
+}
+
+test "a cook goes back to the first stove if its door opens again" {
+  var home = kitchen()
+  change_walk(edit home, fridge, stove, a_day)
+  home.set_travel(fridge, stove, 5)
+  _ = home.advance(10)
+  expect home.status(ana).reservations == [fridge, stove]
+}
