@@ -1,0 +1,87 @@
+// What's left by a step that's finished, but makes nothing.
+
+import ../housemates { Home, Newcomer }
+import ../src/apartment { Activity, Object, Step }
+import ../src/items { Item, Progress }
+import ../src/needs { Needs }
+import ../src/scoring { Personality }
+import ./flat { story }
+
+const stove = 0
+const dining_table = 1
+const bed = 2
+const ana = 0
+
+const fetch = Step { action: "fetch", seconds: 20, makes: "ingredients" }
+const cook = Step { action: "cook", seconds: 100, if_interrupted: "half-cooked meal" }
+
+// Ana is at the stove, and about to begin a dinner that has these steps before she eats.
+fn before_dinner(steps: [Step]) -> Home {
+  var home = Home.new(100)
+  _ = home.add_object(Object { name: "stove", places: 1, offers: ["fetch", "cook"] }, [])
+  _ = home.add_object(Object { name: "table", places: 1, offers: ["eat"] }, [10])
+  _ = home.add_object(Object { name: "bed", places: 1, offers: ["sleep"] }, [10, 10])
+
+  eat = Step { action: "eat", seconds: 600, relief: Needs { hunger: 3600 } }
+  sleep = Step { action: "sleep", seconds: 600, relief: Needs { tiredness: 6000 } }
+  _ = home.add_activity(Activity { name: "dinner", steps: steps + [eat] })
+  _ = home.add_activity(Activity { name: "nap", steps: [sleep] })
+
+  personality = Personality { growth: Needs {}, laziness: 100, urgent_at: 750, tidiness: 0 }
+  _ = home.add_resident(Newcomer {
+    name: "Ana",
+    personality,
+    needs: Needs { hunger: 500 },
+    at: stove,
+  })
+
+  home
+}
+
+// She's done 100 seconds of these steps, and drops dinner for a nap as she gets to the table.
+fn dropped_at_the_table(steps: [Step]) -> Home {
+  var home = before_dinner(steps)
+  _ = home.advance(105)
+  home.set_needs(ana, Needs { hunger: 500, tiredness: 1000 })
+  expect story(home.advance(615), ana).last_items(4) == [
+    "110 begin 1 for tiredness",
+    "110 walk to {bed}",
+    "120 step 0 at {bed} for 600",
+    "720 finish",
+  ]
+  home
+}
+
+fn meal(name: Str, step: Int) -> Item {
+  Item { id: 0, name, at: dining_table, activity: 0, progress: Progress { step } }
+}
+
+test "a meal is left when its cooking is finished, and is eaten without being cooked again" {
+  var home = dropped_at_the_table([cook])
+  expect home.items() == [meal("half-cooked meal", 1)]
+  expect story(home.advance(610), ana) == [
+    "720 begin 0 for hunger",
+    "720 walk to {dining_table}",
+    "730 pick up half-cooked meal 0",
+    "730 step 1 at {dining_table} for 600",
+    "1330 use up 0",
+    "1330 finish",
+  ]
+}
+
+test "finished cooking doesn't turn back into ingredients" {
+  home = dropped_at_the_table([fetch, Step { ..cook, seconds: 80 }])
+  expect home.items() == [meal("half-cooked meal", 2)]
+}
+
+test "what a finished step makes comes before its `if_interrupted`" {
+  home = dropped_at_the_table([fetch, Step { ..cook, seconds: 80, makes: "hot meal" }])
+  expect home.items() == [meal("hot meal", 2)]
+}
+
+test "cooking that names no item leaves nothing, and is done again" {
+  var home = dropped_at_the_table([Step { ..cook, if_interrupted: none }])
+  expect home.items() == []
+  lines = story(home.advance(720), ana)
+  expect lines.has("730 step 0 at {stove} for 100") and lines.last() == "1440 finish"
+}
