@@ -47,3 +47,13 @@ pub fn leftover_name(activity: Activity, progress: Progress) -> Text? {
 
   activity.steps[..progress.step].last_where(step => step.makes is not none)?.makes
 }
+
+// Once there's something to show for an activity, no further work on it takes that away.
+pub proof fn more_work_never_loses_an_item(activity: Activity, earlier: Progress, later: Progress) {
+  require 0 <= earlier.step <= later.step < activity.steps.size
+  require earlier.step < later.step or earlier.seconds_done <= later.seconds_done
+
+  claim if leftover_name(activity, earlier) is not none {
+    leftover_name(activity, later) is not none
+  }
+}

@@ -220,6 +220,16 @@ pub fn Resident.abandon(
     }
   }
 
+  // Work that has a name is always left, which `more_work_never_loses_an_item` builds on.
+  claim if (old self).follows(apartment) and old @choice is some(choice) {
+    every progress: Progress {
+      if choice.plan.stands_at(apartment, progress)
+          and leftover_name(apartment.activities[choice.plan.activity], progress) is not none {
+        clutter.items != lying
+      }
+    }
+  }
+
   @leave_leftovers(apartment, edit clutter, edit journal)
   @report(:abandon(switch), edit journal)
   @choice = none

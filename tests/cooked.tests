@@ -85,3 +85,32 @@ test "cooking that names no item leaves nothing, and is done again" {
   lines = story(home.advance(720), ana)
   expect lines.has("730 step 0 at {stove} for 100") and lines.last() == "1440 finish"
 }
+
+// Each pair says whether a step has an `if_interrupted`, and whether it has a `makes`.
+test "once dinner would leave an item, it leaves one at any later time" (names: [(Bool, Bool); 3]) {
+  steps = names.map(((has_half, has_whole)) => Step {
+    action: "cook",
+    seconds: 20,
+    if_interrupted: if has_half { "half" } else { none },
+    makes: if has_whole { "whole" } else { none },
+  })
+
+  // She thinks every 10 seconds. She cooks until 60, and eats from 70 until 670.
+  var home = before_dinner(steps), has_left_one = false
+  for _ in 0..66 {
+    _ = home.advance(10)
+    var dropped = copy home
+    dropped.set_needs(ana, Needs { tiredness: 1000 })
+    expect dropped.advance(1).any(event => event.action is :abandon(_))
+
+    items = dropped.items()
+    has_left_one = has_left_one or not items.is_empty()
+    if not has_left_one { continue }
+
+    now = home.time()
+    expect items.map(item => 20 * item.progress.step + item.progress.seconds_done)
+      == [if now <= 60 { now } else { now - 10 }]
+  }
+
+  expect has_left_one == names.any(((has_half, has_whole)) => has_half or has_whole)
+}

@@ -79,7 +79,7 @@ pub fn leftover(audit: Audit, errand: Errand) -> Text? {
 
   var name = errand.item?.name
   for at, step in audit.activities[errand.activity].steps {
-    if at < errand.progress.step { name = step.makes else name }
+    if at < errand.progress.step { name = step.makes else step.if_interrupted else name }
     if at == errand.progress.step and errand.progress.seconds_done > 0 {
       name = step.if_interrupted else name
     }
