@@ -13,9 +13,6 @@
 - **Should there be a queue?** There's none, and a plan needs all of its places free at once. So a
   resident can starve all day while two others with endless chores keep the stove and the table
   busy in turn. A queue would cure that, but would leave furniture idle while it's held for someone.
-- **Should a finished step with `if_interrupted` but no `makes` leave anything?** It adds nothing,
-  so a meal that's abandoned just after such a step can be lost. It could stay "half-cooked", but
-  then a game couldn't have a mess that's only there during a step.
 
 ## Rules that must always hold
 1. An object never has more users than places.
@@ -28,6 +25,8 @@
 7. A new route never puts more residents on an object than it has places, and leaves no place held
    that it doesn't need.
 8. A new route skips, repeats and loses no work.
+9. Once abandoning a plan would leave an item, abandoning it any later leaves one too, with all the
+   work done.
 
 ## Other rules that a player would notice
 - Residents think again when anyone ends a walk or a step, and otherwise every 10 seconds. So a
@@ -54,8 +53,9 @@
 - Company that a housemate has planned counts in full towards a score, for the seconds that they'll
   be there. The other seconds count for a quarter, from when a housemate could be free and there'd
   be a place for them.
-- An abandoned plan leaves its item where the resident stands. It's named by the `if_interrupted` of
-  a step that's partly done, or else by the latest `makes`, or else keeps its name. If that gives no
-  name, nothing is left and the activity starts afresh next time.
+- An abandoned plan leaves its item where the resident stands. It's named by the latest step that
+  has work in it and gives a name. A partly done step gives its `if_interrupted`, and a finished one
+  gives its `makes`, or else its `if_interrupted`. If no step gives a name, an item that was picked
+  up keeps its own. Otherwise nothing is left, and the activity starts afresh next time.
 - Items belong to nobody and never spoil, and the fridge never runs out.
 - Standing beside an object, or picking an item up from it, doesn't take one of its places.

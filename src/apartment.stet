@@ -27,8 +27,8 @@ pub data Step {
   company: u16 = 0,
   // The item that's left if the plan is abandoned during this step, such as "half-cooked meal".
   if_interrupted: Text? = none,
-  // The item that's left if it's abandoned after this step, such as "hot meal". The step's
-  // `if_interrupted` no longer applies then, so a step that has one usually needs this too.
+  // The item that's left if it's abandoned after this step, such as "hot meal". Without this, the
+  // step's `if_interrupted` still applies once it's finished.
   makes: Text? = none,
 }
 

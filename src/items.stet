@@ -39,13 +39,17 @@ pub fn Clutter.add_mess(edit self, mess: Mess, at: ObjectId) -> Item {
 
 pub fn Clutter.remove(edit self, id: ItemId) { @items.retain(item => item.id != id) }
 
-// Returns the latest thing that an activity's steps have made by this point, if any.
+// Returns the name from the latest step that has work in it by this point and gives one, if any.
 pub fn leftover_name(activity: Activity, progress: Progress) -> Text? {
   if progress.seconds_done > 0 and activity.steps[progress.step].if_interrupted is some(name) {
     return name
   }
 
-  activity.steps[..progress.step].last_where(step => step.makes is not none)?.makes
+  finished = try activity.steps[..progress.step].last_where(step => {
+    step.makes is not none or step.if_interrupted is not none
+  })
+
+  finished.makes else finished.if_interrupted
 }
 
 // Once there's something to show for an activity, no further work on it takes that away.
