@@ -1,19 +1,5 @@
 # Notes
 
-## Open questions
-- **Is the margin enough to make someone switch?** The spec says "only when", and also that plans are
-  abandoned "when needs become urgent". We ask for both, since the last minute of any meal is worth
-  almost nothing and would otherwise never be eaten. A personality with `urgent_at` 0 drops a plan
-  for any need that wins by the margin.
-- **Does a half-cooked meal block the stove?** We say no. Only residents take up places, so a mess
-  can't lock everyone out of the kitchen.
-- **May someone eat a meal that a housemate cooked?** We say yes. "Nobody benefits from a step that
-  they didn't perform" is taken to be about needs, so they only gain for the seconds that they eat.
-  The stricter reading would keep each half-made meal for its cook.
-- **Should there be a queue?** There's none, and a plan needs all of its places free at once. So a
-  resident can starve all day while two others with endless chores keep the stove and the table
-  busy in turn. A queue would cure that, but would leave furniture idle while it's held for someone.
-
 ## Rules that must always hold
 1. An object never has more users than places.
 2. An abandoned plan releases all its reservations.
@@ -33,7 +19,10 @@
   change that the game makes can take 10 seconds to show.
 - Nobody changes their mind in the middle of a walk, since travel times are only known from objects.
 - The resident whose new plan scores most chooses first. A tie goes to whoever moved in first.
-- Nobody is ever put out of a place, and there's no queue: `wait` reserves nothing.
+- A switch needs an urgent need as well as the margin. A personality with `urgent_at` 0 drops a plan
+  for any need that wins by the margin.
+- Nobody is ever put out of a place, and there's no queue: `wait` reserves nothing, and a plan needs
+  all of its places free at once.
 - Between equal plans, an item wins: the one that has lain longest since it was last in anyone's
   plan. Otherwise the activity that was added first wins.
 - A plan's motive is whatever adds most to its score. But if what it does for urgent needs is enough
@@ -58,4 +47,6 @@
   gives its `makes`, or else its `if_interrupted`. If no step gives a name, an item that was picked
   up keeps its own. Otherwise nothing is left, and the activity starts afresh next time.
 - Items belong to nobody and never spoil, and the fridge never runs out.
+- Anyone may eat what a housemate cooked, and gains only for the seconds that they eat.
+- An item takes no place at an object, so a half-cooked meal doesn't block the stove.
 - Standing beside an object, or picking an item up from it, doesn't take one of its places.
