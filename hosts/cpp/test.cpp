@@ -102,8 +102,7 @@ void everyone_looks_after_themselves_for_a_month() {
 }
 
 // Far more than an apartment: 40 residents, 160 objects and 2,000 dishes to catch up on.
-void a_dormitory_gets_through_a_day() {
-  FirstFlat flat;
+void make_dormitory(FirstFlat &flat) {
   auto add = [&](const housemates::Object &object) {
     std::vector<std::uint32_t> travel(flat.objects.size());
     for (std::size_t other = 0; other < travel.size(); ++other) travel[other] = 5 + other % 40;
@@ -117,11 +116,42 @@ void a_dormitory_gets_through_a_day() {
     flat.home.add_resident("Student", {{70, 27, 50}, 180, 750, tidiness}, {points, 50, points}, 0);
   }
   for (int n = 0; n < 2000; ++n) flat.home.add_mess({"dirty dish", flat.washing_up}, n % 160);
+}
 
+void a_dormitory_gets_through_a_day() {
+  FirstFlat flat;
+  make_dormitory(flat);
   flat.home.advance(day);
   CHECK(flat.home.items()->size < 1000);
   for (int resident = 0; resident < 40; ++resident) {
     CHECK(flat.home.status(resident)->needs.hunger < housemates_max_points);
+  }
+}
+
+// Every walk to each stove that's been reserved comes to take a day, and the other stoves are free.
+void a_dormitory_goes_round_its_locked_kitchens() {
+  FirstFlat flat;
+  make_dormitory(flat);
+  for (int resident = 0; resident < 40; ++resident) {
+    flat.home.set_needs(resident, {.hunger = std::uint16_t(resident < 8 ? 1000 : 0)});
+  }
+  flat.home.advance(minute);
+
+  int locked = 0;
+  for (int resident = 0; resident < 40; ++resident) {
+    auto status = flat.home.status(resident);
+    for (std::size_t at = 0; at < status->reservations.size; ++at) {
+      auto object = status->reservations.data[at];
+      if (flat.objects[object].name != "stove") continue;
+      for (int from = 0; from < 160; ++from) flat.home.set_travel(from, object, day);
+      ++locked;
+    }
+  }
+  CHECK(locked == 8);
+
+  flat.home.advance(hour);
+  for (int resident = 0; resident < 8; ++resident) {
+    CHECK(flat.home.status(resident)->needs.hunger < 600);
   }
 }
 
@@ -134,5 +164,6 @@ int main() {
   the_frame_rate_does_not_change_the_story();
   everyone_looks_after_themselves_for_a_month();
   a_dormitory_gets_through_a_day();
+  a_dormitory_goes_round_its_locked_kitchens();
   std::puts("passed");
 }
