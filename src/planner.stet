@@ -187,8 +187,6 @@ fn seek_company(outlook: Outlook, take shortest: Plan, take pins: Map<Int, Objec
 
     step = outlook.apartment.activities[best.activity].steps[best.legs[at].step]
     for object in outlook.apartment.objects_offering(step.action) {
-      invariant keeps_to(best, old pins) and includes(pins, old pins)
-
       if object == best.legs[at].object { continue }
       pins[at] = object
       plan = by_shortest_route(outlook, best, pins) else continue

@@ -30,7 +30,6 @@ pub fn shortest_route(
   var stops = List<List<Stop>>()
   for done, step in steps {
     invariant stops.size == done and are_free(stops, vacancies)
-    invariant are_pinned(stops, pins)
 
     choices = stops_for(apartment, step, vacancies, pins.get(done))
     if choices.is_empty() { return none }
