@@ -35,6 +35,7 @@ spec fn keeps_to(plan: Plan, pins: Map<Int, ObjectId>) -> Bool {
   every at, leg in plan.legs { pins.get(at) is none or pins.get(at) == leg.object }
 }
 
+// Every earlier pin is still in place.
 spec fn includes(pins: Map<Int, ObjectId>, earlier: Map<Int, ObjectId>) -> Bool {
   every at: Int { earlier.get(at) is none or pins.get(at) == earlier.get(at) }
 }

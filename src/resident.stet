@@ -175,6 +175,9 @@ pub fn Resident.reroute(edit self, take plan: Plan) {
     and plan.has_same_work_as(before.plan)
     and (@posture is not :performing or plan.legs[0].object == @at)
   claim @choice?.plan == plan and @choice?.reason == old @choice?.reason
+  claim every object: ObjectId {
+    @reserves(object) == plan.legs.any(leg => leg.object == object)
+  }
 
   edit choice = @choice else panic("only a plan can be rerouted")
   choice.plan = plan
@@ -220,12 +223,12 @@ pub fn Resident.abandon(
     }
   }
 
-  // Work that has a name is always left, which `more_work_never_loses_an_item` builds on.
+  // A new item is left just when the work has a name. See `more_work_never_loses_an_item`.
   claim if (old self).follows(apartment) and old @choice is some(choice) {
     every progress: Progress {
-      if choice.plan.stands_at(apartment, progress)
-          and leftover_name(apartment.activities[choice.plan.activity], progress) is not none {
-        clutter.items != lying
+      if choice.plan.stands_at(apartment, progress) {
+        name = leftover_name(apartment.activities[choice.plan.activity], progress)
+        (clutter.items != lying) == (choice.plan.item is not none or name is not none)
       }
     }
   }
