@@ -4,6 +4,7 @@
 1. An object never has more users than places.
 2. An abandoned plan releases all its reservations.
 3. A resident switches activities only when another beats the current one by the set margin.
+   Nothing else ends a plan early, except that a gathering is called off when someone leaves it.
 4. Nobody benefits from a step that they didn't perform.
 5. A dish or a half-cooked meal stays until someone finishes with it. It never vanishes or doubles,
    and the work that went into it is kept.
@@ -13,6 +14,12 @@
 8. A new route skips, repeats and loses no work.
 9. Once abandoning a plan would leave an item, abandoning it any later leaves one too, with all the
    work done.
+10. A shared step is only ever performed by all of its people at once, at one object, each in a place
+    of their own.
+11. Once someone leaves a gathering, nobody goes on working, waiting or holding a place for it,
+    except to finish a walk.
+12. A guest gains nothing from waiting or from the host's work, only from the shared seconds that
+    they perform.
 
 ## Other rules that a player would notice
 - Residents think again when anyone ends a walk or a step, and otherwise every 10 seconds. So a
@@ -42,11 +49,27 @@
 - Company that a housemate has planned counts in full towards a score, for the seconds that they'll
   be there. The other seconds count for a quarter, from when a housemate could be free and there'd
   be a place for them.
-- An abandoned plan leaves its item where the resident stands. It's named by the latest step that
-  has work in it and gives a name. A partly done step gives its `if_interrupted`, and a finished one
-  gives its `makes`, or else its `if_interrupted`. If no step gives a name, an item that was picked
-  up keeps its own. Otherwise nothing is left, and the activity starts afresh next time.
+- A plan that's abandoned or called off leaves its item where the resident stands, and a guest has
+  none. It's named by the latest step that has work in it and gives a name. A partly done step gives
+  its `if_interrupted`, and a finished one gives its `makes`, or else its `if_interrupted`. If no
+  step gives a name, an item that was picked up keeps its own. Otherwise nothing is left, and the
+  activity starts afresh next time.
 - Items belong to nobody and never spoil, and the fridge never runs out.
 - Anyone may eat what a housemate cooked, and gains only for the seconds that they eat.
 - An item takes no place at an object, so a half-cooked meal doesn't block the stove.
 - Standing beside an object, or picking an item up from it, doesn't take one of its places.
+- A host's earlier steps are routed like any plan's, for each object that the shared step could be
+  at. They only go out of their way for company if enough guests would still come.
+- Someone who weighs leaving a gathering can't ask the rest of it, or count on their places or on
+  the company that they'd planned.
+- A guest compares an invitation with what they could begin as things stand, before a busy host
+  gives up any places.
+- An idle resident gets a `wait` for the best plan for one that's taken, even if they'd rather host,
+  and even if it's a gathering that has the places.
+- In any second, `wait_for_others` and a shared step's `perform` come after everyone has set out.
+- Each `call_off` comes after the `begin` of whoever left, and after their invitations. Those who are
+  called off together are told in the order that they moved in.
+- Someone who's walking to a gathering that's off is no company to plan for. The others expect them,
+  and their places, to be free when they arrive.
+- Their `call_off` comes at the start of the second after the walk, with that second's choices. So
+  it's returned by the next `advance` if the walk ended with the last one.
