@@ -44,6 +44,9 @@ pub data Activity {
   tidying: u16 = 0,
   // What's left when it's finished. That chore has to be added first.
   leaves: Mess? = none,
+  // With more than 1, the last step is shared by exactly this many: a host, who does any earlier
+  // steps alone, and guests. A chore is for 1.
+  people: u16 = 1,
 }
 
 pub type Apartment {
@@ -112,6 +115,8 @@ pub fn Apartment.add_activity(edit self, take activity: Activity) -> ActivityId 
     fail Problem.step_takes_no_time(at)
   }
 
+  if activity.people == 0 { fail Problem.no_people }
+  if activity.is_chore and activity.people > 1 { fail Problem.shared_chore }
   if activity.leaves is some(mess) { @check_activity(mess.chore) }
 
   @activities.push(activity)

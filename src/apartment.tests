@@ -34,5 +34,10 @@ test "bad furniture and activities are refused, and change nothing" {
 
   messy = Activity { name: "fry", steps: steps[..1], leaves: Mess { name: "pan", chore: 0 } }
   expect apartment.add_activity(messy) fails :unknown_activity(0)
+
+  for_nobody = Activity { name: "haunt", steps: steps[..1], people: 0 }
+  expect apartment.add_activity(for_nobody) fails :no_people
+  chore_for_two = Activity { name: "scour", steps: steps[..1], is_chore: true, people: 2 }
+  expect apartment.add_activity(chore_for_two) fails :shared_chore
   expect apartment == three_rooms()
 }

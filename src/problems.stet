@@ -9,6 +9,8 @@ pub type Problem =
   | step_takes_no_time(Int)  // This holds the step's position, from 0.
   | too_many_points
   | not_utf8
+  | no_people
+  | shared_chore
 
 Problem is Shown {
   fn text(self) -> Text {
@@ -22,6 +24,8 @@ Problem is Shown {
       :step_takes_no_time(step) => "step {step} has to take at least a second"
       :too_many_points => "a need can't be over 1000 points"
       :not_utf8 => "text has to be UTF-8"
+      :no_people => "an activity needs at least one person"
+      :shared_chore => "a chore can only be for one person"
     }
   }
 }

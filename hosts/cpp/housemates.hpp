@@ -55,6 +55,7 @@ struct Activity {
   bool is_chore = false;
   std::uint16_t tidying = 0;
   std::optional<Mess> leaves = {};
+  std::uint16_t people = 1;
 };
 
 // A value that the library made, which is freed when this goes out of scope.
@@ -171,7 +172,8 @@ class Home {
                              .steps = {steps.data(), steps.size(), 0},
                              .is_chore = activity.is_chore,
                              .tidying = activity.tidying,
-                             .leaves = lend_optional<housemates_MessOrNone>(activity.leaves)};
+                             .leaves = lend_optional<housemates_MessOrNone>(activity.leaves),
+                             .people = activity.people};
     return detail::checked(housemates_Home_add_activity(&home_, &lent)).ok;
   }
 

@@ -32,6 +32,11 @@ void bad_calls_throw_and_the_home_carries_on() {
         "an activity needs at least one step");
   CHECK(refusal([&] { home.add_activity({"blink", {{"blink", 0}}}); }) ==
         "step 0 has to take at least a second");
+  CHECK(refusal([&] { home.add_activity({.name = "", .steps = {{"chat", 1}}, .people = 0}); }) ==
+        "an activity needs at least one person");
+  CHECK(refusal([&] {
+          home.add_activity({.name = "", .steps = {{"scrub", 1}}, .is_chore = true, .people = 2});
+        }) == "a chore can only be for one person");
   CHECK(home.advance(hour)->size > 0 && home.time() == hour);
 }
 
