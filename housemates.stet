@@ -338,7 +338,7 @@ fn Home.keenest(self, ids: [ResidentId]) -> ResidentId? {
 fn Home.wish(self, id: ResidentId) -> Choice? {
   var outlook = @outlook(id)
   for object, edit vacancy in outlook.vacancies {
-    vacancy.has_room = @apartment.objects[object].places > 0
+    vacancy.free = @apartment.objects[object].places
     vacancy.crowded_until = 0
   }
 

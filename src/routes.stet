@@ -80,7 +80,7 @@ fn stops_for(apartment: Apartment, step: Step, vacancies: [Vacancy], pin: Object
   claim every stop in result { pin is none or pin == stop.object }
 
   apartment.objects_offering(step.action)
-    .filter(object => vacancies[object].has_room and (pin is none or pin == object))
+    .filter(object => vacancies[object].free >= 1 and (pin is none or pin == object))
     .map(object => Stop { object, walking: 0 })
 }
 

@@ -6,7 +6,7 @@ const fetch_and_cook: List<Step> = [
 ]
 
 fn free(has_room: [Bool]) -> List<Vacancy> {
-  has_room.map(is_free => Vacancy { has_room: is_free })
+  has_room.map(is_free => Vacancy { free: Int(is_free) })
 }
 
 // The door is 0. The near fridge is 1, but the far one, 2, is beside the stove, 3.

@@ -13,7 +13,7 @@ fn judge_legs(points: Needs, legs: [Leg], growth: Needs = Needs {}) -> Reason {
   apartment = long_hall()
   levels = Levels.from_points(points) else panic("the test's points are in range")
   personality = Personality { growth, laziness: 0, urgent_at: 0, tidiness: 0 }
-  vacancies = List.filled(2, Vacancy { has_room: true })
+  vacancies = List.filled(2, Vacancy { free: 1 })
   Outlook { apartment, personality, levels, at: 0, vacancies }.judge(Plan { activity: 0, legs })
 }
 
@@ -77,7 +77,7 @@ test "no plan beats its activity's best possible score" (
   })
 
   item = Item { id: 0, name: "", at: 0, activity: id, progress: Progress {} }
-  vacancies = [Vacancy { has_room: true, company: [Span { from: 0, until: 1 << 40 }] }]
+  vacancies = [Vacancy { free: 1, company: [Span { from: 0, until: 1 << 40 }] }]
   outlook = Outlook { apartment, personality, levels, at: 0, vacancies }
   expect outlook.judge(Plan { activity: id, legs, item }).score <= outlook.best_possible(activity)
 }

@@ -6,7 +6,8 @@ import ./plans { Span }
 import ./resident { Resident }
 
 pub data Vacancy {
-  has_room: Bool,
+  // The places that the others have left.
+  free: Int,
   // Each time that one of the others plans to be sociable here, in the order that they start.
   company: List<Span> = [],
   // When someone else could first decide to come over, if the object is big enough for two.
@@ -35,7 +36,7 @@ fn Vacancy.planned_company(self, stay: Span) -> Int {
 }
 
 pub spec fn is_free(vacancies: [Vacancy], object: ObjectId) -> Bool {
-  0 <= object < vacancies.size and vacancies[object].has_room
+  0 <= object < vacancies.size and vacancies[object].free >= 1
 }
 
 pub spec fn holders(residents: [Resident], object: ObjectId) -> Int {
@@ -49,7 +50,7 @@ pub fn vacancies_for(id: ResidentId, residents: [Resident], apartment: Apartment
   claim result.size == apartment.objects.size
   claim every object in 0..apartment.objects.size {
     others = holders(residents, object) - Int(residents[id].reserves(object))
-    result[object].has_room == (others < apartment.objects[object].places)
+    result[object].free == apartment.objects[object].places - others
   }
 
   objects = apartment.objects
@@ -73,7 +74,7 @@ pub fn vacancies_for(id: ResidentId, residents: [Resident], apartment: Apartment
   List.filled_by(objects.size, object => {
     free = objects[object].places - taken[object]
     Vacancy {
-      has_room: free >= 1,
+      free,
       company: company[object].sorted_by(visit => visit.from),
       visitors_from: if objects[object].places >= 2 { first_free } else { none },
       crowded_until: if free >= 2 { 0 } else { first_freed[object] else 0 },
