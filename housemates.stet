@@ -4,6 +4,7 @@ part src/earnings, src/inventory
 
 import ./src/apartment { Activity, ActivityId, Apartment, Mess, Object, ObjectId, Step }
 import ./src/events { Event, Journal, ResidentId, Switch }
+import ./src/invitations { Invitee, invitation }
 import ./src/items { Clutter, Item, ItemId }
 import ./src/narration { narrate }
 import ./src/needs { Levels, Need, Needs, max_level }
@@ -68,6 +69,8 @@ pub data Status {
   reservations: List<ObjectId>,
   // The item that they've picked up.
   carrying: ItemId?,
+  // Who's still in their gathering, themselves included: the host, and then the guests as invited.
+  gathering: List<ResidentId>,
 }
 
 // Makes an empty home. A plan has to score at least `margin` more than the one that's under way to
@@ -198,6 +201,7 @@ export fn Home.status(self, resident: ResidentId) -> Status fails Problem {
     activity: found.activity(),
     reservations: found.reservations(),
     carrying: found.item_in_hand(),
+    gathering: found.gathering(),
   }
 }
 
@@ -212,7 +216,7 @@ export fn Home.items(self) -> List<Item> {
 // name a resident, activity, step or object that this home doesn't have.
 export fn Home.explain(self, event: Event) -> Text fails Problem {
   @check_resident(event.resident)
-  "{@residents[event.resident].name} {narrate(event, @apartment)}"
+  "{@residents[event.resident].name} {narrate(event, @apartment, @residents)}"
 }
 
 // Fails unless these bytes can be passed as text. Any other call aborts the process if it's given
@@ -245,6 +249,20 @@ fn Home.get_ready(edit self, edit journal: Journal) {
 
   if @has_news or @now % seconds_between_thoughts == 0 { @think(edit journal) }
   for edit resident in @residents { resident.set_out(@apartment, edit journal) }
+  @meet(edit journal)
+}
+
+// Starts each shared step whose people are all ready. Anyone else who's ready waits.
+fn Home.meet(edit self, edit journal: Journal) {
+  if not @residents.any(resident => resident.is_ready_to_share()) { return }
+
+  // This is read before anyone starts, since they're then no longer standing ready.
+  is_ready = @residents.map(resident => resident.is_ready_to_share())
+  for id, edit resident in @residents {
+    if is_ready[id] {
+      resident.meet(resident.gathering().all(other => is_ready[other]), edit journal)
+    }
+  }
 }
 
 fn Home.live_second(edit self, edit journal: Journal) {
@@ -282,9 +300,11 @@ fn Home.think(edit self, edit journal: Journal) {
 
   var undecided = List.filled_by(@residents.size, id => id)
   loop {
-    id = @keenest(undecided) else break
-    @reconsider(id, edit journal)
-    undecided.retain(other => other != id)
+    invitees = @invitees()
+    id = @keenest(undecided, invitees) else break
+    @reconsider(id, invitees, edit journal)
+    @invite_guests(id, edit journal)
+    undecided.retain(other => other != id and not @residents[id].gathering().has(other))
   }
 
   for id in 0..@residents.size {
@@ -328,13 +348,38 @@ fn Home.find_way_round(edit self, id: ResidentId) {
   @residents[id].reroute(plan)
 }
 
+// Returns everyone whom a host could ask.
+fn Home.invitees(self) -> List<Invitee> {
+  var invitees = List<Invitee>()
+  if @apartment.activities.all(activity => activity.people == 1) { return invitees }
+
+  for id, resident in @residents {
+    if resident.choice is not none { continue }
+    invitees.push(Invitee { id, best_alone: @next_choice(id, [])?.reason.score })
+  }
+
+  invitees
+}
+
+// Gives each guest their part in the plan that this resident has just begun.
+fn Home.invite_guests(edit self, id: ResidentId, edit journal: Journal) {
+  host = copy @residents[id]
+  choice = host.choice else return
+  for guest in choice.plan.gathering {
+    if guest == id { continue }
+    share = invitation(@residents[guest], host, choice.plan, @apartment)
+    host.invite(guest, edit journal)
+    @residents[guest].join(share, edit journal)
+  }
+}
+
 // Returns which of these residents has the best new plan. A tie goes to whoever moved in first.
-fn Home.keenest(self, ids: [ResidentId]) -> ResidentId? {
-  bids = ids.filter_map(id => @next_choice(id).map(choice => (-choice.reason.score, id)))
+fn Home.keenest(self, ids: [ResidentId], invitees: [Invitee]) -> ResidentId? {
+  bids = ids.filter_map(id => @next_choice(id, invitees).map(choice => (-choice.reason.score, id)))
   bids.min()?.1
 }
 
-// Returns the plan that an idle resident would take up if nobody else held any places.
+// Returns the plan for one that an idle resident would take up if nobody else held any places.
 fn Home.wish(self, id: ResidentId) -> Choice? {
   var outlook = @outlook(id)
   for object, edit vacancy in outlook.vacancies {
@@ -342,11 +387,11 @@ fn Home.wish(self, id: ResidentId) -> Choice? {
     vacancy.crowded_until = 0
   }
 
-  best_choice(outlook, @clutter.items, none, @margin)
+  best_choice(outlook, @clutter.items, [], none, @margin)
 }
 
-// This is the only place where a plan is begun or abandoned.
-fn Home.reconsider(edit self, id: ResidentId, edit journal: Journal) {
+// This is the only place where a plan is abandoned, or begun by anyone but a guest.
+fn Home.reconsider(edit self, id: ResidentId, invitees: [Invitee], edit journal: Journal) {
   spec was = old @residents[id]
   spec outlook = (old self).outlook(id)
 
@@ -374,7 +419,7 @@ fn Home.reconsider(edit self, id: ResidentId, edit journal: Journal) {
   }
 
   // After a switch they hold what the new plan needs, and nothing of the old one's.
-  claim if (old self).next_choice(id) is some(choice) {
+  claim if (old self).next_choice(id, invitees) is some(choice) {
     @residents[id].choice == choice and every object: ObjectId {
       @residents[id].reserves(object) == choice.plan.reserves(object)
     }
@@ -386,7 +431,7 @@ fn Home.reconsider(edit self, id: ResidentId, edit journal: Journal) {
 
   claim @has_every_item_of(old self)
 
-  choice = @next_choice(id) else return
+  choice = @next_choice(id, invitees) else return
   if @rival(id, @outlook(id)) is some(beaten) {
     switch = Switch { to: choice.plan.activity, reason: choice.reason, beaten_score: beaten.score }
     @residents[id].abandon(switch, @apartment, edit @clutter, edit journal)
@@ -407,12 +452,12 @@ fn Home.reconsider(edit self, id: ResidentId, edit journal: Journal) {
 }
 
 // Returns the plan that a resident would take up now, if any.
-fn Home.next_choice(self, id: ResidentId) -> Choice? {
+fn Home.next_choice(self, id: ResidentId, invitees: [Invitee]) -> Choice? {
   // Someone who isn't walking always gets the result of the full search.
   claim if @residents[id].posture is not :walking(_)
       and @outlook(id) returns view
       and @rival(id, view) returns held
-      and best_choice(view, @clutter.items, held, @margin) returns best {
+      and best_choice(view, @clutter.items, invitees, held, @margin) returns best {
     result == best
   }
 
@@ -425,7 +470,7 @@ fn Home.next_choice(self, id: ResidentId) -> Choice? {
   if resident.choice is not none and not resident.has_urgent_need() { return none }
 
   outlook = @outlook(id)
-  best_choice(outlook, @clutter.items, @rival(id, outlook), @margin)
+  best_choice(outlook, @clutter.items, invitees, @rival(id, outlook), @margin)
 }
 
 fn Home.rival(self, id: ResidentId, outlook: Outlook) -> Rival? {
@@ -445,5 +490,7 @@ fn Home.outlook(self, id: ResidentId) -> Outlook {
     levels: resident.levels,
     at: resident.at,
     vacancies: vacancies_for(id, @residents, @apartment),
+    residents: @residents,
+    id,
   }
 }

@@ -33,6 +33,10 @@ pub type Action =
   | abandon(Switch)
   // Has nothing to do, and would begin the activity if other residents weren't in the way.
   | wait
+  // Invited this resident to share the activity's last step. The guest's own `begin` follows.
+  | invite(ResidentId)
+  // Is ready for the shared step, and stands at its object until the others are.
+  | wait_for_others
 
 pub data Event {
   // In seconds since the home was made.

@@ -1,13 +1,14 @@
 // Puts events into English.
 
 import ./apartment { ActivityId, Apartment, ObjectId }
-import ./events { Event }
+import ./events { Event, ResidentId }
 import ./problems { Problem }
+import ./resident { Resident }
 import ./scoring { Reason }
 
 // Returns the rest of a sentence that begins with the resident's name. The game passes the event
 // in, so its ids are checked.
-pub fn narrate(event: Event, apartment: Apartment) -> Text {
+pub fn narrate(event: Event, apartment: Apartment, residents: [Resident]) -> Text {
   activity = activity_name(apartment, event.activity)
   match event.action {
     :begin => "begins {activity} {why(event.reason)}"
@@ -26,6 +27,8 @@ pub fn narrate(event: Event, apartment: Apartment) -> Text {
       "abandons {activity} (now {switch.beaten_score}) for {winner}"
     }
     :wait => "is waiting for a turn at {activity} {why(event.reason)}"
+    :invite(guest) => "invites {resident_name(residents, guest)} to {activity}"
+    :wait_for_others => "is waiting for the others to join {activity}"
   }
 }
 
@@ -39,4 +42,9 @@ fn activity_name(apartment: Apartment, id: ActivityId) -> Str {
 fn object_name(apartment: Apartment, id: ObjectId) -> Str {
   apartment.check_object(id)
   apartment.objects[id].name
+}
+
+fn resident_name(residents: [Resident], id: ResidentId) -> Str {
+  if not 0 <= id < residents.size { fail Problem.unknown_resident(id) }
+  residents[id].name
 }

@@ -1,6 +1,7 @@
 // Finds the plans that are open to a resident, and picks one.
 
 import ./apartment { ActivityId, ObjectId }
+import ./invitations { Invitee, with_guests }
 import ./items { Item, Progress }
 import ./needs { parts_per_point }
 import ./plans { Leg, Plan }
@@ -65,7 +66,13 @@ spec fn would_take(
 
 // Returns the best of the plans that a resident would take up, given the one they may already have.
 // A tie goes to an item that's lying around, and otherwise to the activity that was added first.
-pub fn best_choice(outlook: Outlook, items: [Item], rival: Rival?, margin: u16) -> Choice? {
+pub fn best_choice(
+  outlook: Outlook,
+  items: [Item],
+  invitees: [Invitee],
+  rival: Rival?,
+  margin: u16,
+) -> Choice? {
   claim if result is some(choice) { has_room(outlook, choice.plan) }
   claim if result is some(choice) { choice.plan.starts_fairly(outlook.apartment, items) }
   claim if result is some(choice) { choice.reason == outlook.judge(choice.plan) }
@@ -79,7 +86,7 @@ pub fn best_choice(outlook: Outlook, items: [Item], rival: Rival?, margin: u16) 
     would_take(outlook, choice.plan.activity, choice.reason, rival, margin)
   }
 
-  claim every plan in open_plans(outlook, items) {
+  claim every plan in open_plans(outlook, items, invitees) {
     if outlook.judge(plan) returns reason
         and would_take(outlook, plan.activity, reason, rival, margin) {
       result is some(choice) and choice.reason.score >= reason.score
@@ -87,7 +94,7 @@ pub fn best_choice(outlook: Outlook, items: [Item], rival: Rival?, margin: u16) 
   }
 
   var best: Choice? = none, score_to_beat = Int(outlook.personality.laziness)
-  plans = open_plans(outlook, items)
+  plans = open_plans(outlook, items, invitees)
   spec found = plans
   for done, plan in take plans {
     invariant score_to_beat == (best?.reason.score else Int(outlook.personality.laziness))
@@ -125,7 +132,7 @@ fn displaces(outlook: Outlook, choice: Choice, current: Rival, margin: u16) -> B
 
 // Returns a plan for each item and each activity that has somewhere free for all of its steps,
 // leaving out those that couldn't be worth starting.
-fn open_plans(outlook: Outlook, items: [Item]) -> List<Plan> {
+fn open_plans(outlook: Outlook, items: [Item], invitees: [Invitee]) -> List<Plan> {
   claim every plan in result { has_room(outlook, plan) }
   claim every plan in result { plan.starts_fairly(outlook.apartment, items) }
 
@@ -139,25 +146,53 @@ fn open_plans(outlook: Outlook, items: [Item]) -> List<Plan> {
   for item in items {
     if not is_tempting[item.activity] { continue }
     if not seen.add((item.activity, item.progress, item.at)) { continue }
-    if best_plan(outlook, item.activity, item) is some(plan) { plans.push(plan) }
+    if best_plan(outlook, item.activity, item, invitees) is some(plan) { plans.push(plan) }
   }
 
   for id, activity in outlook.apartment.activities {
     if activity.is_chore or not is_tempting[id] { continue }
-    if best_plan(outlook, id, none) is some(plan) { plans.push(plan) }
+    if best_plan(outlook, id, none, invitees) is some(plan) { plans.push(plan) }
   }
 
   plans
 }
 
-fn best_plan(outlook: Outlook, activity: ActivityId, item: Item?) -> Plan? {
+fn best_plan(outlook: Outlook, activity: ActivityId, item: Item?, invitees: [Invitee]) -> Plan? {
   claim if result is some(plan) { is_open(outlook, plan, activity, item) }
 
-  seek_company(outlook, try plan_for(outlook, activity, item), Map())
+  people = outlook.apartment.activities[activity].people
+  if people <= 1 {
+    return seek_company(outlook, try plan_for(outlook, activity, item), Map())
+  }
+
+  if invitees.is_empty() { return none }
+  best_venue(outlook, try plan_for(outlook, activity, item), invitees)
+}
+
+// Returns a host's plan, with its guests, at the object where it scores most. A tie goes to less
+// walking, and then to the object that was added first.
+fn best_venue(outlook: Outlook, work: Plan, invitees: [Invitee]) -> Plan? {
+  activity = outlook.apartment.activities[work.activity]
+  var plans = List<Plan>()
+  for object in outlook.apartment.objects_offering(activity.steps[work.last_leg().step].action) {
+    if outlook.vacancies[object].free < activity.people { continue }
+    if host_at(outlook, work, object, invitees) is some(plan) { plans.push(plan) }
+  }
+
+  plans.min_by(plan => (-outlook.judge(plan).score, plan.walking(outlook.apartment, outlook.at)))
+}
+
+fn host_at(outlook: Outlook, work: Plan, object: ObjectId, invitees: [Invitee]) -> Plan? {
+  var pins = Map<Int, ObjectId>()
+  pins[work.legs.size - 1] = object
+
+  // Nobody is keener for a longer wait, so no other route finds guests if the shortest doesn't.
+  shortest = try with_guests(outlook, try by_shortest_route(outlook, work, pins), invitees)
+  seek_company(outlook, shortest, pins, invitees)
 }
 
 // Returns a plan that's under way by the route that a new one would take, if that's less walking.
-// A step that's being performed stays where it is.
+// A step that's being performed stays where it is, and so does a shared one.
 pub fn detour(outlook: Outlook, plan: Plan, is_performing: Bool) -> Plan? {
   proved require plan.follows(outlook.apartment)
   claim if result is some(found) { is_open_route(outlook, found, plan) }
@@ -165,6 +200,7 @@ pub fn detour(outlook: Outlook, plan: Plan, is_performing: Bool) -> Plan? {
 
   var pins = Map<Int, ObjectId>()
   if is_performing { pins[0] = plan.legs[0].object }
+  if not plan.gathering.is_empty() { pins[plan.legs.size - 1] = plan.last_leg().object }
 
   found = seek_company(outlook, try by_shortest_route(outlook, plan, pins), pins)
   walking = plan.walking(outlook.apartment, outlook.at)
@@ -172,8 +208,14 @@ pub fn detour(outlook: Outlook, plan: Plan, is_performing: Bool) -> Plan? {
 }
 
 // Company can be worth a longer route than the shortest, so each sociable step that isn't pinned is
-// tried in turn at every other object, and settles where the plan scores most.
-fn seek_company(outlook: Outlook, take shortest: Plan, take pins: Map<Int, ObjectId>) -> Plan {
+// tried in turn at every other object, and settles where the plan scores most. A host who has yet
+// to invite anyone passes `invitees`, since who would come depends on the route.
+fn seek_company(
+  outlook: Outlook,
+  take shortest: Plan,
+  take pins: Map<Int, ObjectId>,
+  invitees: [Invitee] = [],
+) -> Plan {
   proved require is_open_route(outlook, shortest, shortest) and keeps_to(shortest, pins)
   claim is_open_route(outlook, result, old shortest) and keeps_to(result, old pins)
 
@@ -190,7 +232,8 @@ fn seek_company(outlook: Outlook, take shortest: Plan, take pins: Map<Int, Objec
     for object in outlook.apartment.objects_offering(step.action) {
       if object == best.legs[at].object { continue }
       pins[at] = object
-      plan = by_shortest_route(outlook, best, pins) else continue
+      var plan = by_shortest_route(outlook, best, pins) else continue
+      if not invitees.is_empty() { plan = with_guests(outlook, plan, invitees) else continue }
       reason = outlook.judge(plan)
       if reason.score > score { (best, score) = (plan, reason.score) }
     }

@@ -1,6 +1,7 @@
 // A plan is what's left of an activity, with an object chosen for each step.
 
 import ./apartment { ActivityId, Apartment, ObjectId }
+import ./events { ResidentId }
 import ./items { Item, Progress }
 import ./needs { Needs }
 
@@ -28,6 +29,9 @@ pub data Plan {
   // The item that this plan carries on with, which has to be collected before the first leg.
   item: Item? = none,
   is_item_in_hand: Bool = false,
+  // Who shares the last leg: the host, and then the guests as invited. It's empty in a plan for
+  // one.
+  gathering: List<ResidentId> = [],
 } where legs.size >= 1
 
 // The plan is the rest of one of the game's activities, with no step skipped or changed, and each
@@ -71,21 +75,35 @@ pub spec fn Plan.has_same_work_as(self, other: Plan) -> Bool {
   @activity == other.activity
     and @item == other.item
     and @is_item_in_hand == other.is_item_in_hand
+    and @gathering == other.gathering
     and @legs.size == other.legs.size
     and every at, leg in @legs { leg == Leg { ..other.legs[at], object: leg.object } }
 }
+
+pub fn Plan.last_leg(self) -> Leg { @legs[@legs.size - 1] }
+
+// Says whether the leg at this position is performed by a whole gathering.
+pub fn Plan.is_shared(self, at: Int) -> Bool { at == @legs.size - 1 and not @gathering.is_empty() }
 
 // Returns where the plan's item is, until it's been picked up.
 pub fn Plan.pickup(self) -> ObjectId? {
   if @is_item_in_hand { none } else { @item?.at }
 }
 
-// Returns when each leg will be performed, by someone who leaves `start` after `delay` seconds.
-pub fn Plan.stays(self, apartment: Apartment, start: ObjectId, delay: Int = 0) -> List<Span> {
+// Returns when each leg will be performed, by someone who leaves `start` after `delay` seconds. A
+// shared leg can't start until the others are ready.
+pub fn Plan.stays(
+  self,
+  apartment: Apartment,
+  start: ObjectId,
+  others_ready: Int,
+  delay: Int = 0,
+) -> List<Span> {
   var at = @pickup() else start
   var time = delay + apartment.travel_seconds(start, at), stays = List<Span>()
-  for leg in @legs {
-    from = time + apartment.travel_seconds(at, leg.object)
+  for position, leg in @legs {
+    ready = time + apartment.travel_seconds(at, leg.object)
+    from = if @is_shared(position) { max(ready, others_ready) } else { ready }
     (time, at) = (from + leg.seconds_left, leg.object)
     stays.push(Span { from, until: time })
   }
@@ -103,6 +121,11 @@ pub fn Plan.walking(self, apartment: Apartment, start: ObjectId) -> Int {
   }
 
   seconds
+}
+
+// Returns the seconds until someone who leaves from `start` is ready for the last leg.
+pub fn Plan.lead_time(self, apartment: Apartment, start: ObjectId) -> Int {
+  @walking(apartment, start) + @legs[..@legs.size - 1].sum(leg => Int(leg.seconds_left))
 }
 
 // Says whether someone who leaves from `start` will go straight from one object to the other.

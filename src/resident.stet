@@ -4,7 +4,7 @@ import ./apartment { ActivityId, Apartment, ObjectId }
 import ./events { Action, Event, Journal, ResidentId, Switch, Task, Walk }
 import ./items { Clutter, Item, ItemId, Progress, leftover_name }
 import ./needs { Levels, Need, Needs, max_level }
-import ./plans { Leg, Plan, Span }
+import ./plans { Leg, Plan }
 import ./scoring { Motive, Personality, Reason }
 
 pub data Choice { plan: Plan, reason: Reason }
@@ -27,19 +27,21 @@ pub type Resident {
   pub readonly is_blocked: Bool = false,
   // What the game was last told that they're waiting for.
   awaited: ActivityId? = none,
+  // Whether it's been told that they're waiting for the rest of this plan's gathering.
+  has_waited: Bool = false,
 }
   // A step is performed in person, at an object that the plan has reserved, and with its item.
   claim if @posture is :performing {
     @choice is some(choice) and choice.plan.legs[0].object == @at and choice.plan.pickup() is none
   }
   claim every pub method except [live_second, set_levels] { @levels == old @levels }
-  claim every pub method except [live_second, begin, abandon] {
+  claim every pub method except [live_second, begin, join, abandon] {
     @activity() == (old self).activity() and @work_left() == (old self).work_left()
   }
   claim every pub method except [live_second, begin, abandon] {
     every id: ItemId { @copies(id) == (old self).copies(id) }
   }
-  claim every pub method except [begin, reroute] {
+  claim every pub method except [begin, join, reroute] {
     every object: ObjectId {
       if @reserves(object) { (old self).reserves(object) }
     }
@@ -120,10 +122,29 @@ pub fn Resident.socializing_at(self) -> ObjectId? {
   if leg.company > 0 { leg.object } else { none }
 }
 
-// Returns when they'll perform each leg of their plan, if they keep to it.
-pub fn Resident.stays(self, apartment: Apartment) -> List<Span> {
-  choice = @choice else return []
-  choice.plan.stays(apartment, @at, delay: if @posture is :walking(left) { left } else { 0 })
+pub fn Resident.walk_left(self) -> Int {
+  if @posture is :walking(left) { left } else { 0 }
+}
+
+// Returns the host and the guests of their plan, or nobody.
+pub fn Resident.gathering(self) -> [ResidentId] {
+  if @choice is some(choice) { choice.plan.gathering } else { [] }
+}
+
+// Returns the seconds until they could start a shared step at this object. It's the last step of
+// their plan, unless they're idle.
+pub fn Resident.ready_in(self, object: ObjectId, apartment: Apartment) -> Int {
+  choice = @choice else return apartment.travel_seconds(@at, object)
+  @walk_left() + choice.plan.lead_time(apartment, @at)
+}
+
+// Says whether they're standing at a shared step's object, with nothing to do before it.
+pub fn Resident.is_ready_to_share(self) -> Bool {
+  @posture is :standing
+    and @choice is some(choice)
+    and choice.plan.is_shared(0)
+    and choice.plan.legs[0].object == @at
+    and choice.plan.pickup() is none
 }
 
 pub fn Resident.has_urgent_need(self) -> Bool {
@@ -158,9 +179,23 @@ pub fn Resident.begin(
   }
 
   if choice.plan.item is some(item) { clutter.remove(item.id) }
+  @take_up(choice, edit journal)
+}
+
+pub fn Resident.invite(self, guest: ResidentId, edit journal: Journal) {
+  @report(:invite(guest), edit journal)
+}
+
+// Begins a plan as a guest.
+pub fn Resident.join(edit self, take choice: Choice, edit journal: Journal) {
+  @take_up(choice, edit journal)
+}
+
+fn Resident.take_up(edit self, take choice: Choice, edit journal: Journal) {
   @choice = choice
   @is_blocked = false
   @awaited = none
+  @has_waited = false
   @report(:begin, edit journal)
 }
 
@@ -266,14 +301,15 @@ fn Resident.leave_leftovers(
   clutter.add(item)
 }
 
-// Starts the walk or the step that comes next, for someone who's standing with a plan.
+// Starts the walk or the step that comes next, for someone who's standing with a plan. A shared
+// step is left for `meet`.
 pub fn Resident.set_out(edit self, apartment: Apartment, edit journal: Journal) {
   claim if (old self).follows(apartment) { @follows(apartment) }
-  claim if @choice is not none { @posture is not :standing }
+  claim if @choice is not none { @posture is not :standing or @is_ready_to_share() }
 
   if @posture is not :standing { return }
   choice = @choice else return
-  leg = choice.plan.legs[0]
+  (leg, is_shared) = (choice.plan.legs[0], choice.plan.is_shared(0))
 
   if choice.plan.pickup() is some(spot) {
     @walk_to(spot, apartment, edit journal)
@@ -282,8 +318,21 @@ pub fn Resident.set_out(edit self, apartment: Apartment, edit journal: Journal) 
   }
 
   @walk_to(leg.object, apartment, edit journal)
-  if @posture is :walking(_) { return }
+  if @posture is :standing and not is_shared { @perform(leg, edit journal) }
+}
 
+// Starts the shared step that they're ready for, or else waits for the others.
+pub fn Resident.meet(edit self, are_all_ready: Bool, edit journal: Journal) {
+  if are_all_ready {
+    leg = @choice?.plan.legs[0] else panic("only someone with a plan is ready")
+    @perform(leg, edit journal)
+  } else if not @has_waited {
+    @has_waited = true
+    @report(:wait_for_others, edit journal)
+  }
+}
+
+fn Resident.perform(edit self, leg: Leg, edit journal: Journal) {
   @posture = :performing
   task = Task { step: leg.step, object: leg.object, seconds: leg.seconds_left }
   @report(:perform(task), edit journal)

@@ -1,9 +1,11 @@
 // What a plan is worth to a resident.
 
 import ./apartment { Activity, Apartment, ObjectId }
+import ./events { ResidentId }
 import ./needs { Level, Levels, Need, Needs, max_level, parts_per_point }
 import ./plans { Leg, Plan, Span }
-import ./vacancies { Vacancy }
+import ./resident { Resident }
+import ./vacancies { Vacancy, others_ready }
 
 pub data Personality {
   // The points per hour that each need rises by.
@@ -31,11 +33,19 @@ pub data Outlook {
   at: ObjectId,
   // One for each object.
   vacancies: List<Vacancy>,
+  // Everyone in the home, and which of them this is. Only a gathering needs these.
+  residents: [Resident] = [],
+  id: ResidentId = 0,
 }
 
 // Returns the worth of what's left of a plan. The plan that's under way is scored like any other.
 pub fn Outlook.judge(self, plan: Plan) -> Reason {
-  stays = plan.stays(@apartment, @at)
+  @judge_from(plan, others_ready(@id, plan, @residents, @apartment))
+}
+
+// Returns what a plan is worth if its shared step can't start for at least this many seconds.
+pub fn Outlook.judge_from(self, plan: Plan, earliest: Int) -> Reason {
+  stays = plan.stays(@apartment, @at, earliest)
   parts = [
     Reason { motive: :hunger, score: @worth(plan, stays, :hunger) },
     Reason { motive: :tiredness, score: @worth(plan, stays, :tiredness) },
@@ -90,7 +100,7 @@ pub fn Personality.is_urgent(self, levels: Levels, motive: Motive) -> Bool {
 fn Outlook.worth(self, plan: Plan, stays: [Span], need: Need) -> Int {
   var level = @levels.of(need), total = 0
   for at, leg in plan.legs {
-    lower = max(level - @fall(leg, need, stays[at]), 0)
+    lower = max(level - @fall(leg, need, stays[at], plan.is_shared(at)), 0)
     total += discounted(discomfort(level) - discomfort(lower), stays[at].from)
     level = lower
   }
@@ -109,10 +119,16 @@ fn Outlook.tidying_worth(self, plan: Plan, stays: [Span]) -> Int {
 
 // Returns how far a need would fall during a step. Relief only counts once it outruns the need's
 // growth, or a hungry resident would go to bed because sleep slows hunger down.
-fn Outlook.fall(self, leg: Leg, need: Need, stay: Span) -> Int {
+fn Outlook.fall(self, leg: Leg, need: Need, stay: Span, is_shared: Bool) -> Int {
   var fall = (leg.relief.of(need) - @personality.growth.of(need)) * leg.seconds_left
   if need is :loneliness {
-    fall += leg.company * @vacancies[leg.object].likely_company(stay)
+    seconds = if is_shared {
+      Int(leg.seconds_left)
+    } else {
+      @vacancies[leg.object].likely_company(stay)
+    }
+
+    fall += leg.company * seconds
   }
 
   max(fall, 0)

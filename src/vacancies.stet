@@ -2,7 +2,7 @@
 
 import ./apartment { Apartment, ObjectId }
 import ./events { ResidentId }
-import ./plans { Span }
+import ./plans { Plan, Span }
 import ./resident { Resident }
 
 pub data Vacancy {
@@ -64,7 +64,7 @@ pub fn vacancies_for(id: ResidentId, residents: [Resident], apartment: Apartment
 
     if other_id == id { continue }
     tally(other.reservations(), edit taken)
-    stays = other.stays(apartment)
+    stays = stays_of(other_id, residents, apartment)
     note_company(other, stays, edit company)
     note_departures(other, stays, edit first_freed)
     busy = stays.last()?.until else 0
@@ -80,6 +80,31 @@ pub fn vacancies_for(id: ResidentId, residents: [Resident], apartment: Apartment
       crowded_until: if free >= 2 { 0 } else { first_freed[object] else 0 },
     }
   })
+}
+
+// Returns the seconds until everyone in a plan's gathering but this resident is ready for its
+// shared step, or 0 if it has none.
+pub fn others_ready(
+  id: ResidentId,
+  plan: Plan,
+  residents: [Resident],
+  apartment: Apartment,
+) -> Int {
+  var latest = 0
+  for other in plan.gathering {
+    if other == id { continue }
+    latest = max(latest, residents[other].ready_in(plan.last_leg().object, apartment))
+  }
+
+  latest
+}
+
+// Returns when a resident will perform each leg of their plan, if everyone keeps to theirs.
+fn stays_of(id: ResidentId, residents: [Resident], apartment: Apartment) -> List<Span> {
+  resident = residents[id]
+  choice = resident.choice else return []
+  ready = others_ready(id, choice.plan, residents, apartment)
+  choice.plan.stays(apartment, resident.at, ready, delay: resident.walk_left())
 }
 
 fn tally(objects: [ObjectId], edit counts: [Int]) {

@@ -181,7 +181,7 @@ fn Audit.follow(edit self, event: Event) {
 
   match event.action {
     :begin => (sprite.activity, sprite.progress) = (event.activity, Progress {})
-    :wait => {}
+    :wait | :invite(_) | :wait_for_others => {}
     :walk(walk) => {
       expect not sprite.is_performing and walk.from == sprite.at
       expect @travel.get((walk.from, walk.to)) == walk.seconds

@@ -67,6 +67,8 @@ pub fn story(events: [Event], resident: ResidentId) -> List<Text> {
       :put_down(item) => "put down {item.name} {item.id} at {item.at}"
       :use_up(item) => "use up {item.id}"
       :wait => "wait for {event.activity}"
+      :invite(guest) => "invite {guest}"
+      :wait_for_others => "wait for others"
       :finish => "finish"
       :abandon(switch) => "abandon {switch.beaten_score} for {switch.reason.score}"
     }
