@@ -201,7 +201,7 @@ export fn Home.status(self, resident: ResidentId) -> Status fails Problem {
     activity: found.activity(),
     reservations: found.reservations(),
     carrying: found.item_in_hand(),
-    gathering: found.gathering(),
+    gathering: @still_gathered(found.gathering()),
   }
 }
 
@@ -230,6 +230,12 @@ export fn explain_problem(problem: Problem) -> Text { "{problem}" }
 
 fn Home.check_resident(self, id: ResidentId) {
   if not 0 <= id < @residents.size { fail Problem.unknown_resident(id) }
+}
+
+// The list of its people is enough to tell a gathering by, since they can't all be asked again
+// until the last of them is out of it.
+fn Home.still_gathered(self, gathering: [ResidentId]) -> List<ResidentId> {
+  gathering.filter(id => @residents[id].gathering() == gathering)
 }
 
 fn Home.pass_second(edit self, edit journal: Journal) {
@@ -295,15 +301,16 @@ fn Home.think(edit self, edit journal: Journal) {
   claim @has_same_needs_as(old self) and @now == old @now
   claim @has_every_item_of(old self)
 
-  // This comes first, so that a place that's given up is free for whoever chooses next.
+  // These come first, so that a place that's given up is free for whoever chooses next.
+  @call_off(edit journal)
   for id in 0..@residents.size { @find_way_round(id) }
 
   var undecided = List.filled_by(@residents.size, id => id)
   loop {
     invitees = @invitees()
     id = @keenest(undecided, invitees) else break
-    @reconsider(id, invitees, edit journal)
-    @invite_guests(id, edit journal)
+    @take_turn(id, invitees, edit journal)
+    @call_off(edit journal)
     undecided.retain(other => other != id and not @residents[id].gathering().has(other))
   }
 
@@ -359,6 +366,25 @@ fn Home.invitees(self) -> List<Invitee> {
   }
 
   invitees
+}
+
+// Has a resident begin a new plan, which breaks up any gathering that they were in.
+fn Home.take_turn(edit self, id: ResidentId, invitees: [Invitee], edit journal: Journal) {
+  left = copy @residents[id].gathering()
+  @reconsider(id, invitees, edit journal)
+  @invite_guests(id, edit journal)
+  for other in left {
+    if other != id { @residents[other].note_leaver(id) }
+  }
+}
+
+// Ends the plan of everyone whose gathering someone has left, unless they have a walk to finish.
+fn Home.call_off(edit self, edit journal: Journal) {
+  for edit resident in @residents {
+    if resident.left_by is not none and resident.posture is not :walking(_) {
+      resident.call_off(@apartment, edit @clutter, edit journal)
+    }
+  }
 }
 
 // Gives each guest their part in the plan that this resident has just begun.

@@ -37,6 +37,8 @@ pub type Action =
   | invite(ResidentId)
   // Is ready for the shared step, and stands at its object until the others are.
   | wait_for_others
+  // Is idle and holds nothing, because this resident has left their gathering.
+  | call_off(ResidentId)
 
 pub data Event {
   // In seconds since the home was made.

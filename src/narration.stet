@@ -29,6 +29,7 @@ pub fn narrate(event: Event, apartment: Apartment, residents: [Resident]) -> Tex
     :wait => "is waiting for a turn at {activity} {why(event.reason)}"
     :invite(guest) => "invites {resident_name(residents, guest)} to {activity}"
     :wait_for_others => "is waiting for the others to join {activity}"
+    :call_off(leaver) => "calls off {activity}, since {resident_name(residents, leaver)} has left"
   }
 }
 

@@ -25,6 +25,8 @@ pub type Resident {
   pub readonly choice: Choice? = none,
   // Whether the game has lengthened a walk that was ahead of them since they last began a plan.
   pub readonly is_blocked: Bool = false,
+  // Who has left their gathering. The plan is then only kept until they've finished their walk.
+  pub readonly left_by: ResidentId? = none,
   // What the game was last told that they're waiting for.
   awaited: ActivityId? = none,
   // Whether it's been told that they're waiting for the rest of this plan's gathering.
@@ -35,10 +37,10 @@ pub type Resident {
     @choice is some(choice) and choice.plan.legs[0].object == @at and choice.plan.pickup() is none
   }
   claim every pub method except [live_second, set_levels] { @levels == old @levels }
-  claim every pub method except [live_second, begin, join, abandon] {
+  claim every pub method except [live_second, begin, join, abandon, call_off] {
     @activity() == (old self).activity() and @work_left() == (old self).work_left()
   }
-  claim every pub method except [live_second, begin, abandon] {
+  claim every pub method except [live_second, begin, abandon, call_off] {
     every id: ItemId { @copies(id) == (old self).copies(id) }
   }
   claim every pub method except [begin, join, reroute] {
@@ -130,6 +132,8 @@ pub fn Resident.walk_left(self) -> Int {
 pub fn Resident.gathering(self) -> [ResidentId] {
   if @choice is some(choice) { choice.plan.gathering } else { [] }
 }
+
+fn Resident.is_guest(self) -> Bool { @gathering().first() is some(host) and host != @id }
 
 // Returns the seconds until they could start a shared step at this object. It's the last step of
 // their plan, unless they're idle.
@@ -268,14 +272,42 @@ pub fn Resident.abandon(
     }
   }
 
+  @drop_plan(:abandon(switch), apartment, edit clutter, edit journal)
+}
+
+// Learns that someone has left their gathering, and stops any work.
+pub fn Resident.note_leaver(edit self, leaver: ResidentId) {
+  @left_by = leaver
+  if @posture is :performing { @posture = :standing }
+}
+
+// Ends a plan whose gathering someone has left.
+pub fn Resident.call_off(
+  edit self,
+  apartment: Apartment,
+  edit clutter: Clutter,
+  edit journal: Journal,
+) {
+  leaver = @left_by else panic("a gathering is only off once someone has left it")
+  @drop_plan(:call_off(leaver), apartment, edit clutter, edit journal)
+}
+
+fn Resident.drop_plan(
+  edit self,
+  ending: Action,
+  apartment: Apartment,
+  edit clutter: Clutter,
+  edit journal: Journal,
+) {
   @leave_leftovers(apartment, edit clutter, edit journal)
-  @report(:abandon(switch), edit journal)
+  @report(ending, edit journal)
   @choice = none
   @posture = :standing
+  @left_by = none
 }
 
 // Leaves the work that's been done so far where the resident is, if there's anything to show for
-// it.
+// it. What a gathering has done is the host's to leave.
 fn Resident.leave_leftovers(
   self,
   apartment: Apartment,
@@ -288,6 +320,8 @@ fn Resident.leave_leftovers(
     clutter.add(untouched)
     return
   }
+
+  if plan.item is none and @is_guest() { return }
 
   activity = apartment.activities[plan.activity]
   leg = plan.legs[0]

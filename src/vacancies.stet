@@ -65,7 +65,9 @@ pub fn vacancies_for(id: ResidentId, residents: [Resident], apartment: Apartment
     if other_id == id { continue }
     tally(other.reservations(), edit taken)
     stays = stays_of(other_id, residents, apartment)
-    note_company(other, stays, edit company)
+
+    // A new plan would break up their own gathering, and take its company with it.
+    if not residents[id].gathering().has(other_id) { note_company(other, stays, edit company) }
     note_departures(other, stays, edit first_freed)
     busy = stays.last()?.until else 0
     first_free = min(first_free else busy, busy)
@@ -103,6 +105,15 @@ pub fn others_ready(
 fn stays_of(id: ResidentId, residents: [Resident], apartment: Apartment) -> List<Span> {
   resident = residents[id]
   choice = resident.choice else return []
+
+  // They'll perform none of a plan that's off, and give it up as they arrive.
+  if resident.left_by is not none {
+    return choice.plan.legs.map(_ => Span {
+      from: resident.walk_left(),
+      until: resident.walk_left(),
+    })
+  }
+
   ready = others_ready(id, choice.plan, residents, apartment)
   choice.plan.stays(apartment, resident.at, ready, delay: resident.walk_left())
 }

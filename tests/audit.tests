@@ -181,7 +181,7 @@ fn Audit.follow(edit self, event: Event) {
 
   match event.action {
     :begin => (sprite.activity, sprite.progress) = (event.activity, Progress {})
-    :wait | :invite(_) | :wait_for_others => {}
+    :wait | :invite(_) | :wait_for_others | :call_off(_) => {}
     :walk(walk) => {
       expect not sprite.is_performing and walk.from == sprite.at
       expect @travel.get((walk.from, walk.to)) == walk.seconds

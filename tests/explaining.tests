@@ -50,4 +50,6 @@ test "an event that didn't come from this home is refused" {
   expect home.explain(Event { ..event, action: :walk(walk) }) fails :unknown_object(-1)
   task = Task { step: 3, object: 0, seconds: 1 }
   expect home.explain(Event { ..event, action: :perform(task) }) fails :unknown_step(3)
+  expect home.explain(Event { ..event, action: :invite(-1) }) fails :unknown_resident(-1)
+  expect home.explain(Event { ..event, action: :call_off(1) }) fails :unknown_resident(1)
 }

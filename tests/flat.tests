@@ -69,6 +69,7 @@ pub fn story(events: [Event], resident: ResidentId) -> List<Text> {
       :wait => "wait for {event.activity}"
       :invite(guest) => "invite {guest}"
       :wait_for_others => "wait for others"
+      :call_off(leaver) => "call off for {leaver}"
       :finish => "finish"
       :abandon(switch) => "abandon {switch.beaten_score} for {switch.reason.score}"
     }
