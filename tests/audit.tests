@@ -5,22 +5,27 @@
 import random
 import ../housemates { Home, Newcomer }
 import ../src/apartment { Activity, Mess, Object, Step }
-import ../src/events { Event, Switch }
+import ../src/events { Action, Event, Switch }
 import ../src/items { Item, Progress }
 import ../src/needs { Needs }
 import ../src/scoring { Personality, Reason }
-import ./referee { Errand, detour, is_ahead, leftover, next_decision, rate, wish }
+import ./referee {
+  Decision, Errand, detour, guest_part, is_ahead, leftover, next_decision, rate, wish,
+}
 
 const actions: List<Text> = ["a", "b", "c"]
 
 // Walks are `stride` times as long as in a cramped home. Points are multiples of `grain`, which
 // makes for ties, and for needs that are only just urgent. `doors` is how many more walks the game
-// changes every 15 seconds.
-pub table Layout | objects: Int | socks: Int | stride: Int | grain: u16 | doors: Int {
-  cramped        | 4            | 0          | 1           | 1          | 0
-  rambling       | 7            | 6          | 10          | 1          | 0
-  regular        | 6            | 3          | 1           | 250        | 0
-  shifting       | 7            | 3          | 2           | 1          | 30
+// changes every 15 seconds, and `people` is the most that an activity is for.
+pub table Layout | objects: Int | socks: Int | stride: Int | grain: u16 | doors: Int
+    | residents: Int | people: Int {
+  cramped  | 4 | 0 | 1  | 1   | 0  | 4 | 1
+  rambling | 7 | 6 | 10 | 1   | 0  | 4 | 1
+  regular  | 6 | 3 | 1  | 250 | 0  | 4 | 1
+  shifting | 7 | 3 | 2  | 1   | 30 | 4 | 1
+  sociable | 5 | 3 | 1  | 250 | 0  | 6 | 3
+  hectic   | 5 | 3 | 2  | 1   | 15 | 6 | 3
 }
 
 // What the game knows of a resident. Levels are in 3,600ths of a point.
@@ -39,6 +44,9 @@ pub data Sprite {
   waiting_for: Int? = none,
   // Whether the game has lengthened a walk that was ahead in this errand.
   is_blocked: Bool = false,
+  // Whether they've had their `wait_for_others`, and who has left their gathering.
+  has_waited: Bool = false,
+  left_by: Int? = none,
 }
 
 pub data Audit {
@@ -118,7 +126,7 @@ fn Audit.meddle(edit self, edit home: Home, kind: Int, edit rng: random.Rng) {
   match kind {
     0 => {
       offers = actions.filter(_ => rng.below(2) == 0)
-      object = Object { name: "thing", places: u16(rng.below(4)), offers }
+      object = Object { name: "thing", places: u16(rng.below(3 + @layout.people)), offers }
       travel = List.filled_by(@objects.size, _ => u32(rng.below(5 * @layout.stride)))
       id = home.add_object(object, travel)
       for other, seconds in travel {
@@ -128,7 +136,11 @@ fn Audit.meddle(edit self, edit home: Home, kind: Int, edit rng: random.Rng) {
       @objects.push(object)
     }
     1 => {
-      activity = some_activity(edit rng, @activities.size)
+      var activity = some_activity(edit rng, @activities.size)
+      if @layout.people > 1 and not activity.is_chore {
+        activity.people = u16(1 + rng.below(@layout.people))
+      }
+
       _ = home.add_activity(activity)
       @activities.push(activity)
     }
@@ -180,8 +192,22 @@ fn Audit.follow(edit self, event: Event) {
   }
 
   match event.action {
-    :begin => (sprite.activity, sprite.progress) = (event.activity, Progress {})
-    :wait | :invite(_) | :wait_for_others | :call_off(_) => {}
+    :begin => {
+      (sprite.activity, sprite.progress) = (event.activity, Progress {})
+      if sprite.errand is some(errand) and errand.is_guest { sprite.progress = errand.progress }
+    }
+    :wait | :invite(_) => {}
+    :wait_for_others => {
+      expect not sprite.has_waited and not sprite.is_performing
+      expect sprite.errand is some(errand)
+        and errand.route == [sprite.at]
+        and not errand.is_item_far
+      sprite.has_waited = true
+    }
+    :call_off(_) => {
+      expect sprite.holding is none
+      (sprite.activity, sprite.is_performing) = (none, false)
+    }
     :walk(walk) => {
       expect not sprite.is_performing and walk.from == sprite.at
       expect @travel.get((walk.from, walk.to)) == walk.seconds
@@ -202,7 +228,7 @@ fn Audit.follow(edit self, event: Event) {
       expect sprite.errand is some(errand)
         and errand.route[0] == task.object
         and not errand.is_item_far
-      sprite.is_performing = true
+      (sprite.is_performing, sprite.has_waited) = (true, false)
     }
     :put_down(item) => {
       is_finished = sprite.progress.step == steps.size
@@ -243,6 +269,36 @@ fn Audit.take_detours(edit self) {
   }
 }
 
+fn Audit.follow_begin(edit self, edit events: List<Event>, decision: Decision) {
+  (id, errand, reason) = (decision.resident, decision.errand, decision.reason)
+  @unclaimed.retain(item => item != errand.item)
+  @sprites[id] = Sprite { ..@sprites[id], errand, reason, waiting_for: none, is_blocked: false }
+  expect @follow_next(edit events, id).action is :begin
+}
+
+// Takes from the front of `events` what has to be said of an errand that ends early.
+fn Audit.follow_drop(edit self, edit events: List<Event>, id: Int, ending: Action) {
+  dropped = copy @sprites[id].errand else panic("only an errand can be dropped")
+  if leftover(self, dropped) is some(name) {
+    expect @follow_next(edit events, id).action is :put_down(item)
+      and (item.name, item.activity) == (name, dropped.activity)
+  }
+
+  expect @follow_next(edit events, id).action == ending
+  if dropped.is_item_far and dropped.item is some(item) { @unclaimed.push(item) }
+  @sprites[id] = Sprite { ..@sprites[id], errand: none, has_waited: false, left_by: none }
+  for edit sprite in @sprites {
+    if edit sprite.errand is some(errand) { errand.party.retain(other => other != id) }
+  }
+}
+
+fn Audit.follow_call_offs(edit self, edit events: List<Event>) {
+  for id in 0..@sprites.size {
+    leaver = @sprites[id].left_by else continue
+    if @sprites[id].arrives <= @now { @follow_drop(edit events, id, :call_off(leaver)) }
+  }
+}
+
 // Takes from the front of `events` just the choices that the referee makes, in the same order.
 fn Audit.follow_choices(edit self, edit events: List<Event>) {
   var undecided = List.filled_by(@sprites.size, id => id)
@@ -250,19 +306,20 @@ fn Audit.follow_choices(edit self, edit events: List<Event>) {
     (id, errand, reason) = (decision.resident, decision.errand, decision.reason)
     if copy @sprites[id].errand is some(dropped) {
       switch = Switch { to: errand.activity, reason, beaten_score: rate(self, id, dropped).score }
-      if leftover(self, dropped) is some(name) {
-        expect @follow_next(edit events, id).action is :put_down(item)
-          and (item.name, item.activity) == (name, dropped.activity)
+      @follow_drop(edit events, id, :abandon(switch))
+      for other in dropped.party {
+        if other != id { @sprites[other].left_by = id }
       }
-
-      expect @follow_next(edit events, id).action == :abandon(switch)
-      if dropped.is_item_far and dropped.item is some(item) { @unclaimed.push(item) }
     }
 
-    @unclaimed.retain(item => item != errand.item)
-    @sprites[id] = Sprite { ..@sprites[id], errand, reason, waiting_for: none, is_blocked: false }
-    expect @follow_next(edit events, id).action is :begin
-    undecided.retain(other => other != id)
+    @follow_begin(edit events, decision)
+    for guest in errand.party.filter(other => other != id) {
+      expect @follow_next(edit events, id).action == :invite(guest)
+      @follow_begin(edit events, guest_part(self, guest, id, errand))
+    }
+
+    @follow_call_offs(edit events)
+    undecided.retain(other => other != id and not errand.party.has(other))
   }
 
   for id in 0..@sprites.size {
@@ -286,24 +343,47 @@ fn Audit.follow_second(edit self, events: [Event], start: Int) {
 
   @now = start
   if @has_news or start % 10 == 0 {
+    @follow_call_offs(edit opening)
     @take_detours()
     @follow_choices(edit opening)
   }
 
   for event in opening {
-    expect event.action is :walk(_) | :pick_up(_) | :perform(_)
+    expect event.action is :walk(_) | :pick_up(_) | :perform(_) | :wait_for_others
     @follow(event)
   }
 
-  // Nobody with a plan stands about.
+  // Nobody with a plan stands about, unless it's for the others.
   for sprite in @sprites {
-    expect (sprite.activity is not none) == (sprite.is_performing or sprite.arrives > start)
+    expect (sprite.activity is not none)
+      == (sprite.is_performing or sprite.arrives > start or sprite.has_waited)
+    @check_gathering(sprite)
   }
 
   @has_news = @sprites.any(sprite => sprite.arrives == start + 1)
   @live_second()
   @follow_endings(edit closing)
   expect closing == []
+}
+
+fn Audit.check_gathering(self, sprite: Sprite) {
+  errand = sprite.errand else return
+  people = @activities[errand.activity].people
+  party = errand.party.map(id => @sprites[id])
+  if sprite.has_waited { expect party.any(other => not other.has_waited) }
+  if people == 1 { return }
+
+  // Only a walk outlasts someone's leaving.
+  if party.size != people { expect sprite.arrives > @now }
+
+  // A shared step is performed by everyone at once, at one object.
+  if sprite.is_performing and errand.route.size == 1 {
+    for other in party {
+      expect other.is_performing
+      expect (other.at, other.activity, other.progress)
+        == (sprite.at, sprite.activity, sprite.progress)
+    }
+  }
 }
 
 // Takes from the front of `events` what has to be said of each activity that has just been done.
@@ -388,6 +468,7 @@ fn Audit.compare(self, home: Home) {
 
     route = sprite.errand?.route else []
     expect status.reservations == Set.of(route).keys()
+    expect status.gathering == (sprite.errand?.party else [])
     held.extend(status.reservations)
   }
 
@@ -401,7 +482,7 @@ fn audited(layout: Layout, seed: u32) -> (Audit, List<Event>) {
   var rng = random.new(seed), all = List<Event>()
   var audit = Audit { layout, margin: some_of(edit rng, 200) }
   var home = Home.new(audit.margin)
-  for kind, count in [layout.objects, 4, 4, layout.socks] {
+  for kind, count in [layout.objects, 3 + layout.people, layout.residents, layout.socks] {
     for _ in 0..count { audit.meddle(edit home, kind, edit rng) }
   }
 
@@ -441,6 +522,16 @@ test "a shifting random home keeps every rule" (seed: u32) {
   _ = audited_events(:shifting, seed)
 }
 
+test "a sociable random home keeps every rule" (seed: u32) {
+  set_time_limit(120s)
+  _ = audited_events(:sociable, seed)
+}
+
+test "a hectic random home keeps every rule" (seed: u32) {
+  set_time_limit(120s)
+  _ = audited_events(:hectic, seed)
+}
+
 test "the random homes are busy enough to try the rules" {
   events = List.filled_by(20, seed => audited_events(:cramped, u32(seed))).flat_map(each => each)
   expect events.count(event => event.action is :abandon(_)) >= 100
@@ -464,4 +555,21 @@ test "in the rambling homes, residents go a long way to pick things up" {
 
 test "in the shifting homes, residents often change their route" {
   expect List.filled_by(20, seed => audited(:shifting, u32(seed)).0.detours).sum() >= 40
+}
+
+test "in the homes with gatherings, many are called off, and some of those after a walk" {
+  set_time_limit(120s)
+  layout: Layout = each(:sociable, :hectic)
+  events = List.filled_by(30, seed => audited_events(layout, u32(seed))).flat_map(each => each)
+  expect events.count(event => event.action is :invite(_)) >= 200
+  expect events.count(event => event.action is :wait_for_others) >= 200
+  expect events.count(event => event.action is :call_off(_)) >= 50
+
+  var left_at = Map<Int, Int>(), late = 0
+  for event in events {
+    if event.action is :abandon(_) { left_at[event.resident] = event.time }
+    if event.action is :call_off(leaver) and left_at[leaver] < event.time { late += 1 }
+  }
+
+  expect late >= 5
 }

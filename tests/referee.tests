@@ -17,6 +17,9 @@ pub data Errand {
   // The item that's being carried on with, and whether it still has to be fetched.
   item: Item? = none,
   is_item_far: Bool = false,
+  // Who's still in its gathering, and whether this is a guest's part in it.
+  party: List<Int> = [],
+  is_guest: Bool = false,
 }
 
 pub data Decision { resident: Int, errand: Errand, reason: Reason }
@@ -27,10 +30,78 @@ data Visit { from: Int, until: Int }
 // Returns the next decision that these residents would make between them, if any.
 pub fn next_decision(audit: Audit, undecided: [Int]) -> Decision? {
   not_walking = undecided.filter(id => audit.sprites[id].arrives <= audit.now)
-  first_of_the_best(not_walking.filter_map(id => {
-    open = options(audit, id, room_for(audit, id))
-    first_of_the_best(open.filter(option => is_takeable(audit, option)))
-  }))
+  var idle = Map<Int, Decision?>()
+  for id, sprite in audit.sprites {
+    if sprite.errand is none and audit.layout.people > 1 {
+      idle[id] = best_option(audit, id, Map())
+    }
+  }
+
+  first_of_the_best(not_walking.filter_map(id => best_option(audit, id, idle)))
+}
+
+// `idle` has those who can be asked, with the plan for one that each would begin.
+fn best_option(audit: Audit, id: Int, idle: Map<Int, Decision?>) -> Decision? {
+  open = options(audit, id, room_for(audit, id), idle)
+  first_of_the_best(open.filter(option => is_takeable(audit, option)))
+}
+
+// Returns what a guest would do in a host's errand, scored as if just the two of them were coming.
+pub fn guest_part(audit: Audit, guest: Int, host: Int, hosted: Errand) -> Decision {
+  steps = audit.activities[hosted.activity].steps
+  last = hosted.route.size - 1
+  errand = Errand {
+    activity: hosted.activity,
+    progress: if last == 0 { hosted.progress } else { Progress { step: steps.size - 1 } },
+    route: [hosted.route[last]],
+    party: hosted.party,
+    is_guest: true,
+  }
+
+  (own, hosts) = (unhindered(audit, guest, errand)[0], unhindered(audit, host, hosted)[last])
+  stay = if own.from > hosts.from { own } else { hosts }
+  Decision { resident: guest, errand, reason: rate_stays(audit, guest, errand, [stay]) }
+}
+
+// Returns a host's errand with its guests, if enough of them are willing.
+fn with_party(audit: Audit, host: Int, errand: Errand, idle: Map<Int, Decision?>) -> Errand? {
+  var willing = List<Decision>()
+  for id, alone in idle {
+    part = guest_part(audit, id, host, errand)
+    if id != host
+        and F64(part.reason.score) > F64(audit.sprites[id].personality.laziness) / 2.0
+        and part.reason.score >= (alone?.reason.score else 0) {
+      willing.push(part)
+    }
+  }
+
+  var party: List<Int> = [host]
+  while party.size < audit.activities[errand.activity].people {
+    party.push(
+      (try first_of_the_best(willing.filter(each => not party.has(each.resident)))).resident
+    )
+  }
+
+  Errand { ..errand, party }
+}
+
+// Returns the best of the routes to each object that has room for a whole gathering.
+fn pick_venue(audit: Audit, host: Int, routes: [Errand], idle: Map<Int, Decision?>) -> Errand? {
+  var venues = List<Errand>()
+  for object in 0..audit.objects.size {
+    ending_here = routes.filter(each => {
+      each.route.last() == object
+        and places_left(audit, host, object) >= audit.activities[each.activity].people
+    })
+
+    attended = ending_here.filter_map(each => with_party(audit, host, each, idle))
+    if pick_route(audit, host, attended) is some(errand) { venues.push(errand) }
+  }
+
+  best = try venues.map(each => rate(audit, host, each).score).max()
+  venues.retain(each => rate(audit, host, each).score == best)
+  least = try venues.map(each => walks(audit, host, each).sum()).min()
+  venues.first_where(each => walks(audit, host, each).sum() == least)
 }
 
 // Says whether a resident has yet to set out on this walk.
@@ -50,16 +121,19 @@ pub fn detour(audit: Audit, id: Int) -> Errand? {
   errand = try sprite.errand
   routes = every_route(audit, Errand { ..errand, route: [] }, room_for(audit, id))
     .filter(each => not sprite.is_performing or each.route[0] == sprite.at)
+    .filter(each => errand.party.is_empty() or each.route.last() == errand.route.last())
   picked = try pick_route(audit, id, routes)
   if walks(audit, id, picked).sum() < walks(audit, id, errand).sum() { picked } else { none }
 }
 
 // Says of each object whether the others have left a place there.
 fn room_for(audit: Audit, id: Int) -> List<Bool> {
-  List.filled_by(audit.objects.size, object => {
-    holders = housemates(audit, id).count(other => other.errand?.route.has(object) else false)
-    holders < audit.objects[object].places
-  })
+  List.filled_by(audit.objects.size, object => places_left(audit, id, object) > 0)
+}
+
+fn places_left(audit: Audit, id: Int, object: Int) -> Int {
+  holders = housemates(audit, id).count(other => other.errand?.route.has(object) else false)
+  audit.objects[object].places - holders
 }
 
 // Returns what an idle resident would do if nobody were in the way.
@@ -70,12 +144,14 @@ pub fn wish(audit: Audit, id: Int) -> Decision? {
     if object.places >= 2 { object.places = 65535 }
   }
 
-  first_of_the_best(options(roomy, id, has_room).filter(option => is_takeable(audit, option)))
+  first_of_the_best(
+    options(roomy, id, has_room, Map()).filter(option => is_takeable(audit, option))
+  )
 }
 
 // Returns the name of what has to be put down if an errand is dropped now.
 pub fn leftover(audit: Audit, errand: Errand) -> Text? {
-  if errand.is_item_far { return none }
+  if errand.is_item_far or errand.is_guest { return none }
 
   var name = errand.item?.name
   for at, step in audit.activities[errand.activity].steps {
@@ -107,7 +183,7 @@ fn is_takeable(audit: Audit, option: Decision) -> Bool {
 }
 
 // Returns everything that a resident could begin, in the order that wins a tie.
-fn options(audit: Audit, id: Int, has_room: [Bool]) -> List<Decision> {
+fn options(audit: Audit, id: Int, has_room: [Bool], idle: Map<Int, Decision?>) -> List<Decision> {
   var errands = audit.unclaimed.map(item => {
     Errand { activity: item.activity, progress: item.progress, item, is_item_far: true }
   })
@@ -117,7 +193,15 @@ fn options(audit: Audit, id: Int, has_room: [Bool]) -> List<Decision> {
   }
 
   errands.filter_map(unrouted => {
-    errand = try pick_route(audit, id, every_route(audit, unrouted, has_room))
+    routes = every_route(audit, unrouted, has_room)
+    is_for_one = audit.activities[unrouted.activity].people == 1
+    picked = if is_for_one {
+      pick_route(audit, id, routes)
+    } else {
+      pick_venue(audit, id, routes, idle)
+    }
+
+    errand = try picked
     Decision { resident: id, errand, reason: rate(audit, id, errand) }
   })
 }
@@ -180,16 +264,21 @@ fn durations(audit: Audit, errand: Errand) -> List<Int> {
 
 // Returns what the rest of an errand is worth to a resident, and why.
 pub fn rate(audit: Audit, id: Int, errand: Errand) -> Reason {
+  rate_stays(audit, id, errand, timetable(audit, id, errand))
+}
+
+fn rate_stays(audit: Audit, id: Int, errand: Errand, stays: [Visit]) -> Reason {
   sprite = audit.sprites[id]
   activity = audit.activities[errand.activity]
-  stays = timetable(audit, id, errand)
 
   var parts = [0, 0, 0, 0], levels = sprite.levels
   for at, step in activity.steps[errand.progress.step..] {
     stay = stays[at]
     for need in 0..3 {
       per_second = triple(step.relief)[need] - triple(sprite.personality.growth)[need]
-      company = if need == 2 and step.company > 0 {
+      company = if need == 2 and activity.people > 1 and at == stays.size - 1 {
+        stay.until - stay.from
+      } else if need == 2 and step.company > 0 {
         company_seconds(audit, id, errand.route[at], stay)
       } else {
         0
@@ -226,8 +315,23 @@ fn housemates(audit: Audit, id: Int) -> List<Sprite> {
   audit.sprites[..id] + audit.sprites[id + 1..]
 }
 
-// Returns when a resident would perform each step of an errand, after any walk that they're on.
+// Returns when a resident would perform each step of an errand, given who they have to wait for.
 fn timetable(audit: Audit, id: Int, errand: Errand) -> List<Visit> {
+  var stays = unhindered(audit, id, errand)
+  for other in errand.party {
+    if other == id { continue }
+
+    // Someone who has no errand yet is about to be invited.
+    part = audit.sprites[other].errand else guest_part(audit, other, id, errand).errand
+    theirs = unhindered(audit, other, part)[part.route.size - 1]
+    if theirs.from > stays[stays.size - 1].from { stays[stays.size - 1] = theirs }
+  }
+
+  stays
+}
+
+// Returns when they would if they waited for nobody, after any walk that they're on.
+fn unhindered(audit: Audit, id: Int, errand: Errand) -> List<Visit> {
   (walking, working) = (walks(audit, id, errand), durations(audit, errand))
   delay = max(audit.sprites[id].arrives - audit.now, 0)
   List.filled_by(working.size, at => {
@@ -241,6 +345,7 @@ fn planned_company(audit: Audit, id: Int, object: Int) -> List<Visit> {
   var visits = List<Visit>()
   for other, sprite in audit.sprites {
     errand = sprite.errand else continue
+    if sprite.left_by is not none or errand.party.has(id) { continue }
     for at, step in audit.activities[errand.activity].steps[errand.progress.step..] {
       if other != id and step.company > 0 and errand.route[at] == object {
         visits.push(timetable(audit, other, errand)[at])
@@ -258,8 +363,9 @@ fn first_visitor(audit: Audit, id: Int, object: Int) -> Int? {
   var free_from = List<Int>()
   for other, sprite in audit.sprites {
     if other == id { continue }
-    stays = sprite.errand.map(errand => timetable(audit, other, errand)) else []
-    free_from.push(stays.last()?.until else 0)
+    free_from.push(
+      sprite.errand.map(errand => done_with(audit, other, errand, errand.route.size - 1)) else 0
+    )
   }
 
   free_from.min()
@@ -271,10 +377,20 @@ fn departures(audit: Audit, id: Int, object: Int) -> List<Int> {
   for other, sprite in audit.sprites {
     errand = sprite.errand else continue
     last = errand.route.find_last_where(each => each == object) else continue
-    if other != id { times.push(timetable(audit, other, errand)[last].until) }
+    if other != id { times.push(done_with(audit, other, errand, last)) }
   }
 
   times
+}
+
+// Returns when a resident will have finished a step of their errand, or be called off from it.
+fn done_with(audit: Audit, id: Int, errand: Errand, at: Int) -> Int {
+  sprite = audit.sprites[id]
+  if sprite.left_by is none {
+    timetable(audit, id, errand)[at].until
+  } else {
+    sprite.arrives - audit.now
+  }
 }
 
 fn company_seconds(audit: Audit, id: Int, object: Int, stay: Visit) -> Int {
