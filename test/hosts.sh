@@ -19,6 +19,9 @@ dist/test
 
 compile demo -O1
 dist/demo > dist/diary.txt
-grep -q "Ben leaves the half-cooked meal at the stove" dist/diary.txt
-grep -q "picks up the half-cooked meal" dist/diary.txt
+grep -q "Ben invites Cleo to dinner for two" dist/diary.txt
+grep -q "Ben leaves the half-cooked dinner at the stove" dist/diary.txt
+grep -q "Cleo calls off dinner for two, since Ben has left" dist/diary.txt
+grep -q "picks up the half-cooked dinner" dist/diary.txt
+grep -q "finishes a meal" dist/diary.txt
 grep -q "Ana finishes washing up" dist/diary.txt

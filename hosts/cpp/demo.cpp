@@ -26,12 +26,12 @@ void play(housemates::Home &home, std::uint32_t seconds) {
 int main() {
   FirstFlat flat;
   auto &home = flat.home;
-  play(home, 40 * minute);
+  play(home, 20 * minute);
 
   print_line(home.time(), "* Last night's party catches up with Ben.");
   auto needs = home.status(flat.ben)->needs;
   home.set_needs(flat.ben, {needs.hunger, 900, needs.loneliness});
-  play(home, 2 * day - 40 * minute);
+  play(home, 2 * day - 20 * minute);
 
   for (const auto &item : home.items()) {
     print_line(home.time(), "Still at the " + flat.objects[item.at].name + ": " +

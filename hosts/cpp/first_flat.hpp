@@ -47,6 +47,23 @@ struct FirstFlat {
     });
 
     home.add_activity({
+        .name = "dinner for two",
+        .steps = {{.action = "fetch food", .seconds = 2 * minute, .makes = "ingredients for two"},
+                  {.action = "cook",
+                   .seconds = 30 * minute,
+                   .if_interrupted = "half-cooked dinner",
+                   .makes = "hot dinner"},
+                  {.action = "eat",
+                   .seconds = 20 * minute,
+                   .relief = {.hunger = 1800},
+                   .company = 450,
+                   .if_interrupted = "half-eaten dinner"}},
+        .tidying = 120,
+        .leaves = housemates::Mess{"dirty dish", washing_up},
+        .people = 2,
+    });
+
+    home.add_activity({
         .name = "a night's sleep",
         .steps = {{.action = "sleep",
                    .seconds = 8 * hour,
@@ -56,6 +73,7 @@ struct FirstFlat {
     home.add_activity({
         .name = "a chat",
         .steps = {{.action = "chat", .seconds = 40 * minute, .company = 1500}},
+        .people = 2,
     });
 
     home.add_activity({

@@ -173,6 +173,30 @@ void a_chore_needs_an_item_and_a_mess_lies_where_it_is_left() {
   CHECK(items->data[1].activity == second_chore && items->data[1].at == bed);
 }
 
+void a_gathering_has_as_many_people_as_the_game_says() {
+  Home home(0);
+  auto sofa = home.add_object({.name = "sofa", .places = 4, .offers = {"chat", "doze"}}, {});
+  home.add_activity(nap);
+  home.add_activity({.name = "a chat", .steps = {{"chat", 100, {}, 3600}}, .people = 3});
+  for (std::uint16_t loneliness : {400, 500, 700, 600}) {
+    home.add_resident("someone", steady, {.loneliness = loneliness}, sofa);
+  }
+
+  std::vector<Id> guests;
+  for (const auto &event : home.advance(10)) {
+    if (event.action.kind == housemates_Action_invite) guests.push_back(event.action.invite);
+  }
+  CHECK(guests == std::vector<Id>{3, 1});
+  auto status = home.status(1);
+  auto list = status->gathering;
+  CHECK(std::vector(list.data, list.data + list.size) == std::vector<Id>{2, 3, 1});
+
+  home.set_needs(3, {.tiredness = 1000});
+  auto events = home.advance(1);
+  CHECK(events->size > 2 && events->data[2].action.kind == housemates_Action_call_off);
+  CHECK(events->data[2].resident == 1 && events->data[2].action.call_off == 3);
+}
+
 void an_object_has_one_place_unless_the_game_says_otherwise() {
   Home home(0);
   auto bed = home.add_object({.name = "", .offers = {"doze"}}, {});
@@ -280,6 +304,7 @@ int main() {
   an_interrupted_step_leaves_what_the_game_named();
   a_meal_leaves_a_dish_for_a_chore();
   a_chore_needs_an_item_and_a_mess_lies_where_it_is_left();
+  a_gathering_has_as_many_people_as_the_game_says();
   an_object_has_one_place_unless_the_game_says_otherwise();
   what_the_game_leaves_out_is_worth_nothing();
   a_refusal_holds_the_problem();

@@ -2,6 +2,7 @@
 
 #include <algorithm>
 #include <cstdio>
+#include <map>
 
 #include "check.hpp"
 #include "first_flat.hpp"
@@ -106,6 +107,22 @@ void everyone_looks_after_themselves_for_a_month() {
   }
 }
 
+void nobody_chats_alone_and_most_eating_is_in_company() {
+  FirstFlat flat;
+  std::map<std::string, int> alone, together;
+  while (flat.home.time() < 30 * day) {
+    flat.home.advance(minute);
+    std::map<std::string, int> users;
+    for (auto resident : {flat.ana, flat.ben, flat.cleo}) {
+      auto status = flat.home.status(resident);
+      if (status->posture.kind != housemates_Posture_performing) continue;
+      ++users[flat.objects[status->at].name];
+    }
+    for (auto [object, count] : users) (count == 1 ? alone : together)[object] += count;
+  }
+  CHECK(alone["sofa"] == 0 && together["sofa"] > 0 && together["table"] > alone["table"]);
+}
+
 // Far more than an apartment: 40 residents, 160 objects and 2,000 dishes to catch up on.
 void make_dormitory(FirstFlat &flat) {
   auto add = [&](const housemates::Object &object) {
@@ -168,6 +185,7 @@ int main() {
   an_interrupted_cook_leaves_a_meal_for_someone_else();
   the_frame_rate_does_not_change_the_story();
   everyone_looks_after_themselves_for_a_month();
+  nobody_chats_alone_and_most_eating_is_in_company();
   a_dormitory_gets_through_a_day();
   a_dormitory_goes_round_its_locked_kitchens();
   std::puts("passed");
