@@ -4,7 +4,7 @@ part src/earnings, src/inventory
 
 import ./src/apartment { Activity, ActivityId, Apartment, Mess, Object, ObjectId, Step }
 import ./src/events { Event, Journal, ResidentId, Switch }
-import ./src/invitations { Invitee, invitation }
+import ./src/invitations { Invitee, has_guests, invitation }
 import ./src/items { Clutter, Item, ItemId }
 import ./src/narration { narrate }
 import ./src/needs { Levels, Need, Needs, max_level }
@@ -260,6 +260,8 @@ fn Home.get_ready(edit self, edit journal: Journal) {
 
 // Starts each shared step whose people are all ready. Anyone else who's ready waits.
 fn Home.meet(edit self, edit journal: Journal) {
+  claim @has_same_needs_as(old self) and @has_every_item_of(old self)
+
   if not @residents.any(resident => resident.is_ready_to_share()) { return }
 
   // This is read before anyone starts, since they're then no longer standing ready.
@@ -323,10 +325,12 @@ fn Home.think(edit self, edit journal: Journal) {
 fn Home.find_way_round(edit self, id: ResidentId) {
   spec was = old @residents[id]
 
-  // No work is skipped, repeated or lost, and it's all done for the same reason.
+  // No work is skipped, repeated or lost, and it's all done for the same reason. A shared step
+  // stays where it is.
   claim if was.choice is some(before) {
     @residents[id].choice is some(choice)
       and choice.plan.has_same_work_as(before.plan)
+      and choice.plan.has_same_meeting_as(before.plan)
       and choice.reason == before.reason
   }
 
@@ -370,8 +374,11 @@ fn Home.invitees(self) -> List<Invitee> {
 
 // Has a resident begin a new plan, which breaks up any gathering that they were in.
 fn Home.take_turn(edit self, id: ResidentId, invitees: [Invitee], edit journal: Journal) {
+  claim @has_same_needs_as(old self) and @has_every_item_of(old self)
+
   left = copy @residents[id].gathering()
-  @reconsider(id, invitees, edit journal)
+  if not @reconsider(id, invitees, edit journal) { return }
+
   @invite_guests(id, edit journal)
   for other in left {
     if other != id { @residents[other].note_leaver(id) }
@@ -380,6 +387,8 @@ fn Home.take_turn(edit self, id: ResidentId, invitees: [Invitee], edit journal: 
 
 // Ends the plan of everyone whose gathering someone has left, unless they have a walk to finish.
 fn Home.call_off(edit self, edit journal: Journal) {
+  claim @has_same_needs_as(old self) and @has_every_item_of(old self)
+
   for edit resident in @residents {
     if resident.left_by is not none and resident.posture is not :walking(_) {
       resident.call_off(@apartment, edit @clutter, edit journal)
@@ -387,11 +396,36 @@ fn Home.call_off(edit self, edit journal: Journal) {
   }
 }
 
+// Any guests of this resident's plan are idle, and there's a place left for each.
+spec fn Home.can_invite(self, id: ResidentId) -> Bool {
+  plan = @residents.get(id)?.choice?.plan else return false
+  object = plan.last_leg().object
+  has_guests(plan, id, @residents, @apartment)
+    and holders(@residents, object) + plan.gathering.size - 1 <= @apartment.places(object)
+}
+
 // Gives each guest their part in the plan that this resident has just begun.
 fn Home.invite_guests(edit self, id: ResidentId, edit journal: Journal) {
+  proved require @can_invite(id)
+  claim @has_same_needs_as(old self) and @has_every_item_of(old self)
+
   host = copy @residents[id]
   choice = host.choice else return
-  for guest in choice.plan.gathering {
+  for asked, guest in choice.plan.gathering {
+    invariant @has_same_needs_as(old self)
+    invariant every other, resident in @residents {
+      if other != id and choice.plan.gathering[..asked].has(other) {
+        resident.choice is some(share) and share.plan.is_share_of(choice.plan)
+      } else {
+        identical(resident, old @residents[other])
+      }
+    }
+
+    invariant every object: ObjectId {
+      joined = if object == choice.plan.last_leg().object { max(asked - 1, 0) } else { 0 }
+      holders(@residents, object) == holders(old @residents, object) + joined
+    }
+
     if guest == id { continue }
     share = invitation(@residents[guest], host, choice.plan, @apartment)
     host.invite(guest, edit journal)
@@ -416,8 +450,9 @@ fn Home.wish(self, id: ResidentId) -> Choice? {
   best_choice(outlook, @clutter.items, [], none, @margin)
 }
 
-// This is the only place where a plan is abandoned, or begun by anyone but a guest.
-fn Home.reconsider(edit self, id: ResidentId, invitees: [Invitee], edit journal: Journal) {
+// This is the only place where a plan is abandoned, or begun by anyone but a guest. Returns true if
+// they've begun one.
+fn Home.reconsider(edit self, id: ResidentId, invitees: [Invitee], edit journal: Journal) -> Bool {
   spec was = old @residents[id]
   spec outlook = (old self).outlook(id)
 
@@ -456,8 +491,13 @@ fn Home.reconsider(edit self, id: ResidentId, invitees: [Invitee], edit journal:
   }
 
   claim @has_every_item_of(old self)
+  claim if result {
+    @can_invite(id) and @residents[id].activity() != was.activity()
+  } else {
+    identical(@residents, old @residents)
+  }
 
-  choice = @next_choice(id, invitees) else return
+  choice = @next_choice(id, invitees) else return false
   if @rival(id, @outlook(id)) is some(beaten) {
     switch = Switch { to: choice.plan.activity, reason: choice.reason, beaten_score: beaten.score }
     @residents[id].abandon(switch, @apartment, edit @clutter, edit journal)
@@ -475,6 +515,8 @@ fn Home.reconsider(edit self, id: ResidentId, invitees: [Invitee], edit journal:
   prove every item: ItemId {
     @clutter.copies(item) + @residents[id].copies(item) == lying.copies(item)
   }
+
+  true
 }
 
 // Returns the plan that a resident would take up now, if any.

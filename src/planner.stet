@@ -1,7 +1,7 @@
 // Finds the plans that are open to a resident, and picks one.
 
 import ./apartment { ActivityId, ObjectId }
-import ./invitations { Invitee, with_guests }
+import ./invitations { Invitee, has_guests, with_guests }
 import ./items { Item, Progress }
 import ./needs { parts_per_point }
 import ./plans { Leg, Plan }
@@ -25,6 +25,18 @@ spec fn is_open(outlook: Outlook, plan: Plan, activity: ActivityId, item: Item?)
     and not plan.is_item_in_hand
     and plan.follows(outlook.apartment)
     and plan.stands_at(outlook.apartment, item?.progress else Progress {})
+}
+
+spec fn is_hosted(outlook: Outlook, plan: Plan) -> Bool {
+  not plan.gathering.is_empty()
+    and has_guests(plan, outlook.id, outlook.residents, outlook.apartment)
+}
+
+// A new plan has any guests that it needs, and there's a place for each of its people.
+pub spec fn can_gather(outlook: Outlook, plan: Plan) -> Bool {
+  has_guests(plan, outlook.id, outlook.residents, outlook.apartment)
+    and outlook.vacancies.get(plan.last_leg().object) is some(vacancy)
+    and vacancy.free >= plan.gathering.size
 }
 
 // The plan is the other one's work, by a route that's free.
@@ -74,6 +86,7 @@ pub fn best_choice(
   margin: u16,
 ) -> Choice? {
   claim if result is some(choice) { has_room(outlook, choice.plan) }
+  claim if result is some(choice) { can_gather(outlook, choice.plan) }
   claim if result is some(choice) { choice.plan.starts_fairly(outlook.apartment, items) }
   claim if result is some(choice) { choice.reason == outlook.judge(choice.plan) }
   claim if result is some(choice) and rival is some(current) {
@@ -134,6 +147,7 @@ fn displaces(outlook: Outlook, choice: Choice, current: Rival, margin: u16) -> B
 // leaving out those that couldn't be worth starting.
 fn open_plans(outlook: Outlook, items: [Item], invitees: [Invitee]) -> List<Plan> {
   claim every plan in result { has_room(outlook, plan) }
+  claim every plan in result { can_gather(outlook, plan) }
   claim every plan in result { plan.starts_fairly(outlook.apartment, items) }
 
   var plans = List<Plan>()
@@ -159,6 +173,7 @@ fn open_plans(outlook: Outlook, items: [Item], invitees: [Invitee]) -> List<Plan
 
 fn best_plan(outlook: Outlook, activity: ActivityId, item: Item?, invitees: [Invitee]) -> Plan? {
   claim if result is some(plan) { is_open(outlook, plan, activity, item) }
+  claim if result is some(plan) { can_gather(outlook, plan) }
 
   people = outlook.apartment.activities[activity].people
   if people <= 1 {
@@ -172,9 +187,19 @@ fn best_plan(outlook: Outlook, activity: ActivityId, item: Item?, invitees: [Inv
 // Returns a host's plan, with its guests, at the object where it scores most. A tie goes to less
 // walking, and then to the object that was added first.
 fn best_venue(outlook: Outlook, work: Plan, invitees: [Invitee]) -> Plan? {
+  proved require work.follows(outlook.apartment)
+    and outlook.apartment.activities[work.activity].people > 1
+  claim if result is some(plan) {
+    is_open_route(outlook, plan, work) and can_gather(outlook, plan)
+  }
+
   activity = outlook.apartment.activities[work.activity]
   var plans = List<Plan>()
   for object in outlook.apartment.objects_offering(activity.steps[work.last_leg().step].action) {
+    invariant every plan in plans {
+      is_open_route(outlook, plan, work) and can_gather(outlook, plan)
+    }
+
     if outlook.vacancies[object].free < activity.people { continue }
     if host_at(outlook, work, object, invitees) is some(plan) { plans.push(plan) }
   }
@@ -183,6 +208,14 @@ fn best_venue(outlook: Outlook, work: Plan, invitees: [Invitee]) -> Plan? {
 }
 
 fn host_at(outlook: Outlook, work: Plan, object: ObjectId, invitees: [Invitee]) -> Plan? {
+  proved require work.follows(outlook.apartment)
+    and outlook.apartment.activities[work.activity].people > 1
+  claim if result is some(plan) {
+    is_open_route(outlook, plan, work)
+      and plan.last_leg().object == object
+      and is_hosted(outlook, plan)
+  }
+
   var pins = Map<Int, ObjectId>()
   pins[work.legs.size - 1] = object
 
@@ -196,6 +229,7 @@ fn host_at(outlook: Outlook, work: Plan, object: ObjectId, invitees: [Invitee]) 
 pub fn detour(outlook: Outlook, plan: Plan, is_performing: Bool) -> Plan? {
   proved require plan.follows(outlook.apartment)
   claim if result is some(found) { is_open_route(outlook, found, plan) }
+  claim if result is some(found) { found.has_same_meeting_as(plan) }
   claim if result is some(found) and is_performing { found.legs[0].object == plan.legs[0].object }
 
   var pins = Map<Int, ObjectId>()
@@ -218,6 +252,8 @@ fn seek_company(
 ) -> Plan {
   proved require is_open_route(outlook, shortest, shortest) and keeps_to(shortest, pins)
   claim is_open_route(outlook, result, old shortest) and keeps_to(result, old pins)
+  claim if invitees.is_empty() { result.gathering == old shortest.gathering }
+  claim if is_hosted(outlook, old shortest) { is_hosted(outlook, result) }
 
   var best = shortest
   if best.legs.all(leg => leg.company == 0) { return best }
@@ -225,6 +261,9 @@ fn seek_company(
   var score = outlook.judge(best).score
   for at in 0..best.legs.size {
     invariant keeps_to(best, old pins) and includes(pins, old pins)
+    invariant is_open_route(outlook, best, old shortest)
+    invariant if invitees.is_empty() { best.gathering == old shortest.gathering }
+    invariant if is_hosted(outlook, old shortest) { is_hosted(outlook, best) }
 
     if best.legs[at].company == 0 or pins.has(at) { continue }
 
@@ -248,7 +287,9 @@ fn seek_company(
 fn by_shortest_route(outlook: Outlook, plan: Plan, pins: Map<Int, ObjectId>) -> Plan? {
   proved require plan.follows(outlook.apartment)
   claim if result is some(found) {
-    is_open_route(outlook, found, plan) and keeps_to(found, pins)
+    is_open_route(outlook, found, plan)
+      and keeps_to(found, pins)
+      and found.gathering == plan.gathering
   }
 
   steps = outlook.apartment.activities[plan.activity].steps[plan.legs[0].step..]
@@ -262,7 +303,9 @@ fn by_shortest_route(outlook: Outlook, plan: Plan, pins: Map<Int, ObjectId>) -> 
 
 // Plans an activity from where an item has got to, or from the start if there's no item.
 fn plan_for(outlook: Outlook, activity: ActivityId, take item: Item?) -> Plan? {
-  claim if result is some(plan) { is_open(outlook, plan, activity, item) }
+  claim if result is some(plan) {
+    is_open(outlook, plan, activity, item) and plan.gathering.is_empty()
+  }
 
   progress = item?.progress else Progress {}
   steps = outlook.apartment.activities[activity].steps[progress.step..]

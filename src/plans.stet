@@ -70,14 +70,41 @@ pub spec fn Plan.starts_fairly(self, apartment: Apartment, items: [Item]) -> Boo
   }
 }
 
-// The plans differ only in where their steps are performed.
+// The plans differ only in where their steps are performed, and who with.
 pub spec fn Plan.has_same_work_as(self, other: Plan) -> Bool {
   @activity == other.activity
     and @item == other.item
     and @is_item_in_hand == other.is_item_in_hand
-    and @gathering == other.gathering
     and @legs.size == other.legs.size
     and every at, leg in @legs { leg == Leg { ..other.legs[at], object: leg.object } }
+}
+
+// Any shared step is with the same people, at the same object.
+pub spec fn Plan.has_same_meeting_as(self, other: Plan) -> Bool {
+  @gathering == other.gathering
+    and (@gathering.is_empty() or @last_leg().object == other.last_leg().object)
+}
+
+// The plan has as many different people as the game asked for.
+pub spec fn Plan.has_its_people(self, apartment: Apartment) -> Bool {
+  activity = apartment.activities.get(@activity) else return false
+  @gathering.size == (if activity.people > 1 { Int(activity.people) } else { 0 })
+    and are_distinct(@gathering)
+}
+
+pub spec fn are_distinct(ids: [ResidentId]) -> Bool {
+  every at, id in ids {
+    every earlier in 0..at { ids[earlier] != id }
+  }
+}
+
+// The plan is a guest's: just the seconds of the host's last step that are left, and no item.
+pub spec fn Plan.is_share_of(self, hosted: Plan) -> Bool {
+  @activity == hosted.activity
+    and @gathering == hosted.gathering
+    and @legs.size == 1
+    and @legs[0] == hosted.last_leg()
+    and @item is none
 }
 
 pub fn Plan.last_leg(self) -> Leg { @legs[@legs.size - 1] }

@@ -54,6 +54,7 @@ pub type Resident {
 pub spec fn Resident.follows(self, apartment: Apartment) -> Bool {
   choice = @choice else return true
   choice.plan.follows(apartment)
+    and choice.plan.has_its_people(apartment)
     and if @item_to_collect() is some(item) {
       choice.plan.carries_on(apartment, item)
     } else {
@@ -81,6 +82,23 @@ pub spec fn Resident.earned_relief(self, need: Need, has_company: Bool) -> Int {
   choice = @choice else return 0
   leg = choice.plan.legs[0]
   leg.relief.of(need) + if need is :loneliness and has_company { Int(leg.company) } else { 0 }
+}
+
+// What a dropped plan leaves behind holds exactly the work that was done, and its item is always
+// left.
+spec fn Resident.leaves_its_work(
+  self,
+  apartment: Apartment,
+  before: [Item],
+  after: [Item],
+) -> Bool {
+  choice = @choice else return true
+  if not @follows(apartment) { return true }
+  if after == before { return choice.plan.item is none }
+  after.last() is some(left)
+    and after == before + [left]
+    and choice.plan.carries_on(apartment, left)
+    and (choice.plan.item is none or choice.plan.item?.id == left.id)
 }
 
 pub fn Resident.new(
@@ -192,10 +210,15 @@ pub fn Resident.invite(self, guest: ResidentId, edit journal: Journal) {
 
 // Begins a plan as a guest.
 pub fn Resident.join(edit self, take choice: Choice, edit journal: Journal) {
+  proved require @choice is none and choice.plan.item is none
+  claim @choice == choice
+
   @take_up(choice, edit journal)
 }
 
 fn Resident.take_up(edit self, take choice: Choice, edit journal: Journal) {
+  proved require @choice is none
+
   @choice = choice
   @is_blocked = false
   @awaited = none
@@ -212,6 +235,7 @@ pub fn Resident.note_longer_walk(edit self, from: ObjectId, to: ObjectId) {
 pub fn Resident.reroute(edit self, take plan: Plan) {
   proved require @choice is some(before)
     and plan.has_same_work_as(before.plan)
+    and plan.has_same_meeting_as(before.plan)
     and (@posture is not :performing or plan.legs[0].object == @at)
   claim @choice?.plan == plan and @choice?.reason == old @choice?.reason
   claim every object: ObjectId {
@@ -249,25 +273,15 @@ pub fn Resident.abandon(
       == (old clutter).copies(id) + (old self).copies(id) + clutter.issued_since(old clutter, id)
   }
 
-  // What's left behind holds exactly the work that was done, and the plan's item is always left.
-  spec lying = old clutter.items
-  claim if (old self).follows(apartment) and old @choice is some(choice) {
-    if clutter.items == lying {
-      choice.plan.item is none
-    } else {
-      clutter.items.last() is some(left)
-        and clutter.items == lying + [left]
-        and choice.plan.carries_on(apartment, left)
-        and (choice.plan.item is none or choice.plan.item?.id == left.id)
-    }
-  }
+  claim (old self).leaves_its_work(apartment, old clutter.items, clutter.items)
 
   // A new item is left just when the work has a name. See `more_work_never_loses_an_item`.
   claim if (old self).follows(apartment) and old @choice is some(choice) {
     every progress: Progress {
       if choice.plan.stands_at(apartment, progress) {
         name = leftover_name(apartment.activities[choice.plan.activity], progress)
-        (clutter.items != lying) == (choice.plan.item is not none or name is not none)
+        (clutter.items != old clutter.items)
+          == (choice.plan.item is not none or (name is not none and not (old self).is_guest()))
       }
     }
   }
@@ -288,6 +302,27 @@ pub fn Resident.call_off(
   edit clutter: Clutter,
   edit journal: Journal,
 ) {
+  claim @choice is none and every object: ObjectId { not @reserves(object) }
+
+  claim clutter.next_id >= old clutter.next_id
+  claim every id: ItemId {
+    clutter.copies(id)
+      == (old clutter).copies(id) + (old self).copies(id) + clutter.issued_since(old clutter, id)
+  }
+
+  claim (old self).leaves_its_work(apartment, old clutter.items, clutter.items)
+
+  // A new item is left just when the work has a name. See `more_work_never_loses_an_item`.
+  claim if (old self).follows(apartment) and old @choice is some(choice) {
+    every progress: Progress {
+      if choice.plan.stands_at(apartment, progress) {
+        name = leftover_name(apartment.activities[choice.plan.activity], progress)
+        (clutter.items != old clutter.items)
+          == (choice.plan.item is not none or (name is not none and not (old self).is_guest()))
+      }
+    }
+  }
+
   leaver = @left_by else panic("a gathering is only off once someone has left it")
   @drop_plan(:call_off(leaver), apartment, edit clutter, edit journal)
 }
@@ -357,6 +392,9 @@ pub fn Resident.set_out(edit self, apartment: Apartment, edit journal: Journal) 
 
 // Starts the shared step that they're ready for, or else waits for the others.
 pub fn Resident.meet(edit self, are_all_ready: Bool, edit journal: Journal) {
+  proved require @is_ready_to_share()
+  claim @choice == old @choice
+
   if are_all_ready {
     leg = @choice?.plan.legs[0] else panic("only someone with a plan is ready")
     @perform(leg, edit journal)
@@ -367,6 +405,10 @@ pub fn Resident.meet(edit self, are_all_ready: Bool, edit journal: Journal) {
 }
 
 fn Resident.perform(edit self, leg: Leg, edit journal: Journal) {
+  proved require @choice is some(choice)
+    and choice.plan.legs[0].object == @at
+    and choice.plan.pickup() is none
+
   @posture = :performing
   task = Task { step: leg.step, object: leg.object, seconds: leg.seconds_left }
   @report(:perform(task), edit journal)
