@@ -1,6 +1,6 @@
 // Residents of a shared apartment who look after themselves.
 
-part src/earnings, src/inventory
+part src/earnings, src/gatherings, src/inventory
 
 import ./src/apartment { Activity, ActivityId, Apartment, Mess, Object, ObjectId, Step }
 import ./src/events { Event, Journal, ResidentId, Switch }
@@ -9,8 +9,9 @@ import ./src/items { Clutter, Item, ItemId }
 import ./src/narration { narrate }
 import ./src/needs { Levels, Need, Needs, max_level }
 import ./src/planner { Rival, best_choice, detour }
+import ./src/plans { are_distinct }
 import ./src/problems { Problem }
-import ./src/resident { Choice, Posture, Resident }
+import ./src/resident { Choice, Meeting, Posture, Resident, a_second_into }
 import ./src/scoring { Outlook, Personality }
 import ./src/vacancies { holders, vacancies_for }
 
@@ -48,6 +49,10 @@ pub type Home {
   claim every pub method except [advance] {
     every id, was in old @residents { @residents.get(id)?.choice == was.choice }
   }
+  // Each gathering keeps together, until someone leaves it.
+  claim every pub method {
+    if (old self).keeps_gatherings() { @keeps_gatherings() }
+  }
 
 // The harm that reservations are there to prevent: more bodies at work on an object than fit.
 pub proof fn no_object_is_overcrowded(home: Home, object: ObjectId) {
@@ -76,7 +81,7 @@ pub data Status {
 // Makes an empty home. A plan has to score at least `margin` more than the one that's under way to
 // replace it.
 export fn Home.new(margin: u16) -> Home {
-  claim result.margin == margin
+  claim result.margin == margin and result.keeps_gatherings()
 
   Home { margin, apartment: Apartment.new(), clutter: Clutter.new() }
 }
@@ -174,6 +179,8 @@ export fn Home.advance(edit self, seconds: u32) -> List<Event> {
   // Those scores are the real ones, which `reconsider` proves.
   claim never uses Resident.abandon except [Home.reconsider]
   claim never uses Resident.reroute except [Home.find_way_round]
+  claim never uses Resident.note_leaver except [Home.take_turn]
+  claim never uses Resident.call_off except [Home.call_off]
   claim never uses Resident.new
 
   var journal = Journal { now: @now }
@@ -242,6 +249,7 @@ fn Home.pass_second(edit self, edit journal: Journal) {
   spec ready = (old self).once_ready(old journal)
   claim ready.has_same_needs_as(old self) and @is_a_second_after(ready)
   claim ready.has_every_item_of(old self) and @has_every_unfinished_item_of(ready)
+  claim if (old self).keeps_gatherings() { ready.has_settled_gatherings() and @keeps_gatherings() }
   claim @now == old @now + 1 and Resident.live_second.calls.size == @residents.size
 
   @get_ready(edit journal)
@@ -252,6 +260,7 @@ fn Home.pass_second(edit self, edit journal: Journal) {
 fn Home.get_ready(edit self, edit journal: Journal) {
   claim @has_same_needs_as(old self) and @now == old @now
   claim @has_every_item_of(old self)
+  claim if (old self).keeps_gatherings() { @has_settled_gatherings() }
 
   if @has_news or @now % seconds_between_thoughts == 0 { @think(edit journal) }
   for edit resident in @residents { resident.set_out(@apartment, edit journal) }
@@ -261,12 +270,27 @@ fn Home.get_ready(edit self, edit journal: Journal) {
 // Starts each shared step whose people are all ready. Anyone else who's ready waits.
 fn Home.meet(edit self, edit journal: Journal) {
   claim @has_same_needs_as(old self) and @has_every_item_of(old self)
+  claim if (old self).has_settled_gatherings() { @has_settled_gatherings() }
 
   if not @residents.any(resident => resident.is_ready_to_share()) { return }
 
   // This is read before anyone starts, since they're then no longer standing ready.
   is_ready = @residents.map(resident => resident.is_ready_to_share())
   for id, edit resident in @residents {
+    invariant every done in 0..id {
+      @residents[done].meeting()
+          == if (old @residents[done]).meeting() is some(meeting) {
+            Meeting {
+              ..meeting,
+              is_under_way: meeting.is_under_way
+                or every other in meeting.people { is_ready.get(other) == true },
+            }
+          } else {
+            none
+          }
+        or not are_in_step(old @residents)
+    }
+
     if is_ready[id] {
       resident.meet(resident.gathering().all(other => is_ready[other]), edit journal)
     }
@@ -277,6 +301,7 @@ fn Home.live_second(edit self, edit journal: Journal) {
   claim @is_a_second_after(old self)
   claim @has_every_unfinished_item_of(old self)
   claim @now == old @now + 1
+  claim if (old self).has_settled_gatherings() { @keeps_gatherings() }
 
   @now += 1
   journal.now = @now
@@ -286,6 +311,13 @@ fn Home.live_second(edit self, edit journal: Journal) {
   gatherings = @residents.filter_map(resident => resident.socializing_at())
   for id, edit resident in @residents {
     invariant every done in 0..id { (old self).has_lived_a_second(done, @residents[done]) }
+    invariant every done in 0..id {
+      @residents[done].meeting() == a_second_into((old @residents[done]).meeting())
+    }
+
+    invariant if only_walks_are_left(old @residents, false) {
+      only_walks_are_left(@residents, @has_news)
+    }
 
     proof counting_heads_is_fair(old self, id, gatherings)
 
@@ -302,6 +334,7 @@ fn Home.live_second(edit self, edit journal: Journal) {
 fn Home.think(edit self, edit journal: Journal) {
   claim @has_same_needs_as(old self) and @now == old @now
   claim @has_every_item_of(old self)
+  claim if (old self).keeps_gatherings() { @has_settled_gatherings() }
 
   // These come first, so that a place that's given up is free for whoever chooses next.
   @call_off(edit journal)
@@ -350,6 +383,7 @@ fn Home.find_way_round(edit self, id: ResidentId) {
   }
 
   claim @has_same_needs_as(old self) and @has_every_item_of(old self)
+  claim if (old self).has_settled_gatherings() { @has_settled_gatherings() }
 
   resident = @residents[id]
   if not resident.is_blocked or resident.posture is :walking(_) { return }
@@ -375,21 +409,52 @@ fn Home.invitees(self) -> List<Invitee> {
 // Has a resident begin a new plan, which breaks up any gathering that they were in.
 fn Home.take_turn(edit self, id: ResidentId, invitees: [Invitee], edit journal: Journal) {
   claim @has_same_needs_as(old self) and @has_every_item_of(old self)
+  claim if (old self).has_settled_gatherings() { @only_needs_call_offs() }
+
+  // Nobody else loses a plan, and only those who were in this resident's gathering are to be called
+  // off.
+  claim every other, was in old @residents {
+    if other != id and was.choice is not none and not identical(@residents[other], was) {
+      @residents[other].choice == was.choice
+        and @residents[other].left_by == id
+        and (old @residents[id]).gathering().has(other)
+        and @residents[id].activity() != (old @residents[id]).activity()
+    }
+  }
 
   left = copy @residents[id].gathering()
   if not @reconsider(id, invitees, edit journal) { return }
 
+  spec begun = @residents
   @invite_guests(id, edit journal)
-  for other in left {
-    if other != id { @residents[other].note_leaver(id) }
+  spec joined = @residents
+  @break_up(left, id)
+  prove if (old self).has_settled_gatherings() { @only_needs_call_offs() } by {
+    a_turn_keeps_step(old @residents, begun, joined, @residents, id, @apartment)
+  }
+}
+
+// Tells the rest of a gathering who has left it.
+fn Home.break_up(edit self, gathering: [ResidentId], leaver: ResidentId) {
+  claim @has_same_needs_as(old self) and @has_every_item_of(old self)
+  claim have_heard(old @residents, @residents, gathering, leaver)
+
+  for told, other in gathering {
+    invariant have_heard(old @residents, @residents, gathering[..told], leaver)
+
+    if other != leaver { @residents[other].note_leaver(leaver) }
   }
 }
 
 // Ends the plan of everyone whose gathering someone has left, unless they have a walk to finish.
 fn Home.call_off(edit self, edit journal: Journal) {
   claim @has_same_needs_as(old self) and @has_every_item_of(old self)
+  claim if (old self).only_needs_call_offs() { @has_settled_gatherings() }
+  claim every id, was in old @residents { is_called_off_if_due(was, @residents[id]) }
 
-  for edit resident in @residents {
+  for id, edit resident in @residents {
+    invariant every done in 0..id { is_called_off_if_due(old @residents[done], @residents[done]) }
+
     if resident.left_by is not none and resident.posture is not :walking(_) {
       resident.call_off(@apartment, edit @clutter, edit journal)
     }
@@ -408,18 +473,13 @@ spec fn Home.can_invite(self, id: ResidentId) -> Bool {
 fn Home.invite_guests(edit self, id: ResidentId, edit journal: Journal) {
   proved require @can_invite(id)
   claim @has_same_needs_as(old self) and @has_every_item_of(old self)
+  claim have_joined(old @residents, @residents, (old @residents[id]).gathering(), id)
 
   host = copy @residents[id]
   choice = host.choice else return
   for asked, guest in choice.plan.gathering {
     invariant @has_same_needs_as(old self)
-    invariant every other, resident in @residents {
-      if other != id and choice.plan.gathering[..asked].has(other) {
-        resident.choice is some(share) and share.plan.is_share_of(choice.plan)
-      } else {
-        identical(resident, old @residents[other])
-      }
-    }
+    invariant have_joined(old @residents, @residents, choice.plan.gathering[..asked], id)
 
     invariant every object: ObjectId {
       joined = if object == choice.plan.last_leg().object { max(asked - 1, 0) } else { 0 }
@@ -492,7 +552,11 @@ fn Home.reconsider(edit self, id: ResidentId, invitees: [Invitee], edit journal:
 
   claim @has_every_item_of(old self)
   claim if result {
-    @can_invite(id) and @residents[id].activity() != was.activity()
+    @can_invite(id)
+      and was.posture is not :walking(_)
+      and @residents[id].activity() != was.activity()
+      and @residents[id].posture is not :performing
+      and (was.left_by is not none or @residents[id].left_by is none)
   } else {
     identical(@residents, old @residents)
   }

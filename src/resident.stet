@@ -14,6 +14,25 @@ pub type Posture =
   | walking(u32)  // This holds the seconds until they arrive.
   | performing
 
+// A shared step, as one of its people has it in their plan.
+pub spec data Meeting {
+  activity: ActivityId,
+  people: List<ResidentId>,
+  object: ObjectId,
+  seconds_left: Int,
+  is_under_way: Bool,
+}
+
+pub spec fn a_second_into(before: Meeting?) -> Meeting? {
+  meeting = try before
+  if not meeting.is_under_way { return meeting }
+  if meeting.seconds_left == 1 {
+    none
+  } else {
+    Meeting { ..meeting, seconds_left: meeting.seconds_left - 1 }
+  }
+}
+
 pub type Resident {
   pub readonly id: ResidentId,
   pub readonly name: Text,
@@ -43,6 +62,10 @@ pub type Resident {
   claim every pub method except [live_second, begin, abandon, call_off] {
     every id: ItemId { @copies(id) == (old self).copies(id) }
   }
+  claim every pub method except [note_leaver, abandon, call_off] { @left_by == old @left_by }
+  claim every pub method except [begin, join, meet, live_second, note_leaver, abandon] {
+    @meeting() == (old self).meeting()
+  }
   claim every pub method except [begin, join, reroute] {
     every object: ObjectId {
       if @reserves(object) { (old self).reserves(object) }
@@ -60,6 +83,19 @@ pub spec fn Resident.follows(self, apartment: Apartment) -> Bool {
     } else {
       true
     }
+}
+
+// Their plan's shared step, unless someone has left.
+pub spec fn Resident.meeting(self) -> Meeting? {
+  plan = try @choice?.plan
+  if plan.gathering.is_empty() or @left_by is not none { return none }
+  Meeting {
+    activity: plan.activity,
+    people: plan.gathering,
+    object: plan.last_leg().object,
+    seconds_left: plan.last_leg().seconds_left,
+    is_under_way: @posture is :performing and plan.legs.size == 1,
+  }
 }
 
 // This is 1 if the item is in their plan, whether or not they've picked it up, and otherwise 0.
@@ -210,8 +246,9 @@ pub fn Resident.invite(self, guest: ResidentId, edit journal: Journal) {
 
 // Begins a plan as a guest.
 pub fn Resident.join(edit self, take choice: Choice, edit journal: Journal) {
-  proved require @choice is none and choice.plan.item is none
-  claim @choice == choice
+  // A guest has the shared step and nothing else, so that's all that they can gain from.
+  proved require @choice is none and choice.plan.is_shared(0) and choice.plan.item is none
+  claim @choice == choice and @posture is not :performing
 
   @take_up(choice, edit journal)
 }
@@ -291,6 +328,8 @@ pub fn Resident.abandon(
 
 // Learns that someone has left their gathering, and stops any work.
 pub fn Resident.note_leaver(edit self, leaver: ResidentId) {
+  claim @left_by == leaver and @choice == old @choice and @posture is not :performing
+
   @left_by = leaver
   if @posture is :performing { @posture = :standing }
 }
@@ -375,6 +414,7 @@ fn Resident.leave_leftovers(
 pub fn Resident.set_out(edit self, apartment: Apartment, edit journal: Journal) {
   claim if (old self).follows(apartment) { @follows(apartment) }
   claim if @choice is not none { @posture is not :standing or @is_ready_to_share() }
+  claim if old @posture is not :standing { identical(self, old self) }
 
   if @posture is not :standing { return }
   choice = @choice else return
@@ -394,6 +434,12 @@ pub fn Resident.set_out(edit self, apartment: Apartment, edit journal: Journal) 
 pub fn Resident.meet(edit self, are_all_ready: Bool, edit journal: Journal) {
   proved require @is_ready_to_share()
   claim @choice == old @choice
+  claim @meeting()
+    == if (old self).meeting() is some(meeting) {
+      Meeting { ..meeting, is_under_way: are_all_ready }
+    } else {
+      none
+    }
 
   if are_all_ready {
     leg = @choice?.plan.legs[0] else panic("only someone with a plan is ready")
@@ -463,6 +509,11 @@ pub fn Resident.live_second(
   // Time only ends an activity by finishing it.
   claim if @activity() != (old self).activity() {
     @choice is none and old @posture is :performing and (old self).work_left() == 1
+  }
+
+  claim @meeting() == a_second_into((old self).meeting())
+  claim if old @posture is :walking(_) {
+    @choice == old @choice and @posture is not :performing and result == (@posture is :standing)
   }
 
   relief = @current_leg()?.relief else Needs {}
