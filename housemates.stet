@@ -439,9 +439,7 @@ fn Home.break_up(edit self, gathering: [ResidentId], leaver: ResidentId) {
   claim @has_same_needs_as(old self) and @has_every_item_of(old self)
   claim have_heard(old @residents, @residents, gathering, leaver)
 
-  for told, other in gathering {
-    invariant have_heard(old @residents, @residents, gathering[..told], leaver)
-
+  for other in gathering {
     if other != leaver { @residents[other].note_leaver(leaver) }
   }
 }
@@ -478,7 +476,6 @@ fn Home.invite_guests(edit self, id: ResidentId, edit journal: Journal) {
   host = copy @residents[id]
   choice = host.choice else return
   for asked, guest in choice.plan.gathering {
-    invariant @has_same_needs_as(old self)
     invariant have_joined(old @residents, @residents, choice.plan.gathering[..asked], id)
 
     invariant every object: ObjectId {

@@ -100,27 +100,6 @@ proof fn a_turn_keeps_step(
   require have_joined(begun, joined, begun[id].gathering(), id)
   require have_heard(joined, after, before[id].gathering(), id)
   claim are_in_step(after) and only_walks_are_left(after, true)
-
-  spec left = before[id].gathering()
-  spec made = begun[id].gathering()
-  prove every other, was in before {
-    left.has(other) == (was.meeting() is not none and was.meeting() == before[id].meeting())
-  }
-
-  prove every other, was in before {
-    if other != id and made.has(other) { was.choice is none and was.left_by is none }
-  }
-
-  prove every other, was in before {
-    after[other].meeting()
-      == if other == id or made.has(other) {
-        begun[id].meeting()
-      } else if left.has(other) {
-        none
-      } else {
-        was.meeting()
-      }
-  }
 }
 
 // Whoever performs a shared step has all of its people performing it too, each in a place of their

@@ -38,9 +38,6 @@ pub fn with_guests(outlook: Outlook, take plan: Plan, invitees: [Invitee]) -> Pl
   people = outlook.apartment.activities[plan.activity].people
   plan.gathering = [outlook.id]
   for guest in willing_guests(outlook, plan, invitees) {
-    invariant are_distinct(plan.gathering) and plan.gathering.first() == outlook.id
-    invariant every id in plan.gathering { id == outlook.id or is_idle(outlook.residents, id) }
-
     if plan.gathering.size < people { plan.gathering.push_unique(guest) }
   }
 
@@ -53,8 +50,6 @@ fn willing_guests(outlook: Outlook, plan: Plan, invitees: [Invitee]) -> List<Res
 
   var bids = List<(Int, ResidentId)>()
   for invitee in invitees {
-    invariant every bid in bids { is_idle(outlook.residents, bid.1) }
-
     guest = outlook.residents[invitee.id]
     if invitee.id == outlook.id or guest.choice is not none { continue }
 
