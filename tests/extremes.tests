@@ -55,3 +55,21 @@ test "a resident whose needs are never urgent always finishes" {
   home.set_needs(ann, Needs { tiredness: 1000 })
   expect story(home.advance(135), ann).last() == "185 finish"
 }
+
+test "the longest wait for a host doesn't overflow, and the largest party is just never held" {
+  var home = Home.new(0)
+  hall = home.add_object(Object { name: "", places: 65535, offers: ["a"] }, [])
+  kitchen = home.add_object(Object { name: "", places: 1, offers: ["b"] }, [1])
+  steps = [
+    Step { action: "b", seconds: 5 },
+    Step { action: "a", seconds: 0xffff_ffff, relief: most, company: 65535 },
+  ]
+  _ = home.add_activity(Activity { name: "", steps, people: 65535 })
+  feast = home.add_activity(Activity { name: "", steps, people: 2 })
+  for _ in 0..2 { _ = move_in(edit home, desperate) }
+
+  _ = home.advance(2)
+  home.set_travel(kitchen, hall, 0xffff_ffff)
+  _ = home.advance(20)
+  expect home.status(0).activity == feast and home.status(1).activity == feast
+}

@@ -177,6 +177,25 @@ void a_dormitory_goes_round_its_locked_kitchens() {
   }
 }
 
+void a_whole_dormitory_holds_a_party() {
+  FirstFlat flat;
+  make_dormitory(flat);
+  auto &home = flat.home;
+  home.add_object({"hall", 40, {"dance"}}, std::vector<std::uint32_t>(160, 20));
+  home.add_activity({.name = "a party", .steps = {{"dance", hour, {0, 900}, 1500}}, .people = 40});
+  for (int resident = 0; resident < 40; ++resident) home.set_needs(resident, {0, 300, 1000});
+
+  home.advance(30 * minute);
+  auto status = home.status(39);
+  CHECK(status->gathering.size == 40 && status->posture.kind == housemates_Posture_performing);
+
+  home.set_needs(7, {.hunger = 1000});
+  auto events = home.advance(1);
+  CHECK(std::count_if(events.begin(), events.end(), [](const auto &event) {
+          return event.action.kind == housemates_Action_call_off && event.action.call_off == 7;
+        }) == 39);
+}
+
 }  // namespace
 
 int main() {
@@ -188,5 +207,6 @@ int main() {
   nobody_chats_alone_and_most_eating_is_in_company();
   a_dormitory_gets_through_a_day();
   a_dormitory_goes_round_its_locked_kitchens();
+  a_whole_dormitory_holds_a_party();
   std::puts("passed");
 }
