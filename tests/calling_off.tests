@@ -1,11 +1,11 @@
 // What happens to the rest of a gathering when someone leaves it.
 
-import ../src/apartment { Activity, Step }
+import ../src/apartment { Activity, Object, Step }
 import ../src/items { Progress }
 import ../src/needs { Needs }
 import ./lounge {
-  ana, bed, before_a_chat, before_dinner, ben, cleo, dining_table, door, move_in, sofa, stove,
-  until,
+  ana, bed, before_a_chat, before_dinner, ben, cleo, dining_table, door, lounge, move_in, sofa,
+  stove, until,
 }
 
 test "a guest's leaving stops the cook, who carries on when they're back" {
@@ -124,4 +124,26 @@ test "nobody leaves a gathering for the company of someone who's in it" {
   _ = home.add_activity(Activity { name: "gossip", steps: [gossip] })
   home.set_needs(ana, Needs { loneliness: 1000 })
   expect until(edit home, 510) == []
+}
+
+test "a place that's given up on arrival is free for a new route in the same second" {
+  var home = lounge()
+  move_in(edit home, "Ana", door, Needs { hunger: 600 })
+  move_in(edit home, "Ben", door, Needs { hunger: 400 })
+  home.set_travel(door, stove, 65)
+  _ = until(edit home, 10)
+
+  spare = home.add_object(Object { name: "spare stove", places: 1, offers: ["cook"] }, [10; 5])
+  fry = Step { action: "cook", seconds: 600, relief: Needs { hunger: 3600 } }
+  steps = [Step { action: "chat", seconds: 200 }, fry]
+  _ = home.add_activity(Activity { name: "a snack", steps })
+  move_in(edit home, "Cleo", sofa, Needs { hunger: 600 })
+  home.set_needs(ben, Needs { tiredness: 1000 })
+  _ = until(edit home, 20)
+
+  home.set_travel(sofa, spare, 500)
+  _ = until(edit home, 65)
+  expect home.status(cleo).reservations == [sofa, spare]
+  _ = until(edit home, 66)
+  expect home.status(cleo).reservations == [sofa, stove]
 }

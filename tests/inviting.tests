@@ -202,3 +202,17 @@ test "a blocked host moves an earlier step" {
   _ = until(edit home, 11)
   expect home.status(ana).reservations == [stove, spare, dining_table]
 }
+
+test "a host only goes out of their way for company if the guest would still come" {
+  var home = before_dinner()
+  _ = home.add_object(Object { name: "near pot", places: 1, offers: ["stir"] }, [10; 5])
+  _ = home.add_object(Object { name: "far pot", places: 2, offers: ["stir"] }, [300; 6])
+  stir = Step { action: "stir", seconds: 600, company: 3600 }
+  eat = Step { action: "eat", seconds: 600, relief: Needs { hunger: 3600 } }
+  _ = home.add_activity(Activity { name: "stew", steps: [stir, eat], people: 2 })
+
+  is_keen = each(false, true)
+  home.set_needs(ana, Needs { hunger: 400, loneliness: 1000 })
+  home.set_needs(ben, Needs { hunger: if is_keen { 300 } else { 253 } })
+  expect until(edit home, 1).has("0 Ana walks to the far pot") == is_keen
+}
