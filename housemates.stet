@@ -308,7 +308,7 @@ fn Home.live_second(edit self, edit journal: Journal) {
   @has_news = false
 
   // This is read before anyone moves on, so two who talk both get the same last second.
-  gatherings = @residents.filter_map(resident => resident.socializing_at())
+  sociable_at = @residents.filter_map(resident => resident.socializing_at())
   for id, edit resident in @residents {
     invariant every done in 0..id { (old self).has_lived_a_second(done, @residents[done]) }
     invariant every done in 0..id {
@@ -319,10 +319,10 @@ fn Home.live_second(edit self, edit journal: Journal) {
       only_walks_are_left(@residents, @has_news)
     }
 
-    proof counting_heads_is_fair(old self, id, gatherings)
+    proof counting_heads_is_fair(old self, id, sociable_at)
 
     has_company =
-      resident.socializing_at() is some(here) and gatherings.count(at => at == here) >= 2
+      resident.socializing_at() is some(here) and sociable_at.count(at => at == here) >= 2
     if resident.live_second(has_company, @apartment, edit @clutter, edit journal) {
       @has_news = true
     }

@@ -59,12 +59,12 @@ fn Home.once_ready(self, journal: Journal) -> Home {
 }
 
 // A head count finds company just when someone else is there.
-proof fn counting_heads_is_fair(home: Home, id: ResidentId, gatherings: [ObjectId]) {
+proof fn counting_heads_is_fair(home: Home, id: ResidentId, sociable_at: [ObjectId]) {
   require 0 <= id < home.residents.size
-  require gatherings == home.residents.filter_map(resident => resident.socializing_at())
+  require sociable_at == home.residents.filter_map(resident => resident.socializing_at())
   claim every need: Need {
     has_company =
-      home.residents[id].socializing_at() is some(here) and gatherings.count(at => at == here) >= 2
+      home.residents[id].socializing_at() is some(here) and sociable_at.count(at => at == here) >= 2
     home.residents[id].earned_relief(need, has_company) == home.earnings(id, need)
   }
 
@@ -75,7 +75,7 @@ proof fn counting_heads_is_fair(home: Home, id: ResidentId, gatherings: [ObjectI
 
   if home.residents[id].socializing_at() is some(here) {
     heads_at(home.residents, here)
-    prove (gatherings.count(at => at == here) >= 2) == home.has_company(id)
+    prove (sociable_at.count(at => at == here) >= 2) == home.has_company(id)
   }
 }
 
