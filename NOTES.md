@@ -14,8 +14,8 @@
 8. A new route skips, repeats and loses no work.
 9. Once abandoning a plan would leave an item, abandoning it any later leaves one too, with all the
    work done.
-10. A shared step is only ever performed by all of its people at once, at one object, each in a place
-    of their own.
+10. A shared step is only ever performed by all of its people at once, at one object, each in a
+    place of their own.
 11. Once someone leaves a gathering, nobody goes on working, waiting or holding a place for it,
     except to finish a walk.
 12. A guest gains nothing from waiting or from the host's work, only from the shared seconds that
@@ -67,8 +67,8 @@
 - An idle resident gets a `wait` for the best plan for one that's taken, even if they'd rather host,
   and even if it's a gathering that has the places.
 - In any second, `wait_for_others` and a shared step's `perform` come after everyone has set out.
-- Each `call_off` comes after the `begin` of whoever left, and after their invitations. Those who are
-  called off together are told in the order that they moved in.
+- Each `call_off` comes after the `begin` of whoever left, and after their invitations. Those who
+  are called off together are told in the order that they moved in.
 - Someone who's walking to a gathering that's off is no company to plan for. The others expect them,
   and their places, to be free when they arrive.
 - Their `call_off` comes at the start of the second after the walk, with that second's choices. So
