@@ -1,5 +1,13 @@
 # Notes
 
+## Open questions
+- **What should happen when the game takes away a place that someone holds,** as when the stove
+  breaks while Ana cooks, or is on her way to it? The game was meant to set places whenever it
+  likes. But letting her carry on breaks rule 1, and ending her plan breaks rule 3. So `set_places`
+  refuses a number that's less than the places held, and the game has to try again later. An object
+  that's in demand can stay held for a long time. To allow the call, one of those rules has to give:
+  either those who hold a place may finish, or a lost place ends a plan as a call-off does.
+
 ## Rules that must always hold
 1. An object never has more users than places.
 2. An abandoned plan releases all its reservations.
@@ -20,6 +28,9 @@
     except to finish a walk.
 12. A guest gains nothing from waiting or from the host's work, only from the shared seconds that
     they perform.
+13. Changing an object's places never changes a need, and never loses an item or the work that's in
+    it.
+14. Changing an object's places leaves every other object as it was.
 
 ## Other rules that a player would notice
 - Residents think again when anyone ends a walk or a step, and otherwise every 10 seconds. So a
@@ -73,3 +84,6 @@
   and their places, to be free when they arrive.
 - Their `call_off` comes at the start of the second after the walk, with that second's choices. So
   it's returned by the next `advance` if the walk ended with the last one.
+- Until then they still hold their places, so `set_places` can't take those away.
+- Someone who was waiting for an object that goes out of order gets a new `wait` if it comes back
+  and is taken, unless nobody has thought in between.
