@@ -32,7 +32,9 @@ pub type Home {
   // Every plan is made of the game's own steps, at objects that offer them.
   claim every resident in @residents { resident.follows(@apartment) }
   // Objects and activities stay as the game gave them.
-  claim every pub method except [add_object] { @apartment.objects == old @apartment.objects }
+  claim every pub method except [add_object, set_places] {
+    @apartment.objects == old @apartment.objects
+  }
   claim every pub method except [add_activity] {
     @apartment.activities == old @apartment.activities
   }
@@ -108,6 +110,24 @@ export fn Home.set_travel(edit self, from: ObjectId, to: ObjectId, seconds: u32)
   if @apartment.travel_seconds(from, to) > before {
     for edit resident in @residents { resident.note_longer_walk(from, to) }
   }
+}
+
+// Changes how many places an object has, and 0 puts it out of order. Residents notice when they
+// next think. Nobody is ever put out of a place, so it fails if they hold more than this many
+// there.
+export fn Home.set_places(edit self, object: ObjectId, places: u16) fails Problem {
+  // The object has the new number, and the rest of it and every other object are as they were.
+  claim @apartment.objects.size == old @apartment.objects.size
+  claim every id, was in old @apartment.objects {
+    @apartment.objects[id] == if succeeds and id == object { Object { ..was, places } } else { was }
+  }
+
+  claim if fails { identical(self, old self) }
+
+  @apartment.check_object(object)
+  held = @residents.count(resident => resident.reserves(object))
+  if places < held { fail Problem.places_held(held) }
+  @apartment.set_places(object, places)
 }
 
 // Adds an activity, which residents can choose whenever the furniture offers all of its steps.

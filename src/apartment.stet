@@ -109,6 +109,11 @@ pub fn Apartment.set_travel(edit self, from: ObjectId, to: ObjectId, seconds: u3
   @travel[from][to] = seconds
 }
 
+pub fn Apartment.set_places(edit self, id: ObjectId, places: u16) {
+  @check_object(id)
+  @objects[id].places = places
+}
+
 pub fn Apartment.add_activity(edit self, take activity: Activity) -> ActivityId {
   if activity.steps.is_empty() { fail Problem.no_steps }
   if activity.steps.find_where(step => step.seconds == 0) is some(at) {

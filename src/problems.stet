@@ -11,6 +11,7 @@ pub type Problem =
   | not_utf8
   | no_people
   | shared_chore
+  | places_held(Int)  // This holds the number of places that residents hold at the object.
 
 Problem is Shown {
   fn text(self) -> Text {
@@ -26,6 +27,7 @@ Problem is Shown {
       :not_utf8 => "text has to be UTF-8"
       :no_people => "an activity needs at least one person"
       :shared_chore => "a chore can only be for one person"
+      :places_held(count) => "residents still hold {count.with_noun("place", "places")} there"
     }
   }
 }
