@@ -17,15 +17,17 @@ const actions: List<Text> = ["a", "b", "c"]
 
 // Walks are `stride` times as long as in a cramped home. Points are multiples of `grain`, which
 // makes for ties, and for needs that are only just urgent. `doors` is how many more walks the game
-// changes every 15 seconds, and `people` is the most that an activity is for.
+// changes every 15 seconds, and `breakages` is how many times it then sets an object's places.
+// `people` is the most that an activity is for.
 pub table Layout | objects: Int | socks: Int | stride: Int | grain: u16 | doors: Int
-    | residents: Int | people: Int {
-  cramped  | 4 | 0 | 1  | 1   | 0  | 4 | 1
-  rambling | 7 | 6 | 10 | 1   | 0  | 4 | 1
-  regular  | 6 | 3 | 1  | 250 | 0  | 4 | 1
-  shifting | 7 | 3 | 2  | 1   | 30 | 4 | 1
-  sociable | 5 | 3 | 1  | 250 | 0  | 6 | 3
-  hectic   | 5 | 3 | 2  | 1   | 15 | 6 | 3
+    | residents: Int | people: Int | breakages: Int {
+  cramped  | 4 | 0 | 1  | 1   | 0  | 4 | 1 | 0
+  rambling | 7 | 6 | 10 | 1   | 0  | 4 | 1 | 0
+  regular  | 6 | 3 | 1  | 250 | 0  | 4 | 1 | 0
+  shifting | 7 | 3 | 2  | 1   | 30 | 4 | 1 | 0
+  sociable | 5 | 3 | 1  | 250 | 0  | 6 | 3 | 0
+  hectic   | 5 | 3 | 2  | 1   | 15 | 6 | 3 | 0
+  rickety  | 5 | 3 | 2  | 1   | 15 | 5 | 2 | 4
 }
 
 // What the game knows of a resident. Levels are in 3,600ths of a point.
@@ -65,6 +67,9 @@ pub data Audit {
   has_news: Bool = false,
   // How often anyone has changed their route.
   detours: Int = 0,
+  // How often the game has asked for fewer places than were held, and for just that many.
+  too_few: Int = 0,
+  just_enough: Int = 0,
 }
 
 pub fn triple(needs: Needs) -> [Int; 3] { [needs.hunger, needs.tiredness, needs.loneliness] }
@@ -180,6 +185,23 @@ fn Audit.meddle(edit self, edit home: Home, kind: Int, edit rng: random.Rng) {
       @sprites[id].levels = levels_of(needs)
     }
   }
+}
+
+// Sets an object's places. That has to be accepted, unless more errands than that have yet to
+// finish with it.
+fn Audit.change_places(edit self, edit home: Home, edit rng: random.Rng) {
+  (id, places) = (rng.below(@objects.size), u16(rng.below(2 + @layout.people)))
+  users = @sprites.count(sprite => sprite.errand?.route.has(id) else false)
+  if users > places {
+    expect home.set_places(id, places) fails :places_held(count) and count == users
+    @too_few += 1
+  } else {
+    home.set_places(id, places)
+    if users == places and 0 < places < @objects[id].places { @just_enough += 1 }
+    @objects[id].places = places
+  }
+
+  @compare(home)
 }
 
 fn Audit.follow(edit self, event: Event) {
@@ -500,6 +522,7 @@ fn audited(layout: Layout, seed: u32) -> (Audit, List<Event>) {
     all.append(events)
     audit.meddle(edit home, rng.below(14), edit rng)
     for _ in 0..layout.doors { audit.meddle(edit home, 4, edit rng) }
+    for _ in 0..layout.breakages { audit.change_places(edit home, edit rng) }
   }
 
   (audit, all)
@@ -532,6 +555,11 @@ test "a hectic random home keeps every rule" (seed: u32) {
   _ = audited_events(:hectic, seed)
 }
 
+test "a rickety random home keeps every rule" (seed: u32) {
+  set_time_limit(120s)
+  _ = audited_events(:rickety, seed)
+}
+
 test "the random homes are busy enough to try the rules" {
   events = List.filled_by(20, seed => audited_events(:cramped, u32(seed))).flat_map(each => each)
   expect events.count(event => event.action is :abandon(_)) >= 100
@@ -555,6 +583,14 @@ test "in the rambling homes, residents go a long way to pick things up" {
 
 test "in the shifting homes, residents often change their route" {
   expect List.filled_by(20, seed => audited(:shifting, u32(seed)).0.detours).sum() >= 40
+}
+
+test "in the rickety homes, the game often wants places that are held, and routes still change" {
+  set_time_limit(120s)
+  audits = List.filled_by(20, seed => audited(:rickety, u32(seed)).0)
+  expect audits.sum(audit => audit.too_few) >= 100
+  expect audits.sum(audit => audit.just_enough) >= 20
+  expect audits.sum(audit => audit.detours) >= 20
 }
 
 test "in the homes with gatherings, many are called off, and some of those after a walk" {
