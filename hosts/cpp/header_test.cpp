@@ -206,6 +206,29 @@ void an_object_has_one_place_unless_the_game_says_otherwise() {
   CHECK(home.status(0)->activity.is_some && !home.status(1)->activity.is_some);
 }
 
+void an_object_has_as_many_places_as_the_game_last_set() {
+  Home home(0);
+  auto door = home.add_object({.name = "door"}, {});
+  auto bed = home.add_object({.name = "bed", .offers = {"doze"}}, {5});
+  home.add_activity(nap);
+  for (int n = 0; n < 3; ++n) home.add_resident({}, steady, {.tiredness = 700}, door);
+
+  home.set_places(bed, 2);
+  home.advance(10);
+  CHECK(home.status(1)->activity.is_some && !home.status(2)->activity.is_some);
+  try {
+    home.set_places(bed, 0);
+    CHECK(false);
+  } catch (const Refused &refused) {
+    CHECK(refused.problem.kind == housemates_Problem_places_held);
+    CHECK(refused.problem.places_held == 2);
+  }
+
+  home.set_places(bed, 0xff00);
+  home.advance(10);
+  CHECK(home.status(2)->activity.is_some);
+}
+
 void what_the_game_leaves_out_is_worth_nothing() {
   CHECK(nap.tidying == 0 && nap.steps[0].company == 0 && nap.steps[0].relief.hunger == 0);
 }
@@ -306,6 +329,7 @@ int main() {
   a_chore_needs_an_item_and_a_mess_lies_where_it_is_left();
   a_gathering_has_as_many_people_as_the_game_says();
   an_object_has_one_place_unless_the_game_says_otherwise();
+  an_object_has_as_many_places_as_the_game_last_set();
   what_the_game_leaves_out_is_worth_nothing();
   a_refusal_holds_the_problem();
   every_text_is_accepted_if_it_is_utf8_and_otherwise_refused();

@@ -156,6 +156,10 @@ class Home {
     detail::checked(housemates_Home_set_travel(&home_, from, to, seconds));
   }
 
+  void set_places(Id object, std::uint16_t places) {
+    detail::checked(housemates_Home_set_places(&home_, object, places));
+  }
+
   Id add_activity(const Activity &activity) {
     using detail::lend, detail::lend_optional;
     std::vector<housemates_Step> steps;

@@ -27,6 +27,7 @@ void bad_calls_throw_and_the_home_carries_on() {
   CHECK(refusal([&] { home.status(3); }) == "there's no resident 3");
   CHECK(refusal([&] { home.add_object({.name = "lamp"}, {1}); }) == "expected 9 travel times");
   CHECK(refusal([&] { home.set_travel(0, -1, 5); }) == "there's no object -1");
+  CHECK(refusal([&] { home.set_places(9, 1); }) == "there's no object 9");
   CHECK(refusal([&] { home.add_mess({"sock", 99}, 0); }) == "there's no activity 99");
   CHECK(refusal([&] { home.set_needs(0, {.hunger = 1001}); }) == "a need can't be over 1000 points");
   CHECK(refusal([&] { home.add_activity({"nothing", {}}); }) ==
@@ -177,6 +178,35 @@ void a_dormitory_goes_round_its_locked_kitchens() {
   }
 }
 
+// The game tries every second to put each stove out of order, and succeeds once its cook is done.
+void a_dormitory_loses_its_stoves_one_by_one() {
+  FirstFlat flat;
+  make_dormitory(flat);
+  auto &home = flat.home;
+  for (int resident = 0; resident < 40; ++resident) home.set_needs(resident, {.hunger = 700});
+  home.advance(minute);
+
+  std::vector<housemates::Id> working;
+  for (int object = 0; object < 160; ++object) {
+    if (flat.objects[object].name == "stove") working.push_back(object);
+  }
+  auto breaks_down = [&](housemates::Id stove) {
+    return refusal([&] { home.set_places(stove, 0); }) != "residents still hold 1 place there";
+  };
+  std::erase_if(working, breaks_down);
+  CHECK(!working.empty());
+
+  while (home.time() < 2 * hour) {
+    for (const auto &event : home.advance(1)) {
+      if (event.action.kind != housemates_Action_perform) continue;
+      auto object = event.action.perform.object;
+      CHECK(flat.objects[object].name != "stove" || std::ranges::count(working, object) == 1);
+    }
+    std::erase_if(working, breaks_down);
+  }
+  CHECK(working.empty());
+}
+
 void a_whole_dormitory_holds_a_party() {
   FirstFlat flat;
   make_dormitory(flat);
@@ -207,6 +237,7 @@ int main() {
   nobody_chats_alone_and_most_eating_is_in_company();
   a_dormitory_gets_through_a_day();
   a_dormitory_goes_round_its_locked_kitchens();
+  a_dormitory_loses_its_stoves_one_by_one();
   a_whole_dormitory_holds_a_party();
   std::puts("passed");
 }
