@@ -122,6 +122,15 @@ export fn Home.set_places(edit self, object: ObjectId, places: u16) fails Proble
     @apartment.objects[id] == if succeeds and id == object { Object { ..was, places } } else { was }
   }
 
+  claim @apartment.has_same_walks_as(old @apartment)
+
+  // Nobody loses a point, a plan or a second of work, and no item is touched.
+  claim identical(self, Home { ..old self, apartment: @apartment })
+
+  // Any number is accepted that leaves a place for everyone who holds one.
+  claim succeeds
+    == (0 <= object < @apartment.objects.size and holders(@residents, object) <= places)
+
   claim if fails { identical(self, old self) }
 
   @apartment.check_object(object)

@@ -135,6 +135,8 @@ pub spec fn Apartment.offers(self, id: ObjectId, action: Text) -> Bool {
   0 <= id < @objects.size and @objects[id].offers.has(action)
 }
 
+pub spec fn Apartment.has_same_walks_as(self, other: Apartment) -> Bool { @travel == other.travel }
+
 pub fn Apartment.check_object(self, id: ObjectId) {
   if not 0 <= id < @objects.size { fail Problem.unknown_object(id) }
 }
