@@ -4,9 +4,10 @@
 - **What should happen when the game takes away a place that someone holds,** as when the stove
   breaks while Ana cooks, or is on her way to it? The game was meant to set places whenever it
   likes. But letting her carry on breaks rule 1, and ending her plan breaks rule 3. So `set_places`
-  refuses a number that's less than the places held, and the game has to try again later. An object
-  that's in demand can stay held for a long time. To allow the call, one of those rules has to give:
-  either those who hold a place may finish, or a lost place ends a plan as a call-off does.
+  refuses a number that's less than the places held, and the game has to try again later. Over 30
+  days in the demo's flat, that's up to 32 minutes later for the stove, and 16 hours for the bunk
+  bed. To allow the call, one of those rules has to give: either those who hold a place may finish,
+  or a lost place ends a plan as a call-off does.
 
 ## Rules that must always hold
 1. An object never has more users than places.
@@ -84,6 +85,6 @@
   and their places, to be free when they arrive.
 - Their `call_off` comes at the start of the second after the walk, with that second's choices. So
   it's returned by the next `advance` if the walk ended with the last one.
-- Until then they still hold their places, so `set_places` can't take those away.
-- Someone who was waiting for an object that goes out of order gets a new `wait` if it comes back
-  and is taken, unless nobody has thought in between.
+- They hold their places until that `call_off`, so `set_places` can't take those away.
+- A wait ends, with no event, once residents notice that an object that it needs is out of order. If
+  the object is mended and the plan is still taken, there's a new `wait`.
