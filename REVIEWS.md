@@ -14,7 +14,7 @@ have no growth, laziness 100 and `urgent_at` 750.
 Ana and Ben each have hunger 900, tiredness 800 and loneliness 400. Advance a day.
 
 **The right answer.** Someone eats or sleeps. SPEC.md asks for residents who look after themselves
-believably, and here each of them could nap or snack, with nobody else in the flat.
+believably, and here the bed, the fridge and the sofa all stand unused.
 
 **What it did.** It repeated these 40 seconds all day, with 8,639 `abandon` events and not one
 `perform`:
