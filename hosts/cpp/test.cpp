@@ -91,6 +91,31 @@ void the_frame_rate_does_not_change_the_story() {
   CHECK(whole.size() > 100 && diary(1) == whole && diary(27) == whole);
 }
 
+void a_day_of_events_and_items_can_be_queued() {
+  std::vector<housemates::Event> events;
+  std::vector<housemates::Item> items;
+  std::vector<std::string> sentences, names;
+  {
+    FirstFlat flat;
+    while (flat.home.time() < day) {
+      for (const auto &event : flat.home.advance(minute)) {
+        events.push_back(event);
+        sentences.push_back(flat.home.explain(event));
+      }
+      for (const auto &item : flat.home.items()) {
+        items.push_back(item);
+        names.emplace_back(view(item.name));
+      }
+    }
+    for (std::size_t at = 0; at < events.size(); ++at) {
+      CHECK(flat.home.explain(events[at]) == sentences[at]);
+    }
+  }
+
+  CHECK(items.size() == 33);
+  for (std::size_t at = 0; at < items.size(); ++at) CHECK(view(items[at].name) == names[at]);
+}
+
 void everyone_looks_after_themselves_for_a_month() {
   FirstFlat flat;
   while (flat.home.time() < 30 * day) {
@@ -233,6 +258,7 @@ int main() {
   a_name_that_is_not_utf8_is_refused();
   an_interrupted_cook_leaves_a_meal_for_someone_else();
   the_frame_rate_does_not_change_the_story();
+  a_day_of_events_and_items_can_be_queued();
   everyone_looks_after_themselves_for_a_month();
   nobody_chats_alone_and_most_eating_is_in_company();
   a_dormitory_gets_through_a_day();
