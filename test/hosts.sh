@@ -14,6 +14,11 @@ compile() {
 compile header_test -O1
 dist/header_test
 
+# Counting the library's memory takes its runtime.
+cc -O1 -c dist/c/housemates_rt.c -o dist/housemates_rt.o
+compile copies_test -O1 dist/housemates_rt.o
+dist/copies_test
+
 compile test -O1
 dist/test
 
