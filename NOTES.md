@@ -32,6 +32,7 @@
 13. Changing an object's places never changes a need, and never loses an item or the work that's in
     it.
 14. Changing an object's places leaves every other object as it was.
+15. A copied event or item never changes, whatever the game does afterwards.
 
 ## Other rules that a player would notice
 - Residents think again when anyone ends a walk or a step, and otherwise every 10 seconds. So a

@@ -306,6 +306,27 @@ void every_text_is_accepted_if_it_is_utf8_and_otherwise_refused() {
   }
 }
 
+void events_and_items_still_mix_with_the_c_structs() {
+  Home home(0);
+  auto bed = home.add_object({.name = "bed", .offers = {"doze"}}, {});
+  home.add_mess({"pillow", home.add_activity(nap)}, bed);
+  home.add_resident("Ana", steady, {.tiredness = 700}, bed);
+  Item pillow = home.items()->data[0];
+
+  auto events = home.advance(1);
+  const housemates_EventList &list = *events;
+  const Event *listed = events.begin() + 1;
+  const housemates_Event *in_c = listed;
+  CHECK(view(in_c->action.pick_up.name) == "pillow");
+  CHECK(home.explain(*in_c) == "Ana picks up the pillow");
+  CHECK(home.explain(list.data[1]) == "Ana picks up the pillow");
+
+  Event made_up{};
+  made_up.action.kind = housemates_Action_put_down;
+  made_up.action.put_down = pillow;
+  CHECK(home.explain(made_up) == "Ana leaves the pillow at the bed");
+}
+
 int drops = 0;
 void count_drop(int *) { ++drops; }
 
@@ -333,6 +354,7 @@ int main() {
   what_the_game_leaves_out_is_worth_nothing();
   a_refusal_holds_the_problem();
   every_text_is_accepted_if_it_is_utf8_and_otherwise_refused();
+  events_and_items_still_mix_with_the_c_structs();
   a_result_is_freed_once_however_it_is_moved();
   std::puts("passed");
 }

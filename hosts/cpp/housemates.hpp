@@ -19,8 +19,6 @@
 namespace housemates {
 
 using Id = std::int64_t;
-using Event = housemates_Event;
-using Item = housemates_Item;
 using Personality = housemates_Personality;
 
 struct Needs {
@@ -86,13 +84,70 @@ inline void drop(housemates_ItemList *value) { housemates_drop_ItemList(value); 
 inline void drop(housemates_Status *value) { housemates_drop_Status(value); }
 inline void drop(housemates_Text *value) { housemates_drop_Text(value); }
 
-// An Event or an Item that's copied out of its list still points into it for the item's name. So
-// keep the list for as long as any of its events is queued.
-using Events = Owned<housemates_EventList, drop>;
-using Items = Owned<housemates_ItemList, drop>;
-using Status = Owned<housemates_Status, drop>;
-
 inline std::string_view view(const housemates_Text &text) { return {text.data, text.size}; }
+
+// An Item or an Event is the C struct, but keeps its item's name alive. So a copy is valid for as
+// long as the game keeps it.
+class Item : public housemates_Item {
+ public:
+  Item() : housemates_Item{} {}
+  Item(const housemates_Item &item)
+      : housemates_Item(item), name_(std::make_shared<const std::string>(view(item.name))) {
+    name = {name_->data(), name_->size(), 0};
+  }
+
+  // There's no move, which would leave `name` pointing at text that this no longer keeps.
+  Item(const Item &) = default;
+  Item &operator=(const Item &) = default;
+
+ private:
+  std::shared_ptr<const std::string> name_;
+};
+
+namespace detail {
+
+struct Action : housemates_Action {
+  // These hide the C struct's, so that an item that's copied out of an event is an Item too.
+  Item pick_up, put_down, use_up;
+
+  Action() : housemates_Action{} {}
+  Action(const housemates_Action &action) : housemates_Action(action) {
+    if (kind == housemates_Action_pick_up || kind == housemates_Action_put_down ||
+        kind == housemates_Action_use_up) {
+      // In C, the three share their memory.
+      housemates_Action::pick_up = pick_up = put_down = use_up = action.pick_up;
+    }
+  }
+};
+
+// A list that the library made. Looping over it gives Events or Items. `->data` has the plain C
+// structs, whose names go with the list.
+template <class CList, class T>
+class List : public Owned<CList, drop> {
+ public:
+  explicit List(CList list) : Owned<CList, drop>(list), kept_(list.data, list.data + list.size) {}
+  const T *begin() const { return kept_.data(); }
+  const T *end() const { return kept_.data() + kept_.size(); }
+
+ private:
+  std::vector<T> kept_;
+};
+
+}  // namespace detail
+
+struct Event : housemates_Event {
+  // This hides the C struct's, which points at the same name.
+  detail::Action action;
+
+  Event() : housemates_Event{} {}
+  Event(const housemates_Event &event) : housemates_Event(event), action(event.action) {
+    housemates_Event::action = action;
+  }
+};
+
+using Events = detail::List<housemates_EventList, Event>;
+using Items = detail::List<housemates_ItemList, Item>;
+using Status = Owned<housemates_Status, drop>;
 
 namespace detail {
 
@@ -126,6 +181,16 @@ inline housemates_Text lend(std::string_view text) {
 }
 
 inline housemates_Mess lend(const Mess &mess) { return {lend(mess.name), mess.chore}; }
+
+// The game may have changed its copy, so this goes by the members that it sees.
+inline housemates_Event lend(const Event &event) {
+  housemates_Event lent = event;
+  lent.action = event.action;
+  if (lent.action.kind == housemates_Action_pick_up) lent.action.pick_up = event.action.pick_up;
+  if (lent.action.kind == housemates_Action_put_down) lent.action.put_down = event.action.put_down;
+  if (lent.action.kind == housemates_Action_use_up) lent.action.use_up = event.action.use_up;
+  return lent;
+}
 
 template <class COptional, class T>
 COptional lend_optional(const std::optional<T> &value) {
@@ -207,7 +272,8 @@ class Home {
   }
 
   std::string explain(const Event &event) const {
-    return detail::take(detail::checked(housemates_Home_explain(&home_, &event)).ok);
+    housemates_Event lent = detail::lend(event);
+    return detail::take(detail::checked(housemates_Home_explain(&home_, &lent)).ok);
   }
 
  private:
