@@ -50,7 +50,12 @@ pub type Resident {
   awaited: ActivityId? = none,
   // Whether it's been told that they're waiting for the rest of this plan's gathering.
   has_waited: Bool = false,
+  // The winner's motive, for each plan that they've abandoned since they last finished one.
+  pub readonly switches: List<Motive> = [],
 }
+  // Nobody abandons more than three plans without finishing one.
+  claim @switches.size <= 3
+  claim every pub method except [abandon, live_second] { @switches == old @switches }
   // A step is performed in person, at an object that the plan has reserved, and with its item.
   claim if @posture is :performing {
     @choice is some(choice) and choice.plan.legs[0].object == @at and choice.plan.pickup() is none
@@ -300,6 +305,7 @@ pub fn Resident.abandon(
   edit journal: Journal,
 ) {
   claim every object: ObjectId { not @reserves(object) }
+  claim @switches == old @switches + [switch.reason.motive]
   claim journal.events.last() is some(event)
     and event.action == :abandon(switch)
     and event.activity == (old self).activity()
@@ -324,6 +330,7 @@ pub fn Resident.abandon(
   }
 
   @drop_plan(:abandon(switch), apartment, edit clutter, edit journal)
+  @switches.push(switch.reason.motive)
 }
 
 // Learns that someone has left their gathering, and stops any work.
@@ -511,6 +518,13 @@ pub fn Resident.live_second(
     @choice is none and old @posture is :performing and (old self).work_left() == 1
   }
 
+  // Only finishing gives their switches back.
+  claim if @activity() == (old self).activity() {
+    @switches == old @switches
+  } else {
+    @switches.is_empty()
+  }
+
   claim @meeting() == a_second_into((old self).meeting())
   claim if old @posture is :walking(_) {
     @choice == old @choice and @posture is not :performing and result == (@posture is :standing)
@@ -556,6 +570,7 @@ fn Resident.finish(edit self, apartment: Apartment, edit clutter: Clutter, edit 
 
   @report(:finish, edit journal)
   @choice = none
+  @switches.clear()
 }
 
 fn Resident.report(self, take action: Action, edit journal: Journal) {

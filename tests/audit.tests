@@ -8,7 +8,7 @@ import ../src/apartment { Activity, Mess, Object, Step }
 import ../src/events { Action, Event, Switch }
 import ../src/items { Item, Progress }
 import ../src/needs { Needs }
-import ../src/scoring { Personality, Reason }
+import ../src/scoring { Motive, Personality, Reason }
 import ./referee {
   Decision, Errand, detour, guest_part, is_ahead, leftover, next_decision, rate, wish,
 }
@@ -49,6 +49,8 @@ pub data Sprite {
   // Whether they've had their `wait_for_others`, and who has left their gathering.
   has_waited: Bool = false,
   left_by: Int? = none,
+  // The motive of each plan that they've switched to since they last finished one.
+  switches: List<Motive> = [],
 }
 
 pub data Audit {
@@ -265,11 +267,13 @@ fn Audit.follow(edit self, event: Event) {
     }
     :finish => {
       expect sprite.progress.step == steps.size and sprite.holding is none
-      (sprite.activity, sprite.errand) = (none, none)
+      (sprite.activity, sprite.errand, sprite.switches) = (none, none, [])
     }
     :abandon(switch) => {
       expect switch.reason.score - switch.beaten_score >= max(Int(@margin), 1)
       expect switch.to != event.activity and sprite.holding is none
+      sprite.switches.push(switch.reason.motive)
+      expect sprite.switches.size <= 3
       (sprite.activity, sprite.is_performing) = (none, false)
     }
   }
