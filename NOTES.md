@@ -33,6 +33,7 @@
     it.
 14. Changing an object's places leaves every other object as it was.
 15. A copied event or item never changes, whatever the game does afterwards.
+16. Nobody abandons more than three plans without finishing one.
 
 ## Other rules that a player would notice
 - Residents think again when anyone ends a walk or a step, and otherwise every 10 seconds. So a
@@ -40,7 +41,9 @@
 - Nobody changes their mind in the middle of a walk, since travel times are only known from objects.
 - The resident whose new plan scores most chooses first. A tie goes to whoever moved in first.
 - A switch needs an urgent need as well as the margin. A personality with `urgent_at` 0 drops a plan
-  for any need that wins by the margin.
+  for any need that wins by the margin, if its switch is unused.
+- A switch is barred by the motive of the plan as it would be chosen. No other route or object is
+  tried in search of a motive that's allowed.
 - Nobody is ever put out of a place, and there's no queue: `wait` reserves nothing, and a plan needs
   all of its places free at once.
 - Between equal plans, an item wins: the one that has lain longest since it was last in anyone's

@@ -640,6 +640,7 @@ fn Home.rival(self, id: ResidentId, outlook: Outlook) -> Rival? {
 
 fn Home.outlook(self, id: ResidentId) -> Outlook {
   claim result.personality == @residents[id].personality and result.levels == @residents[id].levels
+  claim result.switches == @residents[id].switches
 
   resident = @residents[id]
   Outlook {
@@ -647,6 +648,7 @@ fn Home.outlook(self, id: ResidentId) -> Outlook {
     personality: resident.personality,
     levels: resident.levels,
     at: resident.at,
+    switches: resident.switches,
     vacancies: vacancies_for(id, @residents, @apartment),
     residents: @residents,
     id,

@@ -54,7 +54,8 @@ spec fn includes(pins: Map<Int, ObjectId>, earlier: Map<Int, ObjectId>) -> Bool 
 }
 
 // An idle resident would take up any plan that beats their laziness. A busy one only takes up a
-// different activity, for a need that's urgent, that wins by the margin.
+// different activity, for an urgent need that they haven't switched for yet, that wins by the
+// margin.
 spec fn would_take(
   outlook: Outlook,
   activity: ActivityId,
@@ -73,6 +74,7 @@ spec fn would_take(
 
   activity != current.activity
     and level / parts_per_point >= outlook.personality.urgent_at
+    and not outlook.switches.has(reason.motive)
     and reason.score >= current.score + max(Int(margin), 1)
 }
 
@@ -130,7 +132,8 @@ pub fn best_choice(
 }
 
 // The end of any activity is worth little, so the margin alone would leave no meal finished. The
-// new plan also has to be a different activity, and for a need that's urgent.
+// new plan also has to be a different activity, and for a need that's urgent. Each need only gets
+// one switch, since two plans can each look better from the other.
 fn displaces(outlook: Outlook, choice: Choice, current: Rival, margin: u16) -> Bool {
   claim if choice.reason.score > outlook.personality.laziness {
     result == would_take(outlook, choice.plan.activity, choice.reason, current, margin)
@@ -141,6 +144,7 @@ fn displaces(outlook: Outlook, choice: Choice, current: Rival, margin: u16) -> B
     and lead >= margin
     and choice.plan.activity != current.activity
     and outlook.personality.is_urgent(outlook.levels, choice.reason.motive)
+    and not outlook.switches.has(choice.reason.motive)
 }
 
 // Returns a plan for each item and each activity that has somewhere free for all of its steps,

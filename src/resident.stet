@@ -55,6 +55,11 @@ pub type Resident {
 }
   // Nobody abandons more than three plans without finishing one.
   claim @switches.size <= 3
+  // That's because each is for a different need.
+  claim @switches.size
+    == Int(@switches.has(:hunger))
+      + Int(@switches.has(:tiredness))
+      + Int(@switches.has(:loneliness))
   claim every pub method except [abandon, live_second] { @switches == old @switches }
   // A step is performed in person, at an object that the plan has reserved, and with its item.
   claim if @posture is :performing {
@@ -304,6 +309,7 @@ pub fn Resident.abandon(
   edit clutter: Clutter,
   edit journal: Journal,
 ) {
+  proved require switch.reason.motive is not :tidiness and not @switches.has(switch.reason.motive)
   claim every object: ObjectId { not @reserves(object) }
   claim @switches == old @switches + [switch.reason.motive]
   claim journal.events.last() is some(event)

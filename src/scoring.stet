@@ -12,7 +12,8 @@ pub data Personality {
   growth: Needs,
   // A plan has to score more than this to be worth starting.
   laziness: u16,
-  // A need is urgent from this many points. A plan is only ever abandoned for an urgent need.
+  // A need is urgent from this many points. A plan is only ever abandoned for an urgent need, and
+  // only once for each need until a plan is finished.
   urgent_at: u16,
   // How much they care about clearing items away, as a percentage of an activity's `tidying`.
   tidiness: u16,
@@ -31,6 +32,8 @@ pub data Outlook {
   personality: Personality,
   levels: Levels,
   at: ObjectId,
+  // The needs that they've switched for since they last finished a plan.
+  switches: [Motive] = [],
   // One for each object.
   vacancies: List<Vacancy>,
   // Everyone in the home, and which of them this is. Only a gathering needs these.

@@ -600,7 +600,7 @@ test "in the rickety homes, the game often wants places that are held, and route
 test "in the homes with gatherings, many are called off, and some of those after a walk" {
   set_time_limit(120s)
   layout: Layout = each(:sociable, :hectic)
-  events = List.filled_by(30, seed => audited_events(layout, u32(seed))).flat_map(each => each)
+  events = List.filled_by(60, seed => audited_events(layout, u32(seed))).flat_map(each => each)
   expect events.count(event => event.action is :invite(_)) >= 200
   expect events.count(event => event.action is :wait_for_others) >= 200
   expect events.count(event => event.action is :call_off(_)) >= 50

@@ -75,19 +75,23 @@ test "two residents can't go for the same meal, and it lies there until it's pic
 
 test "a meal that's abandoned again is the same item, wherever it's been carried to" {
   var home = interrupted_after(50)
-  home.set_needs(ann, Needs { hunger: 800 })
+  home.set_places(bed, 2)
+  bo = move_in(edit home, Needs { hunger: 800 })
   _ = home.advance(78)
-  home.set_needs(ann, exhausted)
+  home.set_needs(bo, exhausted)
   _ = home.advance(10)
   expect home.items() == [meal("hot meal", dining_table, 2, 0)]
 }
 
 test "a meal that's given up on before it's picked up stays as it was" {
   var home = interrupted_after(50)
-  home.set_needs(ann, Needs { hunger: 800 })
+  home.set_places(bed, 2)
+  bo = move_in(edit home, Needs { hunger: 800 })
   _ = home.advance(1)
-  home.set_needs(ann, exhausted)
+  expect home.status(bo).reservations == [stove, dining_table]
+
+  home.set_needs(bo, exhausted)
   _ = home.advance(10)
-  expect home.status(ann).reservations == [bed]
+  expect home.status(bo).reservations == [bed]
   expect home.items() == [meal("half-cooked meal", stove, 1, 30)]
 }

@@ -94,12 +94,8 @@ test "a plan for a need whose switch is used is passed over for the best that's 
   offer(edit home, "a snack", [snacking()])
   offer(edit home, "a call", [calling])
   settle(edit home, [points(500, 0, 0)])
-  for time, needs in Map.of_pairs([
-    (10, points(0, 1000, 0)),
-    (20, points(1000, 0, 0)),
-    (30, points(0, 1000, 800)),
-  ]) {
-    _ = diary(edit home, time)
+  for needs in [points(0, 1000, 0), points(1000, 0, 0), points(0, 1000, 800)] {
+    _ = home.advance(10)
     home.set_needs(ana, needs)
   }
 

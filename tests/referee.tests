@@ -178,6 +178,7 @@ fn is_takeable(audit: Audit, option: Decision) -> Bool {
   lead = option.reason.score - rate(audit, option.resident, current).score
   option.errand.activity != current.activity
     and sprite.levels[need] / 3600 >= sprite.personality.urgent_at
+    and sprite.switches.all(used => used != option.reason.motive)
     and lead > 0
     and lead >= audit.margin
 }
