@@ -1,0 +1,68 @@
+// Someone who's let down stops counting on company that's only hoped for.
+
+import ../housemates { Home }
+import ../src/apartment { Step }
+import ../src/needs { Needs }
+import ./lounge { ana, ben }
+import ./studio { diary, offer, points, settle, snacking, studio }
+
+// Ana is hungry and lonely, and Ben never gets lonely.
+fn with_a_loner(has_phone: Bool) -> Home {
+  var home = studio([("sofa", 2, "lounge"), ("fridge", 1, "snack"), ("phone", 1, "call")])
+  offer(edit home, "lounging", [Step { action: "lounge", seconds: 3600, company: 3600 }])
+  offer(edit home, "a snack", [snacking()])
+  calling = Step { action: "call", seconds: 600, relief: Needs { loneliness: 3600 } }
+  if has_phone { offer(edit home, "a phone call", [calling]) }
+  settle(edit home, [points(600, 0, 1000), Needs {}])
+  home
+}
+
+test "someone who gives up on company makes a call, eats, and is then hopeful again" {
+  var home = with_a_loner(has_phone: true)
+  expect diary(edit home, 86_400) == [
+    "0 Ana begins lounging (loneliness, 987)",
+    "10 Ana starts to lounge at the sofa",
+    "1660 Ana abandons lounging (now 737) for a phone call (loneliness, 837)",
+    "1660 Ana begins a phone call (loneliness, 837)",
+    "1670 Ana starts to call at the phone",
+    "2270 Ana finishes a phone call",
+    "2270 Ana begins a snack (hunger, 359)",
+    "2280 Ana starts to snack at the fridge",
+    "2880 Ana finishes a snack",
+    "2880 Ana begins lounging (loneliness, 159)",
+    "2890 Ana starts to lounge at the sofa",
+    "6490 Ana finishes lounging",
+    "6490 Ana begins a phone call (loneliness, 159)",
+    "6500 Ana starts to call at the phone",
+    "7100 Ana finishes a phone call",
+  ]
+
+  expect home.status(ana).needs == Needs {}
+}
+
+test "someone who's let down eats, and only goes back for company that's planned" {
+  var home = with_a_loner(has_phone: false)
+  expect diary(edit home, 9005) == [
+    "0 Ana begins lounging (loneliness, 987)",
+    "10 Ana starts to lounge at the sofa",
+    "3610 Ana finishes lounging",
+    "3610 Ana begins a snack (hunger, 359)",
+    "3620 Ana starts to snack at the fridge",
+    "4220 Ana finishes a snack",
+    "4220 Ana begins lounging (loneliness, 987)",
+    "4230 Ana starts to lounge at the sofa",
+    "7830 Ana finishes lounging",
+  ]
+
+  home.set_needs(ben, points(0, 0, 600))
+  expect diary(edit home, 20_000) == [
+    "9010 Ben begins lounging (loneliness, 359)",
+    "9010 Ana begins lounging (loneliness, 1000)",
+    "9010 Ana starts to lounge at the sofa",
+    "9020 Ben starts to lounge at the sofa",
+    "12610 Ana finishes lounging",
+    "12620 Ben finishes lounging",
+  ]
+
+  expect home.status(ana).needs == Needs {} and home.status(ben).needs == Needs {}
+}
