@@ -51,6 +51,10 @@ pub data Sprite {
   left_by: Int? = none,
   // The motive of each plan that they've switched to since they last finished one.
   switches: List<Motive> = [],
+  // The seconds of this errand that they've spent on steps with `company`, and those that had any.
+  sociable_seconds: Int = 0,
+  seconds_in_company: Int = 0,
+  is_let_down: Bool = false,
 }
 
 pub data Audit {
@@ -69,6 +73,9 @@ pub data Audit {
   has_news: Bool = false,
   // How often anyone has changed their route.
   detours: Int = 0,
+  // How often an errand has let someone down, and how often they've become hopeful again.
+  let_downs: Int = 0,
+  recoveries: Int = 0,
   // How often the game has asked for fewer places than were held, and for just that many.
   too_few: Int = 0,
   just_enough: Int = 0,
@@ -206,7 +213,25 @@ fn Audit.change_places(edit self, edit home: Home, edit rng: random.Rng) {
   @compare(home)
 }
 
+// Notes whether an errand that has just ended has let its resident down.
+fn Audit.take_stock(edit self, ending: Event) {
+  edit sprite = @sprites[ending.resident]
+  if ending.reason.motive is :loneliness
+      and sprite.sociable_seconds > 0
+      and sprite.seconds_in_company == 0 {
+    sprite.is_let_down = true
+    @let_downs += 1
+  } else if ending.action is :finish and sprite.is_let_down {
+    sprite.is_let_down = false
+    @recoveries += 1
+  }
+
+  (sprite.sociable_seconds, sprite.seconds_in_company) = (0, 0)
+}
+
 fn Audit.follow(edit self, event: Event) {
+  if event.action is :finish | :abandon(_) | :call_off(_) { @take_stock(event) }
+
   edit sprite = @sprites[event.resident]
   steps = @activities[event.activity].steps
   expect event.time >= sprite.arrives
@@ -447,7 +472,14 @@ fn Audit.live_second(edit self) {
     var relief = [0, 0, 0]
     if steps[id] is some(step) {
       relief = triple(step.relief)
-      if sociable_at.count(at => at == sprite.at) >= 2 { relief[2] += step.company }
+      if step.company > 0 {
+        sprite.sociable_seconds += 1
+        if sociable_at.count(at => at == sprite.at) >= 2 {
+          relief[2] += step.company
+          sprite.seconds_in_company += 1
+        }
+      }
+
       sprite.progress.seconds_done += 1
       if sprite.progress.seconds_done == step.seconds {
         (sprite.progress, sprite.is_performing) =
@@ -583,6 +615,12 @@ test "in the rambling homes, residents go a long way to pick things up" {
   }
 
   expect long_errands >= 40
+}
+
+test "in the cramped homes, residents are often let down, and often get over it" {
+  audits = List.filled_by(20, seed => audited(:cramped, u32(seed)).0)
+  expect audits.sum(audit => audit.let_downs) >= 20
+  expect audits.sum(audit => audit.recoveries) >= 20
 }
 
 test "in the shifting homes, residents often change their route" {

@@ -1,9 +1,10 @@
 // Someone who's let down stops counting on company that's only hoped for.
 
+import random
 import ../housemates { Home }
-import ../src/apartment { Step }
+import ../src/apartment { Object, Step }
 import ../src/needs { Needs }
-import ./lounge { ana, ben }
+import ./lounge { ana, ben, door, move_in }
 import ./studio { diary, offer, points, settle, snacking, studio }
 
 // Ana is hungry and lonely, and Ben never gets lonely.
@@ -65,4 +66,33 @@ test "someone who's let down eats, and only goes back for company that's planned
   ]
 
   expect home.status(ana).needs == Needs {} and home.status(ben).needs == Needs {}
+}
+
+// The snack is worth having until hunger is down to about 320, so that takes two at most.
+test "however tempting company is, someone who never gets any still eats" (seed: u32) {
+  var rng = random.new(seed)
+  var home = studio([("sofa", 2, "0"), ("bench", 3, "1"), ("fridge", 1, "snack")])
+  for _ in 0..=rng.below(3) {
+    steps = List.filled_by(1 + rng.below(2), _ => Step {
+      action: "{rng.below(2)}",
+      seconds: u32(1 + rng.below(300)),
+      company: u16(rng.below(65536)),
+    })
+
+    offer(edit home, "hanging about", steps)
+  }
+
+  offer(edit home, "a snack", [snacking()])
+  settle(edit home, [points(u16(rng.below(1001)), 0, u16(rng.below(1001)))])
+
+  // Her housemate either never gets lonely, or is locked out.
+  yard = home.add_object(Object { name: "yard", places: 0, offers: [] }, [86_400; 4])
+  if rng.below(2) == 0 {
+    move_in(edit home, "Ben", door, Needs {})
+  } else {
+    move_in(edit home, "Ben", yard, points(0, 0, 1000))
+  }
+
+  _ = home.advance(5000)
+  expect home.status(ana).needs.hunger <= 320
 }

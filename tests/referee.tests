@@ -407,5 +407,5 @@ fn company_seconds(audit: Audit, id: Int, object: Int, stay: Visit) -> Int {
     }
   }
 
-  planned + hoped_for / 4
+  if audit.sprites[id].is_let_down { planned } else { planned + hoped_for / 4 }
 }
