@@ -34,6 +34,7 @@
 14. Changing an object's places leaves every other object as it was.
 15. A copied event or item never changes, whatever the game does afterwards.
 16. Nobody abandons more than three plans without finishing one.
+17. Someone who's let down never counts on company that nobody has planned.
 
 ## Other rules that a player would notice
 - Residents think again when anyone ends a walk or a step, and otherwise every 10 seconds. So a
@@ -64,7 +65,11 @@
   fetching or carrying can, since they haven't begun it.
 - Company that a housemate has planned counts in full towards a score, for the seconds that they'll
   be there. The other seconds count for a quarter, from when a housemate could be free and there'd
-  be a place for them.
+  be a place for them, or for nothing if the resident is let down.
+- Only a second in which `company` applies counts as having had company. A housemate who's asleep on
+  the same sofa doesn't, and nor does a shared step without `company`.
+- A switch is decided before the old plan ends. So if abandoning it lets the resident down, the
+  winner's `begin` still has the score that won, and only later scores leave out hope.
 - A plan that's abandoned or called off leaves its item where the resident stands, and a guest has
   none. It's named by the latest step that has work in it and gives a name. A partly done step gives
   its `if_interrupted`, and a finished one gives its `makes`, or else its `if_interrupted`. If no

@@ -527,6 +527,8 @@ fn Home.keenest(self, ids: [ResidentId], invitees: [Invitee]) -> ResidentId? {
 
 // Returns the plan for one that an idle resident would take up if nobody else held any places.
 fn Home.wish(self, id: ResidentId) -> Choice? {
+  claim before best_choice(outlook: view) { view.has_no_false_hope(@residents[id]) }
+
   var outlook = @outlook(id)
   for object, edit vacancy in outlook.vacancies {
     vacancy.free = @apartment.objects[object].places
@@ -641,6 +643,7 @@ fn Home.rival(self, id: ResidentId, outlook: Outlook) -> Rival? {
 fn Home.outlook(self, id: ResidentId) -> Outlook {
   claim result.personality == @residents[id].personality and result.levels == @residents[id].levels
   claim result.switches == @residents[id].switches
+  claim result.has_no_false_hope(@residents[id])
 
   resident = @residents[id]
   Outlook {

@@ -14,6 +14,9 @@ pub type Posture =
   | walking(u32)  // This holds the seconds until they arrive.
   | performing
 
+// How a plan's steps with `company` have gone: none performed yet, all alone, or some in company.
+type Company = untried | missed | found
+
 // A shared step, as one of its people has it in their plan.
 pub spec data Meeting {
   activity: ActivityId,
@@ -52,6 +55,9 @@ pub type Resident {
   has_waited: Bool = false,
   // The winner's motive, for each plan that they've abandoned since they last finished one.
   pub readonly switches: List<Motive> = [],
+  company: Company = :untried,
+  // Whether a plan has ended in vain, since they last finished one that didn't.
+  pub readonly is_let_down: Bool = false,
 }
   // Nobody abandons more than three plans without finishing one.
   claim @switches.size <= 3
@@ -270,6 +276,7 @@ fn Resident.take_up(edit self, take choice: Choice, edit journal: Journal) {
   @is_blocked = false
   @awaited = none
   @has_waited = false
+  @company = :untried
   @report(:begin, edit journal)
 }
 
@@ -388,6 +395,7 @@ fn Resident.drop_plan(
 ) {
   @leave_leftovers(apartment, edit clutter, edit journal)
   @report(ending, edit journal)
+  if @has_hoped_in_vain() { @is_let_down = true }
   @choice = none
   @posture = :standing
   @left_by = none
@@ -539,6 +547,9 @@ pub fn Resident.live_second(
   relief = @current_leg()?.relief else Needs {}
   company = if has_company { @current_leg()?.company else 0 } else { 0 }
   @levels = @levels.after_second(@personality.growth, relief, company)
+  if @company is not :found and @socializing_at() is not none {
+    @company = if has_company { :found } else { :missed }
+  }
 
   match @posture {
     :standing => return false
@@ -575,8 +586,14 @@ fn Resident.finish(edit self, apartment: Apartment, edit clutter: Clutter, edit 
   }
 
   @report(:finish, edit journal)
+  @is_let_down = @has_hoped_in_vain()
   @choice = none
   @switches.clear()
+}
+
+// Says whether their plan would let them down if it ended now.
+fn Resident.has_hoped_in_vain(self) -> Bool {
+  @company is :missed and @choice?.reason.motive == :loneliness
 }
 
 fn Resident.report(self, take action: Action, edit journal: Journal) {

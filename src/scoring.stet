@@ -41,6 +41,11 @@ pub data Outlook {
   id: ResidentId = 0,
 }
 
+// Someone who's let down counts on just the company that a housemate has planned.
+pub spec fn Outlook.has_no_false_hope(self, resident: Resident) -> Bool {
+  not resident.is_let_down or every vacancy in @vacancies { vacancy.visitors_from is none }
+}
+
 // Returns the worth of what's left of a plan. The plan that's under way is scored like any other.
 pub fn Outlook.judge(self, plan: Plan) -> Reason {
   @judge_from(plan, others_ready(@id, plan, @residents, @apartment))

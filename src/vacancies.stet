@@ -10,7 +10,8 @@ pub data Vacancy {
   free: Int,
   // Each time that one of the others plans to be sociable here, in the order that they start.
   company: List<Span> = [],
-  // When someone else could first decide to come over, if the object is big enough for two.
+  // When someone else could first decide to come over, if the object is big enough for two. Someone
+  // who's let down expects nobody to.
   visitors_from: Int? = none,
   // Until then, the places that the others hold would leave none for a visitor.
   crowded_until: Int = 0,
@@ -19,7 +20,10 @@ pub data Vacancy {
 // Returns the seconds of company to count on during a stay. A visit that's only hoped for counts
 // for a quarter, since otherwise nobody would ever be the first to sit down.
 pub fn Vacancy.likely_company(self, stay: Span) -> Int {
-  open = Span { ..stay, from: max(max(stay.from, @crowded_until), @visitors_from else stay.until) }
+  claim if @visitors_from is none { result == @planned_company(stay) }
+
+  visitors_from = @visitors_from else return @planned_company(stay)
+  open = Span { ..stay, from: max(max(stay.from, @crowded_until), visitors_from) }
   hoped_for = open.overlap(stay) - @planned_company(open)
   @planned_company(stay) + hoped_for / 4
 }
@@ -53,6 +57,10 @@ pub fn vacancies_for(id: ResidentId, residents: [Resident], apartment: Apartment
     result[object].free == apartment.objects[object].places - others
   }
 
+  claim if residents[id].is_let_down {
+    every vacancy in result { vacancy.visitors_from is none }
+  }
+
   objects = apartment.objects
   var taken = List.filled(objects.size, 0), first_freed = List<Int?>.filled(objects.size, none)
   var company = List.filled(objects.size, List<Span>()), first_free: Int? = none
@@ -73,12 +81,13 @@ pub fn vacancies_for(id: ResidentId, residents: [Resident], apartment: Apartment
     first_free = min(first_free else busy, busy)
   }
 
+  is_hopeful = not residents[id].is_let_down
   List.filled_by(objects.size, object => {
     free = objects[object].places - taken[object]
     Vacancy {
       free,
       company: company[object].sorted_by(visit => visit.from),
-      visitors_from: if objects[object].places >= 2 { first_free } else { none },
+      visitors_from: if is_hopeful and objects[object].places >= 2 { first_free } else { none },
       crowded_until: if free >= 2 { 0 } else { first_freed[object] else 0 },
     }
   })
