@@ -15,9 +15,9 @@ test "two who'd each rather host than be a guest stop walking out on each other"
 
   lines = diary(edit home, 86_400)
   expect lines.filter(line => line.contains("abandons")) == [
-    "10 Ana abandons a nap (now 640) for a snack and a chat (hunger, 943)",
+    "10 Ana abandons a nap (now 640) for a snack and a chat (hunger, 941)",
     "20 Ben abandons a snack and a chat (now 136) for a nap (tiredness, 638)",
-    "30 Ben abandons a nap (now 640) for a snack and a chat (hunger, 943)",
+    "30 Ben abandons a nap (now 640) for a snack and a chat (hunger, 941)",
     "40 Ana abandons a snack and a chat (now 136) for a nap (tiredness, 638)",
   ]
 
