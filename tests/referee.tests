@@ -275,6 +275,7 @@ fn rate_stays(audit: Audit, id: Int, errand: Errand, stays: [Visit]) -> Reason {
   var parts = [0, 0, 0, 0], levels = sprite.levels
   for at, step in activity.steps[errand.progress.step..] {
     stay = stays[at]
+    as_if_from = stay.from + walks(audit, id, errand)[at + 1..].sum()
     for need in 0..3 {
       per_second = triple(step.relief)[need] - triple(sprite.personality.growth)[need]
       company = if need == 2 and activity.people > 1 and at == stays.size - 1 {
@@ -287,7 +288,7 @@ fn rate_stays(audit: Audit, id: Int, errand: Errand, stays: [Visit]) -> Reason {
 
       eased =
         (per_second * (stay.until - stay.from) + company * step.company).clamp(0, levels[need])
-      parts[need] += later(discomfort(levels[need]) - discomfort(levels[need] - eased), stay.from)
+      parts[need] += later(discomfort(levels[need]) - discomfort(levels[need] - eased), as_if_from)
       levels[need] -= eased
     }
   }
