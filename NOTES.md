@@ -53,6 +53,8 @@
   to beat the resident's laziness, only those count. A tie goes to hunger, then tiredness, then
   loneliness, then tidiness.
 - A step runs its full time even if the need is already met, unless the plan is abandoned.
+- Later walking only changes how much a step is discounted. Its company is still counted for the
+  seconds in which it would really be performed.
 - Relief that's slower than a need's growth slows it down, but is no reason to choose the activity.
 - A plan takes the route with the least walking in all, unless it scores more with a sociable step
   at another object. Those steps are settled one by one, in order. Any other tie goes to the object

@@ -150,6 +150,17 @@ pub fn Plan.walking(self, apartment: Apartment, start: ObjectId) -> Int {
   seconds
 }
 
+// Returns the seconds of walking that come after each leg.
+pub fn Plan.walking_after(self, apartment: Apartment) -> List<Int> {
+  var seconds = List.filled(@legs.size, 0)
+  for next in reverse 1..@legs.size {
+    walk = apartment.travel_seconds(@legs[next - 1].object, @legs[next].object)
+    seconds[next - 1] = walk + seconds[next]
+  }
+
+  seconds
+}
+
 // Returns the seconds until someone who leaves from `start` is ready for the last leg.
 pub fn Plan.lead_time(self, apartment: Apartment, start: ObjectId) -> Int {
   @walking(apartment, start) + @legs[..@legs.size - 1].sum(leg => Int(leg.seconds_left))

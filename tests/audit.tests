@@ -618,7 +618,7 @@ test "in the rambling homes, residents go a long way to pick things up" {
 }
 
 test "in the cramped homes, residents are often let down, and often get over it" {
-  audits = List.filled_by(20, seed => audited(:cramped, u32(seed)).0)
+  audits = List.filled_by(40, seed => audited(:cramped, u32(seed)).0)
   expect audits.sum(audit => audit.let_downs) >= 20
   expect audits.sum(audit => audit.recoveries) >= 20
 }

@@ -13,7 +13,7 @@ test "the largest times, rates and counts don't overflow" {
   seconds: u32 = each(1, 0xffff_ffff)
   var home = Home.new(each(0, 65535))
   near = home.add_object(Object { name: "", places: 65535, offers: ["a"] }, [])
-  _ = home.add_object(Object { name: "", places: 65535, offers: ["b"] }, [0xffff_ffff])
+  far = home.add_object(Object { name: "", places: 65535, offers: ["b"] }, [0xffff_ffff])
 
   steps = List.filled_by(1000, at => {
     Step { action: if at % 2 == 0 { "a" } else { "b" }, seconds, relief: most, company: 65535 }
@@ -27,8 +27,15 @@ test "the largest times, rates and counts don't overflow" {
     _ = home.add_resident(Newcomer { name: "", personality, needs: desperate, at: near })
   }
 
-  _ = home.advance(20)
-  expect home.status(0).activity == epic and home.status(1).activity == epic
+  // Nobody chooses so much walking, but it can come upon them once they've begun.
+  expect home.advance(20) == []
+  walks: [u32; 2] = [0, 0xffff_ffff]
+  for walk in walks {
+    home.set_travel(near, far, walk)
+    home.set_travel(far, near, walk)
+    _ = home.advance(20)
+    expect home.status(0).activity == epic and home.status(1).activity == epic
+  }
 }
 
 test "time passes in a home with nobody in it, and advancing by nothing does nothing" {
