@@ -4,6 +4,7 @@ import ../housemates { Home, Newcomer }
 import ../src/apartment { Activity, Mess, Object, Step }
 import ../src/needs { Needs }
 import ./flat { dining_table, door, flat, fridge, move_in, steady, story }
+import ./studio { diary, offer, points, settle, studio }
 
 const sofa = 5
 const lonely = Needs { loneliness: 700 }
@@ -149,4 +150,30 @@ test "two friends meet on the bench when someone's asleep on the sofa" {
   bo = move_in(edit home, lonely)
   _ = home.advance(1)
   expect home.status(ann).reservations == [bench] and home.status(bo).reservations == [bench]
+}
+
+// Ana is tired and Ben is lonely, and lounging is good for both.
+fn lounging_on(places: u16) -> List<Text> {
+  var home = studio([("sofa", places, "lounge")])
+  rest = Step { action: "lounge", seconds: 600, relief: Needs { tiredness: 3600 }, company: 3600 }
+  offer(edit home, "lounging", [rest])
+  settle(edit home, [points(0, 600, 0), points(0, 0, 600)])
+  diary(edit home, 1000)
+}
+
+test "nobody waits to join a friend on a sofa for one" {
+  expect lounging_on(1) == [
+    "0 Ana begins lounging (tiredness, 359)",
+    "10 Ana starts to lounge at the sofa",
+    "610 Ana finishes lounging",
+  ]
+
+  expect lounging_on(2) == [
+    "0 Ana begins lounging (tiredness, 359)",
+    "0 Ben begins lounging (loneliness, 359)",
+    "10 Ana starts to lounge at the sofa",
+    "10 Ben starts to lounge at the sofa",
+    "610 Ana finishes lounging",
+    "610 Ben finishes lounging",
+  ]
 }
