@@ -527,7 +527,9 @@ fn Home.keenest(self, ids: [ResidentId], invitees: [Invitee]) -> ResidentId? {
 
 // Returns the plan for one that an idle resident would take up if nobody else held any places.
 fn Home.wish(self, id: ResidentId) -> Choice? {
-  claim before best_choice(outlook: view) { view.has_no_false_hope(@residents[id]) }
+  claim before best_choice(outlook: view) {
+    view.has_no_false_hope(@residents[id]) and view.has_room_for_its_company()
+  }
 
   var outlook = @outlook(id)
   for object, edit vacancy in outlook.vacancies {
@@ -643,7 +645,7 @@ fn Home.rival(self, id: ResidentId, outlook: Outlook) -> Rival? {
 fn Home.outlook(self, id: ResidentId) -> Outlook {
   claim result.personality == @residents[id].personality and result.levels == @residents[id].levels
   claim result.switches == @residents[id].switches
-  claim result.has_no_false_hope(@residents[id])
+  claim result.has_no_false_hope(@residents[id]) and result.has_room_for_its_company()
 
   resident = @residents[id]
   Outlook {

@@ -46,6 +46,11 @@ pub spec fn Outlook.has_no_false_hope(self, resident: Resident) -> Bool {
   not resident.is_let_down or every vacancy in @vacancies { vacancy.visitors_from is none }
 }
 
+// Company is only expected where there's room for two.
+pub spec fn Outlook.has_room_for_its_company(self) -> Bool {
+  every object, vacancy in @vacancies { @apartment.places(object) >= 2 or vacancy.is_solitary() }
+}
+
 // Returns the worth of what's left of a plan. The plan that's under way is scored like any other.
 pub fn Outlook.judge(self, plan: Plan) -> Reason {
   @judge_from(plan, others_ready(@id, plan, @residents, @apartment))

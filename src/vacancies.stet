@@ -17,10 +17,13 @@ pub data Vacancy {
   crowded_until: Int = 0,
 }
 
+pub spec fn Vacancy.is_solitary(self) -> Bool { @company.is_empty() and @visitors_from is none }
+
 // Returns the seconds of company to count on during a stay. A visit that's only hoped for counts
 // for a quarter, since otherwise nobody would ever be the first to sit down.
 pub fn Vacancy.likely_company(self, stay: Span) -> Int {
   claim if @visitors_from is none { result == @planned_company(stay) }
+  claim if @is_solitary() { result == 0 }
 
   visitors_from = @visitors_from else return @planned_company(stay)
   open = Span { ..stay, from: max(max(stay.from, @crowded_until), visitors_from) }
@@ -57,6 +60,7 @@ pub fn vacancies_for(id: ResidentId, residents: [Resident], apartment: Apartment
     result[object].free == apartment.objects[object].places - others
   }
 
+  claim every object, vacancy in result { apartment.places(object) >= 2 or vacancy.is_solitary() }
   claim if residents[id].is_let_down {
     every vacancy in result { vacancy.visitors_from is none }
   }

@@ -360,8 +360,6 @@ fn planned_company(audit: Audit, id: Int, object: Int) -> List<Visit> {
 
 // Returns when a housemate could first be free to join someone at an object.
 fn first_visitor(audit: Audit, id: Int, object: Int) -> Int? {
-  if audit.objects[object].places < 2 { return none }
-
   var free_from = List<Int>()
   for other, sprite in audit.sprites {
     if other == id { continue }
@@ -396,6 +394,8 @@ fn done_with(audit: Audit, id: Int, errand: Errand, at: Int) -> Int {
 }
 
 fn company_seconds(audit: Audit, id: Int, object: Int, stay: Visit) -> Int {
+  if audit.objects[object].places < 2 { return 0 }
+
   (company, visitor) = (planned_company(audit, id, object), first_visitor(audit, id, object))
   leaving = departures(audit, id, object)
   var planned = 0, hoped_for = 0
