@@ -8,10 +8,10 @@ import ./resident { Resident }
 pub data Vacancy {
   // The places that the others have left.
   free: Int,
-  // Each time that one of the others plans to be sociable here, in the order that they start.
+  // Each time that one of the others plans to be sociable here, in the order that they start. An
+  // object that's too small for two has no company, and no visitors.
   company: List<Span> = [],
-  // When someone else could first decide to come over, if the object is big enough for two. Someone
-  // who's let down expects nobody to.
+  // When someone else could first decide to come over. Someone who's let down expects nobody to.
   visitors_from: Int? = none,
   // Until then, the places that the others hold would leave none for a visitor.
   crowded_until: Int = 0,
@@ -88,10 +88,11 @@ pub fn vacancies_for(id: ResidentId, residents: [Resident], apartment: Apartment
   is_hopeful = not residents[id].is_let_down
   List.filled_by(objects.size, object => {
     free = objects[object].places - taken[object]
+    if objects[object].places < 2 { return Vacancy { free } }
     Vacancy {
       free,
       company: company[object].sorted_by(visit => visit.from),
-      visitors_from: if is_hopeful and objects[object].places >= 2 { first_free } else { none },
+      visitors_from: if is_hopeful { first_free } else { none },
       crowded_until: if free >= 2 { 0 } else { first_freed[object] else 0 },
     }
   })
