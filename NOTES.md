@@ -1,13 +1,7 @@
 # Notes
 
 ## Open questions
-- **What should happen when the game takes away a place that someone holds,** as when the stove
-  breaks while Ana cooks, or is on her way to it? The game was meant to set places whenever it
-  likes. But letting her carry on breaks rule 1, and ending her plan breaks rule 3. So `set_places`
-  refuses a number that's less than the places held, and the game has to try again later. Over 30
-  days in the demo's flat, that's up to 32 minutes later for the stove, and 16 hours for the bunk
-  bed. To allow the call, one of those rules has to give: either those who hold a place may finish,
-  or a lost place ends a plan as a call-off does.
+None.
 
 ## Rules that must always hold
 1. An object never has more users than places.
