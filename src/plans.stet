@@ -150,15 +150,10 @@ pub fn Plan.walking(self, apartment: Apartment, start: ObjectId) -> Int {
   seconds
 }
 
-// Returns the seconds of walking that come after each leg.
-pub fn Plan.walking_after(self, apartment: Apartment) -> List<Int> {
-  var seconds = List.filled(@legs.size, 0)
-  for next in reverse 1..@legs.size {
-    walk = apartment.travel_seconds(@legs[next - 1].object, @legs[next].object)
-    seconds[next - 1] = walk + seconds[next]
-  }
-
-  seconds
+// Returns the seconds of walking from the leg at this position to the next, if there is one.
+pub fn Plan.walk_after(self, at: Int, apartment: Apartment) -> Int {
+  next = @legs.get(at + 1) else return 0
+  apartment.travel_seconds(@legs[at].object, next.object)
 }
 
 // Returns the seconds until someone who leaves from `start` is ready for the last leg.

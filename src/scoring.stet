@@ -59,11 +59,10 @@ pub fn Outlook.judge(self, plan: Plan) -> Reason {
 // Returns what a plan is worth if its shared step can't start for at least this many seconds.
 pub fn Outlook.judge_from(self, plan: Plan, earliest: Int) -> Reason {
   stays = plan.stays(@apartment, @at, earliest)
-  walking_after = plan.walking_after(@apartment)
   parts = [
-    Reason { motive: :hunger, score: @worth(plan, stays, walking_after, :hunger) },
-    Reason { motive: :tiredness, score: @worth(plan, stays, walking_after, :tiredness) },
-    Reason { motive: :loneliness, score: @worth(plan, stays, walking_after, :loneliness) },
+    Reason { motive: :hunger, score: @worth(plan, stays, :hunger) },
+    Reason { motive: :tiredness, score: @worth(plan, stays, :tiredness) },
+    Reason { motive: :loneliness, score: @worth(plan, stays, :loneliness) },
     Reason { motive: :tidiness, score: @tidying_worth(plan, stays) },
   ]
 
@@ -112,11 +111,13 @@ pub fn Personality.is_urgent(self, levels: Levels, motive: Motive) -> Bool {
 
 // Adds up the discomfort that each step would remove, discounted by the wait until it starts.
 // Choosing a step commits them to the walking after it, so that's added to the wait.
-fn Outlook.worth(self, plan: Plan, stays: [Span], walking_after: [Int], need: Need) -> Int {
-  var level = @levels.of(need), total = 0
+fn Outlook.worth(self, plan: Plan, stays: [Span], need: Need) -> Int {
+  var level = @levels.of(need), total = 0, walking_left = 0
+  for at in 0..plan.legs.size { walking_left += plan.walk_after(at, @apartment) }
   for at, leg in plan.legs {
     lower = max(level - @fall(leg, need, stays[at], plan.is_shared(at)), 0)
-    total += discounted(discomfort(level) - discomfort(lower), stays[at].from + walking_after[at])
+    total += discounted(discomfort(level) - discomfort(lower), stays[at].from + walking_left)
+    walking_left -= plan.walk_after(at, @apartment)
     level = lower
   }
 

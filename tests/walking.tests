@@ -1,6 +1,5 @@
 // Walking counts against a plan, even if it comes after the steps that do any good.
 
-import arrays
 import ../src/apartment { Step }
 import ../src/needs { Needs }
 import ./studio { diary, offer, points, settle, snacking, studio }
@@ -28,7 +27,7 @@ test "a short walk at the end takes a little off a meal" {
 }
 
 // Returns the score of a tour of four objects with these walks, or none if Ana doesn't set out.
-fn score_of_tour(reliefs: [Needs; 4], walks: [u32; 4]) -> Int? {
+fn score_of_tour(reliefs: [Needs; 4], walks: [u32]) -> Int? {
   var home = studio([("", 1, "0"), ("", 1, "1"), ("", 1, "2"), ("", 1, "3")])
   steps = List.filled_by(4, at => Step { action: "{at}", seconds: 60, relief: reliefs[at] })
   offer(edit home, "a tour", steps)
@@ -38,7 +37,7 @@ fn score_of_tour(reliefs: [Needs; 4], walks: [u32; 4]) -> Int? {
 }
 
 test "a plan is worth no more for having its walking later" (reliefs: [Needs; 4], walks: [u16; 4]) {
-  all_at_first = [u32(walks.sum(seconds => Int(seconds))), 0, 0, 0]
-  expect score_of_tour(reliefs, arrays.map(walks, seconds => u32(seconds)))
+  all_at_first: [u32; 4] = [u32(walks.sum(seconds => Int(seconds))), 0, 0, 0]
+  expect score_of_tour(reliefs, walks.map(seconds => u32(seconds)))
     == score_of_tour(reliefs, all_at_first)
 }
