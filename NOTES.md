@@ -1,7 +1,11 @@
 # Notes
 
 ## Open questions
-None.
+- **Does any game rely on `housemates::Event` or `Item` being the very same type as the C struct?**
+  Games were meant to build unchanged, but a copy that frees its name can't be a plain struct.
+  Building one from its fields, a structured binding, or an `Event *` into `->data` no longer
+  compiles. Stepping through `begin()` with a `housemates_Event *` compiles, and is wrong. Keeping
+  the plain structs would mean never freeing a name, which is a leak if the game makes names up.
 
 ## Rules that must always hold
 1. An object never has more users than places.
@@ -64,8 +68,6 @@ None.
   be a place for them, or for nothing if the resident is let down.
 - Only a second in which `company` applies counts as having had company. A housemate who's asleep on
   the same sofa doesn't, and nor does a shared step without `company`.
-- A switch is decided before the old plan ends. So if abandoning it lets the resident down, the
-  winner's `begin` still has the score that won, and only later scores leave out hope.
 - A plan that's abandoned or called off leaves its item where the resident stands, and a guest has
   none. It's named by the latest step that has work in it and gives a name. A partly done step gives
   its `if_interrupted`, and a finished one gives its `makes`, or else its `if_interrupted`. If no
