@@ -1,0 +1,206 @@
+// Cases at the edges of the rules, where a game might expect another answer. README.md lists most
+// of them among its limits.
+
+import ../housemates { Home, Newcomer }
+import ../src/apartment { Object, Step }
+import ../src/items { Item, Progress }
+import ../src/needs { Needs }
+import ../src/scoring { Personality }
+import ./lounge { ana, ben, door, move_in }
+import ./studio { diary, offer, points, settle, sleeping, snacking, studio }
+
+const lounging = Step { action: "lounge", seconds: 600, company: 3600 }
+const chatting = Step { action: "chat", seconds: 600, company: 3600 }
+
+test "needs that are written back every 30 seconds never grow" {
+  var home = studio([])
+  personality = Personality {
+    growth: points(70, 27, 45),
+    laziness: 100,
+    urgent_at: 750,
+    tidiness: 100,
+  }
+
+  _ = home.add_resident(Newcomer {
+    name: "Ana",
+    personality,
+    needs: points(100, 100, 100),
+    at: door,
+  })
+
+  var left_alone = copy home
+  _ = left_alone.advance(3600)
+  expect left_alone.status(ana).needs == points(170, 127, 145)
+
+  while home.time() < 3600 {
+    _ = home.advance(30)
+    home.set_needs(ana, home.status(ana).needs)
+  }
+
+  expect home.status(ana).needs == points(100, 100, 100)
+}
+
+test "a keen guest who's far away stops a chat between two who are near" {
+  var home = studio([("sofa", 2, "chat")])
+  yard = home.add_object(Object { name: "yard", places: 0, offers: [] }, [1800; 2])
+  offer(edit home, "a chat", [chatting], people: 2)
+  settle(edit home, [points(0, 0, 380), points(0, 0, 300)])
+
+  var without_cleo = copy home
+  expect diary(edit without_cleo, 86_400) == [
+    "0 Ana begins a chat (loneliness, 143)",
+    "0 Ana invites Ben to a chat",
+    "0 Ben begins a chat (loneliness, 89)",
+    "10 Ana starts to chat at the sofa",
+    "10 Ben starts to chat at the sofa",
+    "610 Ana finishes a chat",
+    "610 Ben finishes a chat",
+  ]
+
+  move_in(edit home, "Cleo", yard, points(0, 0, 380))
+  expect home.advance(86_400) == []
+}
+
+test "the last seconds of a shared meal lie there for good" {
+  var home = studio([("table", 2, "eat"), ("bed", 1, "sleep")])
+  eating = Step { ..snacking(), action: "eat", if_interrupted: "half-eaten dinner" }
+  offer(edit home, "dinner", [eating], people: 2)
+  offer(edit home, "a nap", [sleeping()])
+  settle(edit home, [points(600, 0, 0), points(600, 0, 0)])
+  expect diary(edit home, 575).last_items(2)
+    == ["10 Ana starts to eat at the table", "10 Ben starts to eat at the table"]
+
+  home.set_needs(ben, points(0, 1000, 0))
+  expect diary(edit home, 1995)[1..4] == [
+    "580 Ben begins a nap (tiredness, 997)",
+    "580 Ana leaves the half-eaten dinner at the table",
+    "580 Ana calls off dinner, since Ben has left",
+  ]
+
+  progress = Progress { seconds_done: 570 }
+  leftovers = Item { id: 0, name: "half-eaten dinner", at: 1, activity: 0, progress }
+  expect home.items() == [leftovers]
+
+  for id in [ana, ben] { home.set_needs(id, points(600, 0, 0)) }
+  expect diary(edit home, 86_400) == [
+    "2000 Ana begins dinner (hunger, 359)",
+    "2000 Ana invites Ben to dinner",
+    "2000 Ben begins dinner (hunger, 359)",
+    "2000 Ana is waiting for the others to join dinner",
+    "2010 Ana starts to eat at the table",
+    "2010 Ben starts to eat at the table",
+    "2610 Ana finishes dinner",
+    "2610 Ben finishes dinner",
+  ]
+
+  expect home.items() == [leftovers]
+}
+
+// Ana is as lonely as can be, and Ben has no needs. The sofa offers lounging, and these actions.
+fn lonely_ana(other_actions: [Text]) -> Home {
+  var home = studio([])
+  _ = home.add_object(Object { name: "sofa", places: 2, offers: other_actions + ["lounge"] }, [10])
+  settle(edit home, [points(0, 0, 1000), Needs {}])
+  home
+}
+
+test "someone whose only company was asleep is let down" {
+  var home = lonely_ana(["sleep"])
+  offer(edit home, "lounging", [lounging])
+  offer(edit home, "a nap", [sleeping()])
+  expect diary(edit home, 15)
+    == ["0 Ana begins lounging (loneliness, 277)", "10 Ana starts to lounge at the sofa"]
+
+  home.set_needs(ben, points(0, 600, 0))
+  expect diary(edit home, 3000)[1..]
+    == ["30 Ben starts to sleep at the sofa", "610 Ana finishes lounging", "630 Ben finishes a nap"]
+
+  expect home.status(ana).needs.loneliness == 1000
+}
+
+// Ana lounges from 10 until 3610. Ben has a snack, and is then on the sofa for one second.
+fn after_a_hello(company: u16) -> Home {
+  var home = lonely_ana([])
+  _ = home.add_object(Object { name: "fridge", places: 1, offers: ["snack"] }, [10; 2])
+  offer(edit home, "lounging", [Step { ..lounging, seconds: 3600 }])
+  offer(edit home, "a snack and a hello", [snacking(), Step { ..lounging, seconds: 1, company }])
+  expect diary(edit home, 15).last() == "10 Ana starts to lounge at the sofa"
+
+  home.set_needs(ben, points(600, 0, 0))
+  expect diary(edit home, 3610).last_items(3) == [
+    "640 Ben starts to lounge at the sofa",
+    "641 Ben finishes a snack and a hello",
+    "3610 Ana finishes lounging",
+  ]
+
+  home
+}
+
+test "one second of company keeps someone hopeful" {
+  var home = after_a_hello(company: 1)
+  expect diary(edit home, 86_400) == [
+    "3610 Ana begins lounging (loneliness, 989)",
+    "3610 Ana starts to lounge at the sofa",
+    "7210 Ana finishes lounging",
+  ]
+
+  expect home.status(ana).needs.loneliness == 999
+
+  home = after_a_hello(company: 0)
+  expect home.advance(86_400) == [] and home.status(ana).needs.loneliness == 1000
+}
+
+test "someone who's let down can still host a gathering" {
+  var home = lonely_ana(["chat"])
+  offer(edit home, "lounging", [lounging])
+  expect diary(edit home, 1005)[1..]
+    == ["10 Ana starts to lounge at the sofa", "610 Ana finishes lounging"]
+
+  offer(edit home, "a chat", [chatting], people: 2)
+  home.set_needs(ben, points(0, 0, 250))
+  expect diary(edit home, 1620) == [
+    "1010 Ana begins a chat (loneliness, 837)",
+    "1010 Ana invites Ben to a chat",
+    "1010 Ben begins a chat (loneliness, 61)",
+    "1010 Ana is waiting for the others to join a chat",
+    "1020 Ana starts to chat at the sofa",
+    "1020 Ben starts to chat at the sofa",
+    "1620 Ana finishes a chat",
+    "1620 Ben finishes a chat",
+  ]
+
+  expect home.status(ana).needs.loneliness == 400 and home.status(ben).needs.loneliness == 0
+}
+
+test "the switch that lets someone down can itself be made in hope of company" {
+  var home = lonely_ana([])
+  _ = home.add_object(Object { name: "bench", places: 2, offers: ["sit"] }, [10; 2])
+  offer(edit home, "lounging", [lounging])
+  expect diary(edit home, 395).last() == "10 Ana starts to lounge at the sofa"
+
+  offer(edit home, "sitting", [Step { action: "sit", seconds: 3600, company: 3600 }])
+  expect diary(edit home, 86_400) == [
+    "400 Ana abandons lounging (now 102) for sitting (loneliness, 987)",
+    "400 Ana begins sitting (loneliness, 987)",
+    "410 Ana starts to sit at the bench",
+    "4010 Ana finishes sitting",
+  ]
+}
+
+test "someone who's waiting takes new furniture when they next think" {
+  var home = studio([("bed", 1, "sleep")])
+  offer(edit home, "a nap", [sleeping()])
+  settle(edit home, [points(0, 600, 0), points(0, 500, 0)])
+  expect diary(edit home, 25)[1..] == [
+    "0 Ben is waiting for a turn at a nap (tiredness, 249)",
+    "10 Ana starts to sleep at the bed",
+  ]
+
+  _ = home.add_object(Object { name: "cot", places: 1, offers: ["sleep"] }, [10; 2])
+  expect diary(edit home, 640) == [
+    "30 Ben begins a nap (tiredness, 249)",
+    "40 Ben starts to sleep at the cot",
+    "610 Ana finishes a nap",
+    "640 Ben finishes a nap",
+  ]
+}
