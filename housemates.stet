@@ -1,6 +1,8 @@
-// Residents of a shared apartment who look after themselves.
+// Residents of a shared apartment who look after themselves. This file has the calls that a game
+// makes, and its parts have what happens as time passes.
 
-part src/earnings, src/gatherings, src/inventory
+part src/seconds, src/turns, src/gatherings
+part src/specs/earnings, src/specs/inventory, src/specs/togetherness
 
 import ./src/apartment { Activity, ActivityId, Apartment, Mess, Object, ObjectId, Step }
 import ./src/events { Event, Journal, ResidentId, Switch }
@@ -266,396 +268,4 @@ export fn explain_problem(problem: Problem) -> Text { "{problem}" }
 
 fn Home.check_resident(self, id: ResidentId) {
   if not 0 <= id < @residents.size { fail Problem.unknown_resident(id) }
-}
-
-// The list of its people is enough to tell a gathering by, since they can't all be asked again
-// until the last of them is out of it.
-fn Home.still_gathered(self, gathering: [ResidentId]) -> List<ResidentId> {
-  gathering.filter(id => @residents[id].gathering() == gathering)
-}
-
-fn Home.pass_second(edit self, edit journal: Journal) {
-  spec ready = (old self).once_ready(old journal)
-  claim ready.has_same_needs_as(old self) and @is_a_second_after(ready)
-  claim ready.has_every_item_of(old self) and @has_every_unfinished_item_of(ready)
-  claim if (old self).keeps_gatherings() { ready.has_settled_gatherings() and @keeps_gatherings() }
-  claim @now == old @now + 1 and Resident.live_second.calls.size == @residents.size
-
-  @get_ready(edit journal)
-  @live_second(edit journal)
-}
-
-// Has everyone choose what to do, and start on it.
-fn Home.get_ready(edit self, edit journal: Journal) {
-  claim @has_same_needs_as(old self) and @now == old @now
-  claim @has_every_item_of(old self)
-  claim if (old self).keeps_gatherings() { @has_settled_gatherings() }
-
-  if @has_news or @now % seconds_between_thoughts == 0 { @think(edit journal) }
-  for edit resident in @residents { resident.set_out(@apartment, edit journal) }
-  @meet(edit journal)
-}
-
-// Starts each shared step whose people are all ready. Anyone else who's ready waits.
-fn Home.meet(edit self, edit journal: Journal) {
-  claim @has_same_needs_as(old self) and @has_every_item_of(old self)
-  claim if (old self).has_settled_gatherings() { @has_settled_gatherings() }
-
-  if not @residents.any(resident => resident.is_ready_to_share()) { return }
-
-  // This is read before anyone starts, since they're then no longer standing ready.
-  is_ready = @residents.map(resident => resident.is_ready_to_share())
-  for id, edit resident in @residents {
-    invariant every done in 0..id {
-      @residents[done].meeting()
-          == if (old @residents[done]).meeting() is some(meeting) {
-            Meeting {
-              ..meeting,
-              is_under_way: meeting.is_under_way
-                or every other in meeting.people { is_ready.get(other) == true },
-            }
-          } else {
-            none
-          }
-        or not are_in_step(old @residents)
-    }
-
-    if is_ready[id] {
-      resident.meet(resident.gathering().all(other => is_ready[other]), edit journal)
-    }
-  }
-}
-
-fn Home.live_second(edit self, edit journal: Journal) {
-  claim @is_a_second_after(old self)
-  claim @has_every_unfinished_item_of(old self)
-  claim @now == old @now + 1
-  claim if (old self).has_settled_gatherings() { @keeps_gatherings() }
-
-  @now += 1
-  journal.now = @now
-  @has_news = false
-
-  // This is read before anyone moves on, so two who talk both get the same last second.
-  sociable_at = @residents.filter_map(resident => resident.socializing_at())
-  for id, edit resident in @residents {
-    invariant every done in 0..id { (old self).has_lived_a_second(done, @residents[done]) }
-    invariant every done in 0..id {
-      @residents[done].meeting() == a_second_into((old @residents[done]).meeting())
-    }
-
-    invariant if only_walks_are_left(old @residents, false) {
-      only_walks_are_left(@residents, @has_news)
-    }
-
-    proof counting_heads_is_fair(old self, id, sociable_at)
-
-    has_company =
-      resident.socializing_at() is some(here) and sociable_at.count(at => at == here) >= 2
-    if resident.live_second(has_company, @apartment, edit @clutter, edit journal) {
-      @has_news = true
-    }
-  }
-}
-
-// Whoever has most to gain chooses first, so that the last bed goes to the most tired. Each choice
-// can take places, free them or offer company, so the others then look again.
-fn Home.think(edit self, edit journal: Journal) {
-  claim @has_same_needs_as(old self) and @now == old @now
-  claim @has_every_item_of(old self)
-  claim if (old self).keeps_gatherings() { @has_settled_gatherings() }
-
-  // These come first, so that a place that's given up is free for whoever chooses next.
-  @call_off(edit journal)
-  for id in 0..@residents.size { @find_way_round(id) }
-
-  var undecided = List.filled_by(@residents.size, id => id)
-  loop {
-    invitees = @invitees()
-    id = @keenest(undecided, invitees) else break
-    @take_turn(id, invitees, edit journal)
-    @call_off(edit journal)
-    undecided.retain(other => other != id and not @residents[id].gathering().has(other))
-  }
-
-  for id in 0..@residents.size {
-    if @residents[id].choice is none { @residents[id].wait_for(@wish(id), edit journal) }
-  }
-}
-
-// Moves a resident whose way has been blocked to a shorter route, if one is free.
-fn Home.find_way_round(edit self, id: ResidentId) {
-  spec was = old @residents[id]
-
-  // No work is skipped, repeated or lost, and it's all done for the same reason. A shared step
-  // stays where it is.
-  claim if was.choice is some(before) {
-    @residents[id].choice is some(choice)
-      and choice.plan.has_same_work_as(before.plan)
-      and choice.plan.has_same_meeting_as(before.plan)
-      and choice.reason == before.reason
-  }
-
-  // A route only changes for less walking, after it's been blocked, and never during a walk.
-  claim if not identical(@residents[id], was) {
-    was.is_blocked
-      and was.posture is not :walking(_)
-      and was.choice is some(before)
-      and @residents[id].choice is some(choice)
-      and choice.plan.walking(@apartment, was.at) < before.plan.walking(@apartment, was.at)
-  }
-
-  // Nobody is moved, or taken off the step that they're performing.
-  claim @residents[id].at == was.at and @residents[id].posture == was.posture
-  claim every other in 0..@residents.size {
-    other == id or identical(@residents[other], old @residents[other])
-  }
-
-  claim @has_same_needs_as(old self) and @has_every_item_of(old self)
-  claim if (old self).has_settled_gatherings() { @has_settled_gatherings() }
-
-  resident = @residents[id]
-  if not resident.is_blocked or resident.posture is :walking(_) { return }
-
-  choice = resident.choice else return
-  plan = detour(@outlook(id), choice.plan, resident.posture is :performing) else return
-  @residents[id].reroute(plan)
-}
-
-// Returns everyone whom a host could ask.
-fn Home.invitees(self) -> List<Invitee> {
-  var invitees = List<Invitee>()
-  if @apartment.activities.all(activity => activity.people == 1) { return invitees }
-
-  for id, resident in @residents {
-    if resident.choice is not none { continue }
-    invitees.push(Invitee { id, best_alone: @next_choice(id, [])?.reason.score })
-  }
-
-  invitees
-}
-
-// Has a resident begin a new plan, which breaks up any gathering that they were in.
-fn Home.take_turn(edit self, id: ResidentId, invitees: [Invitee], edit journal: Journal) {
-  claim @has_same_needs_as(old self) and @has_every_item_of(old self)
-  claim if (old self).has_settled_gatherings() { @only_needs_call_offs() }
-
-  // Nobody else loses a plan, and only those who were in this resident's gathering are to be called
-  // off.
-  claim every other, was in old @residents {
-    if other != id and was.choice is not none and not identical(@residents[other], was) {
-      @residents[other].choice == was.choice
-        and @residents[other].left_by == id
-        and (old @residents[id]).gathering().has(other)
-        and @residents[id].activity() != (old @residents[id]).activity()
-    }
-  }
-
-  left = copy @residents[id].gathering()
-  if not @reconsider(id, invitees, edit journal) { return }
-
-  spec begun = @residents
-  @invite_guests(id, edit journal)
-  spec joined = @residents
-  @break_up(left, id)
-  prove if (old self).has_settled_gatherings() { @only_needs_call_offs() } by {
-    a_turn_keeps_step(old @residents, begun, joined, @residents, id, @apartment)
-  }
-}
-
-// Tells the rest of a gathering who has left it.
-fn Home.break_up(edit self, gathering: [ResidentId], leaver: ResidentId) {
-  claim @has_same_needs_as(old self) and @has_every_item_of(old self)
-  claim have_heard(old @residents, @residents, gathering, leaver)
-
-  for other in gathering {
-    if other != leaver { @residents[other].note_leaver(leaver) }
-  }
-}
-
-// Ends the plan of everyone whose gathering someone has left, unless they have a walk to finish.
-fn Home.call_off(edit self, edit journal: Journal) {
-  claim @has_same_needs_as(old self) and @has_every_item_of(old self)
-  claim if (old self).only_needs_call_offs() { @has_settled_gatherings() }
-  claim every id, was in old @residents { is_called_off_if_due(was, @residents[id]) }
-
-  for id, edit resident in @residents {
-    invariant every done in 0..id { is_called_off_if_due(old @residents[done], @residents[done]) }
-
-    if resident.left_by is not none and resident.posture is not :walking(_) {
-      resident.call_off(@apartment, edit @clutter, edit journal)
-    }
-  }
-}
-
-// Any guests of this resident's plan are idle, and there's a place left for each.
-spec fn Home.can_invite(self, id: ResidentId) -> Bool {
-  plan = @residents.get(id)?.choice?.plan else return false
-  object = plan.last_leg().object
-  has_guests(plan, id, @residents, @apartment)
-    and holders(@residents, object) + plan.gathering.size - 1 <= @apartment.places(object)
-}
-
-// Gives each guest their part in the plan that this resident has just begun.
-fn Home.invite_guests(edit self, id: ResidentId, edit journal: Journal) {
-  proved require @can_invite(id)
-  claim @has_same_needs_as(old self) and @has_every_item_of(old self)
-  claim have_joined(old @residents, @residents, (old @residents[id]).gathering(), id)
-
-  host = copy @residents[id]
-  choice = host.choice else return
-  for asked, guest in choice.plan.gathering {
-    invariant have_joined(old @residents, @residents, choice.plan.gathering[..asked], id)
-
-    invariant every object: ObjectId {
-      joined = if object == choice.plan.last_leg().object { max(asked - 1, 0) } else { 0 }
-      holders(@residents, object) == holders(old @residents, object) + joined
-    }
-
-    if guest == id { continue }
-    share = invitation(@residents[guest], host, choice.plan, @apartment)
-    host.invite(guest, edit journal)
-    @residents[guest].join(share, edit journal)
-  }
-}
-
-// Returns which of these residents has the best new plan. A tie goes to whoever moved in first.
-fn Home.keenest(self, ids: [ResidentId], invitees: [Invitee]) -> ResidentId? {
-  bids = ids.filter_map(id => @next_choice(id, invitees).map(choice => (-choice.reason.score, id)))
-  bids.min()?.1
-}
-
-// Returns the plan for one that an idle resident would take up if nobody else held any places.
-fn Home.wish(self, id: ResidentId) -> Choice? {
-  claim before best_choice(outlook: view) {
-    view.has_no_false_hope(@residents[id]) and view.has_room_for_its_company()
-  }
-
-  var outlook = @outlook(id)
-  for object, edit vacancy in outlook.vacancies {
-    vacancy.free = @apartment.objects[object].places
-    vacancy.crowded_until = 0
-  }
-
-  best_choice(outlook, @clutter.items, [], none, @margin)
-}
-
-// This is the only place where a plan is abandoned, or begun by anyone but a guest. Returns true if
-// they've begun one.
-fn Home.reconsider(edit self, id: ResidentId, invitees: [Invitee], edit journal: Journal) -> Bool {
-  spec was = old @residents[id]
-  spec outlook = (old self).outlook(id)
-
-  // A plan is kept, unless the new one scores more by the margin, at the same moment.
-  claim if was.choice is some(before) and not identical(@residents[id], was) {
-    @residents[id].choice is some(after)
-      and outlook.judge(after.plan).score >= outlook.judge(before.plan).score + max(Int(@margin), 1)
-  }
-
-  // The game is told of the switch, with the scores that decided it.
-  claim if was.choice is some(before) and not identical(@residents[id], was) {
-    @residents[id].choice is some(after)
-      and journal.events.get(journal.events.size - 2) is some(event)
-      and event.activity == before.plan.activity
-      and event.action is :abandon(switch)
-      and switch.to == after.plan.activity
-      and switch.reason == outlook.judge(after.plan)
-      and switch.beaten_score == outlook.judge(before.plan).score
-  }
-
-  // A new plan starts from nothing, or from where an item that was lying around has got to.
-  claim if not identical(@residents[id], was) {
-    @residents[id].choice is some(after)
-      and after.plan.starts_fairly(@apartment, old @clutter.items)
-  }
-
-  // After a switch they hold what the new plan needs, and nothing of the old one's.
-  claim if (old self).next_choice(id, invitees) is some(choice) {
-    @residents[id].choice == choice and every object: ObjectId {
-      @residents[id].reserves(object) == choice.plan.reserves(object)
-    }
-  }
-
-  claim every other in 0..@residents.size {
-    other == id or identical(@residents[other], old @residents[other])
-  }
-
-  claim @has_every_item_of(old self)
-  claim if result {
-    @can_invite(id)
-      and was.posture is not :walking(_)
-      and @residents[id].activity() != was.activity()
-      and @residents[id].posture is not :performing
-      and (was.left_by is not none or @residents[id].left_by is none)
-  } else {
-    identical(@residents, old @residents)
-  }
-
-  choice = @next_choice(id, invitees) else return false
-  if @rival(id, @outlook(id)) is some(beaten) {
-    switch = Switch { to: choice.plan.activity, reason: choice.reason, beaten_score: beaten.score }
-    @residents[id].abandon(switch, @apartment, edit @clutter, edit journal)
-  }
-
-  // These steps make the proof that no item is lost or doubled quicker and steadier.
-  spec lying = @clutter
-  prove every item: ItemId {
-    lying.copies(item) + @residents.sum(each => each.copies(item))
-      == (old self).copies(item) + lying.issued_since(old @clutter, item)
-  }
-
-  prove if choice.plan.item is some(item) { lying.copies(item.id) == 1 }
-  @residents[id].begin(choice, edit @clutter, edit journal)
-  prove every item: ItemId {
-    @clutter.copies(item) + @residents[id].copies(item) == lying.copies(item)
-  }
-
-  true
-}
-
-// Returns the plan that a resident would take up now, if any.
-fn Home.next_choice(self, id: ResidentId, invitees: [Invitee]) -> Choice? {
-  // Someone who isn't walking always gets the result of the full search.
-  claim if @residents[id].posture is not :walking(_)
-      and @outlook(id) returns view
-      and @rival(id, view) returns held
-      and best_choice(view, @clutter.items, invitees, held, @margin) returns best {
-    result == best
-  }
-
-  resident = @residents[id]
-
-  // The game only gives travel times from objects, so nobody decides between two of them.
-  if resident.posture is :walking(_) { return none }
-
-  // Nothing could displace this plan, so the search is skipped.
-  if resident.choice is not none and not resident.has_urgent_need() { return none }
-
-  outlook = @outlook(id)
-  best_choice(outlook, @clutter.items, invitees, @rival(id, outlook), @margin)
-}
-
-fn Home.rival(self, id: ResidentId, outlook: Outlook) -> Rival? {
-  claim result?.activity == @residents[id].activity()
-
-  current = try @residents[id].choice
-  Rival { activity: current.plan.activity, score: outlook.judge(current.plan).score }
-}
-
-fn Home.outlook(self, id: ResidentId) -> Outlook {
-  claim result.personality == @residents[id].personality and result.levels == @residents[id].levels
-  claim result.switches == @residents[id].switches
-  claim result.has_no_false_hope(@residents[id]) and result.has_room_for_its_company()
-
-  resident = @residents[id]
-  Outlook {
-    apartment: @apartment,
-    personality: resident.personality,
-    levels: resident.levels,
-    at: resident.at,
-    switches: resident.switches,
-    vacancies: vacancies_for(id, @residents, @apartment),
-    residents: @residents,
-    id,
-  }
 }

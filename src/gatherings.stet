@@ -1,144 +1,110 @@
-// What it means that a gathering keeps together. Only claims use this file.
+// How a gathering runs, in the order that things happen. A host picks guests from the `invitees`,
+// as invitations.stet says, and `invite_guests` gives each their part. They `meet` for the shared
+// step. If one of them leaves, `break_up` tells the rest, and `call_off` ends their plans.
 
 part of housemates
 
-// Everyone in a gathering that's still on agrees about its shared step, down to the second.
-spec fn are_in_step(residents: [Resident]) -> Bool {
-  every id, resident in residents {
-    if resident.meeting() is some(meeting) {
-      meeting.people.has(id) and every other in meeting.people {
-        0 <= other < residents.size and residents[other].meeting() == meeting
-      }
+// Returns everyone whom a host could ask.
+fn Home.invitees(self) -> List<Invitee> {
+  var invitees = List<Invitee>()
+  if @apartment.activities.all(activity => activity.people == 1) { return invitees }
+
+  for id, resident in @residents {
+    if resident.choice is not none { continue }
+    invitees.push(Invitee { id, best_alone: @next_choice(id, [])?.reason.score })
+  }
+
+  invitees
+}
+
+// Any guests of this resident's plan are idle, and there's a place left for each.
+spec fn Home.can_invite(self, id: ResidentId) -> Bool {
+  plan = @residents.get(id)?.choice?.plan else return false
+  object = plan.last_leg().object
+  has_guests(plan, id, @residents, @apartment)
+    and holders(@residents, object) + plan.gathering.size - 1 <= @apartment.places(object)
+}
+
+// Gives each guest their part in the plan that this resident has just begun.
+fn Home.invite_guests(edit self, id: ResidentId, edit journal: Journal) {
+  proved require @can_invite(id)
+  claim @has_same_needs_as(old self) and @has_every_item_of(old self)
+  claim have_joined(old @residents, @residents, (old @residents[id]).gathering(), id)
+
+  host = copy @residents[id]
+  choice = host.choice else return
+  for asked, guest in choice.plan.gathering {
+    invariant have_joined(old @residents, @residents, choice.plan.gathering[..asked], id)
+
+    invariant every object: ObjectId {
+      joined = if object == choice.plan.last_leg().object { max(asked - 1, 0) } else { 0 }
+      holders(@residents, object) == holders(old @residents, object) + joined
+    }
+
+    if guest == id { continue }
+    share = invitation(@residents[guest], host, choice.plan, @apartment)
+    host.invite(guest, edit journal)
+    @residents[guest].join(share, edit journal)
+  }
+}
+
+// Starts each shared step whose people are all ready. Anyone else who's ready waits.
+fn Home.meet(edit self, edit journal: Journal) {
+  claim @has_same_needs_as(old self) and @has_every_item_of(old self)
+  claim if (old self).has_settled_gatherings() { @has_settled_gatherings() }
+
+  if not @residents.any(resident => resident.is_ready_to_share()) { return }
+
+  // This is read before anyone starts, since they're then no longer standing ready.
+  is_ready = @residents.map(resident => resident.is_ready_to_share())
+  for id, edit resident in @residents {
+    invariant every done in 0..id {
+      @residents[done].meeting()
+          == if (old @residents[done]).meeting() is some(meeting) {
+            Meeting {
+              ..meeting,
+              is_under_way: meeting.is_under_way
+                or every other in meeting.people { is_ready.get(other) == true },
+            }
+          } else {
+            none
+          }
+        or not are_in_step(old @residents)
+    }
+
+    if is_ready[id] {
+      resident.meet(resident.gathering().all(other => is_ready[other]), edit journal)
     }
   }
 }
 
-// Anyone who still has the plan of a gathering that's off is finishing a walk. With
-// `may_be_due`, they may instead be standing, about to be called off.
-spec fn only_walks_are_left(residents: [Resident], may_be_due: Bool) -> Bool {
-  every resident in residents {
-    resident.left_by is none
-      or (resident.choice is not none and resident.posture is :walking(_))
-      or (resident.choice is not none and resident.posture is :standing and may_be_due)
+// Tells the rest of a gathering who has left it.
+fn Home.break_up(edit self, gathering: [ResidentId], leaver: ResidentId) {
+  claim @has_same_needs_as(old self) and @has_every_item_of(old self)
+  claim have_heard(old @residents, @residents, gathering, leaver)
+
+  for other in gathering {
+    if other != leaver { @residents[other].note_leaver(leaver) }
   }
 }
 
-// This holds between seconds. News makes everyone think, which calls off those who have arrived.
-spec fn Home.keeps_gatherings(self) -> Bool {
-  are_in_step(@residents) and only_walks_are_left(@residents, @has_news)
-}
+// Ends the plan of everyone whose gathering someone has left, unless they have a walk to finish.
+fn Home.call_off(edit self, edit journal: Journal) {
+  claim @has_same_needs_as(old self) and @has_every_item_of(old self)
+  claim if (old self).only_needs_call_offs() { @has_settled_gatherings() }
+  claim every id, was in old @residents { is_called_off_if_due(was, @residents[id]) }
 
-// This holds just before anyone who's due is called off.
-spec fn Home.only_needs_call_offs(self) -> Bool {
-  are_in_step(@residents) and only_walks_are_left(@residents, true)
-}
+  for id, edit resident in @residents {
+    invariant every done in 0..id { is_called_off_if_due(old @residents[done], @residents[done]) }
 
-// This holds whenever anyone chooses, and during each second.
-spec fn Home.has_settled_gatherings(self) -> Bool {
-  are_in_step(@residents) and only_walks_are_left(@residents, false)
-}
-
-// These guests have taken up their part in the host's plan, and nobody else has changed.
-spec fn have_joined(
-  before: [Resident],
-  after: [Resident],
-  guests: [ResidentId],
-  host: ResidentId,
-) -> Bool {
-  hosted = before.get(host)?.choice?.plan else return false
-  after.size == before.size and every id, resident in after {
-    if id != host and guests.has(id) {
-      resident.choice is some(choice)
-        and choice.plan.is_share_of(hosted)
-        and resident.posture is not :performing
-        and resident.left_by == before[id].left_by
-    } else {
-      identical(resident, before[id])
+    if resident.left_by is not none and resident.posture is not :walking(_) {
+      resident.call_off(@apartment, edit @clutter, edit journal)
     }
   }
 }
 
-// These residents know who has left and have stopped work, and nobody else has changed.
-spec fn have_heard(
-  before: [Resident],
-  after: [Resident],
-  told: [ResidentId],
-  leaver: ResidentId,
-) -> Bool {
-  after.size == before.size and every id, resident in after {
-    if id != leaver and told.has(id) {
-      resident.left_by == leaver
-        and resident.choice == before[id].choice
-        and resident.posture is not :performing
-    } else {
-      identical(resident, before[id])
-    }
-  }
-}
-
-spec fn is_called_off_if_due(before: Resident, after: Resident) -> Bool {
-  if before.left_by is none or before.posture is :walking(_) { return identical(after, before) }
-  after.choice is none and after.left_by is none
-}
-
-// A turn ends one gathering and makes another, and nobody but this resident is in both.
-proof fn a_turn_keeps_step(
-  before: [Resident],
-  begun: [Resident],
-  joined: [Resident],
-  after: [Resident],
-  id: ResidentId,
-  apartment: Apartment,
-) {
-  require 0 <= id < before.size and begun.size == before.size
-  require are_in_step(before) and only_walks_are_left(before, false)
-  require before[id].left_by is none
-    and begun[id].left_by is none
-    and begun[id].posture is not :performing
-  require every other, was in before { other == id or identical(begun[other], was) }
-  require begun[id].choice is some(choice) and has_guests(choice.plan, id, begun, apartment)
-  require have_joined(begun, joined, begun[id].gathering(), id)
-  require have_heard(joined, after, before[id].gathering(), id)
-  claim are_in_step(after) and only_walks_are_left(after, true)
-}
-
-// Whoever performs a shared step has all of its people performing it too, each in a place of their
-// own.
-pub proof fn nobody_shares_a_step_alone(home: Home, id: ResidentId) {
-  require 0 <= id < home.residents.size and home.keeps_gatherings()
-
-  spec resident = home.residents[id]
-
-  claim if resident.posture is :performing
-      and resident.choice?.plan is some(plan)
-      and home.apartment.activities.get(plan.activity) is some(activity)
-      and activity.people > 1
-      and plan.legs[0].step == activity.steps.size - 1 {
-    plan.gathering.size == activity.people
-      and are_distinct(plan.gathering)
-      and plan.gathering.has(id)
-      and every other_id in plan.gathering {
-        home.residents.get(other_id) is some(other)
-          and other.activity() == plan.activity
-          and other.current_leg() == plan.legs[0]
-          and other.at == resident.at
-          and other.reserves(resident.at)
-      }
-  }
-}
-
-// Whoever works, waits or holds a place for a shared activity is either walking, or has all of its
-// people still in it.
-pub proof fn nobody_is_stood_up(home: Home, id: ResidentId) {
-  require 0 <= id < home.residents.size and home.has_settled_gatherings()
-
-  spec resident = home.residents[id]
-
-  claim if resident.posture is not :walking(_) and resident.choice?.plan is some(plan) {
-    plan.has_its_people(home.apartment) and every other_id in plan.gathering {
-      home.residents.get(other_id)?.choice?.plan is some(theirs)
-        and theirs.activity == plan.activity
-        and theirs.has_same_meeting_as(plan)
-    }
-  }
+// The list of its people is enough to tell a gathering by, since they can't all be asked again
+// until the last of them is out of it.
+fn Home.still_gathered(self, gathering: [ResidentId]) -> List<ResidentId> {
+  gathering.filter(id => @residents[id].gathering() == gathering)
 }
