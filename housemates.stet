@@ -51,7 +51,7 @@ pub type Home {
   // The margin stays as the game set it, and only time changes what anyone is doing.
   claim every pub method { @margin == old @margin }
   claim every pub method except [advance] {
-    every id, was in old @residents { @residents.get(id)?.choice == was.choice }
+    every id, was in old @residents { @residents.get(id)?.choice() == was.choice() }
   }
   // Each gathering keeps together, until someone leaves it.
   claim every pub method {

@@ -10,7 +10,7 @@ fn Home.invitees(self) -> List<Invitee> {
   if @apartment.activities.all(activity => activity.people == 1) { return invitees }
 
   for id, resident in @residents {
-    if resident.choice is not none { continue }
+    if resident.choice() is not none { continue }
     invitees.push(Invitee { id, best_alone: @next_choice(id, [])?.reason.score })
   }
 
@@ -19,7 +19,7 @@ fn Home.invitees(self) -> List<Invitee> {
 
 // Any guests of this resident's plan are idle, and there's a place left for each.
 spec fn Home.can_invite(self, id: ResidentId) -> Bool {
-  plan = @residents.get(id)?.choice?.plan else return false
+  plan = @residents.get(id)?.choice()?.plan else return false
   object = plan.last_leg().object
   has_guests(plan, id, @residents, @apartment)
     and holders(@residents, object) + plan.gathering.size - 1 <= @apartment.places(object)
@@ -32,7 +32,7 @@ fn Home.invite_guests(edit self, id: ResidentId, edit journal: Journal) {
   claim have_joined(old @residents, @residents, (old @residents[id]).gathering(), id)
 
   host = copy @residents[id]
-  choice = host.choice else return
+  choice = host.choice() else return
   for asked, guest in choice.plan.gathering {
     invariant have_joined(old @residents, @residents, choice.plan.gathering[..asked], id)
 
@@ -97,7 +97,7 @@ fn Home.call_off(edit self, edit journal: Journal) {
   for id, edit resident in @residents {
     invariant every done in 0..id { is_called_off_if_due(old @residents[done], @residents[done]) }
 
-    if resident.left_by is not none and resident.posture is not :walking(_) {
+    if resident.left_by() is not none and resident.posture is not :walking(_) {
       resident.call_off(@apartment, edit @clutter, edit journal)
     }
   }

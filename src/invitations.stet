@@ -22,7 +22,7 @@ pub spec fn has_guests(
 }
 
 spec fn is_idle(residents: [Resident], id: ResidentId) -> Bool {
-  0 <= id < residents.size and residents[id].choice is none
+  0 <= id < residents.size and residents[id].choice() is none
 }
 
 // Returns the host's plan with the keenest of the willing guests, or none if there are too few.
@@ -51,7 +51,7 @@ fn willing_guests(outlook: Outlook, plan: Plan, invitees: [Invitee]) -> List<Res
   var bids = List<(Int, ResidentId)>()
   for invitee in invitees {
     guest = outlook.residents[invitee.id]
-    if invitee.id == outlook.id or guest.choice is not none { continue }
+    if invitee.id == outlook.id or guest.choice() is not none { continue }
 
     score = invitation(guest, outlook.residents[outlook.id], plan, outlook.apartment).reason.score
     has_better = invitee.best_alone is some(alone) and alone > score

@@ -15,7 +15,19 @@ pub type Posture =
   | performing
 
 // How a plan's steps with `company` have gone: none performed yet, all alone, or some in company.
-type Company = untried | missed | found
+type CompanySoFar = untried | missed | found
+
+// A plan that's under way, with everything that only means something until it ends.
+type Attempt {
+  choice: Choice,
+  // Whether the game has lengthened a walk that was still ahead.
+  is_blocked: Bool = false,
+  // Who has left the gathering. The plan is then only kept until any walk is finished.
+  left_by: ResidentId? = none,
+  // Whether the game has been told that they're waiting for the rest of the gathering.
+  has_waited: Bool = false,
+  company_so_far: CompanySoFar = :untried,
+}
 
 // A shared step, as one of its people has it in their plan.
 pub spec data Meeting {
@@ -44,18 +56,12 @@ pub type Resident {
   // Where they are, or where they're walking to.
   pub readonly at: ObjectId,
   pub readonly posture: Posture = :standing,
-  pub readonly choice: Choice? = none,
-  // Whether the game has lengthened a walk that was ahead of them since they last began a plan.
-  pub readonly is_blocked: Bool = false,
-  // Who has left their gathering. The plan is then only kept until they've finished their walk.
-  pub readonly left_by: ResidentId? = none,
+  // This is none while they're idle.
+  attempt: Attempt? = none,
   // What the game was last told that they're waiting for.
   awaited: ActivityId? = none,
-  // Whether it's been told that they're waiting for the rest of this plan's gathering.
-  has_waited: Bool = false,
   // The winner's motive, for each plan that they've abandoned since they last finished one.
   pub readonly switches: List<Motive> = [],
-  company: Company = :untried,
   // Whether a plan has ended in vain, since they last finished one that didn't.
   pub readonly is_let_down: Bool = false,
 }
@@ -69,7 +75,7 @@ pub type Resident {
   claim every pub method except [abandon, live_second] { @switches == old @switches }
   // A step is performed in person, at an object that the plan has reserved, and with its item.
   claim if @posture is :performing {
-    @choice is some(choice) and choice.plan.legs[0].object == @at and choice.plan.pickup() is none
+    @choice() is some(choice) and choice.plan.legs[0].object == @at and choice.plan.pickup() is none
   }
   claim every pub method except [live_second, set_levels] { @levels == old @levels }
   claim every pub method except [live_second, begin, join, abandon, call_off] {
@@ -78,7 +84,9 @@ pub type Resident {
   claim every pub method except [live_second, begin, abandon, call_off] {
     every id: ItemId { @copies(id) == (old self).copies(id) }
   }
-  claim every pub method except [note_leaver, abandon, call_off] { @left_by == old @left_by }
+  claim every pub method except [note_leaver] {
+    @attempt is none or @left_by() == (old self).left_by()
+  }
   claim every pub method except [begin, join, meet, live_second, note_leaver, abandon] {
     @meeting() == (old self).meeting()
   }
@@ -91,7 +99,7 @@ pub type Resident {
 // Any plan that they have is the rest of one of the game's activities, and gets no further until
 // they've picked up its item.
 pub spec fn Resident.follows(self, apartment: Apartment) -> Bool {
-  choice = @choice else return true
+  choice = @choice() else return true
   choice.plan.follows(apartment)
     and choice.plan.has_its_people(apartment)
     and if @item_to_collect() is some(item) {
@@ -103,8 +111,8 @@ pub spec fn Resident.follows(self, apartment: Apartment) -> Bool {
 
 // Their plan's shared step, unless someone has left.
 pub spec fn Resident.meeting(self) -> Meeting? {
-  plan = try @choice?.plan
-  if plan.gathering.is_empty() or @left_by is not none { return none }
+  plan = try @choice()?.plan
+  if plan.gathering.is_empty() or @left_by() is not none { return none }
   Meeting {
     activity: plan.activity,
     people: plan.gathering,
@@ -115,7 +123,7 @@ pub spec fn Resident.meeting(self) -> Meeting? {
 }
 
 // This is 1 if the item is in their plan, whether or not they've picked it up, and otherwise 0.
-pub spec fn Resident.copies(self, id: ItemId) -> Int { Int(@choice?.plan.item?.id == id) }
+pub spec fn Resident.copies(self, id: ItemId) -> Int { Int(@choice()?.plan.item?.id == id) }
 
 // This is 1 if they're in the last second of their work on the item, and otherwise 0.
 pub spec fn Resident.uses_up(self, id: ItemId) -> Int {
@@ -124,14 +132,14 @@ pub spec fn Resident.uses_up(self, id: ItemId) -> Int {
 
 // The seconds of performing that are left in the resident's plan.
 pub spec fn Resident.work_left(self) -> Int {
-  choice = @choice else return 0
+  choice = @choice() else return 0
   choice.plan.legs.sum(leg => leg.seconds_left)
 }
 
 // The points per hour that a resident has earned the right to, for one need.
 pub spec fn Resident.earned_relief(self, need: Need, has_company: Bool) -> Int {
   if @posture is not :performing { return 0 }
-  choice = @choice else return 0
+  choice = @choice() else return 0
   leg = choice.plan.legs[0]
   leg.relief.of(need) + if need is :loneliness and has_company { Int(leg.company) } else { 0 }
 }
@@ -144,7 +152,7 @@ spec fn Resident.leaves_its_work(
   before: [Item],
   after: [Item],
 ) -> Bool {
-  choice = @choice else return true
+  choice = @choice() else return true
   if not @follows(apartment) { return true }
   if after == before { return choice.plan.item is none }
   after.last() is some(left)
@@ -163,10 +171,16 @@ pub fn Resident.new(
   Resident { id, name, personality, levels, at }
 }
 
-pub fn Resident.activity(self) -> ActivityId? { @choice?.plan.activity }
+pub fn Resident.choice(self) -> read Choice? { @attempt?.choice }
+
+pub fn Resident.is_blocked(self) -> Bool { @attempt?.is_blocked else false }
+
+pub fn Resident.left_by(self) -> ResidentId? { @attempt?.left_by }
+
+pub fn Resident.activity(self) -> ActivityId? { @choice()?.plan.activity }
 
 pub fn Resident.reserves(self, object: ObjectId) -> Bool {
-  @choice is some(choice) and choice.plan.reserves(object)
+  @choice() is some(choice) and choice.plan.reserves(object)
 }
 
 // Returns each object where they hold a place, once, in the order that they'll be used.
@@ -176,7 +190,7 @@ pub fn Resident.reservations(self) -> List<ObjectId> {
   }
 
   var objects = List<ObjectId>()
-  if @choice is some(choice) {
+  if @choice() is some(choice) {
     for leg in choice.plan.legs { objects.push_unique(leg.object) }
   }
 
@@ -185,7 +199,7 @@ pub fn Resident.reservations(self) -> List<ObjectId> {
 
 // Returns the step that they're performing right now, if any.
 pub fn Resident.current_leg(self) -> Leg? {
-  if @posture is :performing and @choice is some(choice) { choice.plan.legs[0] } else { none }
+  if @posture is :performing and @choice() is some(choice) { choice.plan.legs[0] } else { none }
 }
 
 // Returns the object where they're performing a step that they'd like company for, if any.
@@ -200,7 +214,7 @@ pub fn Resident.walk_left(self) -> Int {
 
 // Returns the host and the guests of their plan, or nobody.
 pub fn Resident.gathering(self) -> [ResidentId] {
-  if @choice is some(choice) { choice.plan.gathering } else { [] }
+  if @choice() is some(choice) { choice.plan.gathering } else { [] }
 }
 
 fn Resident.is_guest(self) -> Bool { @gathering().first() is some(host) and host != @id }
@@ -208,14 +222,14 @@ fn Resident.is_guest(self) -> Bool { @gathering().first() is some(host) and host
 // Returns the seconds until they could start a shared step at this object. It's the last step of
 // their plan, unless they're idle.
 pub fn Resident.ready_in(self, object: ObjectId, apartment: Apartment) -> Int {
-  choice = @choice else return apartment.travel_seconds(@at, object)
+  choice = @choice() else return apartment.travel_seconds(@at, object)
   @walk_left() + choice.plan.lead_time(apartment, @at)
 }
 
 // Says whether they're standing at a shared step's object, with nothing to do before it.
 pub fn Resident.is_ready_to_share(self) -> Bool {
   @posture is :standing
-    and @choice is some(choice)
+    and @choice() is some(choice)
     and choice.plan.is_shared(0)
     and choice.plan.legs[0].object == @at
     and choice.plan.pickup() is none
@@ -226,12 +240,12 @@ pub fn Resident.has_urgent_need(self) -> Bool {
 }
 
 pub fn Resident.item_in_hand(self) -> ItemId? {
-  choice = try @choice
+  choice = try @choice()
   if choice.plan.is_item_in_hand { choice.plan.item?.id } else { none }
 }
 
 pub fn Resident.item_to_collect(self) -> Item? {
-  choice = try @choice
+  choice = try @choice()
   if choice.plan.is_item_in_hand { none } else { choice.plan.item }
 }
 
@@ -243,8 +257,8 @@ pub fn Resident.begin(
   edit clutter: Clutter,
   edit journal: Journal,
 ) {
-  proved require @choice is none
-  claim @choice == choice
+  proved require @choice() is none
+  claim @choice() == choice
   claim journal.events.size == old journal.events.size + 1
     and (old journal.events).is_prefix_of(journal.events)
   claim clutter.next_id == old clutter.next_id
@@ -263,41 +277,39 @@ pub fn Resident.invite(self, guest: ResidentId, edit journal: Journal) {
 // Begins a plan as a guest.
 pub fn Resident.join(edit self, take choice: Choice, edit journal: Journal) {
   // A guest has the shared step and nothing else, so that's all that they can gain from.
-  proved require @choice is none and choice.plan.is_shared(0) and choice.plan.item is none
-  claim @choice == choice and @posture is not :performing
+  proved require @choice() is none and choice.plan.is_shared(0) and choice.plan.item is none
+  claim @choice() == choice and @posture is not :performing
 
   @take_up(choice, edit journal)
 }
 
 fn Resident.take_up(edit self, take choice: Choice, edit journal: Journal) {
-  proved require @choice is none
+  proved require @choice() is none
 
-  @choice = choice
-  @is_blocked = false
+  @attempt = Attempt { choice }
   @awaited = none
-  @has_waited = false
-  @company = :untried
   @report(:begin, edit journal)
 }
 
 // Has them look for a better route from now on, if this walk is still ahead in their plan.
 pub fn Resident.note_longer_walk(edit self, from: ObjectId, to: ObjectId) {
-  if @choice is some(choice) and choice.plan.has_walk(@at, from, to) { @is_blocked = true }
+  edit attempt = @attempt else return
+  if attempt.choice.plan.has_walk(@at, from, to) { attempt.is_blocked = true }
 }
 
 // Carries on with the same work at other objects. The reason stays, and there's no event.
 pub fn Resident.reroute(edit self, take plan: Plan) {
-  proved require @choice is some(before)
+  proved require @choice() is some(before)
     and plan.has_same_work_as(before.plan)
     and plan.has_same_meeting_as(before.plan)
     and (@posture is not :performing or plan.legs[0].object == @at)
-  claim @choice?.plan == plan and @choice?.reason == old @choice?.reason
+  claim @choice()?.plan == plan and @choice()?.reason == (old self).choice()?.reason
   claim every object: ObjectId {
     @reserves(object) == plan.legs.any(leg => leg.object == object)
   }
 
-  edit choice = @choice else panic("only a plan can be rerouted")
-  choice.plan = plan
+  edit attempt = @attempt else panic("only a plan can be rerouted")
+  attempt.choice.plan = plan
 }
 
 // Tells the game what an idle resident is waiting for, unless it has been told already.
@@ -332,7 +344,7 @@ pub fn Resident.abandon(
   claim (old self).leaves_its_work(apartment, old clutter.items, clutter.items)
 
   // A new item is left just when the work has a name. See `more_work_never_loses_an_item`.
-  claim if (old self).follows(apartment) and old @choice is some(choice) {
+  claim if (old self).follows(apartment) and (old self).choice() is some(choice) {
     every progress: Progress {
       if choice.plan.stands_at(apartment, progress) {
         name = leftover_name(apartment.activities[choice.plan.activity], progress)
@@ -348,9 +360,10 @@ pub fn Resident.abandon(
 
 // Learns that someone has left their gathering, and stops any work.
 pub fn Resident.note_leaver(edit self, leaver: ResidentId) {
-  claim @left_by == leaver and @choice == old @choice and @posture is not :performing
+  claim @left_by() == leaver and @choice() == (old self).choice() and @posture is not :performing
 
-  @left_by = leaver
+  edit attempt = @attempt else panic("everyone in a gathering has a plan")
+  attempt.left_by = leaver
   if @posture is :performing { @posture = :standing }
 }
 
@@ -361,7 +374,7 @@ pub fn Resident.call_off(
   edit clutter: Clutter,
   edit journal: Journal,
 ) {
-  claim @choice is none and every object: ObjectId { not @reserves(object) }
+  claim @choice() is none and every object: ObjectId { not @reserves(object) }
 
   claim clutter.next_id >= old clutter.next_id
   claim every id: ItemId {
@@ -372,7 +385,7 @@ pub fn Resident.call_off(
   claim (old self).leaves_its_work(apartment, old clutter.items, clutter.items)
 
   // A new item is left just when the work has a name. See `more_work_never_loses_an_item`.
-  claim if (old self).follows(apartment) and old @choice is some(choice) {
+  claim if (old self).follows(apartment) and (old self).choice() is some(choice) {
     every progress: Progress {
       if choice.plan.stands_at(apartment, progress) {
         name = leftover_name(apartment.activities[choice.plan.activity], progress)
@@ -382,7 +395,7 @@ pub fn Resident.call_off(
     }
   }
 
-  leaver = @left_by else panic("a gathering is only off once someone has left it")
+  leaver = @left_by() else panic("a gathering is only off once someone has left it")
   @drop_plan(:call_off(leaver), apartment, edit clutter, edit journal)
 }
 
@@ -396,9 +409,8 @@ fn Resident.drop_plan(
   @leave_leftovers(apartment, edit clutter, edit journal)
   @report(ending, edit journal)
   if @has_hoped_in_vain() { @is_let_down = true }
-  @choice = none
+  @attempt = none
   @posture = :standing
-  @left_by = none
 }
 
 // Leaves the work that's been done so far where the resident is, if there's anything to show for
@@ -409,7 +421,7 @@ fn Resident.leave_leftovers(
   edit clutter: Clutter,
   edit journal: Journal,
 ) {
-  choice = @choice else panic("only a plan can be abandoned")
+  choice = @choice() else panic("only a plan can be abandoned")
   plan = choice.plan
   if plan.item is some(untouched) and not plan.is_item_in_hand {
     clutter.add(untouched)
@@ -434,11 +446,11 @@ fn Resident.leave_leftovers(
 // step is left for `meet`.
 pub fn Resident.set_out(edit self, apartment: Apartment, edit journal: Journal) {
   claim if (old self).follows(apartment) { @follows(apartment) }
-  claim if @choice is not none { @posture is not :standing or @is_ready_to_share() }
+  claim if @choice() is not none { @posture is not :standing or @is_ready_to_share() }
   claim if old @posture is not :standing { identical(self, old self) }
 
   if @posture is not :standing { return }
-  choice = @choice else return
+  choice = @choice() else return
   (leg, is_shared) = (choice.plan.legs[0], choice.plan.is_shared(0))
 
   if choice.plan.pickup() is some(spot) {
@@ -454,7 +466,7 @@ pub fn Resident.set_out(edit self, apartment: Apartment, edit journal: Journal) 
 // Starts the shared step that they're ready for, or else waits for the others.
 pub fn Resident.meet(edit self, are_all_ready: Bool, edit journal: Journal) {
   proved require @is_ready_to_share()
-  claim @choice == old @choice
+  claim @choice() == (old self).choice()
   claim @meeting()
     == if (old self).meeting() is some(meeting) {
       Meeting { ..meeting, is_under_way: are_all_ready }
@@ -462,17 +474,18 @@ pub fn Resident.meet(edit self, are_all_ready: Bool, edit journal: Journal) {
       none
     }
 
+  edit attempt = @attempt else panic("only someone with a plan is ready")
   if are_all_ready {
-    leg = @choice?.plan.legs[0] else panic("only someone with a plan is ready")
+    leg = attempt.choice.plan.legs[0]
     @perform(leg, edit journal)
-  } else if not @has_waited {
-    @has_waited = true
+  } else if not attempt.has_waited {
+    attempt.has_waited = true
     @report(:wait_for_others, edit journal)
   }
 }
 
 fn Resident.perform(edit self, leg: Leg, edit journal: Journal) {
-  proved require @choice is some(choice)
+  proved require @choice() is some(choice)
     and choice.plan.legs[0].object == @at
     and choice.plan.pickup() is none
 
@@ -492,9 +505,10 @@ fn Resident.walk_to(edit self, object: ObjectId, apartment: Apartment, edit jour
 }
 
 fn Resident.pick_up(edit self, edit journal: Journal) {
-  edit choice = @choice else panic("an item is picked up for a plan")
-  choice.plan.is_item_in_hand = true
-  if choice.plan.item is some(item) { @report(:pick_up(item), edit journal) }
+  edit attempt = @attempt else panic("an item is picked up for a plan")
+  edit plan = attempt.choice.plan
+  plan.is_item_in_hand = true
+  if plan.item is some(item) { @report(:pick_up(item), edit journal) }
 }
 
 // Lives through one second. Returns true if that ended a walk or a step.
@@ -529,7 +543,7 @@ pub fn Resident.live_second(
 
   // Time only ends an activity by finishing it.
   claim if @activity() != (old self).activity() {
-    @choice is none and old @posture is :performing and (old self).work_left() == 1
+    @choice() is none and old @posture is :performing and (old self).work_left() == 1
   }
 
   // Only finishing gives their switches back.
@@ -541,15 +555,15 @@ pub fn Resident.live_second(
 
   claim @meeting() == a_second_into((old self).meeting())
   claim if old @posture is :walking(_) {
-    @choice == old @choice and @posture is not :performing and result == (@posture is :standing)
+    @choice() == (old self).choice()
+      and @posture is not :performing
+      and result == (@posture is :standing)
   }
 
   relief = @current_leg()?.relief else Needs {}
-  company = if has_company { @current_leg()?.company else 0 } else { 0 }
-  @levels = @levels.after_second(@personality.growth, relief, company)
-  if @company is not :found and @socializing_at() is not none {
-    @company = if has_company { :found } else { :missed }
-  }
+  company_relief = if has_company { @current_leg()?.company else 0 } else { 0 }
+  @levels = @levels.after_second(@personality.growth, relief, company_relief)
+  if @socializing_at() is not none { @note_company(has_company) }
 
   match @posture {
     :standing => return false
@@ -560,16 +574,24 @@ pub fn Resident.live_second(
   @posture is :standing
 }
 
+// Notes how a second of a step with `company` has gone.
+fn Resident.note_company(edit self, has_company: Bool) {
+  edit attempt = @attempt else panic("only someone with a plan performs")
+  if attempt.company_so_far is :found { return }
+  attempt.company_so_far = if has_company { :found } else { :missed }
+}
+
 fn Resident.work(edit self, apartment: Apartment, edit clutter: Clutter, edit journal: Journal) {
-  edit choice = @choice else panic("only someone with a plan performs")
-  if choice.plan.legs[0].seconds_left > 1 {
-    choice.plan.legs[0].seconds_left -= 1
+  edit attempt = @attempt else panic("only someone with a plan performs")
+  edit plan = attempt.choice.plan
+  if plan.legs[0].seconds_left > 1 {
+    plan.legs[0].seconds_left -= 1
     return
   }
 
   @posture = :standing
-  if choice.plan.legs.size > 1 {
-    _ = choice.plan.legs.remove(0)
+  if plan.legs.size > 1 {
+    _ = plan.legs.remove(0)
     return
   }
 
@@ -579,7 +601,7 @@ fn Resident.work(edit self, apartment: Apartment, edit clutter: Clutter, edit jo
 fn Resident.finish(edit self, apartment: Apartment, edit clutter: Clutter, edit journal: Journal) {
   proved require @posture is :standing
 
-  choice = @choice else panic("only a plan can be finished")
+  choice = @choice() else panic("only a plan can be finished")
   if choice.plan.item is some(item) { @report(:use_up(item), edit journal) }
   if apartment.activities[choice.plan.activity].leaves is some(mess) {
     @report(:put_down(clutter.add_mess(mess, @at)), edit journal)
@@ -587,17 +609,19 @@ fn Resident.finish(edit self, apartment: Apartment, edit clutter: Clutter, edit 
 
   @report(:finish, edit journal)
   @is_let_down = @has_hoped_in_vain()
-  @choice = none
+  @attempt = none
   @switches.clear()
 }
 
 // Says whether their plan would let them down if it ended now.
 fn Resident.has_hoped_in_vain(self) -> Bool {
-  @company is :missed and @choice?.reason.motive == :loneliness
+  @attempt is some(attempt)
+    and attempt.company_so_far is :missed
+    and attempt.choice.reason.motive is :loneliness
 }
 
 fn Resident.report(self, take action: Action, edit journal: Journal) {
-  choice = @choice else panic("an action is part of a plan")
+  choice = @choice() else panic("an action is part of a plan")
   @report_about(choice, action, edit journal)
 }
 

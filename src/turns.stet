@@ -24,7 +24,7 @@ fn Home.think(edit self, edit journal: Journal) {
   }
 
   for id in 0..@residents.size {
-    if @residents[id].choice is none { @residents[id].wait_for(@wish(id), edit journal) }
+    if @residents[id].choice() is none { @residents[id].wait_for(@wish(id), edit journal) }
   }
 }
 
@@ -34,8 +34,8 @@ fn Home.find_way_round(edit self, id: ResidentId) {
 
   // No work is skipped, repeated or lost, and it's all done for the same reason. A shared step
   // stays where it is.
-  claim if was.choice is some(before) {
-    @residents[id].choice is some(choice)
+  claim if was.choice() is some(before) {
+    @residents[id].choice() is some(choice)
       and choice.plan.has_same_work_as(before.plan)
       and choice.plan.has_same_meeting_as(before.plan)
       and choice.reason == before.reason
@@ -43,10 +43,10 @@ fn Home.find_way_round(edit self, id: ResidentId) {
 
   // A route only changes for less walking, after it's been blocked, and never during a walk.
   claim if not identical(@residents[id], was) {
-    was.is_blocked
+    was.is_blocked()
       and was.posture is not :walking(_)
-      and was.choice is some(before)
-      and @residents[id].choice is some(choice)
+      and was.choice() is some(before)
+      and @residents[id].choice() is some(choice)
       and choice.plan.walking(@apartment, was.at) < before.plan.walking(@apartment, was.at)
   }
 
@@ -60,9 +60,9 @@ fn Home.find_way_round(edit self, id: ResidentId) {
   claim if (old self).has_settled_gatherings() { @has_settled_gatherings() }
 
   resident = @residents[id]
-  if not resident.is_blocked or resident.posture is :walking(_) { return }
+  if not resident.is_blocked() or resident.posture is :walking(_) { return }
 
-  choice = resident.choice else return
+  choice = resident.choice() else return
   plan = detour(@outlook(id), choice.plan, resident.posture is :performing) else return
   @residents[id].reroute(plan)
 }
@@ -81,9 +81,9 @@ fn Home.take_turn(edit self, id: ResidentId, invitees: [Invitee], edit journal: 
   // Nobody else loses a plan, and only those who were in this resident's gathering are to be called
   // off.
   claim every other, was in old @residents {
-    if other != id and was.choice is not none and not identical(@residents[other], was) {
-      @residents[other].choice == was.choice
-        and @residents[other].left_by == id
+    if other != id and was.choice() is not none and not identical(@residents[other], was) {
+      @residents[other].choice() == was.choice()
+        and @residents[other].left_by() == id
         and (old @residents[id]).gathering().has(other)
         and @residents[id].activity() != (old @residents[id]).activity()
     }
@@ -108,14 +108,14 @@ fn Home.reconsider(edit self, id: ResidentId, invitees: [Invitee], edit journal:
   spec outlook = (old self).outlook(id)
 
   // A plan is kept, unless the new one scores more by the margin, at the same moment.
-  claim if was.choice is some(before) and not identical(@residents[id], was) {
-    @residents[id].choice is some(after)
+  claim if was.choice() is some(before) and not identical(@residents[id], was) {
+    @residents[id].choice() is some(after)
       and outlook.judge(after.plan).score >= outlook.judge(before.plan).score + max(Int(@margin), 1)
   }
 
   // The game is told of the switch, with the scores that decided it.
-  claim if was.choice is some(before) and not identical(@residents[id], was) {
-    @residents[id].choice is some(after)
+  claim if was.choice() is some(before) and not identical(@residents[id], was) {
+    @residents[id].choice() is some(after)
       and journal.events.get(journal.events.size - 2) is some(event)
       and event.activity == before.plan.activity
       and event.action is :abandon(switch)
@@ -126,13 +126,13 @@ fn Home.reconsider(edit self, id: ResidentId, invitees: [Invitee], edit journal:
 
   // A new plan starts from nothing, or from where an item that was lying around has got to.
   claim if not identical(@residents[id], was) {
-    @residents[id].choice is some(after)
+    @residents[id].choice() is some(after)
       and after.plan.starts_fairly(@apartment, old @clutter.items)
   }
 
   // After a switch they hold what the new plan needs, and nothing of the old one's.
   claim if (old self).next_choice(id, invitees) is some(choice) {
-    @residents[id].choice == choice and every object: ObjectId {
+    @residents[id].choice() == choice and every object: ObjectId {
       @residents[id].reserves(object) == choice.plan.reserves(object)
     }
   }
@@ -147,7 +147,7 @@ fn Home.reconsider(edit self, id: ResidentId, invitees: [Invitee], edit journal:
       and was.posture is not :walking(_)
       and @residents[id].activity() != was.activity()
       and @residents[id].posture is not :performing
-      and (was.left_by is not none or @residents[id].left_by is none)
+      and (was.left_by() is not none or @residents[id].left_by() is none)
   } else {
     identical(@residents, old @residents)
   }
@@ -190,7 +190,7 @@ fn Home.next_choice(self, id: ResidentId, invitees: [Invitee]) -> Choice? {
   if resident.posture is :walking(_) { return none }
 
   // Nothing could displace this plan, so the search is skipped.
-  if resident.choice is not none and not resident.has_urgent_need() { return none }
+  if resident.choice() is not none and not resident.has_urgent_need() { return none }
 
   outlook = @outlook(id)
   best_choice(outlook, @clutter.items, invitees, @rival(id, outlook), @margin)
@@ -199,7 +199,7 @@ fn Home.next_choice(self, id: ResidentId, invitees: [Invitee]) -> Choice? {
 fn Home.rival(self, id: ResidentId, outlook: Outlook) -> Rival? {
   claim result?.activity == @residents[id].activity()
 
-  current = try @residents[id].choice
+  current = try @residents[id].choice()
   Rival { activity: current.plan.activity, score: outlook.judge(current.plan).score }
 }
 

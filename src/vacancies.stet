@@ -118,10 +118,10 @@ pub fn others_ready(
 // Returns when a resident will perform each leg of their plan, if everyone keeps to theirs.
 fn stays_of(id: ResidentId, residents: [Resident], apartment: Apartment) -> List<Span> {
   resident = residents[id]
-  choice = resident.choice else return []
+  choice = resident.choice() else return []
 
   // They'll perform none of a plan that's off, and give it up as they arrive.
-  if resident.left_by is not none {
+  if resident.left_by() is not none {
     return choice.plan.legs.map(_ => Span {
       from: resident.walk_left(),
       until: resident.walk_left(),
@@ -142,7 +142,7 @@ fn tally(objects: [ObjectId], edit counts: [Int]) {
 
 // Adds a resident's sociable steps to the visits at each object.
 fn note_company(resident: Resident, stays: [Span], edit company: [List<Span>]) {
-  choice = resident.choice else return
+  choice = resident.choice() else return
   for at, leg in choice.plan.legs {
     if leg.company > 0 { company[leg.object].push(stays[at]) }
   }
@@ -150,7 +150,7 @@ fn note_company(resident: Resident, stays: [Span], edit company: [List<Span>]) {
 
 // Keeps the soonest that anyone gives up their place at each object.
 fn note_departures(resident: Resident, stays: [Span], edit first_freed: [Int?]) {
-  choice = resident.choice else return
+  choice = resident.choice() else return
   for at, leg in choice.plan.legs {
     if choice.plan.legs[at + 1..].any(later => later.object == leg.object) { continue }
     first_freed[leg.object] = min(first_freed[leg.object] else stays[at].until, stays[at].until)

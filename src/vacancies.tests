@@ -98,7 +98,7 @@ test "the company that's counted on is what comes if nobody changes their plan" 
       has_room_for_two = others.count(other => other.reserves(object)) + 2 <= places
       if others.any(other => other.socializing_at() == object) {
         planned += 1
-      } else if has_room_for_two and others.any(other => other.choice is none) {
+      } else if has_room_for_two and others.any(other => other.choice() is none) {
         hoped_for += 1
       }
     }

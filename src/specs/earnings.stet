@@ -36,7 +36,7 @@ spec fn Home.has_company(self, id: ResidentId) -> Bool {
 // The step that a resident is performing, if they're at an object that offers it.
 spec fn Home.step_of(self, id: ResidentId) -> Step? {
   resident = try @residents.get(id)
-  plan = try resident.choice?.plan
+  plan = try resident.choice()?.plan
   activity = try @apartment.activities.get(plan.activity)
   step = try activity.steps.get(plan.legs[0].step)
   is_at_it = resident.posture is :performing and @apartment.offers(resident.at, step.action)

@@ -17,9 +17,9 @@ spec fn are_in_step(residents: [Resident]) -> Bool {
 // `may_be_due`, they may instead be standing, about to be called off.
 spec fn only_walks_are_left(residents: [Resident], may_be_due: Bool) -> Bool {
   every resident in residents {
-    resident.left_by is none
-      or (resident.choice is not none and resident.posture is :walking(_))
-      or (resident.choice is not none and resident.posture is :standing and may_be_due)
+    resident.left_by() is none
+      or (resident.choice() is not none and resident.posture is :walking(_))
+      or (resident.choice() is not none and resident.posture is :standing and may_be_due)
   }
 }
 
@@ -45,13 +45,13 @@ spec fn have_joined(
   guests: [ResidentId],
   host: ResidentId,
 ) -> Bool {
-  hosted = before.get(host)?.choice?.plan else return false
+  hosted = before.get(host)?.choice()?.plan else return false
   after.size == before.size and every id, resident in after {
     if id != host and guests.has(id) {
-      resident.choice is some(choice)
+      resident.choice() is some(choice)
         and choice.plan.is_share_of(hosted)
         and resident.posture is not :performing
-        and resident.left_by == before[id].left_by
+        and resident.left_by() == before[id].left_by()
     } else {
       identical(resident, before[id])
     }
@@ -67,8 +67,8 @@ spec fn have_heard(
 ) -> Bool {
   after.size == before.size and every id, resident in after {
     if id != leaver and told.has(id) {
-      resident.left_by == leaver
-        and resident.choice == before[id].choice
+      resident.left_by() == leaver
+        and resident.choice() == before[id].choice()
         and resident.posture is not :performing
     } else {
       identical(resident, before[id])
@@ -77,8 +77,8 @@ spec fn have_heard(
 }
 
 spec fn is_called_off_if_due(before: Resident, after: Resident) -> Bool {
-  if before.left_by is none or before.posture is :walking(_) { return identical(after, before) }
-  after.choice is none and after.left_by is none
+  if before.left_by() is none or before.posture is :walking(_) { return identical(after, before) }
+  after.choice() is none and after.left_by() is none
 }
 
 // A turn ends one gathering and makes another, and nobody but this resident is in both.
@@ -92,11 +92,11 @@ proof fn a_turn_keeps_step(
 ) {
   require 0 <= id < before.size and begun.size == before.size
   require are_in_step(before) and only_walks_are_left(before, false)
-  require before[id].left_by is none
-    and begun[id].left_by is none
+  require before[id].left_by() is none
+    and begun[id].left_by() is none
     and begun[id].posture is not :performing
   require every other, was in before { other == id or identical(begun[other], was) }
-  require begun[id].choice is some(choice) and has_guests(choice.plan, id, begun, apartment)
+  require begun[id].choice() is some(choice) and has_guests(choice.plan, id, begun, apartment)
   require have_joined(begun, joined, begun[id].gathering(), id)
   require have_heard(joined, after, before[id].gathering(), id)
   claim are_in_step(after) and only_walks_are_left(after, true)
@@ -110,7 +110,7 @@ pub proof fn nobody_shares_a_step_alone(home: Home, id: ResidentId) {
   spec resident = home.residents[id]
 
   claim if resident.posture is :performing
-      and resident.choice?.plan is some(plan)
+      and resident.choice()?.plan is some(plan)
       and home.apartment.activities.get(plan.activity) is some(activity)
       and activity.people > 1
       and plan.legs[0].step == activity.steps.size - 1 {
@@ -134,9 +134,9 @@ pub proof fn nobody_is_stood_up(home: Home, id: ResidentId) {
 
   spec resident = home.residents[id]
 
-  claim if resident.posture is not :walking(_) and resident.choice?.plan is some(plan) {
+  claim if resident.posture is not :walking(_) and resident.choice()?.plan is some(plan) {
     plan.has_its_people(home.apartment) and every other_id in plan.gathering {
-      home.residents.get(other_id)?.choice?.plan is some(theirs)
+      home.residents.get(other_id)?.choice()?.plan is some(theirs)
         and theirs.activity == plan.activity
         and theirs.has_same_meeting_as(plan)
     }
