@@ -144,6 +144,22 @@ pub spec fn Resident.earned_relief(self, need: Need, has_company: Bool) -> Int {
   leg.relief.of(need) + if need is :loneliness and has_company { Int(leg.company) } else { 0 }
 }
 
+// All that dropping their plan may do to the items that are lying around, whether it's abandoned or
+// called off.
+spec fn Resident.accounts_for_its_item(
+  self,
+  apartment: Apartment,
+  before: Clutter,
+  after: Clutter,
+) -> Bool {
+  after.next_id >= before.next_id
+    and @leaves_its_work(apartment, before.items, after.items)
+    and @leaves_an_item_if_named(apartment, before.items, after.items)
+    and every id: ItemId {
+      after.copies(id) == before.copies(id) + @copies(id) + after.issued_since(before, id)
+    }
+}
+
 // What a dropped plan leaves behind holds exactly the work that was done, and its item is always
 // left.
 spec fn Resident.leaves_its_work(
@@ -159,6 +175,22 @@ spec fn Resident.leaves_its_work(
     and after == before + [left]
     and choice.plan.carries_on(apartment, left)
     and (choice.plan.item is none or choice.plan.item?.id == left.id)
+}
+
+// A new item is left just when the work has a name. See `more_work_never_loses_an_item`.
+spec fn Resident.leaves_an_item_if_named(
+  self,
+  apartment: Apartment,
+  before: [Item],
+  after: [Item],
+) -> Bool {
+  choice = @choice() else return true
+  not @follows(apartment) or every progress: Progress {
+    if choice.plan.stands_at(apartment, progress) {
+      name = leftover_name(apartment.activities[choice.plan.activity], progress)
+      (after != before) == (choice.plan.item is not none or (name is not none and not @is_guest()))
+    }
+  }
 }
 
 pub fn Resident.new(
@@ -335,24 +367,7 @@ pub fn Resident.abandon(
     and event.action == :abandon(switch)
     and event.activity == (old self).activity()
 
-  claim clutter.next_id >= old clutter.next_id
-  claim every id: ItemId {
-    clutter.copies(id)
-      == (old clutter).copies(id) + (old self).copies(id) + clutter.issued_since(old clutter, id)
-  }
-
-  claim (old self).leaves_its_work(apartment, old clutter.items, clutter.items)
-
-  // A new item is left just when the work has a name. See `more_work_never_loses_an_item`.
-  claim if (old self).follows(apartment) and (old self).choice() is some(choice) {
-    every progress: Progress {
-      if choice.plan.stands_at(apartment, progress) {
-        name = leftover_name(apartment.activities[choice.plan.activity], progress)
-        (clutter.items != old clutter.items)
-          == (choice.plan.item is not none or (name is not none and not (old self).is_guest()))
-      }
-    }
-  }
+  claim (old self).accounts_for_its_item(apartment, old clutter, clutter)
 
   @drop_plan(:abandon(switch), apartment, edit clutter, edit journal)
   @switches.push(switch.reason.motive)
@@ -375,25 +390,7 @@ pub fn Resident.call_off(
   edit journal: Journal,
 ) {
   claim @choice() is none and every object: ObjectId { not @reserves(object) }
-
-  claim clutter.next_id >= old clutter.next_id
-  claim every id: ItemId {
-    clutter.copies(id)
-      == (old clutter).copies(id) + (old self).copies(id) + clutter.issued_since(old clutter, id)
-  }
-
-  claim (old self).leaves_its_work(apartment, old clutter.items, clutter.items)
-
-  // A new item is left just when the work has a name. See `more_work_never_loses_an_item`.
-  claim if (old self).follows(apartment) and (old self).choice() is some(choice) {
-    every progress: Progress {
-      if choice.plan.stands_at(apartment, progress) {
-        name = leftover_name(apartment.activities[choice.plan.activity], progress)
-        (clutter.items != old clutter.items)
-          == (choice.plan.item is not none or (name is not none and not (old self).is_guest()))
-      }
-    }
-  }
+  claim (old self).accounts_for_its_item(apartment, old clutter, clutter)
 
   leaver = @left_by() else panic("a gathering is only off once someone has left it")
   @drop_plan(:call_off(leaver), apartment, edit clutter, edit journal)
