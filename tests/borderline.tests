@@ -1,32 +1,21 @@
 // Cases at the edges of the rules, where a game might expect another answer. README.md lists most
 // of them among its limits.
 
-import ../housemates { Home, Newcomer }
+import ../housemates { Home }
 import ../src/apartment { Object, Step }
 import ../src/items { Item, Progress }
 import ../src/needs { Needs }
 import ../src/scoring { Personality }
-import ./lounge { ana, ben, door, move_in }
-import ./studio { diary, offer, points, settle, sleeping, snacking, studio }
+
+import ./kit {
+  ana, ben, chatting, eating, furnished, move_in, offer, points, sleeping, snacking, steady, until,
+}
 
 const lounging = Step { action: "lounge", seconds: 600, company: 3600 }
-const chatting = Step { action: "chat", seconds: 600, company: 3600 }
 
 test "needs that are written back every 30 seconds never grow" {
-  var home = studio([])
-  personality = Personality {
-    growth: points(70, 27, 45),
-    laziness: 100,
-    urgent_at: 750,
-    tidiness: 100,
-  }
-
-  _ = home.add_resident(Newcomer {
-    name: "Ana",
-    personality,
-    needs: points(100, 100, 100),
-    at: door,
-  })
+  var home = furnished([])
+  move_in(edit home, points(100, 100, 100), Personality { ..steady, growth: points(70, 27, 45) })
 
   var left_alone = copy home
   _ = left_alone.advance(3600)
@@ -41,13 +30,14 @@ test "needs that are written back every 30 seconds never grow" {
 }
 
 test "a keen guest who's far away stops a chat between two who are near" {
-  var home = studio([("sofa", 2, "chat")])
+  var home = furnished([("sofa", 2, "chat")])
   yard = home.add_object(Object { name: "yard", places: 0, offers: [] }, [1800; 2])
   offer(edit home, "a chat", [chatting], people: 2)
-  settle(edit home, [points(0, 0, 380), points(0, 0, 300)])
+  move_in(edit home, points(0, 0, 380))
+  move_in(edit home, points(0, 0, 300))
 
   var without_cleo = copy home
-  expect diary(edit without_cleo, 86_400) == [
+  expect until(edit without_cleo, 86_400, walks: false) == [
     "0 Ana begins a chat (loneliness, 143)",
     "0 Ana invites Ben to a chat",
     "0 Ben begins a chat (loneliness, 89)",
@@ -57,21 +47,21 @@ test "a keen guest who's far away stops a chat between two who are near" {
     "610 Ben finishes a chat",
   ]
 
-  move_in(edit home, "Cleo", yard, points(0, 0, 380))
+  move_in(edit home, points(0, 0, 380), at: yard)
   expect home.advance(86_400) == []
 }
 
 test "the last seconds of a shared meal lie there for good" {
-  var home = studio([("table", 2, "eat"), ("bed", 1, "sleep")])
-  eating = Step { ..snacking(), action: "eat", if_interrupted: "half-eaten dinner" }
-  offer(edit home, "dinner", [eating], people: 2)
-  offer(edit home, "a nap", [sleeping()])
-  settle(edit home, [points(600, 0, 0), points(600, 0, 0)])
-  expect diary(edit home, 575).last_items(2)
+  var home = furnished([("table", 2, "eat"), ("bed", 1, "sleep")])
+  offer(edit home, "dinner", [Step { ..eating, if_interrupted: "half-eaten dinner" }], people: 2)
+  offer(edit home, "a nap", [sleeping])
+  move_in(edit home, points(600, 0, 0))
+  move_in(edit home, points(600, 0, 0))
+  expect until(edit home, 575, walks: false).last_items(2)
     == ["10 Ana starts to eat at the table", "10 Ben starts to eat at the table"]
 
   home.set_needs(ben, points(0, 1000, 0))
-  expect diary(edit home, 1995)[1..4] == [
+  expect until(edit home, 1995, walks: false)[1..4] == [
     "580 Ben begins a nap (tiredness, 997)",
     "580 Ana leaves the half-eaten dinner at the table",
     "580 Ana calls off dinner, since Ben has left",
@@ -82,7 +72,7 @@ test "the last seconds of a shared meal lie there for good" {
   expect home.items() == [leftovers]
 
   for id in [ana, ben] { home.set_needs(id, points(600, 0, 0)) }
-  expect diary(edit home, 86_400) == [
+  expect until(edit home, 86_400, walks: false) == [
     "2000 Ana begins dinner (hunger, 359)",
     "2000 Ana invites Ben to dinner",
     "2000 Ben begins dinner (hunger, 359)",
@@ -96,23 +86,23 @@ test "the last seconds of a shared meal lie there for good" {
   expect home.items() == [leftovers]
 }
 
-// Ana is as lonely as can be, and Ben has no needs. The sofa offers lounging, and these actions.
-fn lonely_ana(other_actions: [Text]) -> Home {
-  var home = studio([])
-  _ = home.add_object(Object { name: "sofa", places: 2, offers: other_actions + ["lounge"] }, [10])
-  settle(edit home, [points(0, 0, 1000), Needs {}])
+// Ana is as lonely as can be, and Ben has no needs.
+fn lonely_ana(furniture: [(Str, u16, Str)]) -> Home {
+  var home = furnished(furniture)
+  move_in(edit home, points(0, 0, 1000))
+  move_in(edit home, Needs {})
   home
 }
 
 test "someone whose only company was asleep is let down" {
-  var home = lonely_ana(["sleep"])
+  var home = lonely_ana([("sofa", 2, "lounge sleep")])
   offer(edit home, "lounging", [lounging])
-  offer(edit home, "a nap", [sleeping()])
-  expect diary(edit home, 15)
+  offer(edit home, "a nap", [sleeping])
+  expect until(edit home, 15, walks: false)
     == ["0 Ana begins lounging (loneliness, 277)", "10 Ana starts to lounge at the sofa"]
 
   home.set_needs(ben, points(0, 600, 0))
-  expect diary(edit home, 3000)[1..]
+  expect until(edit home, 3000, walks: false)[1..]
     == ["30 Ben starts to sleep at the sofa", "610 Ana finishes lounging", "630 Ben finishes a nap"]
 
   expect home.status(ana).needs.loneliness == 1000
@@ -120,14 +110,13 @@ test "someone whose only company was asleep is let down" {
 
 // Ana lounges from 10 until 3610. Ben has a snack, and is then on the sofa for one second.
 fn after_a_hello(company: u16) -> Home {
-  var home = lonely_ana([])
-  _ = home.add_object(Object { name: "fridge", places: 1, offers: ["snack"] }, [10; 2])
+  var home = lonely_ana([("sofa", 2, "lounge"), ("fridge", 1, "snack")])
   offer(edit home, "lounging", [Step { ..lounging, seconds: 3600 }])
-  offer(edit home, "a snack and a hello", [snacking(), Step { ..lounging, seconds: 1, company }])
-  expect diary(edit home, 15).last() == "10 Ana starts to lounge at the sofa"
+  offer(edit home, "a snack and a hello", [snacking, Step { ..lounging, seconds: 1, company }])
+  expect until(edit home, 15, walks: false).last() == "10 Ana starts to lounge at the sofa"
 
   home.set_needs(ben, points(600, 0, 0))
-  expect diary(edit home, 3610).last_items(3) == [
+  expect until(edit home, 3610, walks: false).last_items(3) == [
     "640 Ben starts to lounge at the sofa",
     "641 Ben finishes a snack and a hello",
     "3610 Ana finishes lounging",
@@ -138,7 +127,7 @@ fn after_a_hello(company: u16) -> Home {
 
 test "one second of company keeps someone hopeful" {
   var home = after_a_hello(company: 1)
-  expect diary(edit home, 86_400) == [
+  expect until(edit home, 86_400, walks: false) == [
     "3610 Ana begins lounging (loneliness, 989)",
     "3610 Ana starts to lounge at the sofa",
     "7210 Ana finishes lounging",
@@ -151,14 +140,14 @@ test "one second of company keeps someone hopeful" {
 }
 
 test "someone who's let down can still host a gathering" {
-  var home = lonely_ana(["chat"])
+  var home = lonely_ana([("sofa", 2, "lounge chat")])
   offer(edit home, "lounging", [lounging])
-  expect diary(edit home, 1005)[1..]
+  expect until(edit home, 1005, walks: false)[1..]
     == ["10 Ana starts to lounge at the sofa", "610 Ana finishes lounging"]
 
   offer(edit home, "a chat", [chatting], people: 2)
   home.set_needs(ben, points(0, 0, 250))
-  expect diary(edit home, 1620) == [
+  expect until(edit home, 1620, walks: false) == [
     "1010 Ana begins a chat (loneliness, 837)",
     "1010 Ana invites Ben to a chat",
     "1010 Ben begins a chat (loneliness, 61)",
@@ -173,13 +162,12 @@ test "someone who's let down can still host a gathering" {
 }
 
 test "the switch that lets someone down can itself be made in hope of company" {
-  var home = lonely_ana([])
-  _ = home.add_object(Object { name: "bench", places: 2, offers: ["sit"] }, [10; 2])
+  var home = lonely_ana([("sofa", 2, "lounge"), ("bench", 2, "sit")])
   offer(edit home, "lounging", [lounging])
-  expect diary(edit home, 395).last() == "10 Ana starts to lounge at the sofa"
+  expect until(edit home, 395, walks: false).last() == "10 Ana starts to lounge at the sofa"
 
   offer(edit home, "sitting", [Step { action: "sit", seconds: 3600, company: 3600 }])
-  expect diary(edit home, 86_400) == [
+  expect until(edit home, 86_400, walks: false) == [
     "400 Ana abandons lounging (now 102) for sitting (loneliness, 987)",
     "400 Ana begins sitting (loneliness, 987)",
     "410 Ana starts to sit at the bench",
@@ -188,16 +176,17 @@ test "the switch that lets someone down can itself be made in hope of company" {
 }
 
 test "someone who's waiting takes new furniture when they next think" {
-  var home = studio([("bed", 1, "sleep")])
-  offer(edit home, "a nap", [sleeping()])
-  settle(edit home, [points(0, 600, 0), points(0, 500, 0)])
-  expect diary(edit home, 25)[1..] == [
+  var home = furnished([("bed", 1, "sleep")])
+  offer(edit home, "a nap", [sleeping])
+  move_in(edit home, points(0, 600, 0))
+  move_in(edit home, points(0, 500, 0))
+  expect until(edit home, 25, walks: false)[1..] == [
     "0 Ben is waiting for a turn at a nap (tiredness, 249)",
     "10 Ana starts to sleep at the bed",
   ]
 
   _ = home.add_object(Object { name: "cot", places: 1, offers: ["sleep"] }, [10; 2])
-  expect diary(edit home, 640) == [
+  expect until(edit home, 640, walks: false) == [
     "30 Ben begins a nap (tiredness, 249)",
     "40 Ben starts to sleep at the cot",
     "610 Ana finishes a nap",

@@ -3,7 +3,8 @@
 import ../src/apartment { Activity, Object, Step }
 import ../src/items { Progress }
 import ../src/needs { Needs }
-import ./lounge {
+
+import ./kit {
   ana, bed, before_a_chat, before_dinner, ben, cleo, dining_table, door, lounge, move_in, sofa,
   stove, until,
 }
@@ -62,7 +63,7 @@ test "a guest who's walking is called off when they arrive" {
 
 test "two who are walking list each other, until one arrives" {
   var home = before_a_chat(people: 3, places: 3)
-  move_in(edit home, "Cleo", bed, Needs { loneliness: 400 })
+  move_in(edit home, Needs { loneliness: 400 }, at: bed)
   home.set_travel(door, sofa, 65)
   home.set_travel(bed, sofa, 35)
   _ = until(edit home, 15)
@@ -88,7 +89,7 @@ test "a host who's walking leaves the dinner where they arrive" {
 test "a guest can finish an abandoned dinner at once, with a new guest for what's left" {
   var home = before_dinner()
   _ = until(edit home, 210)
-  move_in(edit home, "Cleo", door, Needs { hunger: 300 })
+  move_in(edit home, Needs { hunger: 300 })
   home.set_needs(ana, Needs { tiredness: 1000 })
   home.set_needs(ben, Needs { hunger: 400 })
   expect until(edit home, 211)[..7] == [
@@ -108,7 +109,7 @@ test "a guest can finish an abandoned dinner at once, with a new guest for what'
 test "someone can leave one gathering to host another" {
   var home = before_a_chat()
   _ = until(edit home, 100)
-  move_in(edit home, "Cleo", door, Needs { hunger: 300 })
+  move_in(edit home, Needs { hunger: 300 })
   home.set_needs(ben, Needs { hunger: 1000 })
   expect until(edit home, 101)[2..5] == [
     "100 Ben invites Cleo to dinner",
@@ -128,16 +129,16 @@ test "nobody leaves a gathering for the company of someone who's in it" {
 
 test "a place that's given up on arrival is free for a new route in the same second" {
   var home = lounge()
-  move_in(edit home, "Ana", door, Needs { hunger: 600 })
-  move_in(edit home, "Ben", door, Needs { hunger: 400 })
+  move_in(edit home, Needs { hunger: 600 })
+  move_in(edit home, Needs { hunger: 400 })
   home.set_travel(door, stove, 65)
   _ = until(edit home, 10)
 
-  spare = home.add_object(Object { name: "spare stove", places: 1, offers: ["cook"] }, [10; 5])
+  spare = home.add_object(Object { name: "spare stove", places: 1, offers: ["cook"] }, [10; 6])
   fry = Step { action: "cook", seconds: 600, relief: Needs { hunger: 3600 } }
   steps = [Step { action: "chat", seconds: 200 }, fry]
   _ = home.add_activity(Activity { name: "a snack", steps })
-  move_in(edit home, "Cleo", sofa, Needs { hunger: 600 })
+  move_in(edit home, Needs { hunger: 600 }, at: sofa)
   home.set_needs(ben, Needs { tiredness: 1000 })
   _ = until(edit home, 20)
 

@@ -4,7 +4,7 @@ import ../housemates { Home, Newcomer }
 import ../src/apartment { Activity, Mess, Object, Step }
 import ../src/needs { Needs }
 import ./flat { dining_table, door, flat, fridge, move_in, steady, story }
-import ./studio { diary, offer, points, settle, studio }
+import ./kit { furnished, offer, points, until }
 
 const sofa = 5
 const lonely = Needs { loneliness: 700 }
@@ -154,11 +154,12 @@ test "two friends meet on the bench when someone's asleep on the sofa" {
 
 // Ana is tired and Ben is lonely, and lounging is good for both.
 fn lounging_on(places: u16) -> List<Text> {
-  var home = studio([("sofa", places, "lounge")])
+  var home = furnished([("sofa", places, "lounge")])
   rest = Step { action: "lounge", seconds: 600, relief: Needs { tiredness: 3600 }, company: 3600 }
   offer(edit home, "lounging", [rest])
-  settle(edit home, [points(0, 600, 0), points(0, 0, 600)])
-  diary(edit home, 1000)
+  kit.move_in(edit home, points(0, 600, 0))
+  kit.move_in(edit home, points(0, 0, 600))
+  until(edit home, 1000, walks: false)
 }
 
 test "nobody waits to join a friend on a sofa for one" {

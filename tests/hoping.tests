@@ -4,23 +4,24 @@ import random
 import ../housemates { Home }
 import ../src/apartment { Object, Step }
 import ../src/needs { Needs }
-import ./lounge { ana, ben, door, move_in }
-import ./studio { diary, offer, points, settle, snacking, studio }
+
+import ./kit { ana, ben, furnished, move_in, offer, points, snacking, until }
 
 // Ana is hungry and lonely, and Ben never gets lonely.
 fn with_a_loner(has_phone: Bool) -> Home {
-  var home = studio([("sofa", 2, "lounge"), ("fridge", 1, "snack"), ("phone", 1, "call")])
+  var home = furnished([("sofa", 2, "lounge"), ("fridge", 1, "snack"), ("phone", 1, "call")])
   offer(edit home, "lounging", [Step { action: "lounge", seconds: 3600, company: 3600 }])
-  offer(edit home, "a snack", [snacking()])
+  offer(edit home, "a snack", [snacking])
   calling = Step { action: "call", seconds: 600, relief: Needs { loneliness: 3600 } }
   if has_phone { offer(edit home, "a phone call", [calling]) }
-  settle(edit home, [points(600, 0, 1000), Needs {}])
+  move_in(edit home, points(600, 0, 1000))
+  move_in(edit home, Needs {})
   home
 }
 
 test "someone who gives up on company makes a call, eats, and is then hopeful again" {
   var home = with_a_loner(has_phone: true)
-  expect diary(edit home, 86_400) == [
+  expect until(edit home, 86_400, walks: false) == [
     "0 Ana begins lounging (loneliness, 987)",
     "10 Ana starts to lounge at the sofa",
     "1660 Ana abandons lounging (now 737) for a phone call (loneliness, 837)",
@@ -43,7 +44,7 @@ test "someone who gives up on company makes a call, eats, and is then hopeful ag
 
 test "someone who's let down eats, and only goes back for company that's planned" {
   var home = with_a_loner(has_phone: false)
-  expect diary(edit home, 9005) == [
+  expect until(edit home, 9005, walks: false) == [
     "0 Ana begins lounging (loneliness, 987)",
     "10 Ana starts to lounge at the sofa",
     "3610 Ana finishes lounging",
@@ -56,7 +57,7 @@ test "someone who's let down eats, and only goes back for company that's planned
   ]
 
   home.set_needs(ben, points(0, 0, 600))
-  expect diary(edit home, 20_000) == [
+  expect until(edit home, 20_000, walks: false) == [
     "9010 Ben begins lounging (loneliness, 359)",
     "9010 Ana begins lounging (loneliness, 1000)",
     "9010 Ana starts to lounge at the sofa",
@@ -71,7 +72,7 @@ test "someone who's let down eats, and only goes back for company that's planned
 // The snack is worth having until hunger is down to about 320, so that takes two at most.
 test "however tempting company is, someone who never gets any still eats" (seed: u32) {
   var rng = random.new(seed)
-  var home = studio([("sofa", 2, "0"), ("bench", 3, "1"), ("fridge", 1, "snack")])
+  var home = furnished([("sofa", 2, "0"), ("bench", 3, "1"), ("fridge", 1, "snack")])
   for _ in 0..=rng.below(3) {
     steps = List.filled_by(1 + rng.below(2), _ => Step {
       action: "{rng.below(2)}",
@@ -82,15 +83,15 @@ test "however tempting company is, someone who never gets any still eats" (seed:
     offer(edit home, "hanging about", steps)
   }
 
-  offer(edit home, "a snack", [snacking()])
-  settle(edit home, [points(u16(rng.below(1001)), 0, u16(rng.below(1001)))])
+  offer(edit home, "a snack", [snacking])
+  move_in(edit home, points(u16(rng.below(1001)), 0, u16(rng.below(1001))))
 
   // Her housemate either never gets lonely, or is locked out.
   yard = home.add_object(Object { name: "yard", places: 0, offers: [] }, [86_400; 4])
   if rng.below(2) == 0 {
-    move_in(edit home, "Ben", door, Needs {})
+    move_in(edit home, Needs {})
   } else {
-    move_in(edit home, "Ben", yard, points(0, 0, 1000))
+    move_in(edit home, points(0, 0, 1000), at: yard)
   }
 
   _ = home.advance(5000)

@@ -2,9 +2,10 @@
 
 import ../src/apartment { Activity, Object, Step }
 import ../src/needs { Needs }
-import ./lounge {
-  ana, bed, before_a_chat, before_dinner, ben, cleo, dining_table, door, move_in, sofa, stove,
-  until,
+
+import ./kit {
+  ana, bed, before_a_chat, before_dinner, ben, cleo, dining_table, door, eating, move_in, sofa,
+  stove, until,
 }
 
 test "a guest comes for less than their laziness, and the host waits for them" {
@@ -50,7 +51,7 @@ test "without a place for each, nobody hosts and nobody waits" {
 test "nobody waits for a turn at a shared activity" {
   var home = before_a_chat()
   _ = until(edit home, 20)
-  for name in ["Cleo", "Dev"] { move_in(edit home, name, door, Needs { loneliness: 600 }) }
+  for _ in 0..2 { move_in(edit home, Needs { loneliness: 600 }) }
   expect until(edit home, 609) == []
 }
 
@@ -64,9 +65,9 @@ test "someone with a better plan for one isn't willing, and isn't asked while th
     "610 Ben finishes a nap",
   ]
 
-  story = until(edit home, 1220)
-  expect story[1] == "610 Ana invites Ben to a chat"
-  expect story[5..] == [
+  lines = until(edit home, 1220)
+  expect lines[1] == "610 Ana invites Ben to a chat"
+  expect lines[5..] == [
     "620 Ana starts to chat at the sofa",
     "620 Ben starts to chat at the sofa",
     "1220 Ana finishes a chat",
@@ -82,7 +83,7 @@ test "an invitation wins over a plan for one that scores the same" {
 
 test "the keenest is invited, and a tie goes to whoever moved in first" {
   var home = before_a_chat()
-  move_in(edit home, "Cleo", bed, Needs { loneliness: 400 })
+  move_in(edit home, Needs { loneliness: 400 }, at: bed)
   var tied = copy home
   expect until(edit home, 1)[1..3]
     == ["0 Ana invites Cleo to a chat", "0 Cleo begins a chat (loneliness, 159)"]
@@ -95,7 +96,7 @@ test "the keenest is invited, and a tie goes to whoever moved in first" {
 
 test "three start when the last is ready" {
   var home = before_a_chat(people: 3, places: 3)
-  move_in(edit home, "Cleo", bed, Needs { loneliness: 400 })
+  move_in(edit home, Needs { loneliness: 400 }, at: bed)
   home.set_travel(door, sofa, 30)
   expect until(edit home, 30) == [
     "0 Ana begins a chat (loneliness, 357)",
@@ -118,7 +119,7 @@ test "three start when the last is ready" {
 test "the host picks the object where they can start soonest" {
   var home = before_a_chat()
   home.set_travel(door, sofa, 600)
-  _ = home.add_object(Object { name: "bench", places: 2, offers: ["chat"] }, [10; 5])
+  _ = home.add_object(Object { name: "bench", places: 2, offers: ["chat"] }, [10; 6])
   expect until(edit home, 610) == [
     "0 Ana begins a chat (loneliness, 359)",
     "0 Ana invites Ben to a chat",
@@ -135,7 +136,7 @@ test "the host picks the object where they can start soonest" {
 test "between equal objects, the host walks less, and then takes the one that was added first" {
   var home = before_a_chat(places: 1)
   for at, (name, walk) in [("bench", 9), ("porch", 8), ("swing", 8)] {
-    var travel = List.filled(5 + at, u32(10))
+    var travel = List.filled(6 + at, u32(10))
     travel[sofa] = u32(walk)
     _ = home.add_object(Object { name, places: 2, offers: ["chat"] }, travel)
   }
@@ -182,17 +183,17 @@ test "a guest gains nothing while the host cooks, and each diner leaves a dish" 
 
 test "a blocked host doesn't move the shared step" {
   var home = before_dinner()
-  _ = home.add_object(Object { name: "spare table", places: 2, offers: ["eat"] }, [10; 5])
+  _ = home.add_object(Object { name: "spare table", places: 2, offers: ["eat"] }, [10; 6])
   _ = until(edit home, 50)
   home.set_travel(stove, dining_table, 500)
-  story = until(edit home, 1200)
-  expect story[1..3] == ["600 Ana starts to eat at the table", "600 Ben starts to eat at the table"]
-  expect story.last() == "1200 Ben finishes dinner"
+  lines = until(edit home, 1200)
+  expect lines[1..3] == ["600 Ana starts to eat at the table", "600 Ben starts to eat at the table"]
+  expect lines.last() == "1200 Ben finishes dinner"
 }
 
 test "a blocked host moves an earlier step" {
   var home = before_dinner()
-  spare = home.add_object(Object { name: "spare", places: 2, offers: ["chat", "eat"] }, [20; 5])
+  spare = home.add_object(Object { name: "spare", places: 2, offers: ["chat", "eat"] }, [20; 6])
   eat = Step { action: "eat", seconds: 60, relief: Needs { hunger: 36_000 } }
   steps = [Step { action: "cook", seconds: 20 }, Step { action: "chat", seconds: 5 }, eat]
   _ = home.add_activity(Activity { name: "a snack", steps, people: 2 })
@@ -205,11 +206,10 @@ test "a blocked host moves an earlier step" {
 
 test "a host only goes out of their way for company if the guest would still come" {
   var home = before_dinner()
-  _ = home.add_object(Object { name: "near pot", places: 1, offers: ["stir"] }, [10; 5])
-  _ = home.add_object(Object { name: "far pot", places: 2, offers: ["stir"] }, [300; 6])
+  _ = home.add_object(Object { name: "near pot", places: 1, offers: ["stir"] }, [10; 6])
+  _ = home.add_object(Object { name: "far pot", places: 2, offers: ["stir"] }, [300; 7])
   stir = Step { action: "stir", seconds: 600, company: 3600 }
-  eat = Step { action: "eat", seconds: 600, relief: Needs { hunger: 3600 } }
-  _ = home.add_activity(Activity { name: "stew", steps: [stir, eat], people: 2 })
+  _ = home.add_activity(Activity { name: "stew", steps: [stir, eating], people: 2 })
 
   is_keen = each(false, true)
   home.set_needs(ana, Needs { hunger: 400, loneliness: 1000 })

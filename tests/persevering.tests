@@ -2,18 +2,18 @@
 
 import ../src/apartment { Step }
 import ../src/needs { Needs }
-import ./lounge { ana }
-import ./studio { diary, offer, points, settle, sleeping, snacking, studio }
 
-fn chatting() -> Step { Step { action: "chat", seconds: 600, company: 3600 } }
+import ./kit { ana, chatting, furnished, move_in, offer, points, sleeping, snacking, until }
 
 test "two who'd each rather host than be a guest stop walking out on each other" {
-  var home = studio([("bed", 1, "sleep"), ("fridge", 1, "snack"), ("sofa", 2, "chat")])
-  offer(edit home, "a nap", [sleeping()])
-  offer(edit home, "a snack and a chat", [snacking(6000), chatting()], people: 2)
-  settle(edit home, [points(900, 800, 400), points(900, 800, 400)])
+  var home = furnished([("bed", 1, "sleep"), ("fridge", 1, "snack"), ("sofa", 2, "chat")])
+  offer(edit home, "a nap", [sleeping])
+  big_snack = Step { ..snacking, relief: Needs { hunger: 6000 } }
+  offer(edit home, "a snack and a chat", [big_snack, chatting], people: 2)
+  move_in(edit home, points(900, 800, 400))
+  move_in(edit home, points(900, 800, 400))
 
-  lines = diary(edit home, 86_400)
+  lines = until(edit home, 86_400, walks: false)
   expect lines.filter(line => line.contains("abandons")) == [
     "10 Ana abandons a nap (now 640) for a snack and a chat (hunger, 941)",
     "20 Ben abandons a snack and a chat (now 136) for a nap (tiredness, 638)",
@@ -35,15 +35,17 @@ test "two who'd each rather host than be a guest stop walking out on each other"
 }
 
 test "three who each want a different gathering take turns" {
-  var home = studio([("table", 2, "dine"), ("sofa", 2, "chat"), ("TV", 2, "watch")])
+  var home = furnished([("table", 2, "dine"), ("sofa", 2, "chat"), ("TV", 2, "watch")])
   dining = Step { action: "dine", seconds: 600, relief: Needs { hunger: 3600 } }
   watching = Step { action: "watch", seconds: 600, relief: Needs { tiredness: 3600 } }
   offer(edit home, "dinner", [dining], people: 2)
-  offer(edit home, "a chat", [chatting()], people: 2)
+  offer(edit home, "a chat", [chatting], people: 2)
   offer(edit home, "a film", [watching], people: 2)
-  settle(edit home, [points(900, 400, 0), points(400, 0, 900), points(0, 900, 400)])
+  move_in(edit home, points(900, 400, 0))
+  move_in(edit home, points(400, 0, 900))
+  move_in(edit home, points(0, 900, 400))
 
-  lines = diary(edit home, 86_400)
+  lines = until(edit home, 86_400, walks: false)
   expect lines.filter(line => line.contains("abandons")) == [
     "10 Ben abandons dinner (now 160) for a chat (loneliness, 718)",
     "20 Cleo abandons a chat (now 160) for a film (tiredness, 718)",
@@ -67,37 +69,41 @@ test "three who each want a different gathering take turns" {
 }
 
 test "setting needs gives no switch back, and finishing a plan does" {
-  var home = studio([("bed", 1, "sleep"), ("fridge", 1, "snack")])
-  offer(edit home, "a nap", [sleeping()])
-  offer(edit home, "a snack", [snacking()])
-  settle(edit home, [points(500, 0, 0)])
-  expect diary(edit home, 15).last() == "10 Ana starts to snack at the fridge"
+  var home = furnished([("bed", 1, "sleep"), ("fridge", 1, "snack")])
+  offer(edit home, "a nap", [sleeping])
+  offer(edit home, "a snack", [snacking])
+  move_in(edit home, points(500, 0, 0))
+  expect until(edit home, 15, walks: false).last() == "10 Ana starts to snack at the fridge"
 
   home.set_needs(ana, points(500, 1000, 0))
-  expect diary(edit home, 35)[0] == "20 Ana abandons a snack (now 245) for a nap (tiredness, 997)"
+  expect until(edit home, 35, walks: false)[0]
+    == "20 Ana abandons a snack (now 245) for a nap (tiredness, 997)"
 
   home.set_needs(ana, points(1000, 300, 0))
-  expect diary(edit home, 55)[0] == "40 Ana abandons a nap (now 85) for a snack (hunger, 837)"
+  expect until(edit home, 55, walks: false)[0]
+    == "40 Ana abandons a nap (now 85) for a snack (hunger, 837)"
 
   home.set_needs(ana, points(300, 1000, 0))
-  expect diary(edit home, 655)
+  expect until(edit home, 655, walks: false)
     == ["650 Ana finishes a snack", "650 Ana begins a nap (tiredness, 997)"]
 
   home.set_needs(ana, points(1000, 200, 0))
-  expect diary(edit home, 661)[0] == "660 Ana abandons a nap (now 40) for a snack (hunger, 837)"
+  expect until(edit home, 661, walks: false)[0]
+    == "660 Ana abandons a nap (now 40) for a snack (hunger, 837)"
 }
 
 test "a plan for a need whose switch is used is passed over for the best that's allowed" {
-  var home = studio([("bed", 1, "sleep"), ("fridge", 1, "snack"), ("phone", 1, "call")])
+  var home = furnished([("bed", 1, "sleep"), ("fridge", 1, "snack"), ("phone", 1, "call")])
   calling = Step { action: "call", seconds: 600, relief: Needs { loneliness: 3600 } }
-  offer(edit home, "a nap", [sleeping()])
-  offer(edit home, "a snack", [snacking()])
+  offer(edit home, "a nap", [sleeping])
+  offer(edit home, "a snack", [snacking])
   offer(edit home, "a call", [calling])
-  settle(edit home, [points(500, 0, 0)])
+  move_in(edit home, points(500, 0, 0))
   for needs in [points(0, 1000, 0), points(1000, 0, 0), points(0, 1000, 800)] {
     _ = home.advance(10)
     home.set_needs(ana, needs)
   }
 
-  expect diary(edit home, 31)[0] == "30 Ana abandons a snack (now 0) for a call (loneliness, 598)"
+  expect until(edit home, 31, walks: false)[0]
+    == "30 Ana abandons a snack (now 0) for a call (loneliness, 598)"
 }

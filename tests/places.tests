@@ -1,43 +1,20 @@
 // Changing how many places an object has.
 
 import ../housemates { Home }
-import ../src/apartment { Activity, Object, Step }
+import ../src/apartment { Object }
 import ../src/items { Progress }
 import ../src/needs { Needs }
-import ./lounge {
-  ana, bed, before_a_chat, before_dinner, ben, dining_table, door, move_in, sofa, stove, until,
-}
 
-// The lounge's furniture, but with a meal that's for one and leaves nothing.
-fn bedsit(bed_places: u16 = 1) -> Home {
-  var home = Home.new(100)
-  objects = [
-    Object { name: "door", places: 0, offers: [] },
-    Object { name: "sofa", places: 2, offers: ["chat"] },
-    Object { name: "stove", places: 1, offers: ["cook"] },
-    Object { name: "table", places: 2, offers: ["eat"] },
-    Object { name: "bed", places: bed_places, offers: ["sleep"] },
-  ]
-
-  for id, object in objects { _ = home.add_object(object, List.filled(id, u32(10))) }
-
-  chat = Step { action: "chat", seconds: 600, company: 3600 }
-  _ = home.add_activity(Activity { name: "a chat", steps: [chat], people: 2 })
-
-  cook = Step { action: "cook", seconds: 100, if_interrupted: "half-cooked meal" }
-  eat = Step { action: "eat", seconds: 600, relief: Needs { hunger: 3600 } }
-  _ = home.add_activity(Activity { name: "a meal", steps: [cook, eat] })
-
-  sleep = Step { action: "sleep", seconds: 600, relief: Needs { tiredness: 6000 } }
-  _ = home.add_activity(Activity { name: "a nap", steps: [sleep] })
-  home
+import ./kit {
+  ana, bed, before_a_chat, before_dinner, ben, dining_table, door, lounge, move_in, sofa, stove,
+  until,
 }
 
 // It's 25. Ana has the only place in the bed, and Ben is waiting for it.
 fn with_ben_waiting() -> Home {
-  var home = bedsit()
-  move_in(edit home, "Ana", door, Needs { tiredness: 600 })
-  move_in(edit home, "Ben", door, Needs { tiredness: 500 })
+  var home = lounge(diners: 1)
+  move_in(edit home, Needs { tiredness: 600 })
+  move_in(edit home, Needs { tiredness: 500 })
   expect until(edit home, 25) == [
     "0 Ana begins a nap (tiredness, 359)",
     "0 Ben is waiting for a turn at a nap (tiredness, 249)",
@@ -57,19 +34,20 @@ const ben_sleeps_next: List<Text> = [
 ]
 
 test "nobody cooks at a broken stove, or waits for it, until it's mended" {
-  var home = bedsit()
-  move_in(edit home, "Ana", door, Needs { hunger: 600 })
+  var home = lounge(diners: 1)
+  move_in(edit home, Needs { hunger: 600 })
   home.set_places(stove, 0)
   expect until(edit home, 105) == []
 
   home.set_places(stove, 1)
   expect until(edit home, 830) == [
-    "110 Ana begins a meal (hunger, 348)",
+    "110 Ana begins dinner (hunger, 348)",
     "110 Ana walks to the stove",
     "120 Ana starts to cook at the stove",
     "220 Ana walks to the table",
     "230 Ana starts to eat at the table",
-    "830 Ana finishes a meal",
+    "830 Ana leaves the dish at the table",
+    "830 Ana finishes dinner",
   ]
 }
 
@@ -86,9 +64,10 @@ test "someone who's waiting takes a new place when they next think" {
 }
 
 test "spare places can be taken from an object that's in use" {
-  var home = bedsit(bed_places: 3)
-  move_in(edit home, "Ana", door, Needs { tiredness: 600 })
-  move_in(edit home, "Ben", door, Needs {})
+  var home = lounge(diners: 1)
+  home.set_places(bed, 3)
+  move_in(edit home, Needs { tiredness: 600 })
+  move_in(edit home, Needs {})
   expect until(edit home, 25).last() == "10 Ana starts to sleep at the bed"
 
   home.set_places(bed, 1)
@@ -98,9 +77,9 @@ test "spare places can be taken from an object that's in use" {
 }
 
 test "nobody hosts a chat until the sofa has room for two again" {
-  var home = bedsit()
-  move_in(edit home, "Ana", sofa, Needs { loneliness: 600 })
-  move_in(edit home, "Ben", door, Needs { loneliness: 300 })
+  var home = lounge(diners: 1)
+  move_in(edit home, Needs { loneliness: 600 }, at: sofa)
+  move_in(edit home, Needs { loneliness: 300 })
   home.set_places(sofa, 1)
   expect until(edit home, 45) == []
 
@@ -119,40 +98,41 @@ test "nobody hosts a chat until the sofa has room for two again" {
 }
 
 test "a half-cooked meal is fetched from a broken stove, and finished elsewhere" {
-  var home = bedsit()
-  move_in(edit home, "Ana", stove, Needs { hunger: 600 })
+  var home = lounge(diners: 1)
+  move_in(edit home, Needs { hunger: 600 }, at: stove)
   expect until(edit home, 45).last() == "0 Ana starts to cook at the stove"
   home.set_needs(ana, Needs { hunger: 600, tiredness: 1000 })
-  expect until(edit home, 55).first() == "50 Ana leaves the half-cooked meal at the stove"
+  expect until(edit home, 55).first() == "50 Ana leaves the half-cooked dinner at the stove"
   items = home.items()
   expect items.map(item => (item.at, item.progress)) == [(stove, Progress { seconds_done: 50 })]
 
   home.set_places(stove, 0)
-  _ = home.add_object(Object { name: "hob", places: 1, offers: ["cook"] }, List.filled(5, u32(10)))
+  _ = home.add_object(Object { name: "hob", places: 1, offers: ["cook"] }, List.filled(6, u32(10)))
   expect home.items() == items
   expect until(edit home, 1340) == [
     "60 Ana starts to sleep at the bed",
     "660 Ana finishes a nap",
-    "660 Ana begins a meal (hunger, 352)",
+    "660 Ana begins dinner (hunger, 352)",
     "660 Ana walks to the stove",
-    "670 Ana picks up the half-cooked meal",
+    "670 Ana picks up the half-cooked dinner",
     "670 Ana walks to the hob",
     "680 Ana starts to cook at the hob",
     "730 Ana walks to the table",
     "740 Ana starts to eat at the table",
-    "1340 Ana is done with the half-cooked meal",
-    "1340 Ana finishes a meal",
+    "1340 Ana is done with the half-cooked dinner",
+    "1340 Ana leaves the dish at the table",
+    "1340 Ana finishes dinner",
   ]
 }
 
-const counter = 5
+const counter = 6
 
 // Ana is about to cook, and the counter has no places.
 fn with_counter() -> Home {
-  var home = bedsit()
+  var home = lounge(diners: 1)
   object = Object { name: "counter", places: 0, offers: ["eat"] }
   _ = home.add_object(object, List.filled(counter, u32(10)))
-  move_in(edit home, "Ana", stove, Needs { hunger: 600 })
+  move_in(edit home, Needs { hunger: 600 }, at: stove)
   home
 }
 
@@ -167,7 +147,8 @@ test "a blocked cook takes a shorter route through a new place" {
   expect until(edit home, 710) == [
     "100 Ana walks to the counter",
     "110 Ana starts to eat at the counter",
-    "710 Ana finishes a meal",
+    "710 Ana leaves the dish at the counter",
+    "710 Ana finishes dinner",
   ]
 }
 
@@ -181,7 +162,8 @@ test "a cook who isn't blocked keeps their route, though a new place is nearer" 
   expect until(edit home, 1200) == [
     "100 Ana walks to the table",
     "600 Ana starts to eat at the table",
-    "1200 Ana finishes a meal",
+    "1200 Ana leaves the dish at the table",
+    "1200 Ana finishes dinner",
   ]
 }
 
@@ -189,7 +171,7 @@ test "an unknown object is refused, and places that nobody can use make no diffe
   var home = with_ben_waiting()
   before = copy home
   expect home.set_places(-1, 1) fails :unknown_object(-1)
-  expect home.set_places(5, 1) fails :unknown_object(5)
+  expect home.set_places(6, 1) fails :unknown_object(6)
   expect home == before
 
   home.set_places(bed, 1)
@@ -198,8 +180,8 @@ test "an unknown object is refused, and places that nobody can use make no diffe
 }
 
 test "a place can't be taken from a cook who's on the way to it or using it" {
-  var home = bedsit()
-  move_in(edit home, "Ana", door, Needs { hunger: 600 })
+  var home = lounge(diners: 1)
+  move_in(edit home, Needs { hunger: 600 })
   _ = until(edit home, each(1, 10, 50, 109))
   before = copy home
   expect home.set_places(each(stove, dining_table), 0) fails :places_held(1)
@@ -209,7 +191,7 @@ test "a place can't be taken from a cook who's on the way to it or using it" {
   _ = until(edit home, 110)
   home.set_places(stove, 0)
   expect home.status(ana).at == stove
-  expect until(edit home, 720).last() == "720 Ana finishes a meal"
+  expect until(edit home, 720).last() == "720 Ana finishes dinner"
 }
 
 test "a gathering's places can't be taken, before or during its shared step" {
@@ -234,22 +216,22 @@ test "a guest who's walking to a gathering that's off holds their place until th
 }
 
 test "someone who's idle beside a broken object stays there" {
-  var home = bedsit()
-  move_in(edit home, "Ana", bed, Needs { tiredness: 600 })
+  var home = lounge(diners: 1)
+  move_in(edit home, Needs { tiredness: 600 }, at: bed)
   before = home.status(ana)
   home.set_places(bed, 0)
   expect until(edit home, 100) == [] and home.status(ana) == before
 }
 
 test "a wait ends when its object breaks, and is told again when that's mended and taken" {
-  var home = bedsit()
-  move_in(edit home, "Ana", dining_table, Needs { hunger: 600 })
-  move_in(edit home, "Ben", door, Needs { hunger: 500 })
+  var home = lounge(diners: 1)
+  move_in(edit home, Needs { hunger: 600 }, at: dining_table)
+  move_in(edit home, Needs { hunger: 500 })
   home.set_places(dining_table, 1)
-  expect until(edit home, 115).has("0 Ben is waiting for a turn at a meal (hunger, 241)")
+  expect until(edit home, 115).has("0 Ben is waiting for a turn at dinner (hunger, 241)")
 
   home.set_places(stove, 0)
   expect until(edit home, 125) == ["120 Ana starts to eat at the table"]
   home.set_places(stove, 1)
-  expect until(edit home, 131) == ["130 Ben is waiting for a turn at a meal (hunger, 241)"]
+  expect until(edit home, 131) == ["130 Ben is waiting for a turn at dinner (hunger, 241)"]
 }

@@ -2,19 +2,19 @@
 
 import ../src/apartment { Step }
 import ../src/needs { Needs }
-import ./studio { diary, offer, points, settle, snacking, studio }
+
+import ./kit { eating, furnished, move_in, offer, points, snacking, until }
 
 const sink = 3
 
 // Returns what hungry Ana begins and finishes, if every walk to the sink takes this long.
 fn with_sink_at(seconds: u32) -> List<Text> {
-  var home = studio([("table", 1, "eat"), ("fridge", 1, "snack"), ("sink", 1, "rinse")])
-  eating = Step { ..snacking(), action: "eat" }
+  var home = furnished([("table", 1, "eat"), ("fridge", 1, "snack"), ("sink", 1, "rinse")])
   offer(edit home, "a meal", [eating, Step { action: "rinse", seconds: 30 }])
-  offer(edit home, "a snack", [snacking(3000)])
-  settle(edit home, [points(600, 0, 0)])
+  offer(edit home, "a snack", [Step { ..snacking, relief: Needs { hunger: 3000 } }])
+  move_in(edit home, points(600, 0, 0))
   for from in 0..sink { home.set_travel(from, sink, seconds) }
-  diary(edit home, 1000).filter(line => not line.contains("starts"))
+  until(edit home, 1000, walks: false).filter(line => not line.contains("starts"))
 }
 
 test "a snack beats a meal that ends a long way off" {
@@ -28,10 +28,10 @@ test "a short walk at the end takes a little off a meal" {
 
 // Returns the score of a tour of four objects with these walks, or none if Ana doesn't set out.
 fn score_of_tour(reliefs: [Needs; 4], walks: [u32]) -> Int? {
-  var home = studio([("", 1, "0"), ("", 1, "1"), ("", 1, "2"), ("", 1, "3")])
+  var home = furnished([("", 1, "0"), ("", 1, "1"), ("", 1, "2"), ("", 1, "3")])
   steps = List.filled_by(4, at => Step { action: "{at}", seconds: 60, relief: reliefs[at] })
   offer(edit home, "a tour", steps)
-  settle(edit home, [points(1000, 900, 800)])
+  move_in(edit home, points(1000, 900, 800))
   for from, seconds in walks { home.set_travel(from, from + 1, seconds) }
   home.advance(1).first()?.reason.score
 }

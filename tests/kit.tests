@@ -1,0 +1,120 @@
+// The kit for tests of a whole home. A test takes a ready-made home or has one `furnished`, has
+// residents `move_in`, and reads what they do with `until`.
+
+import ../housemates { Home, Newcomer }
+import ../src/apartment { Activity, Mess, Object, ObjectId, Step }
+import ../src/needs { Needs }
+import ../src/scoring { Personality }
+
+// ---- Making a home ----
+
+pub const door = 0
+
+// Returns a home with a door, which has no places, and then these objects. Each is given as its
+// name, its places and the actions that it offers, with spaces between. Every walk takes as long.
+pub fn furnished(furniture: [(Str, u16, Str)], walk: u32 = 10, margin: u16 = 100) -> Home {
+  var home = Home.new(margin)
+  _ = home.add_object(Object { name: "door", places: 0, offers: [] }, [])
+  for earlier, (name, places, actions) in furniture {
+    object = Object { name, places, offers: actions.words().map(action => copy action) }
+    _ = home.add_object(object, List.filled(earlier + 1, walk))
+  }
+
+  home
+}
+
+pub fn offer(edit home: Home, name: Str, steps: [Step], people: u16 = 1) {
+  _ = home.add_activity(Activity { name, steps, people })
+}
+
+pub const sleeping = Step { action: "sleep", seconds: 600, relief: Needs { tiredness: 6000 } }
+pub const eating = Step { action: "eat", seconds: 600, relief: Needs { hunger: 3600 } }
+pub const snacking = Step { ..eating, action: "snack" }
+pub const chatting = Step { action: "chat", seconds: 600, company: 3600 }
+
+// ---- Moving in ----
+
+// Residents are named in the order that they move in.
+const names: List<Text> = ["Ana", "Ben", "Cleo", "Dev", "Eve"]
+pub const ana = 0
+pub const ben = 1
+pub const cleo = 2
+
+// Their needs only change when a test or a step changes them.
+pub const steady = Personality { growth: Needs {}, laziness: 100, urgent_at: 750, tidiness: 100 }
+
+pub fn points(hunger: u16, tiredness: u16, loneliness: u16) -> Needs {
+  Needs { hunger, tiredness, loneliness }
+}
+
+pub fn move_in(
+  edit home: Home,
+  needs: Needs,
+  personality: Personality = steady,
+  at: ObjectId = door,
+) {
+  _ = home.add_resident(Newcomer { name: names[head_count(home)], personality, needs, at })
+}
+
+fn head_count(home: Home) -> Int {
+  var count = 0
+  loop {
+    _ = home.status(count) catch _ { return count }
+    count += 1
+  }
+}
+
+// ---- Reading events ----
+
+// Advances to this time, and returns what happened in English.
+pub fn until(edit home: Home, time: Int, walks: Bool = true) -> List<Text> {
+  home.advance(u32(time - home.time()))
+    .filter(event => walks or event.action is not :walk(_))
+    .map(event => "{event.time} {home.explain(event)}")
+}
+
+// ---- Ready-made homes ----
+
+const basics: List<(Str, u16, Str)> = [
+  ("fridge", 1, "fetch"),
+  ("stove", 1, "cook"),
+  ("table", 2, "eat"),
+  ("bed", 1, "sleep"),
+]
+
+pub const fridge = 1
+pub const stove = 2
+pub const dining_table = 3
+pub const bed = 4
+pub const sofa = 5
+
+// A home for gatherings, with the basics and a sofa. Every walk takes 10 seconds. `people` is for
+// the chat, `places` is for the sofa, and `diners` is for dinner.
+pub fn lounge(people: u16 = 2, places: u16 = 2, diners: u16 = 2) -> Home {
+  var home = furnished(basics + [("sofa", places, "chat")])
+  wash = Step { action: "wash", seconds: 60 }
+  chore = home.add_activity(Activity { name: "washing up", steps: [wash], is_chore: true })
+  offer(edit home, "a chat", [chatting], people)
+
+  cook = Step { action: "cook", seconds: 100, if_interrupted: "half-cooked dinner" }
+  leaves = Mess { name: "dish", chore }
+  _ = home.add_activity(Activity { name: "dinner", steps: [cook, eating], leaves, people: diners })
+  offer(edit home, "a nap", [sleeping])
+  home
+}
+
+// Ana is in the lounge, and about to ask Ben for a chat.
+pub fn before_a_chat(people: u16 = 2, places: u16 = 2) -> Home {
+  var home = lounge(people, places)
+  move_in(edit home, Needs { loneliness: 600 }, at: sofa)
+  move_in(edit home, Needs { loneliness: 300 })
+  home
+}
+
+// Ana is in the lounge, and about to cook for Ben.
+pub fn before_dinner() -> Home {
+  var home = lounge()
+  move_in(edit home, Needs { hunger: 600 }, at: stove)
+  move_in(edit home, Needs { hunger: 400 })
+  home
+}
