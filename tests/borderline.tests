@@ -6,7 +6,6 @@ import ../src/apartment { Object, Step }
 import ../src/items { Item, Progress }
 import ../src/needs { Needs }
 import ../src/scoring { Personality }
-
 import ./kit {
   ana, ben, chatting, eating, furnished, move_in, offer, points, sleeping, snacking, steady, until,
 }

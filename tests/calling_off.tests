@@ -3,7 +3,6 @@
 import ../src/apartment { Activity, Object, Step }
 import ../src/items { Progress }
 import ../src/needs { Needs }
-
 import ./kit {
   ana, bed, before_a_chat, before_dinner, ben, cleo, dining_table, door, lounge, move_in, sofa,
   stove, until,

@@ -4,29 +4,12 @@ import ../housemates { Home }
 import ../src/apartment { Activity, Mess, Object, Step }
 import ../src/needs { Needs }
 import ../src/scoring { Personality }
-import ./flat { dining_table, flat, move_in, steady, story }
-
-const sink = 5
-const wash_up = 2
-const dish = Mess { name: "dirty dish", chore: wash_up }
-
-// Adds washing up to the flat, and a snack that leaves a dish and is quicker than dinner.
-fn flat_with_sink() -> Home {
-  var home = flat()
-  _ = home.add_object(Object { name: "sink", places: 1, offers: ["wash"] }, [5; 5])
-
-  wash = Step { action: "wash", seconds: 100, if_interrupted: "soapy dish" }
-  _ = home.add_activity(Activity { name: "wash up", steps: [wash], is_chore: true, tidying: 200 })
-
-  eat = Step { action: "eat", seconds: 60, relief: Needs { hunger: 36_000 } }
-  _ = home.add_activity(Activity { name: "snack", steps: [eat], leaves: dish })
-  home
-}
+import ./kit { ana, dining_table, dish, eager, flat_with_sink, move_in, sink, story }
 
 test "a meal leaves a dish, which a tidy resident takes to the sink" {
   var home = flat_with_sink()
-  ann = move_in(edit home, Needs { hunger: 600 })
-  expect story(home.advance(1000), ann)[3..] == [
+  move_in(edit home, Needs { hunger: 600 }, eager)
+  expect story(home.advance(1000), ana)[3..] == [
     "65 put down dirty dish 0 at 3",
     "65 finish",
     "65 begin 2 for tidiness",
@@ -40,35 +23,35 @@ test "a meal leaves a dish, which a tidy resident takes to the sink" {
 
 test "a slob leaves the dishes, and a tidy housemate washes every one" {
   var home = flat_with_sink()
-  _ = move_in(edit home, Needs { hunger: 600 }, Personality { ..steady, tidiness: 25 })
+  move_in(edit home, Needs { hunger: 600 }, Personality { ..eager, tidiness: 25 })
   _ = home.add_mess(dish, dining_table)
   _ = home.advance(1000)
   expect home.items().map(item => item.id) == [0, 1]
 
-  _ = move_in(edit home, Needs {})
+  move_in(edit home, Needs {}, eager)
   _ = home.advance(1000)
   expect home.items() == []
 }
 
 test "a resident comes back to the dish they'd started before taking a new one" {
   var home = flat_with_sink()
-  ann = move_in(edit home, Needs {})
+  move_in(edit home, Needs {}, eager)
   _ = home.add_mess(dish, sink)
   _ = home.add_mess(dish, sink)
   _ = home.advance(70)
-  home.set_needs(ann, Needs { tiredness: 900 })
+  home.set_needs(ana, Needs { tiredness: 900 })
 
-  lines = story(home.advance(1050), ann)
+  lines = story(home.advance(1050), ana)
   expect lines[0] == "70 put down soapy dish 0 at 5"
   expect lines.has("1080 pick up soapy dish 0") and lines.has("1080 step 0 at 5 for 35")
 }
 
 test "no chore is worth abandoning a plan for" {
   var home = flat_with_sink()
-  ann = move_in(edit home, Needs { tiredness: 300 }, Personality { ..steady, urgent_at: 0 })
+  move_in(edit home, Needs { tiredness: 300 }, Personality { ..eager, urgent_at: 0 })
   _ = home.advance(500)
   _ = home.add_mess(dish, sink)
-  expect story(home.advance(500), ann) == []
+  expect story(home.advance(500), ana) == []
 }
 
 test "a mess needs a real chore and a real object" {

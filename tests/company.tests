@@ -1,12 +1,13 @@
 // It takes two to talk.
 
-import ../housemates { Home, Newcomer }
+import ../housemates { Home }
 import ../src/apartment { Activity, Mess, Object, Step }
 import ../src/needs { Needs }
-import ./flat { dining_table, door, flat, fridge, move_in, steady, story }
-import ./kit { furnished, offer, points, until }
+import ./kit {
+  ana, ben, cleo, dining_table, door, eager, flat, fridge, furnished, gobbling, move_in, offer,
+  points, sofa, story, until,
+}
 
-const sofa = 5
 const lonely = Needs { loneliness: 700 }
 
 // A chat takes a point off loneliness each second.
@@ -20,71 +21,71 @@ fn flat_with_sofa(places: u16 = 2) -> Home {
 
 test "two residents gain only for the seconds that they're both there" {
   var home = flat_with_sofa()
-  ann = move_in(edit home, lonely)
-  bo = move_in(edit home, Needs {})
+  move_in(edit home, lonely, eager)
+  move_in(edit home, Needs {}, eager)
   _ = home.advance(100)
-  expect home.status(ann).reservations == [sofa] and home.status(ann).needs == lonely
+  expect home.status(ana).reservations == [sofa] and home.status(ana).needs == lonely
 
-  home.set_needs(bo, lonely)
-  _ = home.advance(304)  // Bo arrives after 4 seconds, and Ann's chat ends with the last.
-  expect home.status(ann).needs.loneliness == 400 and home.status(bo).needs.loneliness == 400
+  home.set_needs(ben, lonely)
+  _ = home.advance(304)  // Ben arrives after 4 seconds, and Ana's chat ends with the last.
+  expect home.status(ana).needs.loneliness == 400 and home.status(ben).needs.loneliness == 400
 }
 
 test "someone who's asleep on the sofa is no company" {
   var home = flat_with_sofa()
-  ann = move_in(edit home, lonely)
-  bo = move_in(edit home, Needs {})
+  move_in(edit home, lonely, eager)
+  move_in(edit home, Needs {}, eager)
   _ = home.advance(10)
-  home.set_needs(bo, Needs { tiredness: 700, loneliness: 100 })
+  home.set_needs(ben, Needs { tiredness: 700, loneliness: 100 })
   _ = home.advance(100)
-  expect home.status(ann).reservations == [sofa] and home.status(bo).reservations == [sofa]
-  expect home.status(ann).needs == lonely and home.status(bo).needs.loneliness == 100
+  expect home.status(ana).reservations == [sofa] and home.status(ben).reservations == [sofa]
+  expect home.status(ana).needs == lonely and home.status(ben).needs.loneliness == 100
 }
 
 test "a resident walks past an empty sofa to one with a friend on it" {
   var home = flat_with_sofa()
-  ann = move_in(edit home, lonely)
-  bo = move_in(edit home, Needs {})
+  move_in(edit home, lonely, eager)
+  move_in(edit home, Needs {}, eager)
   _ = home.advance(10)
   _ = home.add_object(Object { name: "nearer sofa", places: 2, offers: ["chat"] }, [1; 6])
-  home.set_needs(bo, lonely)
+  home.set_needs(ben, lonely)
   _ = home.advance(10)
-  expect home.status(ann).reservations == [sofa] and home.status(bo).reservations == [sofa]
+  expect home.status(ana).reservations == [sofa] and home.status(ben).reservations == [sofa]
 }
 
 test "nobody waits for company that can't come" {
   var alone = flat_with_sofa()
-  ann = move_in(edit alone, lonely)
-  expect story(alone.advance(100), ann) == []
+  move_in(edit alone, lonely, eager)
+  expect story(alone.advance(100), ana) == []
 
   var cramped = flat_with_sofa(places: 1)
-  _ = move_in(edit cramped, lonely)
-  _ = move_in(edit cramped, lonely)
+  move_in(edit cramped, lonely, eager)
+  move_in(edit cramped, lonely, eager)
   expect cramped.advance(100) == []
 }
 
 test "someone who's drawn to the sofa by a friend goes at once, and isn't said to be waiting" {
   var home = flat_with_sofa()
-  ann = move_in(edit home, Needs { loneliness: 250 })
-  _ = move_in(edit home, lonely)
-  expect story(home.advance(1), ann) == ["0 begin 2 for loneliness", "0 walk to 5"]
+  move_in(edit home, Needs { loneliness: 250 }, eager)
+  move_in(edit home, lonely, eager)
+  expect story(home.advance(1), ana) == ["0 begin 2 for loneliness", "0 walk to 5"]
 }
 
 test "nobody waits up for a housemate who's just gone to bed" {
   var home = flat_with_sofa()
-  _ = move_in(edit home, Needs { tiredness: 900 })
-  ann = move_in(edit home, lonely)
-  expect story(home.advance(600), ann) == []
-  expect story(home.advance(400), ann).size > 0
+  move_in(edit home, Needs { tiredness: 900 }, eager)
+  move_in(edit home, lonely, eager)
+  expect story(home.advance(600), ben) == []
+  expect story(home.advance(400), ben).size > 0
 }
 
 test "a resident goes along with a friend who has just set off on a long walk" {
   var home = flat_with_sofa()
   home.set_travel(door, sofa, 400)
-  ann = move_in(edit home, lonely)
-  bo = move_in(edit home, Needs { loneliness: 300 })
+  move_in(edit home, lonely, eager)
+  move_in(edit home, Needs { loneliness: 300 }, eager)
   _ = home.advance(800)
-  expect home.status(ann).needs.loneliness == 300 and home.status(bo).needs.loneliness == 0
+  expect home.status(ana).needs.loneliness == 300 and home.status(ben).needs.loneliness == 0
 }
 
 test "the time between two visits isn't company" {
@@ -92,33 +93,33 @@ test "the time between two visits isn't company" {
   greet = Step { action: "chat", seconds: 10, company: 3600 }
   eat = Step { action: "eat", seconds: 1000, relief: Needs { hunger: 3600 } }
   _ = home.add_activity(Activity { name: "eat alone", steps: [greet, eat, greet] })
-  _ = move_in(edit home, Needs { hunger: 1000 })
-  bo = move_in(edit home, Needs { loneliness: 300 })
-  expect story(home.advance(100), bo) == []
+  move_in(edit home, Needs { hunger: 1000 }, eager)
+  move_in(edit home, Needs { loneliness: 300 }, eager)
+  expect story(home.advance(100), ben) == []
 }
 
 test "nobody takes the last place on the sofa in the hope that someone will join them" {
   var home = flat_with_sofa()
-  sleeper = move_in(edit home, Needs { tiredness: 900 })
-  ann = move_in(edit home, lonely)
-  _ = move_in(edit home, Needs {})
-  expect story(home.advance(100), ann) == ["0 wait for 2"]
-  expect home.status(sleeper).reservations == [sofa]
+  move_in(edit home, Needs { tiredness: 900 }, eager)
+  move_in(edit home, lonely, eager)
+  move_in(edit home, Needs {}, eager)
+  expect story(home.advance(100), ben) == ["0 wait for 2"]
+  expect home.status(ana).reservations == [sofa]
 }
 
 test "a hungry resident eats on a stool when the table for two is out of reach" {
   var home = flat_with_sofa()
   stool = home.add_object(Object { name: "stool", places: 1, offers: ["eat"] }, [5; 6])
-  eat = Step { action: "eat", seconds: 60, relief: Needs { hunger: 36_000 }, company: 450 }
+  eat = Step { ..gobbling, company: 450 }
   _ = home.add_activity(Activity { name: "snack", steps: [eat] })
   for locked in [fridge, dining_table] {
     for from in [door, stool] { home.set_travel(from, locked, 86_400) }
   }
 
-  ann = move_in(edit home, Needs { hunger: 1000 })
-  _ = move_in(edit home, Needs {})
+  move_in(edit home, Needs { hunger: 1000 }, eager)
+  move_in(edit home, Needs {}, eager)
   _ = home.advance(65)
-  expect home.status(ann).at == stool and home.status(ann).needs.hunger == 400
+  expect home.status(ana).at == stool and home.status(ana).needs.hunger == 400
 }
 
 test "a resident joins the friend who's there now, and not the one who's coming much later" {
@@ -129,27 +130,27 @@ test "a resident joins the friend who's there now, and not the one who's coming 
   brew = Step { action: "cook", seconds: 1000 }
   drink = Step { action: "drink", seconds: 60, company: 1 }
   tea = home.add_activity(Activity { name: "tea", steps: [brew, drink], tidying: 200 })
-  _ = home.add_resident(Newcomer { name: "Bo", personality: steady, needs: lonely, at: sofa })
-  cy = move_in(edit home, Needs {})
-  ann = move_in(edit home, Needs {})
+  move_in(edit home, lonely, eager, at: sofa)
+  move_in(edit home, Needs {}, eager)
+  move_in(edit home, Needs {}, eager)
   _ = home.advance(10)
 
   _ = home.add_mess(Mess { name: "teapot", chore: tea }, door)
   _ = home.advance(10)
 
-  home.set_needs(ann, lonely)
+  home.set_needs(cleo, lonely)
   _ = home.advance(1)
-  expect home.status(cy).activity == tea and home.status(ann).reservations == [sofa]
+  expect home.status(ben).activity == tea and home.status(cleo).reservations == [sofa]
 }
 
 test "two friends meet on the bench when someone's asleep on the sofa" {
   var home = flat_with_sofa()
-  _ = move_in(edit home, Needs { tiredness: 900 })
+  move_in(edit home, Needs { tiredness: 900 }, eager)
   bench = home.add_object(Object { name: "bench", places: 2, offers: ["chat"] }, [9; 6])
-  ann = move_in(edit home, lonely)
-  bo = move_in(edit home, lonely)
+  move_in(edit home, lonely, eager)
+  move_in(edit home, lonely, eager)
   _ = home.advance(1)
-  expect home.status(ann).reservations == [bench] and home.status(bo).reservations == [bench]
+  expect home.status(ben).reservations == [bench] and home.status(cleo).reservations == [bench]
 }
 
 // Ana is tired and Ben is lonely, and lounging is good for both.
@@ -157,8 +158,8 @@ fn lounging_on(places: u16) -> List<Text> {
   var home = furnished([("sofa", places, "lounge")])
   rest = Step { action: "lounge", seconds: 600, relief: Needs { tiredness: 3600 }, company: 3600 }
   offer(edit home, "lounging", [rest])
-  kit.move_in(edit home, points(0, 600, 0))
-  kit.move_in(edit home, points(0, 0, 600))
+  move_in(edit home, points(0, 600, 0))
+  move_in(edit home, points(0, 0, 600))
   until(edit home, 1000, walks: false)
 }
 

@@ -1,46 +1,32 @@
 // What's left by a step that's finished, but makes nothing.
 
-import ../housemates { Home, Newcomer }
-import ../src/apartment { Activity, Object, Step }
+import ../housemates { Home }
+import ../src/apartment { Step }
 import ../src/items { Item, Progress }
 import ../src/needs { Needs }
 import ../src/scoring { Personality }
-import ./flat { story }
+import ./kit { ana, eating, furnished, move_in, offer, sleeping, steady, story }
 
-const stove = 0
-const dining_table = 1
-const bed = 2
-const ana = 0
+// The stove here does the fridge's job too, so these homes have no fridge.
+const stove = 1
+const dining_table = 2
+const bed = 3
 
 const fetch = Step { action: "fetch", seconds: 20, makes: "ingredients" }
 const cook = Step { action: "cook", seconds: 100, if_interrupted: "half-cooked meal" }
 
 // Ana is at the stove, and about to begin a dinner that has these steps before she eats.
-fn before_dinner(steps: [Step]) -> Home {
-  var home = Home.new(100)
-  _ = home.add_object(Object { name: "stove", places: 1, offers: ["fetch", "cook"] }, [])
-  _ = home.add_object(Object { name: "table", places: 1, offers: ["eat"] }, [10])
-  _ = home.add_object(Object { name: "bed", places: 1, offers: ["sleep"] }, [10, 10])
-
-  eat = Step { action: "eat", seconds: 600, relief: Needs { hunger: 3600 } }
-  sleep = Step { action: "sleep", seconds: 600, relief: Needs { tiredness: 6000 } }
-  _ = home.add_activity(Activity { name: "dinner", steps: steps + [eat] })
-  _ = home.add_activity(Activity { name: "nap", steps: [sleep] })
-
-  personality = Personality { growth: Needs {}, laziness: 100, urgent_at: 750, tidiness: 0 }
-  _ = home.add_resident(Newcomer {
-    name: "Ana",
-    personality,
-    needs: Needs { hunger: 500 },
-    at: stove,
-  })
-
+fn about_to_cook(steps: [Step]) -> Home {
+  var home = furnished([("stove", 1, "fetch cook"), ("table", 1, "eat"), ("bed", 1, "sleep")])
+  offer(edit home, "dinner", steps + [eating])
+  offer(edit home, "a nap", [sleeping])
+  move_in(edit home, Needs { hunger: 500 }, Personality { ..steady, tidiness: 0 }, at: stove)
   home
 }
 
 // She's done 100 seconds of these steps, and drops dinner for a nap as she gets to the table.
 fn dropped_at_the_table(steps: [Step]) -> Home {
-  var home = before_dinner(steps)
+  var home = about_to_cook(steps)
   _ = home.advance(105)
   home.set_needs(ana, Needs { hunger: 500, tiredness: 1000 })
   expect story(home.advance(615), ana).last_items(4) == [
@@ -96,7 +82,7 @@ test "once dinner would leave an item, it leaves one at any later time" (names: 
   })
 
   // She thinks every 10 seconds. She cooks until 60, and eats from 70 until 670.
-  var home = before_dinner(steps), has_left_one = false
+  var home = about_to_cook(steps), has_left_one = false
   for _ in 0..66 {
     _ = home.advance(10)
     var dropped = copy home

@@ -1,35 +1,26 @@
 // Going round a way that the game has blocked.
 
-import ../housemates { Home, Newcomer }
+import ../housemates { Home }
 import ../src/apartment { Activity, Mess, Object, Step }
 import ../src/needs { Needs }
 import ../src/scoring { Personality, Reason }
-import ./flat { story }
+import ./kit { ana, ben, fridge, furnished, move_in, offer, steady, story, stove }
 
-const fridge = 0
-const stove = 1
-const spare_stove = 2
-
-const ana = 0
-const ben = 1
+const spare_stove = 3
 const a_day = 86_400
 
-fn move_in(edit home: Home, at: Int, needs: Needs, tidiness: u16 = 0) {
-  personality = Personality { growth: Needs {}, laziness: 100, urgent_at: 750, tidiness }
-  _ = home.add_resident(Newcomer { name: "someone", personality, needs, at })
-}
+// They leave any chore to a housemate.
+const untidy = Personality { ..steady, tidiness: 0 }
 
 // Ana is at the fridge, and about to begin a meal. `places` is for the fridge and the first stove.
 fn kitchen(places: u16 = 1) -> Home {
-  var home = Home.new(100)
-  _ = home.add_object(Object { name: "fridge", places, offers: ["fetch"] }, [])
-  _ = home.add_object(Object { name: "stove", places, offers: ["cook"] }, [5])
-  _ = home.add_object(Object { name: "spare stove", places: 1, offers: ["cook"] }, [6, 6])
+  var home = furnished([("fridge", places, "fetch"), ("stove", places, "cook")], walk: 5)
+  _ = home.add_object(Object { name: "spare stove", places: 1, offers: ["cook"] }, [6; 3])
 
   fetch = Step { action: "fetch", seconds: 100 }
   cook = Step { action: "cook", seconds: 600, relief: Needs { hunger: 3600 } }
-  _ = home.add_activity(Activity { name: "meal", steps: [fetch, cook] })
-  move_in(edit home, fridge, Needs { hunger: 900 })
+  offer(edit home, "a meal", [fetch, cook])
+  move_in(edit home, Needs { hunger: 900 }, untidy, at: fridge)
   home
 }
 
@@ -39,7 +30,7 @@ fn kitchen_with_chore(seconds: u32) -> Home {
   steps = [Step { action: "cook", seconds }]
   chore = home.add_activity(Activity { name: "chore", steps, is_chore: true, tidying: 300 })
   _ = home.add_mess(Mess { name: "mess", chore }, spare_stove)
-  move_in(edit home, spare_stove, Needs {}, tidiness: 100)
+  move_in(edit home, Needs {}, at: spare_stove)
   home
 }
 
@@ -102,7 +93,7 @@ test "with no shorter route free they take the long walk, and aren't called back
 
 test "the spare stove goes to whoever moved in first, and not to the hungrier" {
   var home = kitchen(places: 2)
-  move_in(edit home, fridge, Needs { hunger: 950 })
+  move_in(edit home, Needs { hunger: 950 }, untidy, at: fridge)
   change_walk(edit home, fridge, stove, a_day)
   expect home.status(ana).reservations == [fridge, spare_stove]
   expect home.status(ben).reservations == [fridge, stove]
@@ -131,7 +122,7 @@ test "lengthening a walk that's under way doesn't block the plan" {
 
 test "a step that's being performed stays where it is, though another fridge is better placed" {
   var home = kitchen_with_chore(200)
-  _ = home.add_object(Object { name: "pantry", places: 1, offers: ["fetch"] }, [1, 5, 5])
+  _ = home.add_object(Object { name: "pantry", places: 1, offers: ["fetch"] }, [5, 1, 5, 5])
   change_walk(edit home, fridge, stove, a_day)
   expect home.status(ana).reservations == [fridge, stove]
 }
@@ -141,7 +132,7 @@ test "a stove that's given up is free for a housemate in the same second" {
   _ = home.advance(50)
   steps = [Step { action: "cook", seconds: 60, relief: Needs { hunger: 36_000 } }]
   _ = home.add_activity(Activity { name: "snack", steps })
-  move_in(edit home, spare_stove, Needs { hunger: 1000 })
+  move_in(edit home, Needs { hunger: 1000 }, untidy, at: spare_stove)
   home.set_travel(fridge, stove, a_day)
   expect story(home.advance(1), ben) == ["50 begin 1 for hunger", "50 walk to {stove}"]
 }

@@ -2,27 +2,27 @@
 
 import ../src/events { Event, Task, Walk }
 import ../src/needs { Needs }
-import ./flat { flat, move_in, story }
+import ./kit { ana, ben, eager, flat, move_in, story }
 
 test "each kind of event is put into words" {
   var home = flat()
-  ann = move_in(edit home, Needs { hunger: 700 })
-  _ = move_in(edit home, Needs { hunger: 600 })
+  move_in(edit home, Needs { hunger: 700 }, eager)
+  move_in(edit home, Needs { hunger: 600 }, eager)
   var events = home.advance(50)
-  home.set_needs(ann, Needs { tiredness: 800 })
+  home.set_needs(ana, Needs { tiredness: 800 })
   events.append(home.advance(150))
 
   lines = events.map(event => home.explain(event))
   for line in [
-    "Ann begins dinner (hunger, 463)",
-    "Ann is waiting for a turn at dinner (hunger, 347)",
-    "Ann walks to the fridge",
-    "Ann starts to cook at the stove",
-    "Ann leaves the half-cooked meal at the stove",
-    "Ann abandons dinner (now 0) for sleep (tiredness, 639)",
-    "Ann picks up the half-cooked meal",
-    "Ann is done with the half-cooked meal",
-    "Ann finishes dinner",
+    "Ana begins dinner (hunger, 463)",
+    "Ben is waiting for a turn at dinner (hunger, 347)",
+    "Ana walks to the fridge",
+    "Ana starts to cook at the stove",
+    "Ana leaves the half-cooked meal at the stove",
+    "Ana abandons dinner (now 0) for sleep (tiredness, 639)",
+    "Ben picks up the half-cooked meal",
+    "Ben is done with the half-cooked meal",
+    "Ben finishes dinner",
   ] {
     expect lines.has(line)
   }
@@ -30,18 +30,18 @@ test "each kind of event is put into words" {
 
 test "a wait is reported again only after it has ended" {
   var home = flat()
-  _ = move_in(edit home, Needs { tiredness: 700 })
-  bo = move_in(edit home, Needs { tiredness: 600 })
-  expect story(home.advance(100), bo) == ["0 wait for 1"]
-  home.set_needs(bo, Needs {})
-  expect story(home.advance(100), bo) == []
-  home.set_needs(bo, Needs { tiredness: 600 })
-  expect story(home.advance(100), bo) == ["200 wait for 1"]
+  move_in(edit home, Needs { tiredness: 700 }, eager)
+  move_in(edit home, Needs { tiredness: 600 }, eager)
+  expect story(home.advance(100), ben) == ["0 wait for 1"]
+  home.set_needs(ben, Needs {})
+  expect story(home.advance(100), ben) == []
+  home.set_needs(ben, Needs { tiredness: 600 })
+  expect story(home.advance(100), ben) == ["200 wait for 1"]
 }
 
 test "an event that didn't come from this home is refused" {
   var home = flat()
-  _ = move_in(edit home, Needs { hunger: 700 })
+  move_in(edit home, Needs { hunger: 700 }, eager)
   event = home.advance(1)[0]
   expect home.explain(Event { ..event, resident: 1 }) fails :unknown_resident(1)
   expect home.explain(Event { ..event, activity: 2 }) fails :unknown_activity(2)

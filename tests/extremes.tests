@@ -1,10 +1,10 @@
 // The largest and the emptiest things that a game can pass in.
 
-import ../housemates { Home, Newcomer }
+import ../housemates { Home }
 import ../src/apartment { Activity, Mess, Object, Step }
 import ../src/needs { Needs }
 import ../src/scoring { Personality }
-import ./flat { flat, move_in, steady, story }
+import ./kit { ana, eager, flat, move_in, story }
 
 const most = Needs { hunger: 65535, tiredness: 65535, loneliness: 65535 }
 const desperate = Needs { hunger: 1000, tiredness: 1000, loneliness: 1000 }
@@ -23,9 +23,7 @@ test "the largest times, rates and counts don't overflow" {
   _ = home.add_mess(Mess { name: "", chore: epic }, near)
 
   personality = Personality { growth: Needs {}, laziness: 0, urgent_at: 0, tidiness: 65535 }
-  for _ in 0..2 {
-    _ = home.add_resident(Newcomer { name: "", personality, needs: desperate, at: near })
-  }
+  for _ in 0..2 { move_in(edit home, desperate, personality, at: near) }
 
   // Nobody chooses so much walking, but it can come upon them once they've begun.
   expect home.advance(20) == []
@@ -43,7 +41,7 @@ test "time passes in a home with nobody in it, and advancing by nothing does not
   expect home.advance(100) == [] and home.time() == 100
 
   home = flat()
-  _ = move_in(edit home, desperate)
+  move_in(edit home, desperate, eager)
   expect home.advance(0) == [] and home.time() == 0
 }
 
@@ -51,16 +49,16 @@ test "an activity that no furniture offers is neither chosen nor waited for" {
   var home = flat()
   swim = Step { action: "swim", seconds: 60, relief: most }
   _ = home.add_activity(Activity { name: "swim", steps: [swim] })
-  ann = move_in(edit home, Needs { loneliness: 1000 })
-  expect story(home.advance(100), ann) == []
+  move_in(edit home, Needs { loneliness: 1000 }, eager)
+  expect story(home.advance(100), ana) == []
 }
 
 test "a resident whose needs are never urgent always finishes" {
   var home = flat()
-  ann = move_in(edit home, Needs { hunger: 300 }, Personality { ..steady, urgent_at: 1001 })
+  move_in(edit home, Needs { hunger: 300 }, Personality { ..eager, urgent_at: 1001 })
   _ = home.advance(50)
-  home.set_needs(ann, Needs { tiredness: 1000 })
-  expect story(home.advance(135), ann).last() == "185 finish"
+  home.set_needs(ana, Needs { tiredness: 1000 })
+  expect story(home.advance(135), ana).last() == "185 finish"
 }
 
 test "the longest wait for a host doesn't overflow, and the largest party is just never held" {
@@ -73,7 +71,7 @@ test "the longest wait for a host doesn't overflow, and the largest party is jus
   ]
   _ = home.add_activity(Activity { name: "", steps, people: 65535 })
   feast = home.add_activity(Activity { name: "", steps, people: 2 })
-  for _ in 0..2 { _ = move_in(edit home, desperate) }
+  for _ in 0..2 { move_in(edit home, desperate, eager) }
 
   _ = home.advance(2)
   home.set_travel(kitchen, hall, 0xffff_ffff)

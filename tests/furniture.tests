@@ -2,11 +2,11 @@
 // other, so unlike the referee, it assumes nothing about how a route is chosen.
 
 import random
-import ../housemates { Home, Newcomer }
+import ../housemates { Home }
 import ../src/apartment { Activity, Mess, Object, Step }
 import ../src/needs { Needs }
 import ../src/scoring { Personality }
-import ./flat { door, move_in, steady }
+import ./kit { door, eager, move_in }
 
 const seats: List<Int> = [1, 2, 3, 4]
 
@@ -22,25 +22,23 @@ fn first_score(seed: u32, tables: [Int]) -> Int {
   }
 
   cook = Step { action: "cook", seconds: u32(20 + rng.below(400)) }
-  for _ in 0..rng.below(5) {
+  housemates = rng.below(5)
+  for _ in 0..housemates {
     seconds = u32(20 + rng.below(900))
     sit = Step { action: "sit {seats[rng.below(4)]}", seconds, company: u16(rng.below(2)) }
     steps = [cook, sit][rng.below(2)..]
     chore = home.add_activity(Activity { name: "", steps, is_chore: true, tidying: 900 })
     _ = home.add_mess(Mess { name: "", chore }, door)
-    _ = move_in(edit home, Needs {})
+    move_in(edit home, Needs {}, eager)
   }
 
   _ = home.advance(10)
   eat = Step { action: "eat", seconds: 600, relief: Needs { hunger: 3600 }, company: 3600 }
   _ = home.add_activity(Activity { name: "meal", steps: [cook, eat][rng.below(2)..] })
-  newcomer = home.add_resident(Newcomer {
-    name: "Ann",
-    personality: Personality { ..steady, tidiness: 0 },
-    needs: Needs { hunger: u16(rng.below(1001)), loneliness: u16(rng.below(1001)) },
-    at: rng.below(5),
-  })
+  needs = Needs { hunger: u16(rng.below(1001)), loneliness: u16(rng.below(1001)) }
+  move_in(edit home, needs, Personality { ..eager, tidiness: 0 }, at: rng.below(5))
 
+  newcomer = housemates  // Ids count up from 0.
   events = home.advance(1)
   events.first_where(event => event.resident == newcomer and event.action is :begin)?.reason.score
     else 0

@@ -4,7 +4,6 @@ import random
 import ../housemates { Home }
 import ../src/apartment { Object, Step }
 import ../src/needs { Needs }
-
 import ./kit { ana, ben, furnished, move_in, offer, points, snacking, until }
 
 // Ana is hungry and lonely, and Ben never gets lonely.

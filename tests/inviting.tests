@@ -2,7 +2,6 @@
 
 import ../src/apartment { Activity, Object, Step }
 import ../src/needs { Needs }
-
 import ./kit {
   ana, bed, before_a_chat, before_dinner, ben, cleo, dining_table, door, eating, move_in, sofa,
   stove, until,

@@ -3,6 +3,7 @@
 
 import ../housemates { Home, Newcomer }
 import ../src/apartment { Activity, Mess, Object, ObjectId, Step }
+import ../src/events { Event, ResidentId }
 import ../src/needs { Needs }
 import ../src/scoring { Personality }
 
@@ -29,6 +30,7 @@ pub fn offer(edit home: Home, name: Str, steps: [Step], people: u16 = 1) {
 
 pub const sleeping = Step { action: "sleep", seconds: 600, relief: Needs { tiredness: 6000 } }
 pub const eating = Step { action: "eat", seconds: 600, relief: Needs { hunger: 3600 } }
+pub const gobbling = Step { action: "eat", seconds: 60, relief: Needs { hunger: 36_000 } }
 pub const snacking = Step { ..eating, action: "snack" }
 pub const chatting = Step { action: "chat", seconds: 600, company: 3600 }
 
@@ -42,6 +44,10 @@ pub const cleo = 2
 
 // Their needs only change when a test or a step changes them.
 pub const steady = Personality { growth: Needs {}, laziness: 100, urgent_at: 750, tidiness: 100 }
+
+// They bother with plans that are worth half as much. The tests in the flat are worked out for
+// them.
+pub const eager = Personality { ..steady, laziness: 50 }
 
 pub fn points(hunger: u16, tiredness: u16, loneliness: u16) -> Needs {
   Needs { hunger, tiredness, loneliness }
@@ -73,6 +79,28 @@ pub fn until(edit home: Home, time: Int, walks: Bool = true) -> List<Text> {
     .map(event => "{event.time} {home.explain(event)}")
 }
 
+// Returns a short line for each of a resident's events, as "TIME ACTION".
+pub fn story(events: [Event], resident: ResidentId) -> List<Text> {
+  events.filter(event => event.resident == resident).map(event => {
+    action = match event.action {
+      :begin => "begin {event.activity} for {event.reason.motive}"
+      :walk(walk) => "walk to {walk.to}"
+      :perform(task) => "step {task.step} at {task.object} for {task.seconds}"
+      :pick_up(item) => "pick up {item.name} {item.id}"
+      :put_down(item) => "put down {item.name} {item.id} at {item.at}"
+      :use_up(item) => "use up {item.id}"
+      :wait => "wait for {event.activity}"
+      :invite(guest) => "invite {guest}"
+      :wait_for_others => "wait for others"
+      :call_off(leaver) => "call off for {leaver}"
+      :finish => "finish"
+      :abandon(switch) => "abandon {switch.beaten_score} for {switch.reason.score}"
+    }
+
+    "{event.time} {action}"
+  })
+}
+
 // ---- Ready-made homes ----
 
 const basics: List<(Str, u16, Str)> = [
@@ -86,6 +114,43 @@ pub const fridge = 1
 pub const stove = 2
 pub const dining_table = 3
 pub const bed = 4
+
+pub const dinner = 0
+pub const sleep = 1
+
+// A home for quick plans that are for one, with just the basics. Every walk takes 5 seconds.
+pub fn flat(margin: u16 = 100) -> Home {
+  var home = furnished(basics, walk: 5, margin: margin)
+  offer(edit home, "dinner", [
+    Step { action: "fetch", seconds: 10, makes: "ingredients" },
+    Step { action: "cook", seconds: 100, if_interrupted: "half-cooked meal", makes: "hot meal" },
+    Step { ..gobbling, if_interrupted: "half-eaten meal" },
+  ])
+
+  offer(edit home, "sleep", [Step { ..sleeping, seconds: 1000, relief: Needs { tiredness: 3600 } }])
+  home
+}
+
+pub const sink = 5
+pub const dish = Mess { name: "dirty dish", chore: 2 }
+
+// Adds washing up to the flat, and a snack that leaves a dish and is quicker than dinner.
+pub fn flat_with_sink(wash_seconds: u32 = 100) -> Home {
+  var home = flat()
+  _ = home.add_object(Object { name: "sink", places: 1, offers: ["wash"] }, [5; 5])
+
+  wash = Step { action: "wash", seconds: wash_seconds, if_interrupted: "soapy dish" }
+  _ = home.add_activity(Activity {
+    name: "washing up",
+    steps: [wash],
+    is_chore: true,
+    tidying: 200,
+  })
+
+  _ = home.add_activity(Activity { name: "a snack", steps: [gobbling], leaves: dish })
+  home
+}
+
 pub const sofa = 5
 
 // A home for gatherings, with the basics and a sofa. Every walk takes 10 seconds. `people` is for

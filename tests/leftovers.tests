@@ -3,17 +3,18 @@
 import ../housemates { Home }
 import ../src/items { Item, Progress }
 import ../src/needs { Needs }
-import ./flat { bed, dining_table, dinner, flat, fridge, move_in, story, stove }
+import ./kit {
+  ana, bed, ben, cleo, dining_table, dinner, eager, flat, fridge, move_in, story, stove,
+}
 
-const ann = 0
 const exhausted = Needs { tiredness: 1000 }
 
-// Ann starts dinner, and drops it to go to bed after this many seconds.
+// Ana starts dinner, and drops it to go to bed after this many seconds.
 fn interrupted_after(seconds: u32) -> Home {
   var home = flat()
-  _ = move_in(edit home, Needs { hunger: 700 })
+  move_in(edit home, Needs { hunger: 700 }, eager)
   _ = home.advance(seconds)
-  home.set_needs(ann, exhausted)
+  home.set_needs(ana, exhausted)
   _ = home.advance(10)
   home
 }
@@ -33,8 +34,8 @@ test "what's left depends on how far dinner had got" {
 
 test "the cook comes back, and only has the rest of the cooking to do" {
   var home = interrupted_after(50)
-  home.set_needs(ann, Needs { hunger: 800 })
-  expect story(home.advance(140), ann)[1..] == [
+  home.set_needs(ana, Needs { hunger: 800 })
+  expect story(home.advance(140), ana)[1..] == [
     "60 begin 0 for hunger",
     "60 walk to 2",
     "65 pick up half-cooked meal 0",
@@ -50,35 +51,35 @@ test "the cook comes back, and only has the rest of the cooking to do" {
 
 test "someone who finishes another's plate only gets what was left on it" {
   var home = interrupted_after(130)
-  bo = move_in(edit home, Needs { hunger: 550 })
-  expect story(home.advance(60), bo).has("200 use up 0")
-  expect home.status(bo).needs.hunger == 0
+  move_in(edit home, Needs { hunger: 550 }, eager)
+  expect story(home.advance(60), ben).has("200 use up 0")
+  expect home.status(ben).needs.hunger == 0
 
   home = interrupted_after(140)
-  _ = move_in(edit home, Needs { hunger: 460 })
-  expect story(home.advance(50), bo).has("200 use up 0")
-  expect home.status(bo).needs.hunger == 10
+  move_in(edit home, Needs { hunger: 460 }, eager)
+  expect story(home.advance(50), ben).has("200 use up 0")
+  expect home.status(ben).needs.hunger == 10
 }
 
 test "two residents can't go for the same meal, and it lies there until it's picked up" {
   var home = interrupted_after(120)
-  bo = move_in(edit home, Needs { hunger: 700 })
-  cy = move_in(edit home, Needs { hunger: 600 })
+  move_in(edit home, Needs { hunger: 700 }, eager)
+  move_in(edit home, Needs { hunger: 600 }, eager)
   _ = home.advance(1)
-  expect home.status(bo).reservations == [dining_table]
-  expect home.status(cy).reservations == [fridge, stove, dining_table]
-  expect home.items().size == 1 and home.status(bo).carrying is none
+  expect home.status(ben).reservations == [dining_table]
+  expect home.status(cleo).reservations == [fridge, stove, dining_table]
+  expect home.items().size == 1 and home.status(ben).carrying is none
 
   _ = home.advance(5)
-  expect home.items() == [] and home.status(bo).carrying == 0
+  expect home.items() == [] and home.status(ben).carrying == 0
 }
 
 test "a meal that's abandoned again is the same item, wherever it's been carried to" {
   var home = interrupted_after(50)
   home.set_places(bed, 2)
-  bo = move_in(edit home, Needs { hunger: 800 })
+  move_in(edit home, Needs { hunger: 800 }, eager)
   _ = home.advance(78)
-  home.set_needs(bo, exhausted)
+  home.set_needs(ben, exhausted)
   _ = home.advance(10)
   expect home.items() == [meal("hot meal", dining_table, 2, 0)]
 }
@@ -86,12 +87,12 @@ test "a meal that's abandoned again is the same item, wherever it's been carried
 test "a meal that's given up on before it's picked up stays as it was" {
   var home = interrupted_after(50)
   home.set_places(bed, 2)
-  bo = move_in(edit home, Needs { hunger: 800 })
+  move_in(edit home, Needs { hunger: 800 }, eager)
   _ = home.advance(1)
-  expect home.status(bo).reservations == [stove, dining_table]
+  expect home.status(ben).reservations == [stove, dining_table]
 
-  home.set_needs(bo, exhausted)
+  home.set_needs(ben, exhausted)
   _ = home.advance(10)
-  expect home.status(bo).reservations == [bed]
+  expect home.status(ben).reservations == [bed]
   expect home.items() == [meal("half-cooked meal", stove, 1, 30)]
 }

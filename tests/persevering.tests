@@ -2,7 +2,6 @@
 
 import ../src/apartment { Step }
 import ../src/needs { Needs }
-
 import ./kit { ana, chatting, furnished, move_in, offer, points, sleeping, snacking, until }
 
 test "two who'd each rather host than be a guest stop walking out on each other" {

@@ -4,7 +4,6 @@ import ../housemates { Home }
 import ../src/apartment { Object }
 import ../src/items { Progress }
 import ../src/needs { Needs }
-
 import ./kit {
   ana, bed, before_a_chat, before_dinner, ben, dining_table, door, lounge, move_in, sofa, stove,
   until,

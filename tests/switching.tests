@@ -5,14 +5,14 @@ import ../housemates { Home }
 import ../src/apartment { Activity, Mess, Step }
 import ../src/needs { Needs }
 import ../src/scoring { Personality }
-import ./flat { bed, dining_table, dinner, flat, fridge, move_in, sleep, steady, story }
+import ./kit {
+  ana, bed, ben, cleo, dining_table, dinner, eager, flat, fridge, gobbling, move_in, sleep, story,
+}
 
-const ann = 0
-
-// Ann has 70 seconds of cooking left, and the rest of her dinner scores 470.
-fn cooking(margin: u16 = 100, personality: Personality = steady) -> Home {
+// Ana has 70 seconds of cooking left, and the rest of her dinner scores 470.
+fn cooking(margin: u16 = 100, personality: Personality = eager) -> Home {
   var home = flat(margin)
-  _ = move_in(edit home, Needs { hunger: 700 }, personality)
+  move_in(edit home, Needs { hunger: 700 }, personality)
   _ = home.advance(50)
   home
 }
@@ -20,8 +20,8 @@ fn cooking(margin: u16 = 100, personality: Personality = steady) -> Home {
 test "a plan is abandoned for one that wins by exactly the margin, and not by less" {
   exhausted = Needs { hunger: 700, tiredness: 800 }
   var home = cooking(margin: 169)
-  home.set_needs(ann, exhausted)
-  expect story(home.advance(1), ann) == [
+  home.set_needs(ana, exhausted)
+  expect story(home.advance(1), ana) == [
     "50 put down half-cooked meal 0 at 2",
     "50 abandon 470 for 639",
     "50 begin 1 for tiredness",
@@ -29,129 +29,128 @@ test "a plan is abandoned for one that wins by exactly the margin, and not by le
   ]
 
   home = cooking(margin: 170)
-  home.set_needs(ann, exhausted)
-  expect story(home.advance(1), ann) == []
+  home.set_needs(ana, exhausted)
+  expect story(home.advance(1), ana) == []
 }
 
 test "with no margin, a tie still changes nothing" {
-  var home = cooking(margin: 0, personality: Personality { ..steady, urgent_at: 0 })
-  home.set_needs(ann, Needs { hunger: 700, tiredness: 687 })  // Sleep scores 470 too.
-  expect story(home.advance(1), ann) == []
+  var home = cooking(margin: 0, personality: Personality { ..eager, urgent_at: 0 })
+  home.set_needs(ana, Needs { hunger: 700, tiredness: 687 })  // Sleep scores 470 too.
+  expect story(home.advance(1), ana) == []
 
-  home = cooking(margin: 0, personality: Personality { ..steady, urgent_at: 0 })
-  home.set_needs(ann, Needs { hunger: 700, tiredness: 688 })
-  expect story(home.advance(1), ann)[1] == "50 abandon 470 for 472"
+  home = cooking(margin: 0, personality: Personality { ..eager, urgent_at: 0 })
+  home.set_needs(ana, Needs { hunger: 700, tiredness: 688 })
+  expect story(home.advance(1), ana)[1] == "50 abandon 470 for 472"
 }
 
 test "a plan is only abandoned for a need that's urgent" {
   var home = cooking()
-  home.set_needs(ann, Needs { tiredness: 749, loneliness: 1000 })
+  home.set_needs(ana, Needs { tiredness: 749, loneliness: 1000 })
   _ = home.advance(10)
-  expect home.status(ann).activity == dinner
+  expect home.status(ana).activity == dinner
 
-  home.set_needs(ann, Needs { tiredness: 750 })
+  home.set_needs(ana, Needs { tiredness: 750 })
   _ = home.advance(10)
-  expect home.status(ann).activity == sleep
+  expect home.status(ana).activity == sleep
 }
 
 test "an abandoned plan's places go to whoever was waiting" {
   var home = cooking()
-  bo = move_in(edit home, Needs { hunger: 700 })
-  expect story(home.advance(10), bo) == ["50 wait for 0"]
+  move_in(edit home, Needs { hunger: 700 }, eager)
+  expect story(home.advance(10), ben) == ["50 wait for 0"]
 
-  home.set_needs(ann, Needs { tiredness: 1000 })
+  home.set_needs(ana, Needs { tiredness: 1000 })
   _ = home.advance(10)
-  expect home.status(ann).reservations == [bed] and home.status(bo).activity == dinner
+  expect home.status(ana).reservations == [bed] and home.status(ben).activity == dinner
 }
 
 test "a plan is kept if the better one has nowhere free" {
   var home = cooking()
-  _ = move_in(edit home, Needs { tiredness: 500 })
+  move_in(edit home, Needs { tiredness: 500 }, eager)
   _ = home.advance(10)
-  home.set_needs(ann, Needs { tiredness: 1000 })
-  expect story(home.advance(20), ann) == []
+  home.set_needs(ana, Needs { tiredness: 1000 })
+  expect story(home.advance(20), ana) == []
 }
 
 test "a walk is finished before the plan is abandoned" {
   var home = flat()
   home.set_travel(0, 1, 25)
-  _ = move_in(edit home, Needs { hunger: 700 })
+  move_in(edit home, Needs { hunger: 700 }, eager)
   _ = home.advance(1)
-  home.set_needs(ann, Needs { tiredness: 1000 })
-  expect story(home.advance(25), ann)[0] == "25 abandon 0 for 998"
+  home.set_needs(ana, Needs { tiredness: 1000 })
+  expect story(home.advance(25), ana)[0] == "25 abandon 0 for 998"
 }
 
 test "a sleeper wakes when hunger gets urgent, and keeps only the rest they had" {
   var home = flat()
-  _ = move_in(
+  move_in(
     edit home,
     Needs { tiredness: 900 },
-    Personality { ..steady, growth: Needs { hunger: 3600 } },
+    Personality { ..eager, growth: Needs { hunger: 3600 } },
   )
   _ = home.advance(751)
-  status = home.status(ann)
+  status = home.status(ana)
   expect status.activity == dinner and status.needs.tiredness == 900 - 745
 }
 
 test "a meal isn't abandoned for a fresh one of the same" {
   var home = cooking()
   _ = home.advance(130)
-  home.set_needs(ann, Needs { hunger: 1000 })
-  expect story(home.advance(5), ann) == ["185 finish"]
+  home.set_needs(ana, Needs { hunger: 1000 })
+  expect story(home.advance(5), ana) == ["185 finish"]
 }
 
 test "places that are freed go to whoever gains most, and not to whoever was about to choose" {
   var home = cooking()
-  bo = move_in(edit home, Needs { hunger: 700 })
-  cy = move_in(edit home, Needs { hunger: 400, tiredness: 300 })
-  home.set_needs(ann, Needs { tiredness: 1000 })
+  move_in(edit home, Needs { hunger: 700 }, eager)
+  move_in(edit home, Needs { hunger: 400, tiredness: 300 }, eager)
+  home.set_needs(ana, Needs { tiredness: 1000 })
   _ = home.advance(1)
-  expect home.status(bo).activity == dinner and home.status(cy).activity is none
+  expect home.status(ben).activity == dinner and home.status(cleo).activity is none
 }
 
-// Ann is in bed, too far from the fridge to cook.
-fn in_bed(personality: Personality = steady) -> Home {
+// Ana is in bed, too far from the fridge to cook.
+fn in_bed(personality: Personality = eager) -> Home {
   var home = flat()
   home.set_travel(bed, fridge, 86_400)
-  _ = move_in(edit home, Needs { tiredness: 400 }, personality)
+  move_in(edit home, Needs { tiredness: 400 }, personality)
   _ = home.advance(10)
   home
 }
 
 test "a starving sleeper gets up for a pie, even if they'd also love to tidy it away" {
   var home = in_bed()
-  eat = Step { action: "eat", seconds: 60, relief: Needs { hunger: 36_000 } }
-  pie = home.add_activity(Activity { name: "pie", steps: [eat], is_chore: true, tidying: 700 })
+  pie = home.add_activity(Activity { name: "pie", steps: [gobbling], is_chore: true, tidying: 700 })
   _ = home.add_mess(Mess { name: "pie", chore: pie }, dining_table)
-  home.set_needs(ann, Needs { hunger: 750, tiredness: 400 })
-  expect story(home.advance(1), ann).has("10 begin {pie} for hunger")
+  home.set_needs(ana, Needs { hunger: 750, tiredness: 400 })
+  expect story(home.advance(1), ana).has("10 begin {pie} for hunger")
 }
 
-// Says whether Ann gets up for a snack that's on the table.
+// Says whether Ana gets up for a snack that's on the table.
 fn gets_up_for(relief: Needs, tidying: u16, needs: Needs, personality: Personality) -> Bool {
   var home = in_bed(personality)
   eat = Step { action: "eat", seconds: 60, relief }
   snack = home.add_activity(Activity { name: "snack", steps: [eat], is_chore: true, tidying })
   _ = home.add_mess(Mess { name: "snack", chore: snack }, dining_table)
-  home.set_needs(ann, needs)
+  home.set_needs(ana, needs)
   _ = home.advance(1)
-  home.status(ann).activity == snack
+  home.status(ana).activity == snack
 }
 
 test "a plan that wins on urgent needs alone still wins if it does more good" (seed: u32) {
   var rng = random.new(seed)
-  points = List.filled_by(3, _ => u16(rng.below(1001)))
+  levels = List.filled_by(3, _ => u16(rng.below(1001)))
   rates = List.filled_by(3, _ => u16(rng.below(65536)))
   personality = Personality {
-    ..steady,
+    ..eager,
     laziness: u16(rng.below(150)),
     urgent_at: u16(rng.below(900)),
   }
 
   urgent_rates =
-    List.filled_by(3, at => if points[at] >= personality.urgent_at { rates[at] } else { 0 })
+    List.filled_by(3, at => if levels[at] >= personality.urgent_at { rates[at] } else { 0 })
 
-  needs = needs_of(points)
+  needs = needs_of(levels)
   if gets_up_for(needs_of(urgent_rates), 0, needs, personality) {
     expect gets_up_for(needs_of(rates), u16(rng.below(1500)), needs, personality)
   }

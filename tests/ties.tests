@@ -2,7 +2,7 @@
 
 import ../src/apartment { Activity, Mess, Object, Step }
 import ../src/needs { Needs }
-import ./flat { bed, dinner, door, flat, fridge, move_in, sleep, story }
+import ./kit { ana, bed, ben, dinner, door, eager, flat, fridge, move_in, sleep, story }
 
 const tired = Needs { tiredness: 700 }
 const lie_down = Step { action: "sleep", seconds: 1000, relief: Needs { tiredness: 3600 } }
@@ -10,18 +10,18 @@ const lie_down = Step { action: "sleep", seconds: 1000, relief: Needs { tirednes
 test "between equal activities, the one that was added first wins" {
   var home = flat()
   _ = home.add_activity(Activity { name: "doze", steps: [lie_down] })
-  ann = move_in(edit home, tired)
+  move_in(edit home, tired, eager)
   _ = home.advance(1)
-  expect home.status(ann).activity == sleep
+  expect home.status(ana).activity == sleep
 }
 
 test "an item that's lying around wins a tie, even with an earlier activity" {
   var home = flat()
   doze = home.add_activity(Activity { name: "doze", steps: [lie_down] })
   pillow = home.add_mess(Mess { name: "pillow", chore: doze }, door)
-  ann = move_in(edit home, tired)
+  move_in(edit home, tired, eager)
   _ = home.advance(1)
-  expect home.status(ann).activity == doze and home.status(ann).carrying == pillow
+  expect home.status(ana).activity == doze and home.status(ana).carrying == pillow
 }
 
 test "between equal items, the one that has lain longest wins" {
@@ -29,19 +29,19 @@ test "between equal items, the one that has lain longest wins" {
   doze = home.add_activity(Activity { name: "doze", steps: [lie_down] })
   first = home.add_mess(Mess { name: "cushion", chore: doze }, door)
   _ = home.add_mess(Mess { name: "pillow", chore: sleep }, door)
-  ann = move_in(edit home, tired)
+  move_in(edit home, tired, eager)
   _ = home.advance(1)
-  expect home.status(ann).carrying == first
+  expect home.status(ana).carrying == first
 }
 
 test "between equal objects, the one that was added first wins" {
   var home = flat()
   _ = home.add_object(Object { name: "futon", places: 1, offers: ["sleep", "fetch"] }, [5; 5])
-  ann = move_in(edit home, tired)
-  bo = move_in(edit home, Needs { hunger: 700 })
+  move_in(edit home, tired, eager)
+  move_in(edit home, Needs { hunger: 700 }, eager)
   _ = home.advance(1)
-  expect home.status(ann).reservations == [bed]
-  expect home.status(bo).activity == dinner and home.status(bo).at == fridge
+  expect home.status(ana).reservations == [bed]
+  expect home.status(ben).activity == dinner and home.status(ben).at == fridge
 }
 
 test "between equal motives, hunger comes first, and then tiredness" {
@@ -49,6 +49,6 @@ test "between equal motives, hunger comes first, and then tiredness" {
   relief = Needs { hunger: 3600, tiredness: 3600, loneliness: 3600 }
   holiday = home.add_activity(Activity { name: "holiday", steps: [Step { ..lie_down, relief }] })
   (hunger, motive) = each((u16(700), "hunger"), (u16(0), "tiredness"))
-  ann = move_in(edit home, Needs { hunger, tiredness: 700, loneliness: 700 })
-  expect story(home.advance(1), ann)[0] == "0 begin {holiday} for {motive}"
+  move_in(edit home, Needs { hunger, tiredness: 700, loneliness: 700 }, eager)
+  expect story(home.advance(1), ana)[0] == "0 begin {holiday} for {motive}"
 }

@@ -2,7 +2,6 @@
 
 import ../src/apartment { Step }
 import ../src/needs { Needs }
-
 import ./kit { eating, furnished, move_in, offer, points, snacking, until }
 
 const sink = 3
