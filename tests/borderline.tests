@@ -40,8 +40,8 @@ test "a keen guest who's far away stops a chat between two who are near" {
     "0 Ana begins a chat (loneliness, 143)",
     "0 Ana invites Ben to a chat",
     "0 Ben begins a chat (loneliness, 89)",
-    "10 Ana starts to chat at the sofa",
-    "10 Ben starts to chat at the sofa",
+    "10 Ana starts to chat at the sofa for 600 s",
+    "10 Ben starts to chat at the sofa for 600 s",
     "610 Ana finishes a chat",
     "610 Ben finishes a chat",
   ]
@@ -56,13 +56,15 @@ test "the last seconds of a shared meal lie there for good" {
   offer(edit home, "a nap", [sleeping])
   move_in(edit home, points(600, 0, 0))
   move_in(edit home, points(600, 0, 0))
-  expect until(edit home, 575, walks: false).last_items(2)
-    == ["10 Ana starts to eat at the table", "10 Ben starts to eat at the table"]
+  expect until(edit home, 575, walks: false).last_items(2) == [
+    "10 Ana starts to eat at the table for 600 s",
+    "10 Ben starts to eat at the table for 600 s",
+  ]
 
   home.set_needs(ben, points(0, 1000, 0))
   expect until(edit home, 1995, walks: false)[1..4] == [
     "580 Ben begins a nap (tiredness, 997)",
-    "580 Ana leaves the half-eaten dinner at the table",
+    "580 Ana leaves the half-eaten dinner at the table (item 0)",
     "580 Ana calls off dinner, since Ben has left",
   ]
 
@@ -76,8 +78,8 @@ test "the last seconds of a shared meal lie there for good" {
     "2000 Ana invites Ben to dinner",
     "2000 Ben begins dinner (hunger, 359)",
     "2000 Ana is waiting for the others to join dinner",
-    "2010 Ana starts to eat at the table",
-    "2010 Ben starts to eat at the table",
+    "2010 Ana starts to eat at the table for 600 s",
+    "2010 Ben starts to eat at the table for 600 s",
     "2610 Ana finishes dinner",
     "2610 Ben finishes dinner",
   ]
@@ -98,11 +100,14 @@ test "someone whose only company was asleep is let down" {
   offer(edit home, "lounging", [lounging])
   offer(edit home, "a nap", [sleeping])
   expect until(edit home, 15, walks: false)
-    == ["0 Ana begins lounging (loneliness, 277)", "10 Ana starts to lounge at the sofa"]
+    == ["0 Ana begins lounging (loneliness, 277)", "10 Ana starts to lounge at the sofa for 600 s"]
 
   home.set_needs(ben, points(0, 600, 0))
-  expect until(edit home, 3000, walks: false)[1..]
-    == ["30 Ben starts to sleep at the sofa", "610 Ana finishes lounging", "630 Ben finishes a nap"]
+  expect until(edit home, 3000, walks: false)[1..] == [
+    "30 Ben starts to sleep at the sofa for 600 s",
+    "610 Ana finishes lounging",
+    "630 Ben finishes a nap",
+  ]
 
   expect home.status(ana).needs.loneliness == 1000
 }
@@ -112,11 +117,12 @@ fn after_a_hello(company: u16) -> Home {
   var home = lonely_ana([("sofa", 2, "lounge"), ("fridge", 1, "snack")])
   offer(edit home, "lounging", [Step { ..lounging, seconds: 3600 }])
   offer(edit home, "a snack and a hello", [snacking, Step { ..lounging, seconds: 1, company }])
-  expect until(edit home, 15, walks: false).last() == "10 Ana starts to lounge at the sofa"
+  expect until(edit home, 15, walks: false).last()
+    == "10 Ana starts to lounge at the sofa for 3600 s"
 
   home.set_needs(ben, points(600, 0, 0))
   expect until(edit home, 3610, walks: false).last_items(3) == [
-    "640 Ben starts to lounge at the sofa",
+    "640 Ben starts to lounge at the sofa for 1 s",
     "641 Ben finishes a snack and a hello",
     "3610 Ana finishes lounging",
   ]
@@ -128,7 +134,7 @@ test "one second of company keeps someone hopeful" {
   var home = after_a_hello(company: 1)
   expect until(edit home, 86_400, walks: false) == [
     "3610 Ana begins lounging (loneliness, 989)",
-    "3610 Ana starts to lounge at the sofa",
+    "3610 Ana starts to lounge at the sofa for 3600 s",
     "7210 Ana finishes lounging",
   ]
 
@@ -142,7 +148,7 @@ test "someone who's let down can still host a gathering" {
   var home = lonely_ana([("sofa", 2, "lounge chat")])
   offer(edit home, "lounging", [lounging])
   expect until(edit home, 1005, walks: false)[1..]
-    == ["10 Ana starts to lounge at the sofa", "610 Ana finishes lounging"]
+    == ["10 Ana starts to lounge at the sofa for 600 s", "610 Ana finishes lounging"]
 
   offer(edit home, "a chat", [chatting], people: 2)
   home.set_needs(ben, points(0, 0, 250))
@@ -151,8 +157,8 @@ test "someone who's let down can still host a gathering" {
     "1010 Ana invites Ben to a chat",
     "1010 Ben begins a chat (loneliness, 61)",
     "1010 Ana is waiting for the others to join a chat",
-    "1020 Ana starts to chat at the sofa",
-    "1020 Ben starts to chat at the sofa",
+    "1020 Ana starts to chat at the sofa for 600 s",
+    "1020 Ben starts to chat at the sofa for 600 s",
     "1620 Ana finishes a chat",
     "1620 Ben finishes a chat",
   ]
@@ -163,13 +169,14 @@ test "someone who's let down can still host a gathering" {
 test "the switch that lets someone down can itself be made in hope of company" {
   var home = lonely_ana([("sofa", 2, "lounge"), ("bench", 2, "sit")])
   offer(edit home, "lounging", [lounging])
-  expect until(edit home, 395, walks: false).last() == "10 Ana starts to lounge at the sofa"
+  expect until(edit home, 395, walks: false).last()
+    == "10 Ana starts to lounge at the sofa for 600 s"
 
   offer(edit home, "sitting", [Step { action: "sit", seconds: 3600, company: 3600 }])
   expect until(edit home, 86_400, walks: false) == [
     "400 Ana abandons lounging (now 102) for sitting (loneliness, 987)",
     "400 Ana begins sitting (loneliness, 987)",
-    "410 Ana starts to sit at the bench",
+    "410 Ana starts to sit at the bench for 3600 s",
     "4010 Ana finishes sitting",
   ]
 }
@@ -181,13 +188,13 @@ test "someone who's waiting takes new furniture when they next think" {
   move_in(edit home, points(0, 500, 0))
   expect until(edit home, 25, walks: false)[1..] == [
     "0 Ben is waiting for a turn at a nap (tiredness, 249)",
-    "10 Ana starts to sleep at the bed",
+    "10 Ana starts to sleep at the bed for 600 s",
   ]
 
   _ = home.add_object(Object { name: "cot", places: 1, offers: ["sleep"] }, [10; 2])
   expect until(edit home, 640, walks: false) == [
     "30 Ben begins a nap (tiredness, 249)",
-    "40 Ben starts to sleep at the cot",
+    "40 Ben starts to sleep at the cot for 600 s",
     "610 Ana finishes a nap",
     "640 Ben finishes a nap",
   ]

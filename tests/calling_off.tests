@@ -15,7 +15,7 @@ test "a guest's leaving stops the cook, who carries on when they're back" {
   expect until(edit home, 51) == [
     "50 Ben abandons dinner (now 157) for a nap (tiredness, 997)",
     "50 Ben begins a nap (tiredness, 997)",
-    "50 Ana leaves the half-cooked dinner at the stove",
+    "50 Ana leaves the half-cooked dinner at the stove (item 0)",
     "50 Ana calls off dinner, since Ben has left",
     "50 Ben walks to the bed",
   ]
@@ -29,13 +29,13 @@ test "a guest's leaving stops the cook, who carries on when they're back" {
     "660 Ana begins dinner (hunger, 354)",
     "660 Ana invites Ben to dinner",
     "660 Ben begins dinner (hunger, 157)",
-    "660 Ana picks up the half-cooked dinner",
-    "660 Ana starts to cook at the stove",
+    "660 Ana picks up the half-cooked dinner (item 0)",
+    "660 Ana starts to cook at the stove for 50 s",
     "660 Ben walks to the table",
     "670 Ben is waiting for the others to join dinner",
     "710 Ana walks to the table",
-    "720 Ana starts to eat at the table",
-    "720 Ben starts to eat at the table",
+    "720 Ana starts to eat at the table for 600 s",
+    "720 Ben starts to eat at the table for 600 s",
   ]
 
   expect until(edit home, 1320).last() == "1320 Ben finishes dinner"
@@ -80,7 +80,7 @@ test "a host who's walking leaves the dinner where they arrive" {
   _ = until(edit home, 105)
   home.set_needs(ben, Needs { tiredness: 1000 })
   expect until(edit home, 126).last_items(2) == [
-    "125 Ana leaves the half-cooked dinner at the table",
+    "125 Ana leaves the half-cooked dinner at the table (item 0)",
     "125 Ana calls off dinner, since Ben has left",
   ]
 }
@@ -92,7 +92,7 @@ test "a guest can finish an abandoned dinner at once, with a new guest for what'
   home.set_needs(ana, Needs { tiredness: 1000 })
   home.set_needs(ben, Needs { hunger: 400 })
   expect until(edit home, 211)[..7] == [
-    "210 Ana leaves the half-cooked dinner at the table",
+    "210 Ana leaves the half-cooked dinner at the table (item 0)",
     "210 Ana abandons dinner (now 0) for a nap (tiredness, 997)",
     "210 Ana begins a nap (tiredness, 997)",
     "210 Ben calls off dinner, since Ana has left",

@@ -4,20 +4,20 @@ import ../housemates { Home }
 import ../src/apartment { Activity, Mess, Object, Step }
 import ../src/needs { Needs }
 import ../src/scoring { Personality }
-import ./kit { ana, dining_table, dish, eager, flat_with_sink, move_in, sink, story }
+import ./kit { ana, dining_table, dish, eager, flat_with_sink, move_in, sink, until }
 
 test "a meal leaves a dish, which a tidy resident takes to the sink" {
   var home = flat_with_sink()
   move_in(edit home, Needs { hunger: 600 }, eager)
-  expect story(home.advance(1000), ana)[3..] == [
-    "65 put down dirty dish 0 at 3",
-    "65 finish",
-    "65 begin 2 for tidiness",
-    "65 pick up dirty dish 0",
-    "65 walk to 5",
-    "70 step 0 at 5 for 100",
-    "170 use up 0",
-    "170 finish",
+  expect until(edit home, 1000, of: ana)[3..] == [
+    "65 Ana leaves the dirty dish at the table (item 0)",
+    "65 Ana finishes a snack",
+    "65 Ana begins washing up (tidiness, 194)",
+    "65 Ana picks up the dirty dish (item 0)",
+    "65 Ana walks to the sink",
+    "70 Ana starts to wash at the sink for 100 s",
+    "170 Ana is done with the dirty dish (item 0)",
+    "170 Ana finishes washing up",
   ]
 }
 
@@ -41,9 +41,10 @@ test "a resident comes back to the dish they'd started before taking a new one" 
   _ = home.advance(70)
   home.set_needs(ana, Needs { tiredness: 900 })
 
-  lines = story(home.advance(1050), ana)
-  expect lines[0] == "70 put down soapy dish 0 at 5"
-  expect lines.has("1080 pick up soapy dish 0") and lines.has("1080 step 0 at 5 for 35")
+  lines = until(edit home, 1120, of: ana)
+  expect lines[0] == "70 Ana leaves the soapy dish at the sink (item 0)"
+  expect lines.has("1080 Ana picks up the soapy dish (item 0)")
+    and lines.has("1080 Ana starts to wash at the sink for 35 s")
 }
 
 test "no chore is worth abandoning a plan for" {
@@ -51,7 +52,7 @@ test "no chore is worth abandoning a plan for" {
   move_in(edit home, Needs { tiredness: 300 }, Personality { ..eager, urgent_at: 0 })
   _ = home.advance(500)
   _ = home.add_mess(dish, sink)
-  expect story(home.advance(500), ana) == []
+  expect until(edit home, 1000, of: ana) == []
 }
 
 test "a mess needs a real chore and a real object" {

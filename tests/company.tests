@@ -5,7 +5,7 @@ import ../src/apartment { Activity, Mess, Object, Step }
 import ../src/needs { Needs }
 import ./kit {
   ana, ben, cleo, dining_table, door, eager, flat, fridge, furnished, gobbling, move_in, offer,
-  points, sofa, story, until,
+  points, sofa, until,
 }
 
 const lonely = Needs { loneliness: 700 }
@@ -56,7 +56,7 @@ test "a resident walks past an empty sofa to one with a friend on it" {
 test "nobody waits for company that can't come" {
   var alone = flat_with_sofa()
   move_in(edit alone, lonely, eager)
-  expect story(alone.advance(100), ana) == []
+  expect until(edit alone, 100, of: ana) == []
 
   var cramped = flat_with_sofa(places: 1)
   move_in(edit cramped, lonely, eager)
@@ -68,15 +68,16 @@ test "someone who's drawn to the sofa by a friend goes at once, and isn't said t
   var home = flat_with_sofa()
   move_in(edit home, Needs { loneliness: 250 }, eager)
   move_in(edit home, lonely, eager)
-  expect story(home.advance(1), ana) == ["0 begin 2 for loneliness", "0 walk to 5"]
+  expect until(edit home, 1, of: ana)
+    == ["0 Ana begins chat (loneliness, 61)", "0 Ana walks to the sofa"]
 }
 
 test "nobody waits up for a housemate who's just gone to bed" {
   var home = flat_with_sofa()
   move_in(edit home, Needs { tiredness: 900 }, eager)
   move_in(edit home, lonely, eager)
-  expect story(home.advance(600), ben) == []
-  expect story(home.advance(400), ben).size > 0
+  expect until(edit home, 600, of: ben) == []
+  expect until(edit home, 1000, of: ben).size > 0
 }
 
 test "a resident goes along with a friend who has just set off on a long walk" {
@@ -95,7 +96,7 @@ test "the time between two visits isn't company" {
   _ = home.add_activity(Activity { name: "eat alone", steps: [greet, eat, greet] })
   move_in(edit home, Needs { hunger: 1000 }, eager)
   move_in(edit home, Needs { loneliness: 300 }, eager)
-  expect story(home.advance(100), ben) == []
+  expect until(edit home, 100, of: ben) == []
 }
 
 test "nobody takes the last place on the sofa in the hope that someone will join them" {
@@ -103,7 +104,7 @@ test "nobody takes the last place on the sofa in the hope that someone will join
   move_in(edit home, Needs { tiredness: 900 }, eager)
   move_in(edit home, lonely, eager)
   move_in(edit home, Needs {}, eager)
-  expect story(home.advance(100), ben) == ["0 wait for 2"]
+  expect until(edit home, 100, of: ben) == ["0 Ben is waiting for a turn at chat (loneliness, 129)"]
   expect home.status(ana).reservations == [sofa]
 }
 
@@ -166,15 +167,15 @@ fn lounging_on(places: u16) -> List<Text> {
 test "nobody waits to join a friend on a sofa for one" {
   expect lounging_on(1) == [
     "0 Ana begins lounging (tiredness, 359)",
-    "10 Ana starts to lounge at the sofa",
+    "10 Ana starts to lounge at the sofa for 600 s",
     "610 Ana finishes lounging",
   ]
 
   expect lounging_on(2) == [
     "0 Ana begins lounging (tiredness, 359)",
     "0 Ben begins lounging (loneliness, 359)",
-    "10 Ana starts to lounge at the sofa",
-    "10 Ben starts to lounge at the sofa",
+    "10 Ana starts to lounge at the sofa for 600 s",
+    "10 Ben starts to lounge at the sofa for 600 s",
     "610 Ana finishes lounging",
     "610 Ben finishes lounging",
   ]

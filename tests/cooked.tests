@@ -5,12 +5,11 @@ import ../src/apartment { Step }
 import ../src/items { Item, Progress }
 import ../src/needs { Needs }
 import ../src/scoring { Personality }
-import ./kit { ana, eating, furnished, move_in, offer, sleeping, steady, story }
+import ./kit { ana, eating, furnished, move_in, offer, sleeping, steady, until }
 
 // The stove here does the fridge's job too, so these homes have no fridge.
 const stove = 1
 const dining_table = 2
-const bed = 3
 
 const fetch = Step { action: "fetch", seconds: 20, makes: "ingredients" }
 const cook = Step { action: "cook", seconds: 100, if_interrupted: "half-cooked meal" }
@@ -29,11 +28,11 @@ fn dropped_at_the_table(steps: [Step]) -> Home {
   var home = about_to_cook(steps)
   _ = home.advance(105)
   home.set_needs(ana, Needs { hunger: 500, tiredness: 1000 })
-  expect story(home.advance(615), ana).last_items(4) == [
-    "110 begin 1 for tiredness",
-    "110 walk to {bed}",
-    "120 step 0 at {bed} for 600",
-    "720 finish",
+  expect until(edit home, 720, of: ana).last_items(4) == [
+    "110 Ana begins a nap (tiredness, 997)",
+    "110 Ana walks to the bed",
+    "120 Ana starts to sleep at the bed for 600 s",
+    "720 Ana finishes a nap",
   ]
   home
 }
@@ -45,13 +44,13 @@ fn meal(name: Str, step: Int) -> Item {
 test "a meal is left when its cooking is finished, and is eaten without being cooked again" {
   var home = dropped_at_the_table([cook])
   expect home.items() == [meal("half-cooked meal", 1)]
-  expect story(home.advance(610), ana) == [
-    "720 begin 0 for hunger",
-    "720 walk to {dining_table}",
-    "730 pick up half-cooked meal 0",
-    "730 step 1 at {dining_table} for 600",
-    "1330 use up 0",
-    "1330 finish",
+  expect until(edit home, 1330, of: ana) == [
+    "720 Ana begins dinner (hunger, 249)",
+    "720 Ana walks to the table",
+    "730 Ana picks up the half-cooked meal (item 0)",
+    "730 Ana starts to eat at the table for 600 s",
+    "1330 Ana is done with the half-cooked meal (item 0)",
+    "1330 Ana finishes dinner",
   ]
 }
 
@@ -68,8 +67,9 @@ test "what a finished step makes comes before its `if_interrupted`" {
 test "cooking that names no item leaves nothing, and is done again" {
   var home = dropped_at_the_table([Step { ..cook, if_interrupted: none }])
   expect home.items() == []
-  lines = story(home.advance(720), ana)
-  expect lines.has("730 step 0 at {stove} for 100") and lines.last() == "1440 finish"
+  lines = until(edit home, 1440, of: ana)
+  expect lines.has("730 Ana starts to cook at the stove for 100 s")
+    and lines.last() == "1440 Ana finishes dinner"
 }
 
 // Each pair says whether a step has an `if_interrupted`, and whether it has a `makes`.

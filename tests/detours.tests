@@ -4,7 +4,7 @@ import ../housemates { Home }
 import ../src/apartment { Activity, Mess, Object, Step }
 import ../src/needs { Needs }
 import ../src/scoring { Personality, Reason }
-import ./kit { ana, ben, fridge, furnished, move_in, offer, steady, story, stove }
+import ./kit { ana, ben, fridge, furnished, move_in, offer, steady, stove, until }
 
 const spare_stove = 3
 const a_day = 86_400
@@ -43,35 +43,39 @@ fn change_walk(edit home: Home, from: Int, to: Int, seconds: u32) {
 
 test "a cook whose way is blocked goes to the spare stove, as part of the same plan" {
   var home = kitchen()
-  var events = home.advance(50)
+  expect until(edit home, 50)
+    == ["0 Ana begins a meal (hunger, 699)", "0 Ana starts to fetch at the fridge for 100 s"]
   expect home.status(ana).reservations == [fridge, stove]
 
   home.set_travel(fridge, stove, a_day)
-  events.append(home.advance(1))
-  expect home.status(ana).reservations == [fridge, spare_stove]
-
-  events.append(home.advance(655))
-  expect story(events, ana) == [
-    "0 begin 0 for hunger",
-    "0 step 0 at {fridge} for 100",
-    "100 walk to {spare_stove}",
-    "106 step 1 at {spare_stove} for 600",
-    "706 finish",
+  expect until(edit home, 51) == [] and home.status(ana).reservations == [fridge, spare_stove]
+  expect until(edit home, 706) == [
+    "100 Ana walks to the spare stove",
+    "106 Ana starts to cook at the spare stove for 600 s",
+    "706 Ana finishes a meal",
   ]
+}
 
-  expect events.all(event => event.reason == Reason { motive: :hunger, score: 699 })
+test "a plan keeps its motive and score by its new route" {
+  var home = kitchen()
+  var events = home.advance(50)
+  home.set_travel(fridge, stove, a_day)
+  events.append(home.advance(656))
+  expect events.map(event => event.reason) == List.filled(5, Reason { motive: :hunger, score: 699 })
 }
 
 test "a route is kept if the other is only as short" {
   var home = kitchen()
   change_walk(edit home, fridge, stove, 6)
-  expect story(home.advance(655), ana)[1..] == ["106 step 1 at {stove} for 600", "706 finish"]
+  expect until(edit home, 706, of: ana)[1..]
+    == ["106 Ana starts to cook at the stove for 600 s", "706 Ana finishes a meal"]
 }
 
 test "a route is kept if only the way back is blocked" {
   var home = kitchen()
   change_walk(edit home, stove, fridge, a_day)
-  expect story(home.advance(654), ana)[1..] == ["105 step 1 at {stove} for 600", "705 finish"]
+  expect until(edit home, 705, of: ana)[1..]
+    == ["105 Ana starts to cook at the stove for 600 s", "705 Ana finishes a meal"]
 }
 
 test "a blocked cook keeps looking, and takes the spare stove when it comes free" {
@@ -80,13 +84,13 @@ test "a blocked cook keeps looking, and takes the spare stove when it comes free
   expect home.status(ana).reservations == [fridge, stove]
   _ = home.advance(30)
   expect home.status(ana).reservations == [fridge, spare_stove]
-  expect story(home.advance(625), ana).last() == "706 finish"
+  expect until(edit home, 706, of: ana).last() == "706 Ana finishes a meal"
 }
 
 test "with no shorter route free they take the long walk, and aren't called back" {
   var home = kitchen_with_chore(200)
   change_walk(edit home, fridge, stove, a_day)
-  expect story(home.advance(249), ana) == ["100 walk to {stove}"]
+  expect until(edit home, 300, of: ana) == ["100 Ana walks to the stove"]
   expect home.status(ana).posture == :walking(a_day - 200)
   expect home.status(ana).reservations == [stove]
 }
@@ -98,9 +102,13 @@ test "the spare stove goes to whoever moved in first, and not to the hungrier" {
   expect home.status(ana).reservations == [fridge, spare_stove]
   expect home.status(ben).reservations == [fridge, stove]
 
-  events = home.advance(655)
-  expect story(events, ana).last() == "706 finish"
-  expect story(events, ben) == ["100 walk to {stove}"]
+  expect until(edit home, 706) == [
+    "100 Ana walks to the spare stove",
+    "100 Ben walks to the stove",
+    "106 Ana starts to cook at the spare stove for 600 s",
+    "706 Ana finishes a meal",
+  ]
+
   expect home.status(ben).posture == :walking(a_day - 606)
 }
 
@@ -117,7 +125,8 @@ test "lengthening a walk that's under way doesn't block the plan" {
   var home = kitchen()
   _ = home.advance(102)
   home.set_travel(fridge, stove, a_day)
-  expect story(home.advance(603), ana) == ["105 step 1 at {stove} for 600", "705 finish"]
+  expect until(edit home, 705, of: ana)
+    == ["105 Ana starts to cook at the stove for 600 s", "705 Ana finishes a meal"]
 }
 
 test "a step that's being performed stays where it is, though another fridge is better placed" {
@@ -134,7 +143,8 @@ test "a stove that's given up is free for a housemate in the same second" {
   _ = home.add_activity(Activity { name: "snack", steps })
   move_in(edit home, Needs { hunger: 1000 }, untidy, at: spare_stove)
   home.set_travel(fridge, stove, a_day)
-  expect story(home.advance(1), ben) == ["50 begin 1 for hunger", "50 walk to {stove}"]
+  expect until(edit home, 51, of: ben)
+    == ["50 Ben begins snack (hunger, 838)", "50 Ben walks to the stove"]
 }
 
 test "a cook goes back to the first stove if its door opens again" {

@@ -5,7 +5,7 @@ import ../src/apartment { Activity, Mess, Object, Step }
 import ../src/needs { Needs }
 import ./kit {
   ana, bed, ben, dining_table, dinner, dish, door, eager, flat, flat_with_sink, fridge, move_in,
-  sink, story, stove,
+  sink, stove, until,
 }
 
 // Washing a dish takes 595 seconds, and 600 with the walk from the dish to the sink.
@@ -26,9 +26,8 @@ test "a leftover meal is worth half as much when it's an hour away" {
   home.set_travel(door, stove, 3595)  // It's 5 more to the table.
   home.set_travel(door, fridge, 9000)
   move_in(edit home, Needs { hunger: 600 }, eager)
-  events = home.advance(1)
-  expect story(events, ben) == ["130 begin 0 for hunger", "130 walk to {stove}"]
-  expect events[0].reason.score == 360 / 2
+  expect until(edit home, 131)
+    == ["130 Ben begins dinner (hunger, {360 / 2})", "130 Ben walks to the stove"]
 }
 
 test "a resident cooks afresh if that's quicker than fetching the leftovers" {
@@ -62,11 +61,11 @@ test "a dish goes to the sink that's nearest to it, and not to where the residen
   basin_id = home.add_object(basin, [90, 90, 90, 90, 1, 90])
   _ = home.add_mess(dish, bed)
   move_in(edit home, Needs {}, eager)
-  expect story(home.advance(7), ana)[1..] == [
-    "0 walk to {bed}",
-    "5 pick up dirty dish 0",
-    "5 walk to {basin_id}",
-    "6 step 0 at {basin_id} for 595",
+  expect until(edit home, 7, of: ana)[1..] == [
+    "0 Ana walks to the bed",
+    "5 Ana picks up the dirty dish (item 0)",
+    "5 Ana walks to the basin by the bed",
+    "6 Ana starts to wash at the basin by the bed for 595 s",
   ]
 }
 

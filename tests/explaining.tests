@@ -2,7 +2,7 @@
 
 import ../src/events { Event, Task, Walk }
 import ../src/needs { Needs }
-import ./kit { ana, ben, eager, flat, move_in, story }
+import ./kit { ana, ben, eager, flat, move_in, until }
 
 test "each kind of event is put into words" {
   var home = flat()
@@ -32,11 +32,12 @@ test "a wait is reported again only after it has ended" {
   var home = flat()
   move_in(edit home, Needs { tiredness: 700 }, eager)
   move_in(edit home, Needs { tiredness: 600 }, eager)
-  expect story(home.advance(100), ben) == ["0 wait for 1"]
+  expect until(edit home, 100, of: ben) == ["0 Ben is waiting for a turn at sleep (tiredness, 359)"]
   home.set_needs(ben, Needs {})
-  expect story(home.advance(100), ben) == []
+  expect until(edit home, 200, of: ben) == []
   home.set_needs(ben, Needs { tiredness: 600 })
-  expect story(home.advance(100), ben) == ["200 wait for 1"]
+  expect until(edit home, 300, of: ben)
+    == ["200 Ben is waiting for a turn at sleep (tiredness, 359)"]
 }
 
 test "an event that didn't come from this home is refused" {

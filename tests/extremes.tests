@@ -4,7 +4,7 @@ import ../housemates { Home }
 import ../src/apartment { Activity, Mess, Object, Step }
 import ../src/needs { Needs }
 import ../src/scoring { Personality }
-import ./kit { ana, eager, flat, move_in, story }
+import ./kit { ana, eager, flat, move_in, until }
 
 const most = Needs { hunger: 65535, tiredness: 65535, loneliness: 65535 }
 const desperate = Needs { hunger: 1000, tiredness: 1000, loneliness: 1000 }
@@ -50,7 +50,7 @@ test "an activity that no furniture offers is neither chosen nor waited for" {
   swim = Step { action: "swim", seconds: 60, relief: most }
   _ = home.add_activity(Activity { name: "swim", steps: [swim] })
   move_in(edit home, Needs { loneliness: 1000 }, eager)
-  expect story(home.advance(100), ana) == []
+  expect until(edit home, 100, of: ana) == []
 }
 
 test "a resident whose needs are never urgent always finishes" {
@@ -58,7 +58,7 @@ test "a resident whose needs are never urgent always finishes" {
   move_in(edit home, Needs { hunger: 300 }, Personality { ..eager, urgent_at: 1001 })
   _ = home.advance(50)
   home.set_needs(ana, Needs { tiredness: 1000 })
-  expect story(home.advance(135), ana).last() == "185 finish"
+  expect until(edit home, 185, of: ana).last() == "185 Ana finishes dinner"
 }
 
 test "the longest wait for a host doesn't overflow, and the largest party is just never held" {

@@ -22,19 +22,19 @@ test "someone who gives up on company makes a call, eats, and is then hopeful ag
   var home = with_a_loner(has_phone: true)
   expect until(edit home, 86_400, walks: false) == [
     "0 Ana begins lounging (loneliness, 987)",
-    "10 Ana starts to lounge at the sofa",
+    "10 Ana starts to lounge at the sofa for 3600 s",
     "1660 Ana abandons lounging (now 737) for a phone call (loneliness, 837)",
     "1660 Ana begins a phone call (loneliness, 837)",
-    "1670 Ana starts to call at the phone",
+    "1670 Ana starts to call at the phone for 600 s",
     "2270 Ana finishes a phone call",
     "2270 Ana begins a snack (hunger, 359)",
-    "2280 Ana starts to snack at the fridge",
+    "2280 Ana starts to snack at the fridge for 600 s",
     "2880 Ana finishes a snack",
     "2880 Ana begins lounging (loneliness, 159)",
-    "2890 Ana starts to lounge at the sofa",
+    "2890 Ana starts to lounge at the sofa for 3600 s",
     "6490 Ana finishes lounging",
     "6490 Ana begins a phone call (loneliness, 159)",
-    "6500 Ana starts to call at the phone",
+    "6500 Ana starts to call at the phone for 600 s",
     "7100 Ana finishes a phone call",
   ]
 
@@ -45,13 +45,13 @@ test "someone who's let down eats, and only goes back for company that's planned
   var home = with_a_loner(has_phone: false)
   expect until(edit home, 9005, walks: false) == [
     "0 Ana begins lounging (loneliness, 987)",
-    "10 Ana starts to lounge at the sofa",
+    "10 Ana starts to lounge at the sofa for 3600 s",
     "3610 Ana finishes lounging",
     "3610 Ana begins a snack (hunger, 359)",
-    "3620 Ana starts to snack at the fridge",
+    "3620 Ana starts to snack at the fridge for 600 s",
     "4220 Ana finishes a snack",
     "4220 Ana begins lounging (loneliness, 987)",
-    "4230 Ana starts to lounge at the sofa",
+    "4230 Ana starts to lounge at the sofa for 3600 s",
     "7830 Ana finishes lounging",
   ]
 
@@ -59,8 +59,8 @@ test "someone who's let down eats, and only goes back for company that's planned
   expect until(edit home, 20_000, walks: false) == [
     "9010 Ben begins lounging (loneliness, 359)",
     "9010 Ana begins lounging (loneliness, 1000)",
-    "9010 Ana starts to lounge at the sofa",
-    "9020 Ben starts to lounge at the sofa",
+    "9010 Ana starts to lounge at the sofa for 3600 s",
+    "9020 Ben starts to lounge at the sofa for 3600 s",
     "12610 Ana finishes lounging",
     "12620 Ben finishes lounging",
   ]

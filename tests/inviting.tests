@@ -24,8 +24,8 @@ test "a guest comes for less than their laziness, and the host waits for them" {
   }
 
   expect until(edit home, 610) == [
-    "10 Ana starts to chat at the sofa",
-    "10 Ben starts to chat at the sofa",
+    "10 Ana starts to chat at the sofa for 600 s",
+    "10 Ben starts to chat at the sofa for 600 s",
     "610 Ana finishes a chat",
     "610 Ben finishes a chat",
   ]
@@ -60,15 +60,15 @@ test "someone with a better plan for one isn't willing, and isn't asked while th
   expect until(edit home, 610) == [
     "0 Ben begins a nap (tiredness, 159)",
     "0 Ben walks to the bed",
-    "10 Ben starts to sleep at the bed",
+    "10 Ben starts to sleep at the bed for 600 s",
     "610 Ben finishes a nap",
   ]
 
   lines = until(edit home, 1220)
   expect lines[1] == "610 Ana invites Ben to a chat"
   expect lines[5..] == [
-    "620 Ana starts to chat at the sofa",
-    "620 Ben starts to chat at the sofa",
+    "620 Ana starts to chat at the sofa for 600 s",
+    "620 Ben starts to chat at the sofa for 600 s",
     "1220 Ana finishes a chat",
     "1220 Ben finishes a chat",
   ]
@@ -111,7 +111,8 @@ test "three start when the last is ready" {
 
   expect home.status(each(ana, ben, cleo)).gathering == [ana, cleo, ben]
   names = ["Ana", "Ben", "Cleo"]
-  expect until(edit home, 629) == names.map(name => "30 {name} starts to chat at the sofa")
+  expect until(edit home, 629)
+    == names.map(name => "30 {name} starts to chat at the sofa for 600 s")
   expect until(edit home, 630) == names.map(name => "630 {name} finishes a chat")
 }
 
@@ -125,8 +126,8 @@ test "the host picks the object where they can start soonest" {
     "0 Ben begins a chat (loneliness, 89)",
     "0 Ana walks to the bench",
     "0 Ben walks to the bench",
-    "10 Ana starts to chat at the bench",
-    "10 Ben starts to chat at the bench",
+    "10 Ana starts to chat at the bench for 600 s",
+    "10 Ben starts to chat at the bench for 600 s",
     "610 Ana finishes a chat",
     "610 Ben finishes a chat",
   ]
@@ -148,8 +149,8 @@ test "nobody waits for a guest whose walk takes no time" {
   home.set_travel(door, sofa, 0)
   expect until(edit home, 1)[3..] == [
     "0 Ben walks to the sofa",
-    "0 Ana starts to chat at the sofa",
-    "0 Ben starts to chat at the sofa",
+    "0 Ana starts to chat at the sofa for 600 s",
+    "0 Ben starts to chat at the sofa for 600 s",
   ]
 }
 
@@ -159,7 +160,7 @@ test "a guest gains nothing while the host cooks, and each diner leaves a dish" 
     "0 Ana begins dinner (hunger, 349)",
     "0 Ana invites Ben to dinner",
     "0 Ben begins dinner (hunger, 155)",
-    "0 Ana starts to cook at the stove",
+    "0 Ana starts to cook at the stove for 100 s",
     "0 Ben walks to the table",
     "10 Ben is waiting for the others to join dinner",
   ]
@@ -169,11 +170,11 @@ test "a guest gains nothing while the host cooks, and each diner leaves a dish" 
   expect until(edit home, 110) == ["100 Ana walks to the table"]
   expect home.status(ben).needs.hunger == 400
   expect until(edit home, 710) == [
-    "110 Ana starts to eat at the table",
-    "110 Ben starts to eat at the table",
-    "710 Ana leaves the dish at the table",
+    "110 Ana starts to eat at the table for 600 s",
+    "110 Ben starts to eat at the table for 600 s",
+    "710 Ana leaves the dish at the table (item 0)",
     "710 Ana finishes dinner",
-    "710 Ben leaves the dish at the table",
+    "710 Ben leaves the dish at the table (item 1)",
     "710 Ben finishes dinner",
   ]
 
@@ -186,7 +187,10 @@ test "a blocked host doesn't move the shared step" {
   _ = until(edit home, 50)
   home.set_travel(stove, dining_table, 500)
   lines = until(edit home, 1200)
-  expect lines[1..3] == ["600 Ana starts to eat at the table", "600 Ben starts to eat at the table"]
+  expect lines[1..3] == [
+    "600 Ana starts to eat at the table for 600 s",
+    "600 Ben starts to eat at the table for 600 s",
+  ]
   expect lines.last() == "1200 Ben finishes dinner"
 }
 

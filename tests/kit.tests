@@ -72,33 +72,22 @@ fn head_count(home: Home) -> Int {
 
 // ---- Reading events ----
 
-// Advances to this time, and returns what happened in English.
-pub fn until(edit home: Home, time: Int, walks: Bool = true) -> List<Text> {
+// Advances to this time, and returns a line for each event. `of` keeps just one resident's, and
+// `walks: false` leaves the walks out.
+pub fn until(edit home: Home, time: Int, of: ResidentId? = none, walks: Bool = true) -> List<Text> {
   home.advance(u32(time - home.time()))
+    .filter(event => of is none or event.resident == of)
     .filter(event => walks or event.action is not :walk(_))
-    .map(event => "{event.time} {home.explain(event)}")
+    .map(event => "{event.time} {home.explain(event)}{details(event)}")
 }
 
-// Returns a short line for each of a resident's events, as "TIME ACTION".
-pub fn story(events: [Event], resident: ResidentId) -> List<Text> {
-  events.filter(event => event.resident == resident).map(event => {
-    action = match event.action {
-      :begin => "begin {event.activity} for {event.reason.motive}"
-      :walk(walk) => "walk to {walk.to}"
-      :perform(task) => "step {task.step} at {task.object} for {task.seconds}"
-      :pick_up(item) => "pick up {item.name} {item.id}"
-      :put_down(item) => "put down {item.name} {item.id} at {item.at}"
-      :use_up(item) => "use up {item.id}"
-      :wait => "wait for {event.activity}"
-      :invite(guest) => "invite {guest}"
-      :wait_for_others => "wait for others"
-      :call_off(leaver) => "call off for {leaver}"
-      :finish => "finish"
-      :abandon(switch) => "abandon {switch.beaten_score} for {switch.reason.score}"
-    }
-
-    "{event.time} {action}"
-  })
+// Returns what `explain` leaves out about a step or an item.
+fn details(event: Event) -> Text {
+  match event.action {
+    :perform(task) => " for {task.seconds} s"
+    :pick_up(item) | :put_down(item) | :use_up(item) => " (item {item.id})"
+    else => ""
+  }
 }
 
 // ---- Ready-made homes ----

@@ -4,7 +4,7 @@ import ../housemates { Home }
 import ../src/items { Item, Progress }
 import ../src/needs { Needs }
 import ./kit {
-  ana, bed, ben, cleo, dining_table, dinner, eager, flat, fridge, move_in, story, stove,
+  ana, bed, ben, cleo, dining_table, dinner, eager, flat, fridge, move_in, stove, until,
 }
 
 const exhausted = Needs { tiredness: 1000 }
@@ -35,15 +35,15 @@ test "what's left depends on how far dinner had got" {
 test "the cook comes back, and only has the rest of the cooking to do" {
   var home = interrupted_after(50)
   home.set_needs(ana, Needs { hunger: 800 })
-  expect story(home.advance(140), ana)[1..] == [
-    "60 begin 0 for hunger",
-    "60 walk to 2",
-    "65 pick up half-cooked meal 0",
-    "65 step 1 at 2 for 70",
-    "135 walk to 3",
-    "140 step 2 at 3 for 60",
-    "200 use up 0",
-    "200 finish",
+  expect until(edit home, 200, of: ana)[1..] == [
+    "60 Ana begins dinner (hunger, 586)",
+    "60 Ana walks to the stove",
+    "65 Ana picks up the half-cooked meal (item 0)",
+    "65 Ana starts to cook at the stove for 70 s",
+    "135 Ana walks to the table",
+    "140 Ana starts to eat at the table for 60 s",
+    "200 Ana is done with the half-cooked meal (item 0)",
+    "200 Ana finishes dinner",
   ]
 
   expect home.items() == []
@@ -52,12 +52,12 @@ test "the cook comes back, and only has the rest of the cooking to do" {
 test "someone who finishes another's plate only gets what was left on it" {
   var home = interrupted_after(130)
   move_in(edit home, Needs { hunger: 550 }, eager)
-  expect story(home.advance(60), ben).has("200 use up 0")
+  expect until(edit home, 200, of: ben).has("200 Ben is done with the half-eaten meal (item 0)")
   expect home.status(ben).needs.hunger == 0
 
   home = interrupted_after(140)
   move_in(edit home, Needs { hunger: 460 }, eager)
-  expect story(home.advance(50), ben).has("200 use up 0")
+  expect until(edit home, 200, of: ben).has("200 Ben is done with the half-eaten meal (item 0)")
   expect home.status(ben).needs.hunger == 10
 }
 

@@ -21,14 +21,14 @@ test "two who'd each rather host than be a guest stop walking out on each other"
   ]
 
   expect lines.filter(line => line.contains("starts") or line.contains("finishes")) == [
-    "50 Ana starts to sleep at the bed",
+    "50 Ana starts to sleep at the bed for 600 s",
     "650 Ana finishes a nap",
-    "650 Ben starts to snack at the fridge",
-    "1260 Ana starts to chat at the sofa",
-    "1260 Ben starts to chat at the sofa",
+    "650 Ben starts to snack at the fridge for 600 s",
+    "1260 Ana starts to chat at the sofa for 600 s",
+    "1260 Ben starts to chat at the sofa for 600 s",
     "1860 Ana finishes a snack and a chat",
     "1860 Ben finishes a snack and a chat",
-    "1870 Ben starts to sleep at the bed",
+    "1870 Ben starts to sleep at the bed for 600 s",
     "2470 Ben finishes a nap",
   ]
 }
@@ -52,16 +52,16 @@ test "three who each want a different gathering take turns" {
   ]
 
   expect lines.filter(line => line.contains("starts") or line.contains("finishes"))[..12] == [
-    "40 Ana starts to dine at the table",
-    "40 Ben starts to dine at the table",
+    "40 Ana starts to dine at the table for 600 s",
+    "40 Ben starts to dine at the table for 600 s",
     "640 Ana finishes dinner",
     "640 Ben finishes dinner",
-    "650 Ben starts to chat at the sofa",
-    "650 Cleo starts to chat at the sofa",
+    "650 Ben starts to chat at the sofa for 600 s",
+    "650 Cleo starts to chat at the sofa for 600 s",
     "1250 Ben finishes a chat",
     "1250 Cleo finishes a chat",
-    "1260 Ana starts to watch at the TV",
-    "1260 Cleo starts to watch at the TV",
+    "1260 Ana starts to watch at the TV for 600 s",
+    "1260 Cleo starts to watch at the TV for 600 s",
     "1860 Ana finishes a film",
     "1860 Cleo finishes a film",
   ]
@@ -72,7 +72,8 @@ test "setting needs gives no switch back, and finishing a plan does" {
   offer(edit home, "a nap", [sleeping])
   offer(edit home, "a snack", [snacking])
   move_in(edit home, points(500, 0, 0))
-  expect until(edit home, 15, walks: false).last() == "10 Ana starts to snack at the fridge"
+  expect until(edit home, 15, walks: false).last()
+    == "10 Ana starts to snack at the fridge for 600 s"
 
   home.set_needs(ana, points(500, 1000, 0))
   expect until(edit home, 35, walks: false)[0]

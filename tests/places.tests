@@ -18,7 +18,7 @@ fn with_ben_waiting() -> Home {
     "0 Ana begins a nap (tiredness, 359)",
     "0 Ben is waiting for a turn at a nap (tiredness, 249)",
     "0 Ana walks to the bed",
-    "10 Ana starts to sleep at the bed",
+    "10 Ana starts to sleep at the bed for 600 s",
   ]
 
   home
@@ -28,7 +28,7 @@ const ben_sleeps_next: List<Text> = [
   "610 Ana finishes a nap",
   "610 Ben begins a nap (tiredness, 249)",
   "610 Ben walks to the bed",
-  "620 Ben starts to sleep at the bed",
+  "620 Ben starts to sleep at the bed for 600 s",
   "1220 Ben finishes a nap",
 ]
 
@@ -42,10 +42,10 @@ test "nobody cooks at a broken stove, or waits for it, until it's mended" {
   expect until(edit home, 830) == [
     "110 Ana begins dinner (hunger, 348)",
     "110 Ana walks to the stove",
-    "120 Ana starts to cook at the stove",
+    "120 Ana starts to cook at the stove for 100 s",
     "220 Ana walks to the table",
-    "230 Ana starts to eat at the table",
-    "830 Ana leaves the dish at the table",
+    "230 Ana starts to eat at the table for 600 s",
+    "830 Ana leaves the dish at the table (item 0)",
     "830 Ana finishes dinner",
   ]
 }
@@ -56,7 +56,7 @@ test "someone who's waiting takes a new place when they next think" {
   expect until(edit home, 640) == [
     "30 Ben begins a nap (tiredness, 249)",
     "30 Ben walks to the bed",
-    "40 Ben starts to sleep at the bed",
+    "40 Ben starts to sleep at the bed for 600 s",
     "610 Ana finishes a nap",
     "640 Ben finishes a nap",
   ]
@@ -67,7 +67,7 @@ test "spare places can be taken from an object that's in use" {
   home.set_places(bed, 3)
   move_in(edit home, Needs { tiredness: 600 })
   move_in(edit home, Needs {})
-  expect until(edit home, 25).last() == "10 Ana starts to sleep at the bed"
+  expect until(edit home, 25).last() == "10 Ana starts to sleep at the bed for 600 s"
 
   home.set_places(bed, 1)
   home.set_needs(ben, Needs { tiredness: 500 })
@@ -89,8 +89,8 @@ test "nobody hosts a chat until the sofa has room for two again" {
     "50 Ben begins a chat (loneliness, 89)",
     "50 Ben walks to the sofa",
     "50 Ana is waiting for the others to join a chat",
-    "60 Ana starts to chat at the sofa",
-    "60 Ben starts to chat at the sofa",
+    "60 Ana starts to chat at the sofa for 600 s",
+    "60 Ben starts to chat at the sofa for 600 s",
     "660 Ana finishes a chat",
     "660 Ben finishes a chat",
   ]
@@ -99,9 +99,10 @@ test "nobody hosts a chat until the sofa has room for two again" {
 test "a half-cooked meal is fetched from a broken stove, and finished elsewhere" {
   var home = lounge(diners: 1)
   move_in(edit home, Needs { hunger: 600 }, at: stove)
-  expect until(edit home, 45).last() == "0 Ana starts to cook at the stove"
+  expect until(edit home, 45).last() == "0 Ana starts to cook at the stove for 100 s"
   home.set_needs(ana, Needs { hunger: 600, tiredness: 1000 })
-  expect until(edit home, 55).first() == "50 Ana leaves the half-cooked dinner at the stove"
+  expect until(edit home, 55).first()
+    == "50 Ana leaves the half-cooked dinner at the stove (item 0)"
   items = home.items()
   expect items.map(item => (item.at, item.progress)) == [(stove, Progress { seconds_done: 50 })]
 
@@ -109,17 +110,17 @@ test "a half-cooked meal is fetched from a broken stove, and finished elsewhere"
   _ = home.add_object(Object { name: "hob", places: 1, offers: ["cook"] }, List.filled(6, u32(10)))
   expect home.items() == items
   expect until(edit home, 1340) == [
-    "60 Ana starts to sleep at the bed",
+    "60 Ana starts to sleep at the bed for 600 s",
     "660 Ana finishes a nap",
     "660 Ana begins dinner (hunger, 352)",
     "660 Ana walks to the stove",
-    "670 Ana picks up the half-cooked dinner",
+    "670 Ana picks up the half-cooked dinner (item 0)",
     "670 Ana walks to the hob",
-    "680 Ana starts to cook at the hob",
+    "680 Ana starts to cook at the hob for 50 s",
     "730 Ana walks to the table",
-    "740 Ana starts to eat at the table",
-    "1340 Ana is done with the half-cooked dinner",
-    "1340 Ana leaves the dish at the table",
+    "740 Ana starts to eat at the table for 600 s",
+    "1340 Ana is done with the half-cooked dinner (item 0)",
+    "1340 Ana leaves the dish at the table (item 1)",
     "1340 Ana finishes dinner",
   ]
 }
@@ -145,8 +146,8 @@ test "a blocked cook takes a shorter route through a new place" {
   expect until(edit home, 81) == [] and home.status(ana).reservations == [stove, counter]
   expect until(edit home, 710) == [
     "100 Ana walks to the counter",
-    "110 Ana starts to eat at the counter",
-    "710 Ana leaves the dish at the counter",
+    "110 Ana starts to eat at the counter for 600 s",
+    "710 Ana leaves the dish at the counter (item 0)",
     "710 Ana finishes dinner",
   ]
 }
@@ -160,8 +161,8 @@ test "a cook who isn't blocked keeps their route, though a new place is nearer" 
   expect until(edit home, 81) == [] and home.status(ana).reservations == [stove, dining_table]
   expect until(edit home, 1200) == [
     "100 Ana walks to the table",
-    "600 Ana starts to eat at the table",
-    "1200 Ana leaves the dish at the table",
+    "600 Ana starts to eat at the table for 600 s",
+    "1200 Ana leaves the dish at the table (item 0)",
     "1200 Ana finishes dinner",
   ]
 }
@@ -230,7 +231,7 @@ test "a wait ends when its object breaks, and is told again when that's mended a
   expect until(edit home, 115).has("0 Ben is waiting for a turn at dinner (hunger, 241)")
 
   home.set_places(stove, 0)
-  expect until(edit home, 125) == ["120 Ana starts to eat at the table"]
+  expect until(edit home, 125) == ["120 Ana starts to eat at the table for 600 s"]
   home.set_places(stove, 1)
   expect until(edit home, 131) == ["130 Ben is waiting for a turn at dinner (hunger, 241)"]
 }

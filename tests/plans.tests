@@ -5,25 +5,26 @@ import ../src/apartment { Activity, Object, Step }
 import ../src/needs { Needs }
 import ../src/scoring { Personality }
 import ./kit {
-  ana, bed, ben, dining_table, dinner, door, eager, flat, fridge, move_in, sleep, story, stove,
+  ana, bed, ben, dining_table, dinner, door, eager, flat, fridge, move_in, sleep, stove, until,
 }
 
 test "a hungry resident fetches, cooks and eats" {
   var home = flat()
   move_in(edit home, Needs { hunger: 700, tiredness: 400 }, eager)
-  expect story(home.advance(185), ana) == [
-    "0 begin 0 for hunger",
-    "0 walk to 1",
-    "5 step 0 at 1 for 10",
-    "15 walk to 2",
-    "20 step 1 at 2 for 100",
-    "120 walk to 3",
-    "125 step 2 at 3 for 60",
-    "185 finish",
+  expect until(edit home, 185, of: ana) == [
+    "0 Ana begins dinner (hunger, 463)",
+    "0 Ana walks to the fridge",
+    "5 Ana starts to fetch at the fridge for 10 s",
+    "15 Ana walks to the stove",
+    "20 Ana starts to cook at the stove for 100 s",
+    "120 Ana walks to the table",
+    "125 Ana starts to eat at the table for 60 s",
+    "185 Ana finishes dinner",
   ]
 
   expect home.status(ana).needs == Needs { hunger: 100, tiredness: 400 }
-  expect story(home.advance(1), ana) == ["185 begin 1 for tiredness", "185 walk to 4"]
+  expect until(edit home, 186, of: ana)
+    == ["185 Ana begins sleep (tiredness, 159)", "185 Ana walks to the bed"]
 }
 
 test "only the seconds spent eating ease hunger" {
@@ -40,7 +41,8 @@ test "a resident waits until a plan is worth the bother" {
   move_in(edit home, Needs {}, Personality { ..eager, growth: Needs { tiredness: 1800 } })
 
   // Sleep first scores over 50 at 229 points of tiredness, and the next thought is at 460 seconds.
-  expect story(home.advance(461), ana) == ["460 begin 1 for tiredness", "460 walk to 4"]
+  expect until(edit home, 461, of: ana)
+    == ["460 Ana begins sleep (tiredness, 51)", "460 Ana walks to the bed"]
 }
 
 test "a plan reserves every step at once, and lets each go when it's done" {
@@ -58,9 +60,13 @@ test "the hungrier resident gets the stove, and the other has it as soon as it's
   var home = flat()
   move_in(edit home, Needs { hunger: 600 }, eager)
   move_in(edit home, Needs { hunger: 700 }, eager)
-  events = home.advance(121)
-  expect story(events, ben)[0] == "0 begin 0 for hunger"
-  expect story(events, ana) == ["0 wait for 0", "120 begin 0 for hunger", "120 walk to 1"]
+  lines = until(edit home, 121)
+  expect lines[0] == "0 Ben begins dinner (hunger, 463)"
+  expect lines.filter(line => line.contains("Ana")) == [
+    "0 Ana is waiting for a turn at dinner (hunger, 347)",
+    "120 Ana begins dinner (hunger, 347)",
+    "120 Ana walks to the fridge",
+  ]
 }
 
 test "someone who loses the bed takes their second choice at once" {
@@ -81,9 +87,10 @@ test "two steps at one object take one place, with no walk between them" {
   })
 
   move_in(edit home, Needs { loneliness: 700 }, eager)
-  expect story(home.advance(1), ana)[1..] == ["0 walk to 5", "0 step 0 at 5 for 2"]
+  expect until(edit home, 1, of: ana)[1..]
+    == ["0 Ana walks to the phone", "0 Ana starts to dial at the phone for 2 s"]
   expect home.status(ana).reservations == [phone]
-  expect story(home.advance(2), ana) == ["2 step 1 at 5 for 60"]
+  expect until(edit home, 3, of: ana) == ["2 Ana starts to talk at the phone for 60 s"]
 }
 
 test "an object with no places is never used" {

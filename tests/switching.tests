@@ -6,7 +6,7 @@ import ../src/apartment { Activity, Mess, Step }
 import ../src/needs { Needs }
 import ../src/scoring { Personality }
 import ./kit {
-  ana, bed, ben, cleo, dining_table, dinner, eager, flat, fridge, gobbling, move_in, sleep, story,
+  ana, bed, ben, cleo, dining_table, dinner, eager, flat, fridge, gobbling, move_in, sleep, until,
 }
 
 // Ana has 70 seconds of cooking left, and the rest of her dinner scores 470.
@@ -21,26 +21,27 @@ test "a plan is abandoned for one that wins by exactly the margin, and not by le
   exhausted = Needs { hunger: 700, tiredness: 800 }
   var home = cooking(margin: 169)
   home.set_needs(ana, exhausted)
-  expect story(home.advance(1), ana) == [
-    "50 put down half-cooked meal 0 at 2",
-    "50 abandon 470 for 639",
-    "50 begin 1 for tiredness",
-    "50 walk to 4",
+  expect until(edit home, 51, of: ana) == [
+    "50 Ana leaves the half-cooked meal at the stove (item 0)",
+    "50 Ana abandons dinner (now 470) for sleep (tiredness, 639)",
+    "50 Ana begins sleep (tiredness, 639)",
+    "50 Ana walks to the bed",
   ]
 
   home = cooking(margin: 170)
   home.set_needs(ana, exhausted)
-  expect story(home.advance(1), ana) == []
+  expect until(edit home, 51, of: ana) == []
 }
 
 test "with no margin, a tie still changes nothing" {
   var home = cooking(margin: 0, personality: Personality { ..eager, urgent_at: 0 })
   home.set_needs(ana, Needs { hunger: 700, tiredness: 687 })  // Sleep scores 470 too.
-  expect story(home.advance(1), ana) == []
+  expect until(edit home, 51, of: ana) == []
 
   home = cooking(margin: 0, personality: Personality { ..eager, urgent_at: 0 })
   home.set_needs(ana, Needs { hunger: 700, tiredness: 688 })
-  expect story(home.advance(1), ana)[1] == "50 abandon 470 for 472"
+  expect until(edit home, 51, of: ana)[1]
+    == "50 Ana abandons dinner (now 470) for sleep (tiredness, 472)"
 }
 
 test "a plan is only abandoned for a need that's urgent" {
@@ -57,7 +58,7 @@ test "a plan is only abandoned for a need that's urgent" {
 test "an abandoned plan's places go to whoever was waiting" {
   var home = cooking()
   move_in(edit home, Needs { hunger: 700 }, eager)
-  expect story(home.advance(10), ben) == ["50 wait for 0"]
+  expect until(edit home, 60, of: ben) == ["50 Ben is waiting for a turn at dinner (hunger, 463)"]
 
   home.set_needs(ana, Needs { tiredness: 1000 })
   _ = home.advance(10)
@@ -69,7 +70,7 @@ test "a plan is kept if the better one has nowhere free" {
   move_in(edit home, Needs { tiredness: 500 }, eager)
   _ = home.advance(10)
   home.set_needs(ana, Needs { tiredness: 1000 })
-  expect story(home.advance(20), ana) == []
+  expect until(edit home, 80, of: ana) == []
 }
 
 test "a walk is finished before the plan is abandoned" {
@@ -78,7 +79,8 @@ test "a walk is finished before the plan is abandoned" {
   move_in(edit home, Needs { hunger: 700 }, eager)
   _ = home.advance(1)
   home.set_needs(ana, Needs { tiredness: 1000 })
-  expect story(home.advance(25), ana)[0] == "25 abandon 0 for 998"
+  expect until(edit home, 26, of: ana)[0]
+    == "25 Ana abandons dinner (now 0) for sleep (tiredness, 998)"
 }
 
 test "a sleeper wakes when hunger gets urgent, and keeps only the rest they had" {
@@ -97,7 +99,7 @@ test "a meal isn't abandoned for a fresh one of the same" {
   var home = cooking()
   _ = home.advance(130)
   home.set_needs(ana, Needs { hunger: 1000 })
-  expect story(home.advance(5), ana) == ["185 finish"]
+  expect until(edit home, 185, of: ana) == ["185 Ana finishes dinner"]
 }
 
 test "places that are freed go to whoever gains most, and not to whoever was about to choose" {
@@ -123,7 +125,7 @@ test "a starving sleeper gets up for a pie, even if they'd also love to tidy it 
   pie = home.add_activity(Activity { name: "pie", steps: [gobbling], is_chore: true, tidying: 700 })
   _ = home.add_mess(Mess { name: "pie", chore: pie }, dining_table)
   home.set_needs(ana, Needs { hunger: 750, tiredness: 400 })
-  expect story(home.advance(1), ana).has("10 begin {pie} for hunger")
+  expect until(edit home, 11, of: ana).has("10 Ana begins pie (hunger, 1226)")
 }
 
 // Says whether Ana gets up for a snack that's on the table.

@@ -2,7 +2,7 @@
 
 import ../src/apartment { Activity, Mess, Object, Step }
 import ../src/needs { Needs }
-import ./kit { ana, bed, ben, dinner, door, eager, flat, fridge, move_in, sleep, story }
+import ./kit { ana, bed, ben, dinner, door, eager, flat, fridge, move_in, offer, sleep, until }
 
 const tired = Needs { tiredness: 700 }
 const lie_down = Step { action: "sleep", seconds: 1000, relief: Needs { tiredness: 3600 } }
@@ -47,8 +47,8 @@ test "between equal objects, the one that was added first wins" {
 test "between equal motives, hunger comes first, and then tiredness" {
   var home = flat()
   relief = Needs { hunger: 3600, tiredness: 3600, loneliness: 3600 }
-  holiday = home.add_activity(Activity { name: "holiday", steps: [Step { ..lie_down, relief }] })
+  offer(edit home, "a holiday", [Step { ..lie_down, relief }])
   (hunger, motive) = each((u16(700), "hunger"), (u16(0), "tiredness"))
   move_in(edit home, Needs { hunger, tiredness: 700, loneliness: 700 }, eager)
-  expect story(home.advance(1), ana)[0] == "0 begin {holiday} for {motive}"
+  expect until(edit home, 1, of: ana)[0].starts_with("0 Ana begins a holiday ({motive}, ")
 }
