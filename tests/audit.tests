@@ -30,6 +30,16 @@ pub table Layout | objects: Int | socks: Int | stride: Int | grain: u16 | doors:
   rickety  | 5 | 3 | 2  | 1   | 15 | 5 | 2 | 4
 }
 
+// What the game can do to a running home. A random change is each of these as often as its `odds`.
+table Change   | odds: Int {
+  add_object   | 1
+  add_activity | 1
+  add_resident | 1
+  add_mess     | 1
+  set_travel   | 1
+  set_needs    | 9
+}
+
 // What the game knows of a resident. Levels are in 3,600ths of a point.
 pub data Sprite {
   personality: Personality,
@@ -135,10 +145,15 @@ fn some_activity(edit rng: random.Rng, id: Int) -> Activity {
   }
 }
 
+fn some_change(edit rng: random.Rng) -> Change {
+  changes = Change.all.flat_map(change => List.filled(change.odds, change))
+  changes[rng.below(changes.size)]
+}
+
 // Makes the same random change to the home and to the audit.
-fn Audit.meddle(edit self, edit home: Home, kind: Int, edit rng: random.Rng) {
-  match kind {
-    0 => {
+fn Audit.meddle(edit self, edit home: Home, change: Change, edit rng: random.Rng) {
+  match change {
+    :add_object => {
       offers = actions.filter(_ => rng.below(2) == 0)
       object = Object { name: "thing", places: u16(rng.below(3 + @layout.people)), offers }
       travel = List.filled_by(@objects.size, _ => u32(rng.below(5 * @layout.stride)))
@@ -149,7 +164,7 @@ fn Audit.meddle(edit self, edit home: Home, kind: Int, edit rng: random.Rng) {
 
       @objects.push(object)
     }
-    1 => {
+    :add_activity => {
       var activity = some_activity(edit rng, @activities.size)
       if @layout.people > 1 and not activity.is_chore {
         activity.people = u16(1 + rng.below(@layout.people))
@@ -158,7 +173,7 @@ fn Audit.meddle(edit self, edit home: Home, kind: Int, edit rng: random.Rng) {
       _ = home.add_activity(activity)
       @activities.push(activity)
     }
-    2 => {
+    :add_resident => {
       personality = Personality {
         growth: some_rates(edit rng, 20_000),
         laziness: some_of(edit rng, 100),
@@ -171,14 +186,14 @@ fn Audit.meddle(edit self, edit home: Home, kind: Int, edit rng: random.Rng) {
       _ = home.add_resident(Newcomer { name: "someone", personality, needs, at })
       @sprites.push(Sprite { personality, levels: levels_of(needs), at })
     }
-    3 => {
+    :add_mess => {
       (chore, at) = (rng.below(@activities.size), rng.below(@objects.size))
       id = home.add_mess(Mess { name: "sock", chore }, at)
       expect @ids_seen.add(id)
       @lying[id] = Item { id, name: "sock", at, activity: chore, progress: Progress {} }
       @unclaimed.push(@lying[id])
     }
-    4 => {
+    :set_travel => {
       pair = (rng.below(@objects.size), rng.below(@objects.size))
       seconds = u32(rng.below(9 * @layout.stride))
       home.set_travel(pair.0, pair.1, seconds)
@@ -188,7 +203,7 @@ fn Audit.meddle(edit self, edit home: Home, kind: Int, edit rng: random.Rng) {
 
       @travel[pair] = seconds
     }
-    else => {
+    :set_needs => {
       (id, needs) = (rng.below(@sprites.size), @layout.some_needs(edit rng))
       home.set_needs(id, needs)
       @sprites[id].levels = levels_of(needs)
@@ -540,9 +555,10 @@ fn audited(layout: Layout, seed: u32) -> (Audit, List<Event>) {
   var rng = random.new(seed), all = List<Event>()
   var audit = Audit { layout, margin: some_of(edit rng, 200) }
   var home = Home.new(audit.margin)
-  for kind, count in [layout.objects, 3 + layout.people, layout.residents, layout.socks] {
-    for _ in 0..count { audit.meddle(edit home, kind, edit rng) }
-  }
+  for _ in 0..layout.objects { audit.meddle(edit home, :add_object, edit rng) }
+  for _ in 0..3 + layout.people { audit.meddle(edit home, :add_activity, edit rng) }
+  for _ in 0..layout.residents { audit.meddle(edit home, :add_resident, edit rng) }
+  for _ in 0..layout.socks { audit.meddle(edit home, :add_mess, edit rng) }
 
   for _ in 0..20 {
     var in_one_frame = copy home, events = List<Event>()
@@ -556,8 +572,8 @@ fn audited(layout: Layout, seed: u32) -> (Audit, List<Event>) {
 
     expect in_one_frame.advance(15) == events
     all.append(events)
-    audit.meddle(edit home, rng.below(14), edit rng)
-    for _ in 0..layout.doors { audit.meddle(edit home, 4, edit rng) }
+    audit.meddle(edit home, some_change(edit rng), edit rng)
+    for _ in 0..layout.doors { audit.meddle(edit home, :set_travel, edit rng) }
     for _ in 0..layout.breakages { audit.change_places(edit home, edit rng) }
   }
 
