@@ -327,6 +327,17 @@ void events_and_items_still_mix_with_the_c_structs() {
   CHECK(home.explain(made_up) == "Ana leaves the pillow at the bed");
 }
 
+void a_list_can_be_held_as_the_plain_c_list() {
+  Home home(0);
+  auto bed = home.add_object({.name = "bed"}, {});
+  home.add_mess({"pillow", home.add_activity(nap)}, bed);
+
+  Owned<housemates_ItemList, drop> items = home.items();
+  Lines names;
+  for (const housemates_Item &item : items) names.emplace_back(view(item.name));
+  CHECK(names == Lines{"pillow"});
+}
+
 int drops = 0;
 void count_drop(int *) { ++drops; }
 
@@ -355,6 +366,7 @@ int main() {
   a_refusal_holds_the_problem();
   every_text_is_accepted_if_it_is_utf8_and_otherwise_refused();
   events_and_items_still_mix_with_the_c_structs();
+  a_list_can_be_held_as_the_plain_c_list();
   a_result_is_freed_once_however_it_is_moved();
   std::puts("passed");
 }

@@ -64,7 +64,7 @@ class Owned {
   const T &operator*() const { return *value_; }
   const T *operator->() const { return value_.get(); }
 
-  // These are for lists.
+  // If the value is a C list, these step through its plain C structs.
   auto begin() const { return value_->data; }
   auto end() const { return value_->data + value_->size; }
 
@@ -86,67 +86,12 @@ inline void drop(housemates_Text *value) { housemates_drop_Text(value); }
 
 inline std::string_view view(const housemates_Text &text) { return {text.data, text.size}; }
 
-// An Item or an Event is the C struct, but keeps its item's name alive. So a copy is valid for as
-// long as the game keeps it.
-class Item : public housemates_Item {
- public:
-  Item() : housemates_Item{} {}
-  Item(const housemates_Item &item)
-      : housemates_Item(item), name_(std::make_shared<const std::string>(view(item.name))) {
-    name = {name_->data(), name_->size(), 0};
-  }
-
-  // There's no move, which would leave `name` pointing at text that this no longer keeps.
-  Item(const Item &) = default;
-  Item &operator=(const Item &) = default;
-
- private:
-  std::shared_ptr<const std::string> name_;
+// A call that's refused changes nothing.
+struct Refused : std::invalid_argument {
+  housemates_Problem problem;
+  explicit Refused(housemates_Problem why);
 };
 
-namespace detail {
-
-struct Action : housemates_Action {
-  // These hide the C struct's, so that an item that's copied out of an event is an Item too.
-  Item pick_up, put_down, use_up;
-
-  Action() : housemates_Action{} {}
-  Action(const housemates_Action &action) : housemates_Action(action) {
-    if (kind == housemates_Action_pick_up || kind == housemates_Action_put_down ||
-        kind == housemates_Action_use_up) {
-      // In C, the three share their memory.
-      housemates_Action::pick_up = pick_up = put_down = use_up = action.pick_up;
-    }
-  }
-};
-
-// A list that the library made. Looping over it gives Events or Items. `->data` has the plain C
-// structs, whose names go with the list.
-template <class CList, class T>
-class List : public Owned<CList, drop> {
- public:
-  explicit List(CList list) : Owned<CList, drop>(list), kept_(list.data, list.data + list.size) {}
-  const T *begin() const { return kept_.data(); }
-  const T *end() const { return kept_.data() + kept_.size(); }
-
- private:
-  std::vector<T> kept_;
-};
-
-}  // namespace detail
-
-struct Event : housemates_Event {
-  // This hides the C struct's, which points at the same name.
-  detail::Action action;
-
-  Event() : housemates_Event{} {}
-  Event(const housemates_Event &event) : housemates_Event(event), action(event.action) {
-    housemates_Event::action = action;
-  }
-};
-
-using Events = detail::List<housemates_EventList, Event>;
-using Items = detail::List<housemates_ItemList, Item>;
 using Status = Owned<housemates_Status, drop>;
 
 namespace detail {
@@ -154,17 +99,6 @@ namespace detail {
 inline std::string take(housemates_Text text) {
   return std::string(view(*Owned<housemates_Text, drop>(text)));
 }
-
-}  // namespace detail
-
-// A call that's refused changes nothing.
-struct Refused : std::invalid_argument {
-  housemates_Problem problem;
-  explicit Refused(housemates_Problem why)
-      : invalid_argument(detail::take(housemates_explain_problem(&why))), problem(why) {}
-};
-
-namespace detail {
 
 // Every result lists `ok` first, and `failed` second.
 template <class Result>
@@ -182,22 +116,104 @@ inline housemates_Text lend(std::string_view text) {
 
 inline housemates_Mess lend(const Mess &mess) { return {lend(mess.name), mess.chore}; }
 
-// The game may have changed its copy, so this goes by the members that it sees.
-inline housemates_Event lend(const Event &event) {
-  housemates_Event lent = event;
-  lent.action = event.action;
-  if (lent.action.kind == housemates_Action_pick_up) lent.action.pick_up = event.action.pick_up;
-  if (lent.action.kind == housemates_Action_put_down) lent.action.put_down = event.action.put_down;
-  if (lent.action.kind == housemates_Action_use_up) lent.action.use_up = event.action.use_up;
-  return lent;
-}
-
 template <class COptional, class T>
 COptional lend_optional(const std::optional<T> &value) {
   return value ? COptional{true, lend(*value)} : COptional{};
 }
 
+// These are defined with Item and Event, below.
+struct Action;
+template <class CList, class T>
+class List;
+
 }  // namespace detail
+
+inline Refused::Refused(housemates_Problem why)
+    : invalid_argument(detail::take(housemates_explain_problem(&why))), problem(why) {}
+
+// ---- Items and events that outlive their list ----
+//
+// The name in a C item is freed with the list that it came in. So an Item is the C struct, with a
+// share in a copy of that name, and an Event is the C struct, with an Item wherever C has an item.
+// C++ can't change an inherited member's type, so Event and Action each hide the C member behind
+// one of their own. That leaves an event's item in five places, which all point at one name:
+//
+//   event.action.pick_up, .put_down and .use_up
+//       These are Items, and keep the name alive. There are three because C has three in a union.
+//       The one that `event.action.kind` names is the one that counts.
+//   housemates_Action's union, and housemates_Event's `action`, which are both hidden
+//       These are plain, and are what C code sees. They're filled in when the Event is made, and
+//       don't follow a game's changes to the Items. `Event::as_c` makes a C event that does.
+
+class Item : public housemates_Item {
+ public:
+  Item() : housemates_Item{} {}
+  Item(const housemates_Item &item)
+      : housemates_Item(item), name_(std::make_shared<const std::string>(view(item.name))) {
+    name = {name_->data(), name_->size(), 0};
+  }
+
+  // There's no move, which would leave `name` pointing at text that this no longer keeps.
+  Item(const Item &) = default;
+  Item &operator=(const Item &) = default;
+
+ private:
+  std::shared_ptr<const std::string> name_;
+};
+
+struct detail::Action : housemates_Action {
+  Item pick_up, put_down, use_up;
+
+  Action() : housemates_Action{} {}
+  Action(const housemates_Action &action) : housemates_Action(action) {
+    if (kind == housemates_Action_pick_up || kind == housemates_Action_put_down ||
+        kind == housemates_Action_use_up) {
+      pick_up = put_down = use_up = action.pick_up;
+      housemates_Action::pick_up = pick_up;
+    }
+  }
+};
+
+struct Event : housemates_Event {
+  detail::Action action;
+
+  Event() : housemates_Event{} {}
+  Event(const housemates_Event &event) : housemates_Event(event), action(event.action) {
+    housemates_Event::action = action;
+  }
+
+ private:
+  friend class Home;
+
+  housemates_Event as_c() const {
+    housemates_Event in_c = *this;
+    in_c.action = action;
+    if (action.kind == housemates_Action_pick_up) in_c.action.pick_up = action.pick_up;
+    if (action.kind == housemates_Action_put_down) in_c.action.put_down = action.put_down;
+    if (action.kind == housemates_Action_use_up) in_c.action.use_up = action.use_up;
+    return in_c;
+  }
+};
+
+// A list that the library made. Looping over it gives Events or Items. `->data` has the plain C
+// structs, whose names go with the list.
+template <class CList, class T>
+class detail::List : public Owned<CList, drop> {
+  using CStructs = Owned<CList, drop>;
+
+ public:
+  explicit List(CList list) : CStructs(list), kept_(CStructs::begin(), CStructs::end()) {}
+  const T *begin() const { return kept_.data(); }
+  const T *end() const { return kept_.data() + kept_.size(); }
+
+ private:
+  std::vector<T> kept_;
+};
+
+using Events = detail::List<housemates_EventList, Event>;
+using Items = detail::List<housemates_ItemList, Item>;
+
+// ---- The home ----
 
 // Use a Home from one thread at a time.
 class Home {
@@ -272,7 +288,7 @@ class Home {
   }
 
   std::string explain(const Event &event) const {
-    housemates_Event lent = detail::lend(event);
+    housemates_Event lent = event.as_c();
     return detail::take(detail::checked(housemates_Home_explain(&home_, &lent)).ok);
   }
 
