@@ -117,6 +117,20 @@ pub fn Plan.pickup(self) -> ObjectId? {
   if @is_item_in_hand { none } else { @item?.at }
 }
 
+// Returns where the walk to the leg at this position starts, for someone who leaves from `start`.
+// This is the plan's route: by way of any item that's still to be fetched, and then leg by leg.
+fn Plan.origin(self, at: Int, start: ObjectId) -> ObjectId {
+  if at > 0 { @legs[at - 1].object } else { @pickup() else start }
+}
+
+// Returns the seconds of walking before the leg at this position. The first leg's include the walk
+// to the item.
+pub fn Plan.walk_before(self, at: Int, apartment: Apartment, start: ObjectId) -> Int {
+  origin = @origin(at, start)
+  fetching = if at == 0 { apartment.travel_seconds(start, origin) } else { 0 }
+  Int(fetching) + apartment.travel_seconds(origin, @legs[at].object)
+}
+
 // Returns when each leg will be performed, by someone who leaves `start` after `delay` seconds. A
 // shared leg can't start until the others are ready.
 pub fn Plan.stays(
@@ -126,12 +140,11 @@ pub fn Plan.stays(
   others_ready: Int,
   delay: Int = 0,
 ) -> List<Span> {
-  var at = @pickup() else start
-  var time = delay + apartment.travel_seconds(start, at), stays = List<Span>()
-  for position, leg in @legs {
-    ready = time + apartment.travel_seconds(at, leg.object)
-    from = if @is_shared(position) { max(ready, others_ready) } else { ready }
-    (time, at) = (from + leg.seconds_left, leg.object)
+  var time = delay, stays = List<Span>()
+  for at, leg in @legs {
+    ready = time + @walk_before(at, apartment, start)
+    from = if @is_shared(at) { max(ready, others_ready) } else { ready }
+    time = from + leg.seconds_left
     stays.push(Span { from, until: time })
   }
 
@@ -140,20 +153,9 @@ pub fn Plan.stays(
 
 // Returns the seconds of walking that are left, for someone who leaves from `start`.
 pub fn Plan.walking(self, apartment: Apartment, start: ObjectId) -> Int {
-  var at = @pickup() else start
-  var seconds = Int(apartment.travel_seconds(start, at))
-  for leg in @legs {
-    seconds += apartment.travel_seconds(at, leg.object)
-    at = leg.object
-  }
-
+  var seconds = 0
+  for at in 0..@legs.size { seconds += @walk_before(at, apartment, start) }
   seconds
-}
-
-// Returns the seconds of walking from the leg at this position to the next, if there is one.
-pub fn Plan.walk_after(self, at: Int, apartment: Apartment) -> Int {
-  next = @legs.get(at + 1) else return 0
-  apartment.travel_seconds(@legs[at].object, next.object)
 }
 
 // Returns the seconds until someone who leaves from `start` is ready for the last leg.
@@ -161,16 +163,11 @@ pub fn Plan.lead_time(self, apartment: Apartment, start: ObjectId) -> Int {
   @walking(apartment, start) + @legs[..@legs.size - 1].sum(leg => Int(leg.seconds_left))
 }
 
-// Says whether someone who leaves from `start` will go straight from one object to the other.
+// Says whether someone who leaves from `start` will go straight from one object to a leg at the
+// other. That leaves out the walk to an item, which begins in the same second as the plan, before
+// the game can change it.
 pub fn Plan.has_walk(self, start: ObjectId, from: ObjectId, to: ObjectId) -> Bool {
-  var at = @pickup() else start
-  if (start, at) == (from, to) { return true }
-  for leg in @legs {
-    if (at, leg.object) == (from, to) { return true }
-    at = leg.object
-  }
-
-  false
+  any at, leg in @legs { leg.object == to and @origin(at, start) == from }
 }
 
 // A plan reserves one place at each object that it has yet to finish with. No other record of

@@ -59,27 +59,29 @@ pub fn Outlook.judge(self, plan: Plan) -> Reason {
 // Returns what a plan is worth if its shared step can't start for at least this many seconds.
 pub fn Outlook.judge_from(self, plan: Plan, earliest: Int) -> Reason {
   stays = plan.stays(@apartment, @at, earliest)
-  parts = [
-    Reason { motive: :hunger, score: @worth(plan, stays, :hunger) },
-    Reason { motive: :tiredness, score: @worth(plan, stays, :tiredness) },
-    Reason { motive: :loneliness, score: @worth(plan, stays, :loneliness) },
-    Reason { motive: :tidiness, score: @tidying_worth(plan, stays) },
-  ]
+  var tally = Tally.new(@personality, @levels), walking_left = plan.walking(@apartment, @at)
+  for at, leg in plan.legs {
+    // Choosing a step commits them to the walking after it, so that's added to the wait.
+    walking_left -= plan.walk_before(at, @apartment, @at)
+    company_seconds = if plan.is_shared(at) {
+      Int(leg.seconds_left)
+    } else {
+      @vacancies[leg.object].likely_company(stays[at])
+    }
 
-  Reason { motive: @main_motive(parts), score: parts.sum(part => part.score) }
-}
-
-// Urgent needs come first if they'd make the plan worth starting by themselves. Otherwise a plan
-// that also did more for something else couldn't interrupt anything.
-fn Outlook.main_motive(self, parts: [Reason]) -> Motive {
-  urgent = parts.filter(part => @personality.is_urgent(@levels, part.motive))
-  contenders = if urgent.sum(part => part.score) > @personality.laziness {
-    urgent[..]
-  } else {
-    parts
+    tally.add_step(leg, company_seconds, stays[at].from + walking_left)
   }
 
-  contenders.max_by(part => part.score)?.motive else panic("some part adds to the score")
+  tally.reason(@tidying_worth(plan, stays))
+}
+
+// Being rid of an item is discounted by the time that it takes, so a chore that's been started is
+// worth more than a new one.
+fn Outlook.tidying_worth(self, plan: Plan, stays: [Span]) -> Int {
+  if plan.item is none { return 0 }
+
+  worth = @personality.worth_of_tidying(@apartment.activities[plan.activity])
+  discounted(worth, stays[stays.size - 1].until)
 }
 
 // Returns a score that no plan for this activity can exceed, without finding a route.
@@ -92,6 +94,54 @@ pub fn Outlook.best_possible(self, activity: Activity) -> Int {
 
     if helps { discomfort(@levels.of(need)) } else { 0 }
   })
+}
+
+// A plan's score, as it's added up a step at a time.
+type Tally {
+  personality: Personality,
+  levels: Levels,
+  // For each need, its level after the steps so far, and what those steps are worth.
+  eased_levels: [Int; 3],
+  worth: [Int; 3] = [0; 3],
+}
+
+fn Tally.new(personality: Personality, levels: Levels) -> Tally {
+  Tally { personality, levels, eased_levels: [levels.hunger, levels.tiredness, levels.loneliness] }
+}
+
+// Adds the discomfort that a step would remove, discounted by the wait until it starts.
+fn Tally.add_step(edit self, leg: Leg, company_seconds: Int, wait: Int) {
+  for at, need in Need.all {
+    level = @eased_levels[at]
+    lower = max(level - @personality.fall(leg, need, company_seconds), 0)
+    @worth[at] += discounted(discomfort(level) - discomfort(lower), wait)
+    @eased_levels[at] = lower
+  }
+}
+
+// Returns the total, with what the plan is worth for tidying.
+fn Tally.reason(self, tidying: Int) -> Reason {
+  parts = [
+    Reason { motive: :hunger, score: @worth[Int(Need.hunger)] },
+    Reason { motive: :tiredness, score: @worth[Int(Need.tiredness)] },
+    Reason { motive: :loneliness, score: @worth[Int(Need.loneliness)] },
+    Reason { motive: :tidiness, score: tidying },
+  ]
+
+  Reason { motive: @main_motive(parts), score: parts.sum(part => part.score) }
+}
+
+// Urgent needs come first if they'd make the plan worth starting by themselves. Otherwise a plan
+// that also did more for something else couldn't interrupt anything.
+fn Tally.main_motive(self, parts: [Reason]) -> Motive {
+  urgent = parts.filter(part => @personality.is_urgent(@levels, part.motive))
+  contenders = if urgent.sum(part => part.score) > @personality.laziness {
+    urgent[..]
+  } else {
+    parts
+  }
+
+  contenders.max_by(part => part.score)?.motive else panic("some part adds to the score")
 }
 
 fn Personality.worth_of_tidying(self, activity: Activity) -> Int {
@@ -109,45 +159,11 @@ pub fn Personality.is_urgent(self, levels: Levels, motive: Motive) -> Bool {
   level >= Int(@urgent_at) * parts_per_point
 }
 
-// Adds up the discomfort that each step would remove, discounted by the wait until it starts.
-// Choosing a step commits them to the walking after it, so that's added to the wait.
-fn Outlook.worth(self, plan: Plan, stays: [Span], need: Need) -> Int {
-  var level = @levels.of(need), total = 0, walking_left = 0
-  for at in 0..plan.legs.size { walking_left += plan.walk_after(at, @apartment) }
-  for at, leg in plan.legs {
-    lower = max(level - @fall(leg, need, stays[at], plan.is_shared(at)), 0)
-    total += discounted(discomfort(level) - discomfort(lower), stays[at].from + walking_left)
-    walking_left -= plan.walk_after(at, @apartment)
-    level = lower
-  }
-
-  total
-}
-
-// Being rid of an item is discounted by the time that it takes, so a chore that's been started is
-// worth more than a new one.
-fn Outlook.tidying_worth(self, plan: Plan, stays: [Span]) -> Int {
-  if plan.item is none { return 0 }
-
-  worth = @personality.worth_of_tidying(@apartment.activities[plan.activity])
-  discounted(worth, stays[stays.size - 1].until)
-}
-
 // Returns how far a need would fall during a step. Relief only counts once it outruns the need's
 // growth, or a hungry resident would go to bed because sleep slows hunger down.
-fn Outlook.fall(self, leg: Leg, need: Need, stay: Span, is_shared: Bool) -> Int {
-  var fall = (leg.relief.of(need) - @personality.growth.of(need)) * leg.seconds_left
-  if need is :loneliness {
-    seconds = if is_shared {
-      Int(leg.seconds_left)
-    } else {
-      @vacancies[leg.object].likely_company(stay)
-    }
-
-    fall += leg.company * seconds
-  }
-
-  max(fall, 0)
+fn Personality.fall(self, leg: Leg, need: Need, company_seconds: Int) -> Int {
+  fall = (leg.relief.of(need) - @growth.of(need)) * leg.seconds_left
+  max(if need is :loneliness { fall + leg.company * company_seconds } else { fall }, 0)
 }
 
 // Goes from 0 to 1000 with the square of the level, so that the worst need counts for most.
