@@ -4,7 +4,7 @@ import ./apartment { Apartment }
 import ./events { ResidentId }
 import ./plans { Plan, are_distinct }
 import ./resident { Choice, Resident }
-import ./scoring { Outlook }
+import ./scoring { Outlook, judge_share }
 
 // An idle resident, and the score of the plan for one that they'd begin now, if any.
 pub data Invitee { id: ResidentId, best_alone: Int? }
@@ -61,20 +61,15 @@ fn willing_guests(outlook: Outlook, plan: Plan, invitees: [Invitee]) -> List<Res
   bids.sorted().map(bid => bid.1)
 }
 
-// Returns a guest's part in a host's plan. They score it as if it began once they and the host
-// could both be there, whoever else is coming.
+// Returns an idle guest's part in a host's plan. They score it as if it began once they and the
+// host could both be there, whoever else is coming.
 pub fn invitation(guest: Resident, host: Resident, plan: Plan, apartment: Apartment) -> Choice {
   claim result.plan.is_share_of(plan)
 
-  // A shared step's company is certain, so it doesn't matter what anyone else has planned.
-  outlook = Outlook {
-    apartment,
-    personality: guest.personality,
-    levels: guest.levels,
-    at: guest.at,
-    vacancies: [],
+  leg = plan.last_leg()
+  wait = max(guest.ready_in(leg.object, apartment), plan.lead_time(apartment, host.at))
+  Choice {
+    plan: Plan { activity: plan.activity, legs: [leg], gathering: plan.gathering },
+    reason: judge_share(guest, leg, wait),
   }
-
-  share = Plan { activity: plan.activity, legs: [plan.last_leg()], gathering: plan.gathering }
-  Choice { reason: outlook.judge_from(share, plan.lead_time(apartment, host.at)), plan: share }
 }

@@ -33,12 +33,12 @@ pub data Outlook {
   levels: Levels,
   at: ObjectId,
   // The needs that they've switched for since they last finished a plan.
-  switches: [Motive] = [],
+  switches: [Motive],
   // One for each object.
   vacancies: List<Vacancy>,
-  // Everyone in the home, and which of them this is. Only a gathering needs these.
-  residents: [Resident] = [],
-  id: ResidentId = 0,
+  // Everyone in the home, and which of them this is.
+  residents: [Resident],
+  id: ResidentId,
 }
 
 // Someone who's let down counts on just the company that a housemate has planned.
@@ -53,12 +53,7 @@ pub spec fn Outlook.has_room_for_its_company(self) -> Bool {
 
 // Returns the worth of what's left of a plan. The plan that's under way is scored like any other.
 pub fn Outlook.judge(self, plan: Plan) -> Reason {
-  @judge_from(plan, others_ready(@id, plan, @residents, @apartment))
-}
-
-// Returns what a plan is worth if its shared step can't start for at least this many seconds.
-pub fn Outlook.judge_from(self, plan: Plan, earliest: Int) -> Reason {
-  stays = plan.stays(@apartment, @at, earliest)
+  stays = plan.stays(@apartment, @at, others_ready(@id, plan, @residents, @apartment))
   var tally = Tally.new(@personality, @levels), walking_left = plan.walking(@apartment, @at)
   for at, leg in plan.legs {
     // Choosing a step commits them to the walking after it, so that's added to the wait.
@@ -73,6 +68,14 @@ pub fn Outlook.judge_from(self, plan: Plan, earliest: Int) -> Reason {
   }
 
   tally.reason(@tidying_worth(plan, stays))
+}
+
+// Returns the worth of a shared step to a guest who'd begin it after this wait. Its company is
+// certain, so it doesn't matter what anyone else has planned.
+pub fn judge_share(guest: Resident, leg: Leg, wait: Int) -> Reason {
+  var tally = Tally.new(guest.personality, guest.levels)
+  tally.add_step(leg, company_seconds: leg.seconds_left, wait: wait)
+  tally.reason(tidying: 0)
 }
 
 // Being rid of an item is discounted by the time that it takes, so a chore that's been started is

@@ -9,12 +9,22 @@ fn long_hall() -> Apartment {
   apartment
 }
 
+// Returns the outlook of someone at object 0, for judging plans that are for one.
+fn alone(
+  apartment: Apartment,
+  personality: Personality,
+  levels: Levels,
+  vacancies: [Vacancy],
+) -> Outlook {
+  Outlook { apartment, personality, levels, at: 0, switches: [], vacancies, residents: [], id: 0 }
+}
+
 fn judge_legs(points: Needs, legs: [Leg], growth: Needs = Needs {}) -> Reason {
   apartment = long_hall()
   levels = Levels.from_points(points) else panic("the test's points are in range")
   personality = Personality { growth, laziness: 0, urgent_at: 0, tidiness: 0 }
   vacancies = List.filled(2, Vacancy { free: 1 })
-  Outlook { apartment, personality, levels, at: 0, vacancies }.judge(Plan { activity: 0, legs })
+  alone(apartment, personality, levels, vacancies).judge(Plan { activity: 0, legs })
 }
 
 fn an_hour_of(relief: Needs, object: ObjectId = 0) -> Leg {
@@ -78,6 +88,6 @@ test "no plan beats its activity's best possible score" (
 
   item = Item { id: 0, name: "", at: 0, activity: id, progress: Progress {} }
   vacancies = [Vacancy { free: 1, company: [Span { from: 0, until: 1 << 40 }] }]
-  outlook = Outlook { apartment, personality, levels, at: 0, vacancies }
+  outlook = alone(apartment, personality, levels, vacancies)
   expect outlook.judge(Plan { activity: id, legs, item }).score <= outlook.best_possible(activity)
 }
