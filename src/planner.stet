@@ -13,6 +13,10 @@ import ./vacancies { is_free }
 // The activity that's under way, and what the rest of it is worth now.
 pub data Rival { activity: ActivityId, score: Int }
 
+// What happens to a plan's guests when another route is tried. Who would come depends on the route,
+// so a host who has yet to invite anyone picks them afresh.
+type Guests = kept | picked_from([Invitee])
+
 spec fn has_room(outlook: Outlook, plan: Plan) -> Bool {
   every leg in plan.legs { is_free(outlook.vacancies, leg.object) }
 }
@@ -181,7 +185,7 @@ fn best_plan(outlook: Outlook, activity: ActivityId, item: Item?, invitees: [Inv
 
   people = outlook.apartment.activities[activity].people
   if people <= 1 {
-    return seek_company(outlook, try plan_for(outlook, activity, item), Map())
+    return seek_company(outlook, try plan_for(outlook, activity, item), Map(), :kept)
   }
 
   if invitees.is_empty() { return none }
@@ -225,7 +229,7 @@ fn host_at(outlook: Outlook, work: Plan, object: ObjectId, invitees: [Invitee]) 
 
   // Nobody is keener for a longer wait, so no other route finds guests if the shortest doesn't.
   shortest = try with_guests(outlook, try by_shortest_route(outlook, work, pins), invitees)
-  seek_company(outlook, shortest, pins, invitees)
+  seek_company(outlook, shortest, pins, :picked_from(invitees))
 }
 
 // Returns a plan that's under way by the route that a new one would take, if that's less walking.
@@ -240,23 +244,22 @@ pub fn detour(outlook: Outlook, plan: Plan, is_performing: Bool) -> Plan? {
   if is_performing { pins[0] = plan.legs[0].object }
   if not plan.gathering.is_empty() { pins[plan.legs.size - 1] = plan.last_leg().object }
 
-  found = seek_company(outlook, try by_shortest_route(outlook, plan, pins), pins)
+  found = seek_company(outlook, try by_shortest_route(outlook, plan, pins), pins, :kept)
   walking = plan.walking(outlook.apartment, outlook.at)
   if found.walking(outlook.apartment, outlook.at) < walking { found } else { none }
 }
 
 // Company can be worth a longer route than the shortest, so each sociable step that isn't pinned is
-// tried in turn at every other object, and settles where the plan scores most. A host who has yet
-// to invite anyone passes `invitees`, since who would come depends on the route.
+// tried in turn at every other object, and settles where the plan scores most.
 fn seek_company(
   outlook: Outlook,
   take shortest: Plan,
   take pins: Map<Int, ObjectId>,
-  invitees: [Invitee] = [],
+  guests: Guests,
 ) -> Plan {
   proved require is_open_route(outlook, shortest, shortest) and keeps_to(shortest, pins)
   claim is_open_route(outlook, result, old shortest) and keeps_to(result, old pins)
-  claim if invitees.is_empty() { result.gathering == old shortest.gathering }
+  claim if guests is :kept { result.gathering == old shortest.gathering }
   claim if is_hosted(outlook, old shortest) { is_hosted(outlook, result) }
 
   var best = shortest
@@ -266,7 +269,7 @@ fn seek_company(
   for at in 0..best.legs.size {
     invariant keeps_to(best, old pins) and includes(pins, old pins)
     invariant is_open_route(outlook, best, old shortest)
-    invariant if invitees.is_empty() { best.gathering == old shortest.gathering }
+    invariant if guests is :kept { best.gathering == old shortest.gathering }
     invariant if is_hosted(outlook, old shortest) { is_hosted(outlook, best) }
 
     if best.legs[at].company == 0 or pins.has(at) { continue }
@@ -276,7 +279,10 @@ fn seek_company(
       if object == best.legs[at].object { continue }
       pins[at] = object
       var plan = by_shortest_route(outlook, best, pins) else continue
-      if not invitees.is_empty() { plan = with_guests(outlook, plan, invitees) else continue }
+      if guests is :picked_from(invitees) {
+        plan = with_guests(outlook, plan, invitees) else continue
+      }
+
       reason = outlook.judge(plan)
       if reason.score > score { (best, score) = (plan, reason.score) }
     }
