@@ -21,8 +21,6 @@
 ## Other rules that a player would notice
 
 ### Choosing
-- Residents think again when anyone ends a walk or a step, and otherwise every 10 seconds. So a
-  change that the game makes can take 10 seconds to show.
 - Nobody changes their mind in the middle of a walk, since travel times are only known from objects.
 - The resident whose new plan scores most chooses first. A tie goes to whoever moved in first.
 - Between equal plans, an item wins: the one that has lain longest since it was last in anyone's

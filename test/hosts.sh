@@ -1,5 +1,6 @@
 #!/bin/sh
-# Builds the library, and runs the C++ tests and the demo. It runs in the package's folder.
+# Builds the library, and runs the C++ tests, the demo and README.md's example. It runs in the
+# package's folder.
 set -eu
 
 stet build --lib c housemates.stet -o dist/c
@@ -30,3 +31,14 @@ grep -q "Cleo calls off dinner for two, since Ben has left" dist/diary.txt
 grep -q "picks up the half-cooked dinner" dist/diary.txt
 grep -q "finishes a meal" dist/diary.txt
 grep -q "Ana finishes washing up" dist/diary.txt
+
+# Prints README.md's block in this language.
+readme_block() {
+  sed -n "/^\`\`\`$1\$/,/^\`\`\`\$/p" README.md | sed '1d;$d'
+}
+
+readme_block cpp > dist/home.cpp
+c++ -std=c++20 -Wall -Wextra -Werror -iquote dist/c -iquote hosts/cpp dist/home.cpp \
+  dist/c/libhousemates.a -pthread -o dist/home
+dist/home > dist/home.txt
+readme_block text | diff - dist/home.txt

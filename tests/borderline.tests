@@ -7,7 +7,8 @@ import ../src/items { Item, Progress }
 import ../src/needs { Needs }
 import ../src/scoring { Personality }
 import ./kit {
-  ana, ben, chatting, eating, furnished, move_in, offer, points, sleeping, snacking, steady, until,
+  ana, before_dinner, ben, chatting, dining_table, eating, furnished, move_in, offer, points,
+  sleeping, snacking, steady, stove, until,
 }
 
 const lounging = Step { action: "lounge", seconds: 600, company: 3600 }
@@ -197,5 +198,18 @@ test "someone who's waiting takes new furniture when they next think" {
     "40 Ben starts to sleep at the cot for 600 s",
     "610 Ana finishes a nap",
     "640 Ben finishes a nap",
+  ]
+}
+
+test "a guest waits a day for a host whose way to the shared step is blocked" {
+  var home = before_dinner()
+  _ = until(edit home, 50)
+  home.set_travel(stove, dining_table, 86_400)
+  expect until(edit home, 140) == ["100 Ana walks to the table"]
+
+  home.set_travel(stove, dining_table, 10)
+  expect until(edit home, 86_501) == [
+    "86500 Ana starts to eat at the table for 600 s",
+    "86500 Ben starts to eat at the table for 600 s",
   ]
 }
